@@ -1,0 +1,28 @@
+// A curve is a list of points in order of time, joined by straight lines. It's level before its
+// first point and after its last.
+import ./units { Level, Time }
+
+pub data Point { time: Time, level: Level }
+
+// The level at `time` on the line from one point to another.
+pub fn between(from: Point, to: Point, time: Time) -> Level {
+  require from.time <= time <= to.time and from.time < to.time
+  claim min(from.level, to.level) <= result <= max(from.level, to.level)
+
+  from.level + (to.level - from.level) * (time - from.time) / (to.time - from.time)
+}
+
+// A curve with no points leaves the volume as it is.
+pub fn level_at(points: [Point], time: Time) -> Level {
+  next = points.partition_point(point => point.time <= time)
+  if next == 0 { return points.first()?.level else 0 }
+  if next == points.size { return points[next - 1].level }
+  between(points[next - 1], points[next], time)
+}
+
+test "a curve is straight between its points, and level beyond them" {
+  points = [Point { time: 1000, level: -4000 }, Point { time: 3000, level: 2000 }]
+  times: List<Time> = [0, 1000, 1500, 3000, 9000]
+  expect times.map(time => level_at(points, time)) == [-4000, -4000, -2500, 2000, 2000]
+  expect level_at([], 500) == 0
+}

@@ -1,0 +1,84 @@
+// How far a track dips at each moment, given the clips that it gives way to.
+import ./units { Depth, Span, Time, second }
+
+pub const shortest_fade = 50
+pub const longest_fade = 3 * second
+pub const longest_hold = 5 * second
+
+pub type Fade = Int where shortest_fade <= it <= longest_fade
+pub type Hold = Int where 0 <= it <= longest_hold
+
+// A track fades down just before a clip starts, and fades up once it has ended, unless another
+// starts in less than `hold`.
+pub data Timing { fade_down: Fade = 400, hold: Hold = 1200, fade_up: Fade = 800 }
+
+// The track is down by the whole `depth` throughout `span`, and its fades lie outside that.
+pub data Dip { span: Span, depth: Depth }
+
+pub fn Dip.depth_at(self, timing: Timing, time: Time) -> Depth {
+  claim result <= @depth
+  claim if @span.start <= time <= @span.end { result == @depth }
+  claim if time <= @span.start - timing.fade_down { result == 0 }
+  claim if time >= @span.end + timing.fade_up { result == 0 }
+
+  if time < @span.start { return faded(@depth, @span.start - time, timing.fade_down) }
+  if time > @span.end { return faded(@depth, time - @span.end, timing.fade_up) }
+  @depth
+}
+
+fn faded(depth: Depth, distance: Time, fade: Fade) -> Depth {
+  claim result <= depth
+
+  if distance >= fade { 0 } else { depth * (fade - distance) / fade }
+}
+
+// Where dips overlap, the deepest one counts.
+pub fn depth_at(dips: [Dip], timing: Timing, time: Time) -> Depth {
+  claim every dip in dips { result >= dip.depth_at(timing, time) }
+  claim result == 0 or any dip in dips { result == dip.depth_at(timing, time) }
+
+  var deepest: Depth = 0
+  for dip in dips { deepest = max(deepest, dip.depth_at(timing, time)) }
+  deepest
+}
+
+// Whether the gap from the end of one clip to the start of another is too short to rise in. They
+// needn't be on the same track, so a change of speaker is bridged too.
+pub fn is_short_pause(before: Span, after: Span, hold: Hold) -> Bool {
+  before.end < after.start and after.start - before.end < hold
+}
+
+// When the last of the short pauses that follow `span` ends. With none, that's when `span` does.
+fn held_until(span: Span, dips: [Dip], hold: Hold) -> Time {
+  claim result >= span.end
+  claim every next in dips {
+    if is_short_pause(span, next.span, hold) { result >= next.span.start }
+  }
+
+  claim result == span.end or any next in dips {
+    is_short_pause(span, next.span, hold) and result == next.span.start
+  }
+
+  var end = span.end
+  for next in dips {
+    if is_short_pause(span, next.span, hold) { end = max(end, next.span.start) }
+  }
+
+  end
+}
+
+// Stretches each dip across the short pauses that follow it.
+pub fn bridged(dips: [Dip], hold: Hold) -> List<Dip> {
+  dips.map(dip => Dip { ..dip, span: Span { ..dip.span, end: held_until(dip.span, dips, hold) } })
+}
+
+// The stretches in which the track mustn't rise. They may overlap.
+pub fn short_pauses(dips: [Dip], hold: Hold) -> List<Span> {
+  var pauses = List<Span>()
+  for dip in dips {
+    end = held_until(dip.span, dips, hold)
+    if end > dip.span.end { pauses.push(Span { start: dip.span.end, end }) }
+  }
+
+  pauses
+}

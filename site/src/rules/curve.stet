@@ -4,6 +4,23 @@ import ./units { Level, Time }
 
 pub data Point { time: Time, level: Level }
 
+pub spec fn is_in_order(points: [Point]) -> Bool {
+  every later in 0..points.size {
+    every earlier in 0..later { points[earlier].time < points[later].time }
+  }
+}
+
+// No line of the curve that has any part between `start` and `end` goes up.
+pub spec fn never_rises(points: [Point], start: Int, end: Int) -> Bool {
+  every i in 1..points.size {
+    if points[i - 1].time < end and start < points[i].time {
+      points[i].level <= points[i - 1].level
+    }
+  }
+}
+
+pub fn has_point_at(points: [Point], time: Time) -> Bool { points.any(point => point.time == time) }
+
 // The level at `time` on the line from one point to another.
 pub fn between(from: Point, to: Point, time: Time) -> Level {
   require from.time <= time <= to.time and from.time < to.time

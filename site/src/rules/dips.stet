@@ -42,6 +42,13 @@ pub fn depth_at(dips: [Dip], timing: Timing, time: Time) -> Depth {
   deepest
 }
 
+// While two voices are both speaking, the dip is exactly the deeper of their two.
+pub proof fn overlap_is_never_the_sum(one: Dip, other: Dip, timing: Timing, time: Time) {
+  claim if one.span.has(time) and other.span.has(time) {
+    depth_at(bridged([one, other], timing.hold), timing, time) == max(one.depth, other.depth)
+  }
+}
+
 // Whether the gap from the end of one clip to the start of another is too short to rise in. They
 // needn't be on the same track, so a change of speaker is bridged too.
 pub fn is_short_pause(before: Span, after: Span, hold: Hold) -> Bool {
@@ -74,6 +81,16 @@ pub fn bridged(dips: [Dip], hold: Hold) -> List<Dip> {
 
 // The stretches in which the track mustn't rise. They may overlap.
 pub fn short_pauses(dips: [Dip], hold: Hold) -> List<Span> {
+  claim every before in dips {
+    every after in dips {
+      if is_short_pause(before.span, after.span, hold) {
+        any pause in result {
+          pause.start == before.span.end and pause.end >= after.span.start
+        }
+      }
+    }
+  }
+
   var pauses = List<Span>()
   for dip in dips {
     end = held_until(dip.span, dips, hold)

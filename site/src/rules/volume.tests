@@ -1,0 +1,110 @@
+import ./units { Depth, Span, latest_time }
+
+const timing = Timing { fade_down: 400, hold: 1000, fade_up: 800 }
+
+fn dip(start: Time, end: Time, depth: Depth) -> Dip { Dip { span: Span { start, end }, depth } }
+
+fn curve(pairs: [(Time, Level)]) -> List<Point> {
+  pairs.map(((time, level)) => Point { time, level })
+}
+
+test "a track with no dips and no points stays as it is" {
+  expect combine([], timing, []) == curve([(0, 0)])
+}
+
+test "a short pause is bridged, and the track comes up in a long one" {
+  dips = [dip(1000, 2000, 12_000), dip(2900, 4000, 12_000), dip(6000, 7000, 12_000)]
+  expect combine(dips, timing, []) == curve([
+    (0, 0), (600, 0), (1000, -12_000), (4000, -12_000), (4800, 0),
+    (5600, 0), (6000, -12_000), (7000, -12_000), (7800, 0),
+  ])
+}
+
+test "speech at the very start has the track down already" {
+  expect combine([dip(100, 900, 8000)], timing, [])
+    == curve([(0, -6000), (100, -8000), (900, -8000), (1700, 0)])
+}
+
+test "a deeper voice takes over from a shallower one, and hands back" {
+  expect combine([dip(1000, 9000, 6000), dip(3000, 5000, 12_000)], timing, []) == curve([
+    (0, 0), (600, 0), (1000, -6000), (2800, -6000), (3000, -12_000),
+    (5000, -12_000), (5400, -6000), (9000, -6000), (9800, 0),
+  ])
+}
+
+test "a change to a quieter dip waits for the next speaker" {
+  expect combine([dip(1000, 2000, 12_000), dip(2900, 5000, 6000)], timing, []) == curve([
+    (0, 0), (600, 0), (1000, -12_000), (2900, -12_000), (3300, -6000), (5000, -6000), (5800, 0),
+  ])
+}
+
+test "a deeper dip that's still fading up doesn't lift the track in a pause" {
+  slow = Timing { fade_down: 400, hold: 600, fade_up: 3000 }
+  dips = [dip(0, 1000, 30_000), dip(0, 2000, 3000), dip(2500, 9000, 3000)]
+  points = combine(dips, slow, [])
+  expect level_at(points, 2000) == -20_000 and level_at(points, 2500) == -20_000
+}
+
+test "a rise that's drawn by hand waits for a short pause to end" {
+  dips = [dip(0, 2000, 12_000), dip(2900, 6000, 12_000)]
+  expect combine(dips, timing, curve([(2200, 0), (2600, 5000)])) == curve([
+    (0, -12_000), (2200, -12_000), (2600, -12_000), (2900, -12_000),
+    (3700, -7000), (6000, -7000), (6800, 5000),
+  ])
+}
+
+test "a dip at the latest time is cut off there" {
+  points = combine([dip(latest_time - 1000, latest_time, 5000)], timing, [])
+  expect points.last() == Point { time: latest_time, level: -5000 }
+}
+
+// Generated scenes are ten seconds long, so that their clips often meet.
+type Tenths = Int where 0 <= it <= 100
+type Length = Int where 1 <= it <= 30
+data Line { start: Tenths, length: Length, depth: Depth }
+type Boost = Int where -20 <= it <= 12
+
+fn Line.dip(self) -> Dip { dip(@start * 100, (@start + @length) * 100, @depth) }
+
+// A slow model of the dips, which shares no code with them.
+fn modeled_depth(lines: [Line], chosen: Timing, time: Int) -> F64 {
+  var deepest = 0.0
+  for line in lines {
+    end = (line.start + line.length) * 100
+    held =
+      lines.map(next => next.start * 100).filter(start => start < end + chosen.hold).max() else 0
+    down = 1.0 - F64(line.start * 100 - time) / F64(chosen.fade_down)
+    up = 1.0 - F64(time - max(end, held)) / F64(chosen.fade_up)
+    deepest = max(deepest, F64(line.depth) * min(1.0, min(down, up)))
+  }
+
+  deepest
+}
+
+// Whether `time` is in a short pause, or no more than `margin` after one.
+fn is_paused(lines: [Line], hold: Int, time: Int, margin: Int) -> Bool {
+  lines.any(line => lines.any(next => {
+    (end, start) = ((line.start + line.length) * 100, next.start * 100)
+    0 < start - end < hold and end < time <= start + margin
+  }))
+}
+
+test "the lines between the points follow a slow model" (
+  lines: List<Line>,
+  chosen: Timing,
+  boosts: List<Boost>,
+) {
+  by_hand = List.filled_by(boosts.size, i => Point { time: 730 * (i + 1), level: boosts[i] * 1000 })
+  points = combine(lines.map(line => line.dip()), chosen, by_hand)
+
+  // Where two fades cross, their corner is moved to a whole millisecond.
+  deepest = lines.map(line => line.depth).max() else 0
+  tolerance = F64(deepest / chosen.fade_down + deepest / chosen.fade_up + 20)
+  for time in 25..16_000 by 25 {
+    level = level_at(points, time)
+    error = F64(level - level_at(by_hand, time)) + modeled_depth(lines, chosen, time)
+    expect error <= 20.0
+    expect error >= -tolerance or is_paused(lines, chosen.hold, time, chosen.fade_up)
+    expect level <= level_at(points, time - 25) or not is_paused(lines, chosen.hold, time, 0)
+  }
+}

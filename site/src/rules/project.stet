@@ -1,0 +1,154 @@
+// All that the person has made. The dips aren't stored here. They're worked out from it afresh,
+// so there's nothing for a recalculation to overwrite.
+import json { Json }
+import ./dips { Timing }
+import ./units { Depth, Loudness, Offset, Span, Time }
+
+// `usual_depth` is how far another track gives way to this kind, until the person says otherwise.
+pub table Kind | label: Str | usual_loudness: Loudness | usual_length: Time | usual_depth: Depth {
+  voice        | "Voice"    | -16_000                  | 3000               | 12_000
+  effect       | "Effect"   | -18_000                  | 1000               | 5000
+  music        | "Music"    | -16_000                  | 20_000             | 6000
+}
+
+pub type Id = Int
+
+pub data Track {
+  name: Text,
+  kind: Kind,
+  timing: Timing = Timing {},
+  gives_way_to: Map<Id, Depth> = Map(),
+}
+
+pub data Clip { track: Id, name: Text, span: Span, loudness: Loudness }
+
+pub data HandPoint { track: Id, time: Time, offset: Offset }
+
+fn HandPoint.clashes_with(self, other: HandPoint) -> Bool {
+  @track == other.track and @time == other.time
+}
+
+pub type Project {
+  pub readonly tracks: Map<Id, Track> = Map(),
+  pub readonly clips: Map<Id, Clip> = Map(),
+  pub readonly points: Map<Id, HandPoint> = Map(),
+  next_id: Id,
+}
+  // A point that was placed by hand changes only if the person moves it, or deletes it or its
+  // track.
+  claim every method except [add_point, move_point, remove_point, remove_track] {
+    identical(@points, old @points)
+  }
+  // allow(slow-guard): points are placed one at a time by hand, so there are few of them.
+  claim every id, point in @points {
+    every other_id, other in @points { id == other_id or not point.clashes_with(other) }
+  }
+  claim every id, track in @tracks { id < @next_id and not track.gives_way_to.has(id) }
+  claim every id, clip in @clips { id < @next_id and @tracks.has(clip.track) }
+  claim every id, point in @points { id < @next_id and @tracks.has(point.track) }
+
+pub Project is Json
+
+pub fn Project.new() -> Project { Project { next_id: 1 } }
+
+// The tracks as they're shown, with the voices first and the music last.
+pub fn Project.track_order(self) -> List<Id> {
+  Kind.all.flat_map(kind => @tracks.filter((_, track) => track.kind == kind).keys())
+}
+
+// When the last clip or point is over.
+pub fn Project.end(self) -> Time {
+  max(
+    @clips.values().map(clip => clip.span.end).max() else 0,
+    @points.values().map(point => point.time).max() else 0,
+  )
+}
+
+pub fn Project.add_track(edit self, name: Str, kind: Kind) -> Id {
+  @tracks[@next_id] = Track { name, kind }
+  @next_id += 1
+  @next_id - 1
+}
+
+pub fn Project.rename_track(edit self, id: Id, name: Str) {
+  if edit @tracks.get(id) is some(track) { track.name = name }
+}
+
+pub fn Project.set_timing(edit self, id: Id, timing: Timing) {
+  if edit @tracks.get(id) is some(track) { track.timing = timing }
+}
+
+// Says how far track `id` gives way to `leader`, where none is not at all.
+pub fn Project.set_depth(edit self, id: Id, leader: Id, depth: Depth?) {
+  if id == leader or not @tracks.has(leader) { return }
+  edit track = @tracks.get(id) else return
+  match depth {
+    some(amount) => track.gives_way_to[leader] = amount
+    none => track.gives_way_to.retain((other, _) => other != leader)
+  }
+}
+
+pub fn Project.remove_track(edit self, id: Id) {
+  claim every other, point in old @points { point.track == id or @points.get(other) == point }
+
+  @tracks.retain((other, _) => other != id)
+  @clips.retain((_, clip) => clip.track != id)
+  @points.retain((_, point) => point.track != id)
+  for other in @tracks.keys() {
+    if edit @tracks.get(other) is some(track) {
+      track.gives_way_to.retain((leader, _) => leader != id)
+    }
+  }
+}
+
+// Returns none if the clip's track has gone.
+pub fn Project.add_clip(edit self, take clip: Clip) -> ignorable Id? {
+  if not @tracks.has(clip.track) { return none }
+  @clips[@next_id] = clip
+  @next_id += 1
+  @next_id - 1
+}
+
+pub fn Project.rename_clip(edit self, id: Id, name: Str) {
+  if edit @clips.get(id) is some(clip) { clip.name = name }
+}
+
+pub fn Project.set_span(edit self, id: Id, span: Span) {
+  if edit @clips.get(id) is some(clip) { clip.span = span }
+}
+
+pub fn Project.set_loudness(edit self, id: Id, loudness: Loudness) {
+  if edit @clips.get(id) is some(clip) { clip.loudness = loudness }
+}
+
+pub fn Project.remove_clip(edit self, id: Id) { @clips.retain((other, _) => other != id) }
+
+// Returns none if the track has gone, or has a point at that time already.
+pub fn Project.add_point(edit self, point: HandPoint) -> ignorable Id? {
+  claim every id, other in old @points { @points.get(id) == other }
+  claim if result is some(id) { @points.get(id) == point }
+
+  if not @tracks.has(point.track) or @points.any((_, other) => other.clashes_with(point)) {
+    return none
+  }
+
+  @points[@next_id] = point
+  @next_id += 1
+  @next_id - 1
+}
+
+// Returns false, and leaves the point where it was, if another is at that time.
+pub fn Project.move_point(edit self, id: Id, time: Time, offset: Offset) -> ignorable Bool {
+  claim every other, point in old @points { other == id or @points.get(other) == point }
+
+  moved = HandPoint { track: @points.get(id)?.track else return false, time, offset }
+  if @points.any((other, point) => other != id and point.clashes_with(moved)) { return false }
+  @points[id] = moved
+  true
+}
+
+pub fn Project.remove_point(edit self, id: Id) {
+  claim every other, point in old @points { other == id or @points.get(other) == point }
+
+  @points.retain((other, _) => other != id)
+}

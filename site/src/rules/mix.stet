@@ -1,0 +1,128 @@
+// Works out, from a project, all that the page shows and plays of each track.
+import ./curve { Point, has_point_at, level_at, never_rises }
+import ./dips { Dip, short_pauses }
+import ./project { Clip, Id, Project, Track }
+import ./units { Span, Time, decibel, gain, silence }
+import ./volume { combine }
+
+pub data Lane {
+  key id: Id,
+  track: Track,
+  clips: Map<Id, Clip>,
+  by_hand: List<Point>,
+  dips_alone: List<Point>,
+  volume: List<Point>,
+  held_pauses: List<Span>,
+}
+
+pub fn lanes(project: Project) -> List<Lane> {
+  var built = List<Lane>()
+  for id in project.track_order() {
+    if project.tracks.get(id) is some(track) { built.push(lane(project, id, track)) }
+  }
+
+  built
+}
+
+fn lane(project: Project, id: Id, track: Track) -> Lane {
+  // The volume never rises in a short pause between two clips that the track gives way to.
+  claim every _, before in project.clips {
+    every _, after in project.clips {
+      if track.gives_way_to.has(before.track)
+          and track.gives_way_to.has(after.track)
+          and 0 < after.span.start - before.span.end < track.timing.hold {
+        never_rises(result.volume, before.span.end, after.span.start)
+      }
+    }
+  }
+
+  // None of the track's hand-placed points is left out of it, or shifted in time.
+  claim every _, point in project.points {
+    point.track != id or has_point_at(result.volume, point.time)
+  }
+
+  dips = dips_of(project, track)
+  by_hand = hand_line(project, id)
+  Lane {
+    id,
+    track,
+    clips: project.clips.filter((_, clip) => clip.track == id),
+    by_hand,
+    dips_alone: combine(dips, track.timing, []),
+    volume: combine(dips, track.timing, by_hand),
+    held_pauses: merged(short_pauses(dips, track.timing.hold)),
+  }
+}
+
+fn dips_of(project: Project, track: Track) -> List<Dip> {
+  claim every _, clip in project.clips {
+    if track.gives_way_to.has(clip.track) {
+      any dip in result {
+        dip.span == clip.span and track.gives_way_to.get(clip.track) == dip.depth
+      }
+    }
+  }
+
+  var dips = List<Dip>()
+  for _, clip in project.clips {
+    if track.gives_way_to.get(clip.track) is some(depth) {
+      dips.push(Dip { span: clip.span, depth })
+    }
+  }
+
+  dips
+}
+
+pub fn hand_line(project: Project, id: Id) -> List<Point> {
+  claim every _, point in project.points {
+    point.track != id or result.has(Point { time: point.time, level: point.offset })
+  }
+
+  var line = List<Point>()
+  for _, point in project.points {
+    if point.track == id { line.push(Point { time: point.time, level: point.offset }) }
+  }
+
+  line.sorted_by(point => point.time)
+}
+
+fn merged(spans: [Span]) -> List<Span> {
+  var joined = List<Span>()
+  for span in spans.sorted_by(span => span.start) {
+    if edit joined.last() is some(last) and span.start <= last.end {
+      last.end = max(last.end, span.end)
+    } else {
+      joined.push(span)
+    }
+  }
+
+  joined
+}
+
+// Music always has a volume curve to show, and another track does once something shapes it.
+pub fn Lane.is_automated(self) -> Bool {
+  @track.kind == :music or @track.gives_way_to.size > 0 or not @by_hand.is_empty()
+}
+
+// Where a track's own clips overlap, the loudest is the one that plays.
+pub fn Lane.clip_at(self, time: Time) -> Clip? {
+  var loudest: Clip? = none
+  for _, clip in @clips {
+    if clip.span.has(time) and clip.loudness >= (loudest?.loudness else silence) { loudest = clip }
+  }
+
+  loudest
+}
+
+// How loud the track is once its volume has been applied, or none between clips.
+pub fn Lane.heard_at(self, time: Time) -> Int? {
+  (try @clip_at(time)).loudness + level_at(@volume, time)
+}
+
+// Unrelated sounds add by their power, so two that are equally loud make 3 dB more than one.
+pub fn total_at(all_lanes: [Lane], time: Time) -> Int? {
+  levels = all_lanes.filter_map(each => each.heard_at(time))
+  if levels.is_empty() { return none }
+  power = levels.sum(level => gain(level) * gain(level))
+  (10.0 * power.log10() * F64(decibel)).round().to_int()
+}

@@ -23,7 +23,7 @@ pub fn example() -> Project {
 
   project.add_clip(clip(narrator, "The harbor wakes", 2000, 6000, -16))
   project.add_clip(clip(narrator, "before dawn", 6800, 9500, -16))
-  project.add_clip(clip(narrator, "Meet Ines", 14_000, 16_000, -16))
+  project.add_clip(clip(narrator, "Ines?", 14_000, 16_000, -16))
   project.add_clip(clip(skipper, "I've fished here for years", 16_700, 22_000, -15))
   project.add_clip(clip(narrator, "Every day?", 20_500, 23_000, -16))
   project.add_clip(clip(skipper, "Rain or shine", 23_900, 26_900, -18))

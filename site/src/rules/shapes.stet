@@ -1,0 +1,69 @@
+// The drawings of a track, in a box that's 100 wide and 100 high.
+import ./curve { Point, level_at }
+import ./mix { Lane }
+import ./project { Kind }
+import ./units { Span, decibel, greatest_boost }
+import ./viewport { percent }
+
+const grid_step = 12 * decibel
+const bars_across = 260
+
+// The levels that a plot has room for, from the greatest boost down to `floor`.
+pub data Scale { floor: Int }
+
+pub fn Scale.fitting(lane: Lane) -> Scale {
+  lowest = (lane.volume + lane.dips_alone + lane.by_hand).map(point => point.level).min() else 0
+  Scale { floor: min((lowest - 1).floor_div(grid_step), -2) * grid_step }
+}
+
+// How far down the plot a level is, from 0 to 100.
+pub fn Scale.percent(self, level: Int) -> F64 {
+  100.0 * F64(greatest_boost - level) / F64(@range())
+}
+
+pub fn Scale.range(self) -> Int { greatest_boost - @floor }
+
+pub fn Scale.grid(self) -> List<Int> {
+  step = if @range() > 6 * grid_step { 2 * grid_step } else { grid_step }
+  List.filled_by((-@floor).ceil_div(step), i => -i * step)
+}
+
+// The part of a curve that's shown, as the `points` of a polyline.
+pub fn outline(curve: [Point], shown: Span, scale: Scale) -> Text {
+  var points = curve.filter(point => shown.start < point.time < shown.end)
+  points.insert(0, Point { time: shown.start, level: level_at(curve, shown.start) })
+  points.push(Point { time: shown.end, level: level_at(curve, shown.end) })
+  points
+    .map(
+      point => "{percent(shown, point.time).to_fixed(2)},{scale.percent(point.level).to_fixed(1)}"
+    )
+    .join(" ")
+}
+
+// A path of upright bars, each as tall as the track is loud there once `volume` is applied.
+pub fn bars(lane: Lane, volume: [Point], shown: Span) -> Text {
+  step = max(shown.length() / bars_across, 1)
+  var path = ""
+  for bar in shown.start.ceil_div(step)..=shown.end / step {
+    time = bar * step
+    clip = lane.clip_at(time) else continue
+    height = bar_height(clip.loudness + level_at(volume, time)) * texture(lane.track.kind, bar)
+    path.add(
+      "M{percent(shown, time).to_fixed(2)} {(50.0 - height / 2.0).to_fixed(0)}v{height.to_fixed(0)}"
+    )
+  }
+
+  path
+}
+
+// To the ear, a sound that's 10 dB quieter is about half as loud.
+fn bar_height(level: Int) -> F64 {
+  full_height_at = -14 * decibel
+  min(100.0 * 2.0.pow(F64(level - full_height_at) / F64(10 * decibel)), 100.0)
+}
+
+// There's no recording to draw, so this just roughens the bars, and speech more than the rest.
+fn texture(kind: Kind, bar: Int) -> F64 {
+  roughness = if kind == :voice { 0.75 } else { 0.35 }
+  1.0 - roughness * ((F64(bar) * 1.7).sin() * (F64(bar) * 0.43).cos()).abs()
+}

@@ -1,0 +1,37 @@
+// Which stretch of the timeline is on the screen, and where a time falls in it.
+import ./units { Span, Time, latest_time, second }
+
+const tick_steps = [
+  100, 200, 500, 1000, 2000, 5000, 10_000, 30_000, 60_000, 120_000, 300_000, 600_000, 1_800_000,
+]
+
+const hour = 3600 * second
+const most_ticks = 10
+
+// The whole timeline, which leaves some room after a project that ends at `end`.
+pub fn whole(end: Time) -> Span {
+  roomy = (end + end / 40).ceil_div(5 * second) * 5 * second
+  Span { start: 0, end: roomy.clamp(30 * second, latest_time) }
+}
+
+// How far across the screen a time is, from 0 to 100.
+pub fn percent(shown: Span, time: Int) -> F64 {
+  100.0 * F64(time - shown.start) / F64(shown.length())
+}
+
+pub fn visible_part(shown: Span, span: Span) -> Span? {
+  if not span.overlaps(shown.start, shown.end) { return none }
+  Span { start: max(span.start, shown.start), end: min(span.end, shown.end) }
+}
+
+// The round times to mark on the ruler.
+pub fn ticks(shown: Span) -> List<Int> {
+  step = tick_steps.first_where(each => shown.length() <= each * most_ticks) else hour
+  first = shown.start.ceil_div(step)
+  List.filled_by(shown.end.ceil_div(step) - first, i => (first + i) * step)
+}
+
+expect whole(0).end == 30_000 and whole(39_000).end == 40_000 and whole(40_000).end == 45_000
+expect whole(latest_time).end == latest_time
+expect ticks(Span { start: 3000, end: 14_000 }) == [4000, 6000, 8000, 10_000, 12_000]
+expect percent(Span { start: 2000, end: 6000 }, 3000) == 25.0

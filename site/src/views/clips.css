@@ -1,0 +1,35 @@
+.strip { position: relative; height: clamp(3.5rem, 7.2vh, 5rem); overflow: clip }
+
+.clip {
+  position: absolute;
+  top: 4px;
+  height: calc(100% - 8px);
+  min-width: 4px;
+  padding: 0;
+  overflow: clip;
+  border: 1px solid color-mix(in srgb, var(--tint) 50%, transparent);
+  border-radius: 6px;
+  background: color-mix(in srgb, var(--tint) 16%, #10151cd0);
+  transition: none;
+}
+
+/* The loudness wraps out of sight when there's only room for the name. */
+.caption {
+  position: absolute;
+  inset: 2px 1px auto 5px;
+  display: flex;
+  flex-wrap: wrap;
+  column-gap: 0.5rem;
+  height: 1rem;
+  overflow: clip;
+  font-size: 0.72rem;
+  line-height: 1rem;
+  white-space: nowrap;
+}
+
+.caption b { overflow: hidden; font-weight: 400; text-overflow: ellipsis }
+.caption small { color: var(--tint); font-size: inherit }
+
+svg { position: absolute; top: 1.5rem; width: 100%; height: calc(100% - 2rem); pointer-events: none }
+path { stroke: var(--tint); stroke-width: clamp(1px, 0.17vw, 3px); vector-effect: non-scaling-stroke }
+.untouched { opacity: 0.22 }

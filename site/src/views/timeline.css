@@ -1,0 +1,39 @@
+.timeline {
+  position: relative;
+  overflow: clip;
+  border: 1px solid var(--rule);
+  border-radius: 10px;
+  background: var(--well);
+  user-select: none;
+}
+
+.track { border-top: 1px solid var(--rule) }
+.lane { display: grid; grid-template-columns: var(--head-width) minmax(0, 1fr) }
+
+.lane-head {
+  display: grid;
+  grid-template-columns: minmax(0, 1fr);
+  align-content: center;
+  gap: 0.15rem;
+  padding: 0.25rem 0.75rem;
+  border-right: 1px solid var(--rule);
+  background: var(--panel);
+}
+
+#ruler { position: relative; height: 2rem; overflow: clip; background: var(--panel) }
+
+#ruler span {
+  position: absolute;
+  bottom: 0;
+  padding: 0 0.3rem 0.15rem;
+  border-left: 1px solid #4a5668;
+  color: var(--muted-foreground);
+  font-size: 0.72rem;
+  pointer-events: none;
+}
+
+@media (width < 44rem) {
+  .timeline { --head-width: 0px }
+  .lane { grid-template-columns: minmax(0, 1fr) }
+  .lane-head { grid-auto-flow: column; grid-auto-columns: minmax(0, 1fr); border-right: 0 }
+}

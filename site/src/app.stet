@@ -1,11 +1,12 @@
-import icons { Icon }
+import widgets/tooltips { Tooltips }
+import ./state/commands
 import ./views/timeline { Timeline }
+import ./views/top_bar { TopBar }
 
 view Page() {
-  <div class="app dark">
-    <header class="top-bar">
-      <h1><Icon name={icons.audio_lines}/>"Music Under Speech"</h1>
-    </header>
+  <div class="app dark" on.keydown={commands.press(event)}>
+    <TopBar/>
     <main><Timeline/></main>
+    <Tooltips/>
   </div>
 }

@@ -1,6 +1,64 @@
-// The project that's open.
+// The project that's open, its history, and what's selected in it.
+import storage
+import extra/undo { History }
 import ../rules/mix
+import ../rules/project { Id, Project }
 import ../rules/templates
 
-pub var project = templates.example()
-pub live lanes = mix.lanes(@project)
+pub type Selection = nothing | clip(Id)
+
+live slot = storage.slot("project", templates.example(), on.outside_change: forget_history())
+pub live saved = @slot.value
+
+// How the project would be if the drag that's under way ended now.
+var draft: Project? = none
+
+pub live current = @draft else @saved
+pub live lanes = mix.lanes(@current)
+pub var history = History<Project>.new(max_steps: 200)
+pub var selection = Selection.nothing
+
+pub fn select(chosen: Selection) { @selection = chosen }
+
+// Makes a change and saves it, as one step for Undo.
+pub fn change(make_change: fn(edit Project)) {
+  preview(make_change)
+  commit()
+}
+
+// Shows a change without saving it, in place of any that was being shown.
+pub fn preview(make_change: fn(edit Project)) {
+  var changed = copy @saved
+  make_change(edit changed)
+  @draft = changed
+}
+
+pub fn commit() {
+  changed = @draft.take() else return
+  if changed == @saved { return }
+  @history.record(@saved)
+  @slot.set(changed)
+}
+
+pub fn discard() { @draft = none }
+
+pub fn go_back() {
+  var restored = copy @saved
+  if @history.undo(edit restored) { restore(restored) }
+}
+
+pub fn go_forward() {
+  var restored = copy @saved
+  if @history.redo(edit restored) { restore(restored) }
+}
+
+fn restore(version: Project) {
+  discard()
+  @slot.set(version)
+}
+
+// Once another tab has changed the project, an Undo here would erase that tab's work.
+fn forget_history() {
+  discard()
+  @history.clear()
+}

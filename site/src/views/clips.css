@@ -10,8 +10,24 @@
   border: 1px solid color-mix(in srgb, var(--tint) 50%, transparent);
   border-radius: 6px;
   background: color-mix(in srgb, var(--tint) 16%, #10151cd0);
+  cursor: grab;
+  touch-action: none;
   transition: none;
 }
+
+.clip:hover { border-color: var(--tint) }
+.clip.selected { border-color: white; outline: 1px solid white; outline-offset: 0 }
+
+.clip::before, .clip::after {
+  content: "";
+  position: absolute;
+  inset-block: 0;
+  width: min(8px, 25%);
+  cursor: ew-resize;
+}
+
+.clip::before { left: 0 }
+.clip::after { right: 0 }
 
 /* The loudness wraps out of sight when there's only room for the name. */
 .caption {
@@ -25,6 +41,7 @@
   font-size: 0.72rem;
   line-height: 1rem;
   white-space: nowrap;
+  pointer-events: none;
 }
 
 .caption b { overflow: hidden; font-weight: 400; text-overflow: ellipsis }

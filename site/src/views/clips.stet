@@ -1,13 +1,20 @@
+import ../rules/arrange { Grip }
 import ../rules/mix { Lane }
-import ../rules/project { Clip }
+import ../rules/project { Clip, Id }
 import ../rules/shapes { bars }
 import ../rules/units { decibel_text }
 import ../rules/viewport { percent, visible_part }
 import ../state/camera
+import ../state/editor
+import ../state/gestures
+
+// These match the edges that clips.css gives a resizing cursor.
+const edge_pixels = 8.0
+const edge_share = 0.25
 
 pub view ClipStrip(lane: Lane) {
   <div class="strip">
-    for id, clip in lane.clips key id { <ClipBlock clip={clip}/> }
+    for id, clip in lane.clips key id { <ClipBlock id={id} clip={clip}/> }
     <svg viewBox="0 0 100 100" preserveAspectRatio="none" aria-hidden="true">
       if lane.is_automated() { <path class="untouched" d={bars(lane, [], camera.shown)}/> }
       <path class="heard" d={bars(lane, lane.volume, camera.shown)}/>
@@ -15,15 +22,24 @@ pub view ClipStrip(lane: Lane) {
   </div>
 }
 
-view ClipBlock(clip: Clip) {
+view ClipBlock(id: Id, clip: Clip) {
   part = visible_part(camera.shown, clip.span) else return
 
   <button
     class="plain clip"
+    class.selected={editor.selection == :clip(id)}
     aria-label={clip.name}
     style.left="{percent(camera.shown, part.start)}%"
     style.width="{percent(camera.shown, part.end) - percent(camera.shown, part.start)}%"
+    on.focus={editor.select(:clip(id))}
+    on.pointerdown={gestures.grab_clip(id, grip_for(event), event)}
   >
     <span class="caption"><b>{clip.name}</b><small>{decibel_text(clip.loudness)}</small></span>
   </button>
+}
+
+fn grip_for(event: PointerEvent) -> Grip {
+  edge = min(edge_pixels, event.width * edge_share)
+  if event.shift { return :with_later }
+  if event.x < edge { :start } else if event.x > event.width - edge { :end } else { :whole }
 }

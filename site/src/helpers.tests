@@ -1,0 +1,23 @@
+import test_tabs { BrowserTab, css }
+
+// Moves the pointer over a time, while the timeline shows its first 40 seconds.
+pub fn point_at_time(tab: BrowserTab, target: Str, seconds: F64, y: F64 = 30.0) {
+  tab.point_at(target, tab.bounding_box(target).width * seconds / 40.0, y)
+}
+
+pub fn strip(track: Str) -> Text { css("[aria-label='{track} track'] .strip") }
+
+// The music's volume as it's drawn, in seconds and decibels, while the plot shows 40 seconds and
+// goes down to −24 dB.
+pub fn drawn_volume(tab: BrowserTab, from: F64, to: F64) -> Text {
+  var points = List<Text>()
+  outline = tab.attribute(css(".kind-music .volume"), "points") else ""
+  for pair in outline.split(' ') {
+    [x, y] = pair.split(',').list().filter_map(part => part.to_float()) else panic("it's a pair")
+    seconds = x * 0.4
+    decibels = (12.0 - y * 0.36).round().to_int_clamped(-99, 99)
+    if from <= seconds <= to { points.push("{seconds.to_fixed(1)}:{decibels}") }
+  }
+
+  points.join(" ")
+}

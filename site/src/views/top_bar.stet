@@ -1,0 +1,23 @@
+import icons { Icon }
+import ../state/editor
+import ./controls { IconButton }
+
+pub view TopBar() {
+  <header class="top-bar">
+    <h1><Icon name={icons.audio_lines}/>"Music Under Speech"</h1>
+    <div class="buttons">
+      <IconButton
+        icon={icons.undo_2}
+        label="Undo"
+        disabled={not editor.history.can_undo()}
+        on.click={editor.go_back()}
+      />
+      <IconButton
+        icon={icons.redo_2}
+        label="Redo"
+        disabled={not editor.history.can_redo()}
+        on.click={editor.go_forward()}
+      />
+    </div>
+  </header>
+}

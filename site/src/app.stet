@@ -1,3 +1,4 @@
+import widgets/toasts { ToastList }
 import widgets/tooltips { Tooltips }
 import ./state/commands
 import ./views/timeline { Timeline }
@@ -8,5 +9,6 @@ view Page() {
     <TopBar/>
     <main><Timeline/></main>
     <Tooltips/>
+    <ToastList/>
   </div>
 }

@@ -21,3 +21,9 @@ pub fn drawn_volume(tab: BrowserTab, from: F64, to: F64) -> Text {
 
   points.join(" ")
 }
+
+// Moves the pointer over a time and a level, in a plot that goes down to −24 dB.
+pub fn point_at_level(tab: BrowserTab, seconds: F64, decibels: F64) {
+  plot = css(".plot")
+  point_at_time(tab, plot, seconds, y: tab.bounding_box(plot).height * (12.0 - decibels) / 36.0)
+}

@@ -64,6 +64,10 @@ pub fn Project.end(self) -> Time {
   )
 }
 
+pub fn Project.point_at(self, track: Id, time: Time) -> Id? {
+  @points.filter((_, point) => point.track == track and point.time == time).keys().first()
+}
+
 pub fn Project.add_track(edit self, name: Str, kind: Kind) -> Id {
   @tracks[@next_id] = Track { name, kind }
   @next_id += 1

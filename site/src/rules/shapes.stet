@@ -2,7 +2,7 @@
 import ./curve { Point, level_at }
 import ./mix { Lane }
 import ./project { Kind }
-import ./units { Span, decibel, greatest_boost }
+import ./units { Offset, Span, decibel, greatest_boost, silence, snap }
 import ./viewport { percent }
 
 const grid_step = 12 * decibel
@@ -22,6 +22,11 @@ pub fn Scale.percent(self, level: Int) -> F64 {
 }
 
 pub fn Scale.range(self) -> Int { greatest_boost - @floor }
+
+// The nearest level in the plot that a point can have, to half a decibel.
+pub fn Scale.nearest_offset(self, level: F64) -> Offset {
+  snap(level.to_int_clamped(max(@floor, silence), greatest_boost), decibel / 2)
+}
 
 pub fn Scale.grid(self) -> List<Int> {
   step = if @range() > 6 * grid_step { 2 * grid_step } else { grid_step }

@@ -1,17 +1,23 @@
 // What the keys do.
 import widgets/shortcuts { Command, Keys, Listener }
 import ../rules/arrange { move_clip }
+import ../rules/project { Id }
+import ../rules/units { greatest_boost, latest_time, silence }
 import ./editor
+import ./edits
 import ./gestures
 
 const small_step = 100
 const large_step = 1000
+const level_step = 500
 
 pub table Action | label: Str                         | keys: Str {
   earlier        | "Move the selection 0.1 s earlier" | "left"
   later          | "Move it 0.1 s later"              | "right"
   much_earlier   | "Move it 1 s earlier"              | "shift+left"
   much_later     | "Move it 1 s later"                | "shift+right"
+  louder         | "Make it 0.5 dB louder"            | "up"
+  quieter        | "Make it 0.5 dB quieter"           | "down"
   delete         | "Delete it"                        | "delete"
   undo           | "Undo"                             | "mod+z"
   redo           | "Redo"                             | "mod+shift+z"
@@ -39,6 +45,8 @@ pub fn run(chosen: Action) {
     :later => nudge(small_step)
     :much_earlier => nudge(-large_step)
     :much_later => nudge(large_step)
+    :louder => raise(level_step)
+    :quieter => raise(-level_step)
     :delete => delete_selection()
     :undo => editor.go_back()
     :redo => editor.go_forward()
@@ -48,13 +56,32 @@ pub fn run(chosen: Action) {
 fn nudge(distance: Int) {
   match editor.selection {
     :clip(id) => editor.change(it => move_clip(edit it, id, :whole, distance))
+    :point(id) => nudge_point(id, distance, 0)
     :nothing => {}
   }
+}
+
+fn raise(amount: Int) {
+  match editor.selection {
+    :clip(id) => {
+      loudness = editor.saved.clips.get(id)?.loudness else return
+      editor.change(it => it.set_loudness(id, (loudness + amount).clamp(silence, 0)))
+    }
+    :point(id) => nudge_point(id, 0, amount)
+    :nothing => {}
+  }
+}
+
+fn nudge_point(id: Id, distance: Int, amount: Int) {
+  point = copy (editor.saved.points.get(id) else return)
+  time = (point.time + distance).clamp(0, latest_time)
+  edits.move_point(id, time, (point.offset + amount).clamp(silence, greatest_boost))
 }
 
 fn delete_selection() {
   match editor.selection {
     :clip(id) => editor.change(it => it.remove_clip(id))
+    :point(id) => editor.change(it => it.remove_point(id))
     :nothing => {}
   }
 }

@@ -5,7 +5,7 @@ import ../rules/mix
 import ../rules/project { Id, Project }
 import ../rules/templates
 
-pub type Selection = nothing | clip(Id)
+pub type Selection = nothing | clip(Id) | point(Id)
 
 live slot = storage.slot("project", templates.example(), on.outside_change: forget_history())
 pub live saved = @slot.value
@@ -14,7 +14,8 @@ pub live saved = @slot.value
 var draft: Project? = none
 
 pub live current = @draft else @saved
-pub live lanes = mix.lanes(@current)
+pub live saved_lanes = mix.lanes(@saved)
+pub live lanes = if @draft is some(changed) { mix.lanes(changed) } else { @saved_lanes }
 pub var history = History<Project>.new(max_steps: 200)
 pub var selection = Selection.nothing
 

@@ -2,15 +2,18 @@
 import page
 import extra/sortable/dragging
 import ../rules/arrange { Grip, move_clip }
-import ../rules/project { Id }
-import ../rules/units { snap }
+import ../rules/project { HandPoint, Id }
+import ../rules/shapes { Scale }
+import ../rules/units { Time, greatest_boost, latest_time, snap }
 import ./camera
 import ./editor
+import ./edits
 
-type Held = clip(Id, Grip)
+// A point comes with how far its level changes for each pixel that it's raised.
+type Held = clip(Id, Grip) | point(id: Id, scale: Scale, level_per_pixel: F64)
 
-// What was pressed, and the time that was under the pointer.
-data Press { held: Held, time: Int }
+// What was pressed, and where the pointer was.
+data Press { held: Held, time: Int, client_y: F64 }
 
 var press: Press? = none
 
@@ -25,11 +28,29 @@ pub live is_dragging = @drag.is_lifted
 
 pub fn grab_clip(id: Id, grip: Grip, event: PointerEvent) {
   editor.select(:clip(id))
-  @drag.begin(
-    Press { held: :clip(id, grip), time: time_at(event.client_x) },
-    event.handle,
-    on_handle: true,
-  )
+  begin(:clip(id, grip), event)
+}
+
+pub fn grab_point(id: Id, scale: Scale, event: PointerEvent) {
+  // All the plots have the same height.
+  plot = page.rect(".plot") else return
+  editor.select(:point(id))
+  begin(:point(id, scale, F64(scale.range()) / plot.height), event)
+}
+
+// Places a point where a plot was clicked.
+pub fn place_point(track: Id, scale: Scale, event: PointerEvent) {
+  offset = scale.nearest_offset(F64(greatest_boost) - F64(scale.range()) * event.y / event.height)
+  edits.add_point(HandPoint { track, time: pointed_time(event), offset })
+}
+
+pub fn pointed_time(event: PointerEvent) -> Time {
+  snap(time_at(event.client_x), camera.time_step).clamp(camera.shown.start, camera.shown.end)
+}
+
+fn begin(held: Held, event: PointerEvent) {
+  pressed = Press { held, time: time_at(event.client_x), client_y: event.client_y }
+  @drag.begin(pressed, event.handle, on_handle: true)
 }
 
 pub fn cancel() {
@@ -43,16 +64,29 @@ fn lift(take pressed: Press) {
 }
 
 fn follow() {
-  Press { held, time } = copy (@press else return)
+  Press { held, time, client_y } = copy (@press else return)
   distance = snap(time_at(@drag.pointer.x) - time, camera.time_step)
   match held {
     :clip(id, grip) => editor.preview(it => move_clip(edit it, id, grip, distance))
+    :point(id, scale, level_per_pixel) =>
+      drag_point(id, scale, distance, (client_y - @drag.pointer.y) * level_per_pixel)
   }
+}
+
+fn drag_point(id: Id, scale: Scale, distance: Int, rise: F64) {
+  point = copy (editor.saved.points.get(id) else return)
+  time = (point.time + distance).clamp(camera.shown.start, camera.shown.end)
+
+  // While it's right over another point, it stays where it last was.
+  if (editor.saved.point_at(point.track, time) else id) != id { return }
+  editor.preview(it => {
+    it.move_point(id, time, scale.nearest_offset(F64(point.offset) + rise))
+  })
 }
 
 // The time that's at this distance from the window's left edge. It may be off the timeline.
 fn time_at(client_x: F64) -> Int {
   ruler = page.rect("#ruler") else panic("the ruler is always drawn")
   offset = (client_x - ruler.x) / ruler.width * F64(camera.shown.length())
-  camera.shown.start + offset.round().to_int_clamped(-units.latest_time, units.latest_time)
+  camera.shown.start + offset.round().to_int_clamped(-latest_time, latest_time)
 }

@@ -1,4 +1,4 @@
-.plot { position: relative; height: clamp(9rem, 20vh, 17rem); overflow: clip }
+.plot { position: relative; height: clamp(9rem, 20vh, 17rem); cursor: crosshair }
 .plot > svg { position: absolute; inset: 0; width: 100%; height: 100%; pointer-events: none }
 
 polyline { fill: none; stroke-linejoin: round; vector-effect: non-scaling-stroke }
@@ -18,6 +18,32 @@ polyline { fill: none; stroke-linejoin: round; vector-effect: non-scaling-stroke
 
 .held, .key-held { background: repeating-linear-gradient(135deg, #ffa26b55 0 1.5px, #ffa26b10 1.5px 6px) }
 .held { position: absolute; inset-block: 0; pointer-events: none }
+
+.handle {
+  position: absolute;
+  z-index: 1;
+  width: 22px;
+  height: 22px;
+  min-width: 0;
+  min-height: 0;
+  padding: 0;
+  border-radius: 50%;
+  cursor: grab;
+  touch-action: none;
+  transition: none;
+  translate: -50% -50%;
+}
+
+.handle::before {
+  content: "";
+  position: absolute;
+  inset: 6px;
+  background: var(--hand);
+  box-shadow: 0 0 0 2px var(--well);
+  rotate: 45deg;
+}
+
+.handle.selected { outline: 2px solid white; outline-offset: 0 }
 
 .legend {
   display: flex;

@@ -1,14 +1,21 @@
 // A track's volume over time, with the dips and the hand-drawn line that it's made from.
 import ../rules/mix { Lane }
+import ../rules/project { HandPoint, Id }
 import ../rules/shapes { Scale, outline }
-import ../rules/units { Span, decibel_text }
+import ../rules/units { Span, clock_text, decibel_text, offset_text }
 import ../rules/viewport { percent, visible_part }
 import ../state/camera
+import ../state/editor
+import ../state/gestures
 
 pub view Plot(lane: Lane) {
-  live scale = Scale.fitting(lane)
+  // The scale follows what's saved, so that it holds still under a drag.
+  live scale = Scale.fitting(editor.saved_lanes.first_where(saved => saved.id == lane.id) else lane)
 
-  <div class="plot">
+  <div
+    class="plot"
+    on.dblclick={if event.target_is_self { gestures.place_point(lane.id, @scale, event) }}
+  >
     for level in @scale.grid() {
       <span class="grid-line" style.top="{@scale.percent(level)}%">
         {decibel_text(level).replace(".0", "")}
@@ -16,7 +23,24 @@ pub view Plot(lane: Lane) {
     }
     for pause in lane.held_pauses key pause.start { <HeldPause pause={pause}/> }
     <Curves lane={lane} scale={@scale}/>
+    for id, point in editor.current.points key id {
+      if point.track == lane.id and camera.shown.start <= point.time <= camera.shown.end {
+        <Handle id={id} point={point} scale={@scale}/>
+      }
+    }
   </div>
+}
+
+view Handle(id: Id, point: HandPoint, scale: Scale) {
+  <button
+    class="plain handle"
+    class.selected={editor.selection == :point(id)}
+    aria-label="{offset_text(point.offset)} at {clock_text(point.time)}"
+    style.left="{percent(camera.shown, point.time)}%"
+    style.top="{scale.percent(point.offset)}%"
+    on.focus={editor.select(:point(id))}
+    on.pointerdown={gestures.grab_point(id, scale, event)}
+  ></button>
 }
 
 view Curves(lane: Lane, scale: Scale) {

@@ -1,0 +1,49 @@
+import test_tabs { css, open_tab }
+import ./helpers { drawn_volume, point_at_level, point_at_time, strip }
+
+with test_tabs
+
+const swell = "+4.0 dB at 0:11.80"
+
+test "a double click places a point, which rides on top of the dip" {
+  tab = open_tab("/")
+  point_at_level(tab, 35.0, 6.0)
+  tab.double_click(css(".plot"))
+  expect tab.name_of(css(".handle.selected")) == "+6.0 dB at 0:35.00"
+  expect drawn_volume(tab, 34.0, 35.5) == "35.0:-8"
+  tab.double_click("+6.0 dB at 0:35.00")
+  expect tab.count(css(".handle")) == 6
+  tab.press("delete")
+  expect tab.count(css(".handle")) == 5
+}
+
+test "a point can be dragged, but not out of its plot" {
+  tab = open_tab("/")
+  point_at_level(tab, 11.8, 4.0)
+  tab.pointer_down()
+  point_at_level(tab, -1.0, 30.0)
+  expect tab.name_of(css(".handle.selected")) == "+12.0 dB at 0:00.00"
+  point_at_level(tab, 12.5, -6.0)
+  point_at_level(tab, 13.2, -9.0)
+  tab.pointer_up()
+  expect drawn_volume(tab, 10.4, 13.3) == "10.5:0 12.5:-6 13.2:0"
+}
+
+test "speech that's moved over the points leaves them where they were" {
+  tab = open_tab("/")
+  before = tab.bounding_boxes(css(".handle"))
+  point_at_time(tab, strip("Narrator"), 15.0)
+  tab.pointer_down()
+  point_at_time(tab, strip("Narrator"), 12.0)
+  tab.pointer_up()
+  expect drawn_volume(tab, 11.5, 12.0) == "11.8:-10"
+  expect tab.bounding_boxes(css(".handle")) == before and tab.is_visible(swell)
+}
+
+test "the keys move a point, though not onto another" {
+  tab = open_tab("/")
+  tab.focus(swell)
+  for key in ["up", "shift+right", "right", "right", "right", "right"] { tab.press(key) }
+  expect tab.name_of(css(".handle.selected")) == "+4.5 dB at 0:13.10"
+  expect tab.is_visible("There's a point at 0:13.20 already.")
+}

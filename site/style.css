@@ -37,3 +37,49 @@
 .track-name { display: flex; align-items: center; gap: 0.45rem; min-width: 0; font-weight: 600 }
 .track-name svg { flex: none; color: var(--tint) }
 .track-name span { overflow: hidden; text-overflow: ellipsis; white-space: nowrap }
+
+.buttons { display: flex; align-items: center; gap: 0.3rem }
+.reading { font-variant-numeric: tabular-nums; text-align: end; white-space: nowrap }
+
+.panels { display: grid; grid-template-columns: 1fr 1.2fr 1.05fr 1.05fr; gap: 0.75rem }
+
+.panel {
+  display: flex;
+  flex-direction: column;
+  gap: 0.5rem;
+  min-width: 0;
+  padding: 0.65rem 0.9rem 0.8rem;
+  border: 1px solid var(--rule);
+  border-radius: 10px;
+  background: var(--panel);
+}
+
+.panel h2 {
+  display: flex;
+  align-items: center;
+  gap: 0.5rem;
+  min-height: 2rem;
+  margin: 0;
+  font-size: 0.95rem;
+  white-space: nowrap;
+}
+
+.panel h2 select { width: auto; min-width: 0; font: inherit }
+.panel h2 :is(.badge, .buttons) { margin-inline-start: auto }
+.panel > p { margin: auto 0 0; color: var(--muted-foreground); font-size: 0.78rem; overflow-wrap: anywhere }
+
+.setting {
+  display: grid;
+  grid-template-columns: 4.6rem minmax(0, 1fr) 2.8rem;
+  align-items: center;
+  gap: 0.5rem;
+  min-height: 1.7rem;
+}
+
+.setting:has(label) { grid-template-columns: 7rem minmax(0, 1fr) 3.8rem }
+.setting label { display: flex; align-items: center; gap: 0.5rem }
+.setting label .track-name { font-weight: 400 }
+.setting input { margin: 0; accent-color: var(--tint, var(--primary-text)) }
+
+@media (width < 72rem) { .panels { grid-template-columns: 1fr 1fr } }
+@media (width < 44rem) { .panels { grid-template-columns: 1fr } }

@@ -1,13 +1,23 @@
 import widgets/toasts { ToastList }
 import widgets/tooltips { Tooltips }
 import ./state/commands
+import ./state/editor
+import ./views/dip_panels { GivingWay, TimingPanel }
 import ./views/timeline { Timeline }
 import ./views/top_bar { TopBar }
 
 view Page() {
   <div class="app dark" on.keydown={commands.press(event)}>
     <TopBar/>
-    <main><Timeline/></main>
+    <main>
+      <Timeline/>
+      <div class="panels">
+        if editor.tuned_lane is some(lane) {
+          <GivingWay lane={lane}/>
+          <TimingPanel lane={lane}/>
+        }
+      </div>
+    </main>
     <Tooltips/>
     <ToastList/>
   </div>

@@ -19,6 +19,13 @@ pub live lanes = if @draft is some(changed) { mix.lanes(changed) } else { @saved
 pub var history = History<Project>.new(max_steps: 200)
 pub var selection = Selection.nothing
 
+// The track whose dip settings are shown. Until one is chosen it's the last, which is usually
+// music.
+var tuned_track: Id? = none
+pub live tuned_lane = @lanes.first_where(lane => lane.id == @tuned_track) else @lanes.last()
+
+pub fn show_dips_of(track: Id) { @tuned_track = track }
+
 pub fn select(chosen: Selection) { @selection = chosen }
 
 // Makes a change and saves it, as one step for Undo.

@@ -1,8 +1,37 @@
 // Small controls that several views use.
 import icons { Icon }
+import ../rules/project { Kind, Track }
+import ../state/editor
 
 pub view IconButton(icon: icons.Drawing, label: Str, ...button) {
   <button type="button" class="ghost icon" aria-label={label} data-tip={label} ...>
     <Icon name={icon}/>
   </button>
+}
+
+// `on.slide` should preview a change, which is saved as one step when the slider is let go.
+pub view Slider(amount: Int, text: Str, on.slide: Int, ...input) {
+  <input
+    type="range"
+    aria-valuetext={text}
+    value={amount}
+    on.input={on.slide(value)}
+    on.change={editor.commit()}
+    on.pointercancel={editor.discard()}
+    on.keydown={if event.key.starts_with("Arrow") { event.stop_propagation() }}
+    ...
+  />
+  <span class="reading">{text}</span>
+}
+
+pub view TrackName(track: Track) {
+  <span class="track-name"><KindIcon kind={track.kind}/><span>{track.name}</span></span>
+}
+
+pub view KindIcon(kind: Kind) {
+  match kind {
+    :voice => <Icon name={icons.mic}/>
+    :effect => <Icon name={icons.zap}/>
+    :music => <Icon name={icons.music}/>
+  }
 }

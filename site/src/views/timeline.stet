@@ -1,11 +1,10 @@
-import icons { Icon }
 import ../rules/mix { Lane }
-import ../rules/project { Kind }
 import ../rules/units { clock_text }
 import ../rules/viewport { percent, ticks }
 import ../state/camera
 import ../state/editor
 import ./clips { ClipStrip }
+import ./controls { TrackName }
 import ./plot { Legend, Plot }
 
 pub view Timeline() {
@@ -27,9 +26,7 @@ view Track(lane: Lane) {
   <div class="track kind-{lane.track.kind.name}" role="group" aria-label="{lane.track.name} track">
     <div class="lane">
       <div class="lane-head">
-        <span class="track-name">
-          <KindIcon kind={lane.track.kind}/><span>{lane.track.name}</span>
-        </span>
+        <TrackName track={lane.track}/>
       </div>
       <ClipStrip lane={lane}/>
     </div>
@@ -37,12 +34,4 @@ view Track(lane: Lane) {
       <div class="lane"><div class="lane-head"><Legend/></div><Plot lane={lane}/></div>
     }
   </div>
-}
-
-pub view KindIcon(kind: Kind) {
-  match kind {
-    :voice => <Icon name={icons.mic}/>
-    :effect => <Icon name={icons.zap}/>
-    :music => <Icon name={icons.music}/>
-  }
 }

@@ -2,9 +2,12 @@ import widgets/toasts { ToastList }
 import widgets/tooltips { Tooltips }
 import ./state/commands
 import ./state/editor
+import ./state/speaker { Speaker, WebAudio }
 import ./views/dip_panels { GivingWay, TimingPanel }
 import ./views/timeline { Timeline }
 import ./views/top_bar { TopBar }
+
+with Speaker = WebAudio {}
 
 view Page() {
   <div class="app dark" on.keydown={commands.press(event)}>

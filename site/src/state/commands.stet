@@ -1,4 +1,5 @@
 // What the keys do.
+import page
 import widgets/shortcuts { Command, Keys, Listener }
 import ../rules/arrange { move_clip }
 import ../rules/project { Id }
@@ -6,12 +7,18 @@ import ../rules/units { greatest_boost, latest_time, silence }
 import ./editor
 import ./edits
 import ./gestures
+import ./player
 
 const small_step = 100
 const large_step = 1000
 const level_step = 500
 
+// Space plays, unless the focus is on a control that it would usually press.
+const pressed_by_space = ":is(button, [type=checkbox]):focus:not(.clip, .handle)"
+
 pub table Action | label: Str                         | keys: Str {
+  play           | "Play or pause"                    | "space"
+  rewind         | "Go back to the start"             | "home"
   earlier        | "Move the selection 0.1 s earlier" | "left"
   later          | "Move it 0.1 s later"              | "right"
   much_earlier   | "Move it 1 s earlier"              | "shift+left"
@@ -36,11 +43,14 @@ pub fn press(event: KeyEvent) {
     return
   }
 
+  if event.key == " " and page.exists(pressed_by_space) { return }
   if @listener.press(event, bound) is some(chosen) { run(chosen) }
 }
 
 pub fn run(chosen: Action) {
   match chosen {
+    :play => player.toggle()
+    :rewind => player.seek(0)
     :earlier => nudge(-small_step)
     :later => nudge(small_step)
     :much_earlier => nudge(-large_step)
@@ -57,7 +67,7 @@ fn nudge(distance: Int) {
   match editor.selection {
     :clip(id) => editor.change(it => move_clip(edit it, id, :whole, distance))
     :point(id) => nudge_point(id, distance, 0)
-    :nothing => {}
+    :nothing => player.seek((player.time + distance).clamp(0, editor.saved.end()))
   }
 }
 

@@ -20,7 +20,27 @@
   background: var(--panel);
 }
 
-#ruler { position: relative; height: 2rem; overflow: clip; background: var(--panel) }
+.volume-now { color: var(--tint); font-size: 1.35rem; font-variant-numeric: tabular-nums }
+
+.playhead { position: absolute; inset: 0 0 0 var(--head-width); pointer-events: none }
+.playhead span { position: absolute; inset-block: 0; border-left: 1px solid white }
+
+.playhead span::before {
+  content: "";
+  position: absolute;
+  left: -6.5px;
+  border: 6px solid transparent;
+  border-top: 9px solid white;
+}
+
+#ruler {
+  position: relative;
+  min-height: 2rem;
+  overflow: clip;
+  background: var(--panel);
+  cursor: col-resize;
+  touch-action: none;
+}
 
 #ruler span {
   position: absolute;

@@ -1,21 +1,47 @@
+import ../rules/curve { level_at }
 import ../rules/mix { Lane }
-import ../rules/units { clock_text }
+import ../rules/units { clock_text, offset_text }
 import ../rules/viewport { percent, ticks }
 import ../state/camera
 import ../state/editor
+import ../state/gestures
+import ../state/player
 import ./clips { ClipStrip }
 import ./controls { TrackName }
 import ./plot { Legend, Plot }
+import ./transport { Meter }
 
 pub view Timeline() {
   <section class="timeline" aria-label="Timeline">
     <div class="lane"><div class="lane-head corner"></div><Ruler/></div>
     for lane in editor.lanes { <Track lane={lane}/> }
+    <Playhead/>
   </section>
 }
 
+view Playhead() {
+  if camera.shown.start <= player.time <= camera.shown.end {
+    <div class="playhead"><span style.left="{percent(camera.shown, player.time)}%"></span></div>
+  }
+}
+
 view Ruler() {
-  <div id="ruler">
+  var is_scrubbing = false
+
+  fn scrub(event: PointerEvent) {
+    if @is_scrubbing { player.seek(gestures.pointed_time(event)) }
+  }
+
+  <div
+    id="ruler"
+    on.pointerdown={
+      @is_scrubbing = event.button == 0
+      scrub(event)
+    }
+    on.pointermove={scrub(event)}
+    on.pointerup={@is_scrubbing = false}
+    on.pointercancel={@is_scrubbing = false}
+  >
     for time in ticks(camera.shown) {
       <span style.left="{percent(camera.shown, time)}%">{clock_text(time).replace(".00", "")}</span>
     }
@@ -27,11 +53,20 @@ view Track(lane: Lane) {
     <div class="lane">
       <div class="lane-head">
         <TrackName track={lane.track}/>
+        <Meter label={lane.track.name} level={lane.heard_at(player.time)}/>
       </div>
       <ClipStrip lane={lane}/>
     </div>
     if lane.is_automated() {
-      <div class="lane"><div class="lane-head"><Legend/></div><Plot lane={lane}/></div>
+      <div class="lane">
+        <div class="lane-head plot-head">
+          <span class="volume-now" data-tip="The volume at the playhead">
+            {offset_text(level_at(lane.volume, player.time))}
+          </span>
+          <Legend/>
+        </div>
+        <Plot lane={lane}/>
+      </div>
     }
   </div>
 }

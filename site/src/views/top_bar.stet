@@ -1,10 +1,12 @@
 import icons { Icon }
 import ../state/editor
 import ./controls { IconButton }
+import ./transport { Transport }
 
 pub view TopBar() {
   <header class="top-bar">
     <h1><Icon name={icons.audio_lines}/>"Music Under Speech"</h1>
+    <Transport/>
     <div class="buttons">
       <IconButton
         icon={icons.undo_2}

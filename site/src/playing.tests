@@ -1,0 +1,66 @@
+import test_tabs { css, open_tab, role, wait }
+import ./helpers { point_at_time }
+import ./rules/tones { Tone }
+import ./state/speaker { Speaker }
+
+with test_tabs
+
+data FakeSpeaker {}
+
+FakeSpeaker is Speaker {
+  fn sound(self, _tones: [Tone]) {}
+}
+
+// How strong the first tone of each track is just now.
+fn heard() -> List<Text> {
+  calls = Speaker.sound.calls
+  firsts = calls[calls.size - 1].args.tones.filter(tone => tone.part == 0)
+  firsts.map(tone => "{tone.kind.name} {tone.amplitude.to_fixed(4)}")
+}
+
+test "the meters show each track and the mix at the playhead" {
+  tab = open_tab("/")
+  expect tab.texts(css(".meter")) == ["−16.0 dB", "silent", "silent", "silent", "−16.0 dB"]
+  point_at_time(tab, css("#ruler"), 10.0, y: 10.0)
+  tab.pointer_down()
+  point_at_time(tab, css("#ruler"), 21.0, y: 10.0)
+  tab.pointer_up()
+  point_at_time(tab, css("#ruler"), 30.0, y: 10.0)
+  expect tab.texts(role(:timer)) == ["0:21.00"]
+  expect tab.texts(css(".meter")) == ["−12.4 dB", "−16.0 dB", "−15.0 dB", "silent", "−30.0 dB"]
+  expect tab.texts(css(".volume-now")) == ["−14.0 dB"]
+}
+
+// The chord's notes have 0.4 of the music's level, which goes from −16 dB to −30 dB.
+test "the tones dip under speech, and stop in a hidden tab" with Speaker = FakeSpeaker {} {
+  tab = open_tab("/")
+  tab.press("space")
+  wait(1s)
+  expect heard() == ["music 0.0634"]
+  wait(1950ms)
+  expect heard() == ["voice 0.1585", "music 0.0126"]
+  tab.hide()
+  expect heard().is_empty()
+}
+
+test "playing stops at the end, and then starts from the beginning" {
+  tab = open_tab("/")
+  point_at_time(tab, css("#ruler"), 38.0, y: 10.0)
+  tab.pointer_down()
+  tab.pointer_up()
+  tab.click("Play")
+  wait(2s)
+  expect tab.texts(role(:timer)) == ["0:39.00"]
+  tab.click("Play")
+  wait(500ms)
+  tab.click("Pause")
+  expect tab.has_text(role(:timer), "0:00.")
+}
+
+test "Space ticks a checkbox that has the focus, and plays from a clip" {
+  tab = open_tab("/")
+  tab.press_in("Give way to Effects", "space")
+  expect not tab.is_checked("Give way to Effects") and tab.is_visible("Play")
+  tab.press_in("Foghorn", "space")
+  expect tab.is_visible("Pause")
+}

@@ -79,7 +79,15 @@
 .setting:has(label) { grid-template-columns: 7rem minmax(0, 1fr) 3.8rem }
 .setting label { display: flex; align-items: center; gap: 0.5rem }
 .setting label .track-name { font-weight: 400 }
-.setting input { margin: 0; accent-color: var(--tint, var(--primary-text)) }
+.setting input { margin: 0 }
+
+.fields { display: flex; flex-wrap: wrap; gap: 0.5rem }
+.fields label { flex: 1; gap: 0.15rem; min-width: 0; font-size: 0.75rem; white-space: nowrap }
+.fields .name-field { flex-basis: 100% }
+.fields input { width: 100%; min-width: 0; font-size: 0.875rem }
+
+.tips { display: grid; gap: 0.6rem; margin: 0; padding: 0; color: var(--muted-foreground); list-style: none }
+.tips b { color: var(--foreground); font-weight: 500 }
 
 @media (width < 72rem) { .panels { grid-template-columns: 1fr 1fr } }
 @media (width < 44rem) { .panels { grid-template-columns: 1fr } }

@@ -4,6 +4,7 @@ import ./state/commands
 import ./state/editor
 import ./state/speaker { Speaker, WebAudio }
 import ./views/dip_panels { GivingWay, TimingPanel }
+import ./views/inspector { Inspector }
 import ./views/timeline { Timeline }
 import ./views/top_bar { TopBar }
 
@@ -15,6 +16,7 @@ view Page() {
     <main>
       <Timeline/>
       <div class="panels">
+        <Inspector/>
         if editor.tuned_lane is some(lane) {
           <GivingWay lane={lane}/>
           <TimingPanel lane={lane}/>

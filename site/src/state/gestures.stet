@@ -26,15 +26,11 @@ live drag = dragging.drag<Press>(
 
 pub live is_dragging = @drag.is_lifted
 
-pub fn grab_clip(id: Id, grip: Grip, event: PointerEvent) {
-  editor.select(:clip(id))
-  begin(:clip(id, grip), event)
-}
+pub fn grab_clip(id: Id, grip: Grip, event: PointerEvent) { begin(:clip(id, grip), event) }
 
 pub fn grab_point(id: Id, scale: Scale, event: PointerEvent) {
   // All the plots have the same height.
   plot = page.rect(".plot") else return
-  editor.select(:point(id))
   begin(:point(id, scale, F64(scale.range()) / plot.height), event)
 }
 
@@ -58,7 +54,13 @@ pub fn cancel() {
   editor.discard()
 }
 
+// The press itself selects nothing, since that would remove a field before its entry was saved.
 fn lift(take pressed: Press) {
+  match pressed.held {
+    :clip(id, _) => editor.select(:clip(id))
+    :point(id, _, _) => editor.select(:point(id))
+  }
+
   @press = pressed
   follow()
 }

@@ -31,6 +31,7 @@ view ClipBlock(id: Id, clip: Clip) {
     aria-label={clip.name}
     style.left="{percent(camera.shown, part.start)}%"
     style.width="{percent(camera.shown, part.end) - percent(camera.shown, part.start)}%"
+    on.click={editor.select(:clip(id))}
     on.focus={editor.select(:clip(id))}
     on.pointerdown={gestures.grab_clip(id, grip_for(event), event)}
   >

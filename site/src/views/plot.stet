@@ -38,6 +38,7 @@ view Handle(id: Id, point: HandPoint, scale: Scale) {
     aria-label="{offset_text(point.offset)} at {clock_text(point.time)}"
     style.left="{percent(camera.shown, point.time)}%"
     style.top="{scale.percent(point.offset)}%"
+    on.click={editor.select(:point(id))}
     on.focus={editor.select(:point(id))}
     on.pointerdown={gestures.grab_point(id, scale, event)}
   ></button>

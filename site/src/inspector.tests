@@ -1,0 +1,68 @@
+import test_tabs { open_tab, role }
+import ./helpers { drawn_volume }
+
+with test_tabs
+
+test "a clip's times, loudness and name can be typed" {
+  tab = open_tab("/")
+  tab.click("Foghorn")
+  expect [tab.value("Start (s)"), tab.value("Length (s)"), tab.value("Loudness (dB)")]
+    == ["29", "2", "-12"]
+  tab.type("Start (s)", "0")
+  tab.type("Length (s)", "0.5")
+  tab.type("Loudness (dB)", "-7.5")
+  tab.type("Name", " Gull ")
+  tab.press("enter")
+  expect drawn_volume(tab, 0.0, 1.5) == "0.0:-5 0.5:-5 1.3:0"
+  expect tab.texts(role(:group, "Level of Effects")) == ["−7.5 dB"]
+  expect tab.is_visible(role(:button, "Gull"))
+}
+
+test "an entry that can't be used is turned down, and changes nothing" {
+  tab = open_tab("/")
+  tab.click("Foghorn")
+  tab.type("Loudness (dB)", "12")
+  tab.type("Name", " ")
+  tab.press("enter")
+  expect tab.is_visible("Loudness has to be from -60 to 0 dB.")
+  expect tab.is_visible("A name can't be blank.")
+  tab.type("Start (s)", "soon")
+  tab.type("Length (s)", "0")
+  tab.press("enter")
+  expect tab.value("Loudness (dB)") == "-12" and tab.value("Start (s)") == "29"
+  expect tab.is_disabled("Undo")
+}
+
+test "an entry that's left for another clip goes to the clip that it was typed for" {
+  tab = open_tab("/")
+  tab.click("Foghorn")
+  tab.type("Loudness (dB)", "-3")
+  tab.click("Rain or shine")
+  expect tab.value("Loudness (dB)") == "-18"
+  tab.click("Foghorn")
+  tab.press("down")
+  expect tab.value("Loudness (dB)") == "-3.5"
+}
+
+test "a point that climbs during a bridged pause is kept, but doesn't lift the music there" {
+  tab = open_tab("/")
+  tab.click("0.0 dB at 0:10.50")
+  tab.type("Time (s)", "6.1")
+  tab.click("+4.0 dB at 0:11.80")
+  expect tab.is_visible("The final volume here is +4.0 dB.")
+  tab.type("Time (s)", "6.5")
+  tab.type("Change (dB)", "6")
+  tab.press("enter")
+  expect tab.is_visible("+6.0 dB at 0:06.50")
+  expect tab.is_visible("The final volume here is −14.0 dB.")
+  tab.click("Delete point")
+  expect tab.is_visible("Try it")
+}
+
+test "a tap on another clip doesn't lose an entry" {
+  tab = open_tab("/")
+  tab.tap("Foghorn")
+  tab.type("Name", "Bell")
+  tab.tap("Rain or shine")
+  expect tab.value("Name") == "Rain or shine" and tab.is_visible(role(:button, "Bell"))
+}

@@ -27,3 +27,9 @@ pub fn point_at_level(tab: BrowserTab, seconds: F64, decibels: F64) {
   plot = css(".plot")
   point_at_time(tab, plot, seconds, y: tab.bounding_box(plot).height * (12.0 - decibels) / 36.0)
 }
+
+pub fn seek(tab: BrowserTab, seconds: F64) {
+  point_at_time(tab, css("#ruler"), seconds, y: 10.0)
+  tab.pointer_down()
+  tab.pointer_up()
+}

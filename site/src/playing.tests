@@ -1,5 +1,5 @@
 import test_tabs { css, open_tab, role, wait }
-import ./helpers { point_at_time }
+import ./helpers { point_at_time, seek }
 import ./rules/tones { Tone }
 import ./state/speaker { Speaker }
 
@@ -45,9 +45,7 @@ test "the tones dip under speech, and stop in a hidden tab" with Speaker = FakeS
 
 test "playing stops at the end, and then starts from the beginning" {
   tab = open_tab("/")
-  point_at_time(tab, css("#ruler"), 38.0, y: 10.0)
-  tab.pointer_down()
-  tab.pointer_up()
+  seek(tab, 38.0)
   tab.click("Play")
   wait(2s)
   expect tab.texts(role(:timer)) == ["0:39.00"]

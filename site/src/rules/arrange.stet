@@ -1,6 +1,6 @@
-// What it does to a project to move a clip, or one of its edges.
-import ./project { Clip, Id, Project }
-import ./units { Span, latest_time }
+// Arranging tracks and clips. None of this touches a point that was placed by hand.
+import ./project { Clip, Id, Kind, Project }
+import ./units { Span, Time, latest_time }
 
 pub const shortest_clip = 100
 
@@ -41,4 +41,57 @@ fn slide(edit project: Project, clips: Map<Id, Clip>, distance: Int) {
   for id, clip in clips {
     project.set_span(id, Span { start: clip.span.start + allowed, end: clip.span.end + allowed })
   }
+}
+
+// Music starts out giving way to every voice and effect, whichever of them is added first.
+pub fn add_track(edit project: Project, kind: Kind) -> Id {
+  others = copy project.tracks
+  id = project.add_track(numbered(kind.label, others.values().map(track => track.name)), kind)
+  for other_id, other in others {
+    if kind == :music and other.kind != :music {
+      project.set_depth(id, other_id, other.kind.usual_depth)
+    }
+
+    if kind != :music and other.kind == :music { project.set_depth(other_id, id, kind.usual_depth) }
+  }
+
+  id
+}
+
+pub fn add_clip(edit project: Project, track: Id, start: Time) -> Id? {
+  kind = try project.tracks.get(track)?.kind
+  name = numbered("Clip", project.clips.values().map(clip => clip.name))
+  project.add_clip(Clip {
+    track,
+    name,
+    span: span_from(start, kind.usual_length),
+    loudness: kind.usual_loudness,
+  })
+}
+
+// The copy starts where the clip ends.
+pub fn duplicate_clip(edit project: Project, id: Id) -> Id? {
+  clip = copy (try project.clips.get(id))
+  project.add_clip(Clip { ..clip, span: span_from(clip.span.end, clip.span.length()) })
+}
+
+// Returns the second part, or none if either part would be too short.
+pub fn split_clip(edit project: Project, id: Id, time: Time) -> Id? {
+  clip = copy (try project.clips.get(id))
+  Span { start, end } = clip.span
+  if min(time - start, end - time) < shortest_clip { return none }
+  project.set_span(id, Span { start, end: time })
+  project.add_clip(Clip { ..clip, span: Span { start: time, end } })
+}
+
+// It starts earlier if it would run off the timeline.
+fn span_from(start: Time, length: Time) -> Span {
+  end = min(start + length, latest_time)
+  Span { start: end - length, end }
+}
+
+fn numbered(noun: Str, taken: [Text]) -> Text {
+  var number = 1
+  while taken.has("{noun} {number}") { number += 1 }
+  "{noun} {number}"
 }

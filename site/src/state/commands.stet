@@ -14,7 +14,7 @@ const large_step = 1000
 const level_step = 500
 
 // Space plays, unless the focus is on a control that it would usually press.
-const pressed_by_space = ":is(button, [type=checkbox]):focus:not(.clip, .handle)"
+const pressed_by_space = ":is(button, [type=checkbox]):focus:not(.clip, .handle, .track-button)"
 
 pub table Action | label: Str                         | keys: Str {
   play           | "Play or pause"                    | "space"
@@ -25,6 +25,8 @@ pub table Action | label: Str                         | keys: Str {
   much_later     | "Move it 1 s later"                | "shift+right"
   louder         | "Make it 0.5 dB louder"            | "up"
   quieter        | "Make it 0.5 dB quieter"           | "down"
+  split          | "Split the clip at the playhead"   | "s"
+  duplicate      | "Duplicate the clip"               | "d"
   delete         | "Delete it"                        | "delete"
   undo           | "Undo"                             | "mod+z"
   redo           | "Redo"                             | "mod+shift+z"
@@ -57,6 +59,8 @@ pub fn run(chosen: Action) {
     :much_later => nudge(large_step)
     :louder => raise(level_step)
     :quieter => raise(-level_step)
+    :split => if editor.selection is :clip(id) { edits.split_clip(id, player.time) }
+    :duplicate => if editor.selection is :clip(id) { edits.duplicate_clip(id) }
     :delete => delete_selection()
     :undo => editor.go_back()
     :redo => editor.go_forward()
@@ -67,7 +71,7 @@ fn nudge(distance: Int) {
   match editor.selection {
     :clip(id) => editor.change(it => move_clip(edit it, id, :whole, distance))
     :point(id) => nudge_point(id, distance, 0)
-    :nothing => player.seek((player.time + distance).clamp(0, editor.saved.end()))
+    :track(_) | :nothing => player.seek((player.time + distance).clamp(0, editor.saved.end()))
   }
 }
 
@@ -78,7 +82,7 @@ fn raise(amount: Int) {
       editor.change(it => it.set_loudness(id, (loudness + amount).clamp(silence, 0)))
     }
     :point(id) => nudge_point(id, 0, amount)
-    :nothing => {}
+    :track(_) | :nothing => {}
   }
 }
 
@@ -92,6 +96,7 @@ fn delete_selection() {
   match editor.selection {
     :clip(id) => editor.change(it => it.remove_clip(id))
     :point(id) => editor.change(it => it.remove_point(id))
+    :track(id) => editor.change(it => it.remove_track(id))
     :nothing => {}
   }
 }

@@ -5,7 +5,7 @@ import ../rules/mix
 import ../rules/project { Id, Project }
 import ../rules/templates
 
-pub type Selection = nothing | clip(Id) | point(Id)
+pub type Selection = nothing | clip(Id) | point(Id) | track(Id)
 
 live slot = storage.slot("project", templates.example(), on.outside_change: forget_history())
 pub live saved = @slot.value
@@ -29,9 +29,11 @@ pub fn show_dips_of(track: Id) { @tuned_track = track }
 pub fn select(chosen: Selection) { @selection = chosen }
 
 // Makes a change and saves it, as one step for Undo.
-pub fn change(make_change: fn(edit Project)) {
-  preview(make_change)
-  commit()
+pub fn change<R: Owned>(make_change: fn(edit Project) -> R) -> ignorable R {
+  var changed = copy @saved
+  outcome = make_change(edit changed)
+  save(changed)
+  outcome
 }
 
 // Shows a change without saving it, in place of any that was being shown.
@@ -42,7 +44,11 @@ pub fn preview(make_change: fn(edit Project)) {
 }
 
 pub fn commit() {
-  changed = @draft.take() else return
+  if @draft.take() is some(changed) { save(changed) }
+}
+
+fn save(changed: Project) {
+  discard()
   if changed == @saved { return }
   @history.record(@saved)
   @slot.set(changed)

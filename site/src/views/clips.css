@@ -1,4 +1,5 @@
 .strip { position: relative; height: clamp(3.5rem, 7.2vh, 5rem); overflow: clip }
+.strip p { position: absolute; inset: 0; margin: 0; align-content: center; text-align: center; opacity: 0.6; pointer-events: none }
 
 .clip {
   position: absolute;

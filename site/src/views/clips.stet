@@ -6,6 +6,7 @@ import ../rules/units { decibel_text }
 import ../rules/viewport { percent, visible_part }
 import ../state/camera
 import ../state/editor
+import ../state/edits
 import ../state/gestures
 
 // These match the edges that clips.css gives a resizing cursor.
@@ -13,7 +14,12 @@ const edge_pixels = 8.0
 const edge_share = 0.25
 
 pub view ClipStrip(lane: Lane) {
-  <div class="strip">
+  <div
+    class="strip"
+    on.click={if event.target_is_self { editor.select(:nothing) }}
+    on.dblclick={if event.target_is_self { edits.add_clip(lane.id, gestures.pointed_time(event)) }}
+  >
+    if lane.clips.size == 0 { <p>"Double-click here to add a clip."</p> }
     for id, clip in lane.clips key id { <ClipBlock id={id} clip={clip}/> }
     <svg viewBox="0 0 100 100" preserveAspectRatio="none" aria-hidden="true">
       if lane.is_automated() { <path class="untouched" d={bars(lane, [], camera.shown)}/> }

@@ -3,11 +3,12 @@ import icons
 import ../rules/arrange { move_clip, shortest_clip }
 import ../rules/curve { level_at }
 import ../rules/mix { Lane }
-import ../rules/project { Clip, HandPoint, Id }
+import ../rules/project { Clip, HandPoint, Id, Track }
 import ../rules/units { greatest_boost, latest_time, offset_text, silence }
 import ../state/commands
 import ../state/editor
 import ../state/edits
+import ../state/player
 import ./controls { IconButton }
 import ./fields { NameField, NumberField }
 
@@ -19,6 +20,8 @@ pub view Inspector() {
     } else if editor.selection is :point(id) and editor.current.points.get(id) is some(point) {
       lane = editor.lanes.first_where(each => each.id == point.track) else return
       <PointFields key={id} id={id} point={point} lane={lane}/>
+    } else if editor.selection is :track(id) and editor.current.tracks.get(id) is some(track) {
+      <TrackFields key={id} id={id} track={track}/>
     } else {
       <Tips/>
     }
@@ -29,6 +32,12 @@ view ClipFields(id: Id, clip: Clip) {
   <h2>
     "Clip"
     <span class="buttons">
+      <IconButton
+        icon={icons.scissors}
+        label="Split at the playhead"
+        on.click={commands.run(:split)}
+      />
+      <IconButton icon={icons.copy_icon} label="Duplicate" on.click={commands.run(:duplicate)}/>
       <IconButton icon={icons.trash_2} label="Delete clip" on.click={commands.run(:delete)}/>
     </span>
   </h2>
@@ -91,11 +100,26 @@ view PointFields(id: Id, point: HandPoint, lane: Lane) {
   <p>"It rides on top of the dips, and stays where it is when the speech moves."</p>
 }
 
+view TrackFields(id: Id, track: Track) {
+  <h2>
+    "{track.kind.label} track"
+    <span class="buttons">
+      <IconButton icon={icons.trash_2} label="Delete track" on.click={commands.run(:delete)}/>
+    </span>
+  </h2>
+  <div class="fields">
+    <NameField name={track.name} on.enter={editor.change(it => it.rename_track(id, value))}/>
+  </div>
+  <button on.click={edits.add_clip(id, player.time)}>"Add a clip at the playhead"</button>
+  <button on.click={edits.add_point_on_line(id, player.time)}>"Add a point at the playhead"</button>
+}
+
 view Tips() {
   <h2>"Try it"</h2>
   <ul class="tips">
     <li><b>"Drag a voice clip."</b>" The dips in the music follow it."</li>
     <li><b>"Double-click the curve"</b>" to add a point of your own."</li>
+    <li><b>"Double-click a gap"</b>" to add a clip."</li>
     <li><b>"Select a clip"</b>" to type its times and its loudness."</li>
   </ul>
 }

@@ -20,6 +20,9 @@
   background: var(--panel);
 }
 
+.corner { justify-items: start; padding-inline: 0.3rem }
+.track-button { flex: 1; min-width: 0 }
+.track-button:is(:hover, .selected) { color: var(--tint) }
 .volume-now { color: var(--tint); font-size: 1.35rem; font-variant-numeric: tabular-nums }
 
 .playhead { position: absolute; inset: 0 0 0 var(--head-width); pointer-events: none }

@@ -1,22 +1,38 @@
+import icons { Icon }
+import widgets/menus { Menu, MenuItem }
 import ../rules/curve { level_at }
 import ../rules/mix { Lane }
+import ../rules/project { Kind }
 import ../rules/units { clock_text, offset_text }
 import ../rules/viewport { percent, ticks }
 import ../state/camera
 import ../state/editor
+import ../state/edits
 import ../state/gestures
 import ../state/player
 import ./clips { ClipStrip }
-import ./controls { TrackName }
+import ./controls { IconButton, KindIcon, TrackName }
 import ./plot { Legend, Plot }
 import ./transport { Meter }
 
 pub view Timeline() {
   <section class="timeline" aria-label="Timeline">
-    <div class="lane"><div class="lane-head corner"></div><Ruler/></div>
+    <div class="lane"><div class="lane-head corner"><AddTrack/></div><Ruler/></div>
     for lane in editor.lanes { <Track lane={lane}/> }
+    if editor.lanes.is_empty() {
+      <p class="empty">"There are no tracks. Add a voice and some music to begin."</p>
+    }
     <Playhead/>
   </section>
+}
+
+view AddTrack() {
+  <Menu class="ghost small">
+    view label() { <Icon name={icons.plus}/>"Add track" }
+    for kind in Kind.all {
+      <MenuItem on.click={edits.add_track(kind)}><KindIcon kind={kind}/>{kind.label}</MenuItem>
+    }
+  </Menu>
 }
 
 view Playhead() {
@@ -52,7 +68,7 @@ view Track(lane: Lane) {
   <div class="track kind-{lane.track.kind.name}" role="group" aria-label="{lane.track.name} track">
     <div class="lane">
       <div class="lane-head">
-        <TrackName track={lane.track}/>
+        <TrackButtons lane={lane}/>
         <Meter label={lane.track.name} level={lane.heard_at(player.time)}/>
       </div>
       <ClipStrip lane={lane}/>
@@ -68,5 +84,23 @@ view Track(lane: Lane) {
         <Plot lane={lane}/>
       </div>
     }
+  </div>
+}
+
+view TrackButtons(lane: Lane) {
+  <div class="buttons">
+    <button
+      class="plain track-button"
+      class.selected={editor.selection == :track(lane.id)}
+      on.click={edits.select_track(lane.id)}
+    >
+      <TrackName track={lane.track}/>
+    </button>
+    <IconButton
+      class="small"
+      icon={icons.plus}
+      label="Add a clip to {lane.track.name}"
+      on.click={edits.add_clip(lane.id, player.time)}
+    />
   </div>
 }

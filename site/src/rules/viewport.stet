@@ -7,11 +7,19 @@ const tick_steps = [
 
 const hour = 3600 * second
 const most_ticks = 10
+pub const closest_view = 2 * second
 
 // The whole timeline, which leaves some room after a project that ends at `end`.
 pub fn whole(end: Time) -> Span {
   roomy = (end + end / 40).ceil_div(5 * second) * 5 * second
   Span { start: 0, end: roomy.clamp(30 * second, latest_time) }
+}
+
+// The nearest view to the one that's asked for that lies within the timeline.
+pub fn within(timeline: Span, start: Int, length: Int) -> Span {
+  allowed = min(max(length, closest_view), timeline.length())
+  first = start.clamp(timeline.start, timeline.end - allowed)
+  Span { start: first, end: first + allowed }
 }
 
 // How far across the screen a time is, from 0 to 100.
@@ -35,3 +43,4 @@ expect whole(0).end == 30_000 and whole(39_000).end == 40_000 and whole(40_000).
 expect whole(latest_time).end == latest_time
 expect ticks(Span { start: 3000, end: 14_000 }) == [4000, 6000, 8000, 10_000, 12_000]
 expect percent(Span { start: 2000, end: 6000 }, 3000) == 25.0
+expect within(whole(0), 29_000, 10) == Span { start: 28_000, end: 30_000 }

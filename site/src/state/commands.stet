@@ -4,6 +4,7 @@ import widgets/shortcuts { Command, Keys, Listener }
 import ../rules/arrange { move_clip }
 import ../rules/project { Id }
 import ../rules/units { greatest_boost, latest_time, silence }
+import ./camera
 import ./editor
 import ./edits
 import ./gestures
@@ -28,6 +29,8 @@ pub table Action | label: Str                         | keys: Str {
   split          | "Split the clip at the playhead"   | "s"
   duplicate      | "Duplicate the clip"               | "d"
   delete         | "Delete it"                        | "delete"
+  zoom_in        | "Zoom in"                          | "="
+  zoom_out       | "Zoom out"                         | "-"
   undo           | "Undo"                             | "mod+z"
   redo           | "Redo"                             | "mod+shift+z"
 }
@@ -62,6 +65,8 @@ pub fn run(chosen: Action) {
     :split => if editor.selection is :clip(id) { edits.split_clip(id, player.time) }
     :duplicate => if editor.selection is :clip(id) { edits.duplicate_clip(id) }
     :delete => delete_selection()
+    :zoom_in => camera.zoom_in()
+    :zoom_out => camera.zoom_out()
     :undo => editor.go_back()
     :redo => editor.go_forward()
   }

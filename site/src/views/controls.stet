@@ -18,10 +18,15 @@ pub view Slider(amount: Int, text: Str, on.slide: Int, ...input) {
     on.input={on.slide(value)}
     on.change={editor.commit()}
     on.pointercancel={editor.discard()}
-    on.keydown={if event.key.starts_with("Arrow") { event.stop_propagation() }}
+    on.keydown={keep_slider_keys(event)}
     ...
   />
   <span class="reading">{text}</span>
+}
+
+// Stops the page's shortcuts from taking the keys that move a slider.
+pub fn keep_slider_keys(event: KeyEvent) {
+  if event.key.starts_with("Arrow") or event.key == "Home" { event.stop_propagation() }
 }
 
 pub view TrackName(track: Track) {

@@ -20,7 +20,8 @@
   background: var(--panel);
 }
 
-.corner { justify-items: start; padding-inline: 0.3rem }
+.corner { grid-template-columns: 1fr auto auto; justify-items: start; padding-inline: 0.3rem }
+.scroll-bar { display: grid; padding: 0.2rem 0.75rem; border-top: 1px solid var(--rule) }
 .track-button { flex: 1; min-width: 0 }
 .track-button:is(:hover, .selected) { color: var(--tint) }
 .volume-now { color: var(--tint); font-size: 1.35rem; font-variant-numeric: tabular-nums }

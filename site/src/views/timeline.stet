@@ -14,14 +14,16 @@ import ./clips { ClipStrip }
 import ./controls { IconButton, KindIcon, TrackName }
 import ./plot { Legend, Plot }
 import ./transport { Meter }
+import ./zoom { ScrollBar, ZoomButtons, scroll_by_wheel }
 
 pub view Timeline() {
-  <section class="timeline" aria-label="Timeline">
-    <div class="lane"><div class="lane-head corner"><AddTrack/></div><Ruler/></div>
+  <section class="timeline" aria-label="Timeline" on.wheel={scroll_by_wheel(event)}>
+    <div class="lane"><div class="lane-head corner"><AddTrack/><ZoomButtons/></div><Ruler/></div>
     for lane in editor.lanes { <Track lane={lane}/> }
     if editor.lanes.is_empty() {
       <p class="empty">"There are no tracks. Add a voice and some music to begin."</p>
     }
+    if camera.shown != camera.whole { <div class="scroll-bar"><ScrollBar/></div> }
     <Playhead/>
   </section>
 }

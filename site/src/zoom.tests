@@ -1,0 +1,53 @@
+import test_tabs { css, open_tab, role, wait }
+import ./helpers { point_at_time, seek, strip }
+
+with test_tabs
+
+test "zooming closes in on the playhead, and a drag then covers less time" {
+  tab = open_tab("/")
+  seek(tab, 30.0)
+  tab.click("Zoom in")
+  tab.press("=")
+  expect tab.texts(css("#ruler span")).first() == "0:25"
+  expect tab.texts(css(".clip b"))
+    == ["Home by noon", "Rain or shine", "Foghorn", "Morning theme", "Homeward"]
+
+  // The helper's 40 seconds are now 10.
+  point_at_time(tab, strip("Effects"), 20.0)
+  tab.pointer_down()
+  point_at_time(tab, strip("Effects"), 22.0)
+  tab.pointer_up()
+  expect tab.value("Start (s)") == "29.5"
+  tab.click("Zoom out")
+  tab.click("Zoom out")
+  expect tab.is_disabled("Zoom out")
+}
+
+test "a close view scrolls, and follows the playhead" {
+  tab = open_tab("/")
+  for _ in 0..2 { tab.click("Zoom in") }
+  tab.type("Scroll the timeline", "20000")
+  tab.scroll_by(css("#ruler"), 300.0, 0.0)
+  expect tab.texts(css("#ruler span")).first() == "0:23"
+  tab.click("Play")
+  wait(200ms)
+  expect tab.texts(css("#ruler span")).first() == "0:00"
+}
+
+test "the timeline grows to hold a clip that's put past its end" {
+  tab = open_tab("/")
+  tab.click("Foghorn")
+  tab.type("Start (s)", "200")
+  tab.press("enter")
+  expect tab.texts(css("#ruler span")).last() == "3:00" and tab.is_visible(role(:button, "Foghorn"))
+}
+
+test "a drag goes on while its clip is out of sight" {
+  tab = open_tab("/")
+  point_at_time(tab, strip("Effects"), 29.4)
+  tab.pointer_down()
+  point_at_time(tab, strip("Effects"), 40.5)
+  expect tab.count(role(:button, "Foghorn")) == 0
+  tab.pointer_up()
+  expect tab.value("Start (s)") == "40.1" and tab.count(role(:button, "Foghorn")) == 1
+}

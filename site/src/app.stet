@@ -5,6 +5,7 @@ import ./state/editor
 import ./state/speaker { Speaker, WebAudio }
 import ./views/dip_panels { GivingWay, TimingPanel }
 import ./views/inspector { Inspector }
+import ./views/speech_check { SpeechCheck }
 import ./views/timeline { Timeline }
 import ./views/top_bar { TopBar }
 
@@ -21,6 +22,7 @@ view Page() {
           <GivingWay lane={lane}/>
           <TimingPanel lane={lane}/>
         }
+        <SpeechCheck/>
       </div>
     </main>
     <Tooltips/>

@@ -28,6 +28,11 @@ pub data Span { start: Time, end: Time } where start < end
 // Spans that only touch don't overlap.
 pub fn Span.overlaps(self, start: Int, end: Int) -> Bool { @start < end and start < @end }
 
+pub fn Span.shared_with(self, other: Span) -> Span? {
+  if not @overlaps(other.start, other.end) { return none }
+  Span { start: max(@start, other.start), end: min(@end, other.end) }
+}
+
 pub fn Span.has(self, time: Int) -> Bool { @start <= time < @end }
 
 pub fn Span.length(self) -> Int { @end - @start }

@@ -27,11 +27,6 @@ pub fn percent(shown: Span, time: Int) -> F64 {
   100.0 * F64(time - shown.start) / F64(shown.length())
 }
 
-pub fn visible_part(shown: Span, span: Span) -> Span? {
-  if not span.overlaps(shown.start, shown.end) { return none }
-  Span { start: max(span.start, shown.start), end: min(span.end, shown.end) }
-}
-
 // The round times to mark on the ruler.
 pub fn ticks(shown: Span) -> List<Int> {
   step = tick_steps.first_where(each => shown.length() <= each * most_ticks) else hour

@@ -1,6 +1,7 @@
 // The project that's open, its history, and what's selected in it.
 import storage
 import extra/undo { History }
+import ../rules/clarity
 import ../rules/mix
 import ../rules/project { Id, Project }
 import ../rules/templates
@@ -17,6 +18,8 @@ pub live is_previewing = @draft is not none
 pub live current = @draft else @saved
 pub live saved_lanes = mix.lanes(@saved)
 pub live lanes = if @draft is some(changed) { mix.lanes(changed) } else { @saved_lanes }
+pub live maskings = clarity.maskings(@lanes)
+
 pub var history = History<Project>.new(max_steps: 200)
 pub var selection = Selection.nothing
 

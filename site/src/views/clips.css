@@ -17,6 +17,7 @@
 }
 
 .clip:hover { border-color: var(--tint) }
+.clip.masked { border: 1px dashed var(--trouble); background: #5a2027d0 }
 .clip.selected { border-color: white; outline: 1px solid white; outline-offset: 0 }
 
 .clip::before, .clip::after {

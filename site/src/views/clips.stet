@@ -3,7 +3,7 @@ import ../rules/mix { Lane }
 import ../rules/project { Clip, Id }
 import ../rules/shapes { bars }
 import ../rules/units { decibel_text }
-import ../rules/viewport { percent, visible_part }
+import ../rules/viewport { percent }
 import ../state/camera
 import ../state/editor
 import ../state/edits
@@ -29,11 +29,12 @@ pub view ClipStrip(lane: Lane) {
 }
 
 view ClipBlock(id: Id, clip: Clip) {
-  part = visible_part(camera.shown, clip.span) else return
+  part = camera.shown.shared_with(clip.span) else return
 
   <button
     class="plain clip"
     class.selected={editor.selection == :clip(id)}
+    class.masked={editor.maskings.any(masking => masking.id == id)}
     aria-label={clip.name}
     style.left="{percent(camera.shown, part.start)}%"
     style.width="{percent(camera.shown, part.end) - percent(camera.shown, part.start)}%"

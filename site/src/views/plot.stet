@@ -3,7 +3,7 @@ import ../rules/mix { Lane }
 import ../rules/project { HandPoint, Id }
 import ../rules/shapes { Scale, outline }
 import ../rules/units { Span, clock_text, decibel_text, offset_text }
-import ../rules/viewport { percent, visible_part }
+import ../rules/viewport { percent }
 import ../state/camera
 import ../state/editor
 import ../state/gestures
@@ -65,7 +65,7 @@ view Curves(lane: Lane, scale: Scale) {
 }
 
 view HeldPause(pause: Span) {
-  part = visible_part(camera.shown, pause) else return
+  part = camera.shown.shared_with(pause) else return
 
   <span
     class="held"

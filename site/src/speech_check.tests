@@ -1,0 +1,31 @@
+import test_tabs { BrowserTab, css, open_tab }
+import ./helpers { point_at_level }
+
+with test_tabs
+
+fn warnings(tab: BrowserTab) -> List<Text> { tab.texts(css("[aria-label='Speech check'] li")) }
+
+test "a quiet line is pointed out, and one click makes room for it" {
+  tab = open_tab("/")
+  expect warnings(tab) == ["“Rain or shine” is 7.0 dB above Music. Deepen the dip to −12.0 dB"]
+  expect tab.texts(css(".clip.masked b")) == ["Rain or shine"]
+  tab.click("Deepen the dip to −12.0 dB")
+  expect tab.value("Dip under Skipper") == "12000"
+  expect tab.is_visible("No music is in the way of speech.")
+}
+
+test "a swell that's drawn in the middle of a line counts against it" {
+  tab = open_tab("/")
+  point_at_level(tab, 35.0, 6.0)
+  tab.double_click(css(".plot"))
+  expect warnings(tab).has("“Home by noon” is 7.0 dB above Music. Deepen the dip to −17.0 dB")
+}
+
+test "no dip is offered for speech that's too quiet for one" {
+  tab = open_tab("/")
+  tab.click("“Rain or shine”")
+  tab.type("Loudness (dB)", "-50")
+  tab.press("enter")
+  expect warnings(tab)
+    == ["“Rain or shine” is 25.0 dB below Music. No dip is deep enough, so make the speech louder."]
+}

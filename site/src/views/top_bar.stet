@@ -1,9 +1,12 @@
 import icons { Icon }
 import ../state/editor
 import ./controls { IconButton }
+import ./export_dialog { ExportDialog }
 import ./transport { Transport }
 
 pub view TopBar() {
+  var is_exporting = false
+
   <header class="top-bar">
     <h1><Icon name={icons.audio_lines}/>"Music Under Speech"</h1>
     <Transport/>
@@ -20,6 +23,8 @@ pub view TopBar() {
         disabled={not editor.history.can_redo()}
         on.click={editor.go_forward()}
       />
+      <button on.click={@is_exporting = true}><Icon name={icons.download}/>"Export"</button>
     </div>
   </header>
+  if @is_exporting { <ExportDialog on.close={@is_exporting = false}/> }
 }

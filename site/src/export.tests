@@ -1,0 +1,54 @@
+import json
+import test_tabs { BrowserTab, css, open_tab, role }
+
+with test_tabs
+
+fn exported(tab: BrowserTab) -> Text {
+  tab.click("Export")
+  tab.click("Download CSV")
+  tab.downloads().last()?.text() else ""
+}
+
+// The CSV writer quotes a whole row if one of its cells starts with a sign.
+test "the table, the CSV and the JSON all have the combined points" {
+  tab = open_tab("/")
+  text = exported(tab)
+  lines = text.lines()
+  expect tab.is_visible("Export 28 volume points") and lines.size == 29
+  expect lines[0] == "track_number,track,seconds,frame,decibels,gain,placed"
+  expect lines[3] == `"4","Music","2.000","60","-14.000","0.19953","automatically"`
+  expect lines[7] == "4,Music,11.800,354,4.000,1.58489,by_hand"
+  expect tab.texts(css("tbody tr")).has("Music 11.800 354 4.000 1.58489 ◆ By hand")
+  tab.click("Copy CSV")
+  expect tab.copied() == text
+
+  tab.type("Frame rate", "25 frames a second")
+  tab.click("Download JSON")
+  document = json.parse(tab.downloads()[1].body)
+  third = document.root().item(2)
+  expect third.at("frame").int() == 50 and third.at("decibels").float() == -14.0
+}
+
+test "a point that speech has moved over is exported at its own time, on top of the dip" {
+  tab = open_tab("/")
+  tab.click("Foghorn")
+  tab.type("Start (s)", "10.8")
+  expect exported(tab).lines().has(`"4","Music","11.800","354","-1.000","0.89125","by_hand"`)
+}
+
+test "a track's name can't break a row, or run as a formula" {
+  tab = open_tab("/")
+  tab.click(role(:button, "Music"))
+  tab.type("Name", "=Rock, paper")
+  expect exported(tab).lines()[1]
+    == `"4","'=Rock, paper","0.000","0","0.000","1.00000","automatically"`
+}
+
+test "the shortcuts don't reach the timeline behind the dialog" {
+  tab = open_tab("/")
+  tab.click("Foghorn")
+  tab.click("Export")
+  tab.press("delete")
+  tab.press("escape")
+  expect tab.count(role(:dialog)) == 0 and tab.is_disabled("Undo")
+}

@@ -21,6 +21,8 @@
 
 .app { min-height: 100dvh; padding: 0 1rem 1rem; background: var(--desk); outline: none }
 .app > main { display: grid; grid-template-columns: minmax(0, 1fr); gap: 0.75rem }
+.file-target { display: block; padding: 0; border: 0; background: none; color: inherit; text-align: start }
+.file-target.dropping { outline: 2px dashed var(--primary-text) }
 
 .top-bar {
   display: flex;

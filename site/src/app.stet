@@ -1,7 +1,10 @@
+import uploads { DropZone }
+import widgets/dialog { ConfirmDialog }
 import widgets/toasts { ToastList }
 import widgets/tooltips { Tooltips }
 import ./state/commands
 import ./state/editor
+import ./state/files
 import ./state/speaker { Speaker, WebAudio }
 import ./views/dip_panels { GivingWay, TimingPanel }
 import ./views/inspector { Inspector }
@@ -15,7 +18,14 @@ view Page() {
   <div class="app dark" on.keydown={commands.press(event)}>
     <TopBar/>
     <main>
-      <Timeline/>
+      if editor.is_unreadable {
+        <p class="alert warning">
+          "The project that this browser kept couldn't be read, so here is the example."
+        </p>
+      }
+      <DropZone class="file-target" on.files={for file in value { files.open(file) }}>
+        <Timeline/>
+      </DropZone>
       <div class="panels">
         <Inspector/>
         if editor.tuned_lane is some(lane) {
@@ -25,6 +35,7 @@ view Page() {
         <SpeechCheck/>
       </div>
     </main>
+    <ConfirmDialog/>
     <Tooltips/>
     <ToastList/>
   </div>

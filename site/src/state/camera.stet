@@ -19,6 +19,8 @@ pub live shown = if @close_up is some(part) {
 // The pointer moves things in steps of this many milliseconds.
 pub live time_step = if @shown.length() > 15_000 { 50 } else { 10 }
 
+pub fn show_all() { @close_up = none }
+
 pub fn zoom_in() { zoom_to(@shown.length() / 2) }
 
 pub fn zoom_out() { zoom_to(@shown.length() * 2) }

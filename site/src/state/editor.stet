@@ -10,6 +10,7 @@ pub type Selection = nothing | clip(Id) | point(Id) | track(Id)
 
 live slot = storage.slot("project", templates.example(), on.outside_change: forget_history())
 pub live saved = @slot.value
+pub live is_unreadable = @slot.is_unreadable
 
 // How the project would be if the drag that's under way ended now.
 var draft: Project? = none
@@ -56,6 +57,12 @@ fn save(changed: Project) {
   if changed == @saved { return }
   @history.record(@saved)
   @slot.set(changed)
+}
+
+pub fn open(replacement: Project) {
+  save(replacement)
+  @selection = :nothing
+  @tuned_track = none
 }
 
 pub fn discard() { @draft = none }

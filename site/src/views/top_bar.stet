@@ -1,5 +1,9 @@
 import icons { Icon }
+import uploads { FileButton }
+import widgets/menus { Menu, MenuItem }
+import ../rules/templates
 import ../state/editor
+import ../state/files
 import ./controls { IconButton }
 import ./export_dialog { ExportDialog }
 import ./transport { Transport }
@@ -23,8 +27,26 @@ pub view TopBar() {
         disabled={not editor.history.can_redo()}
         on.click={editor.go_forward()}
       />
+      <FileButton
+        class="ghost"
+        accept=".json"
+        multiple={false}
+        on.files={for file in value { files.open(file) }}
+      >
+        "Open"
+      </FileButton>
+      <ProjectMenu/>
       <button on.click={@is_exporting = true}><Icon name={icons.download}/>"Export"</button>
     </div>
   </header>
   if @is_exporting { <ExportDialog on.close={@is_exporting = false}/> }
+}
+
+view ProjectMenu() {
+  <Menu class="ghost">
+    view label() { "Project"<Icon name={icons.chevron_down}/> }
+    <MenuItem on.click={files.download()}>"Save to a file"</MenuItem>
+    <MenuItem on.click={files.start_from(templates.blank())}>"Start a blank project"</MenuItem>
+    <MenuItem on.click={files.start_from(templates.example())}>"Load the example"</MenuItem>
+  </Menu>
 }

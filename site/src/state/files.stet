@@ -1,0 +1,44 @@
+// Starting, opening and saving whole projects.
+import browser
+import json
+import widgets/dialog
+import widgets/toasts
+import ../rules/project { Project }
+import ../rules/templates
+import ./camera
+import ./editor
+import ./player
+
+pub fn download() {
+  Files.download(File([json.pretty(json.encode(editor.saved))], "music-under-speech.json"))
+}
+
+pub action open(file: File) {
+  queue if running
+
+  text = await Files.read_text(file)
+  match json.try_decode<Project>(text else "") {
+    some(opened) => start_from(opened)
+    none => toasts.show("That file isn't a project that was saved here.", kind: :error)
+  }
+}
+
+pub action start_from(replacement: Project) {
+  skip if running
+
+  has_work = editor.saved != templates.example() and editor.saved != templates.blank()
+  detail = "Undo can bring it back, but only until you leave the page."
+  if has_work
+      and not await dialog.confirm(
+        "Replace this project?",
+        detail: detail,
+        accept: "Replace",
+        is_destructive: true,
+      ) {
+    return
+  }
+
+  editor.open(replacement)
+  player.seek(0)
+  camera.show_all()
+}

@@ -91,5 +91,9 @@
 .tips { display: grid; gap: 0.6rem; margin: 0; padding: 0; color: var(--muted-foreground); list-style: none }
 .tips b { color: var(--foreground); font-weight: 500 }
 
+dialog.roomy { width: min(52rem, 100vw - 1.5rem); max-width: none }
+dialog.roomy header { display: flex; align-items: center; justify-content: space-between }
+dialog.roomy h2 { margin: 0 }
+
 @media (width < 72rem) { .panels { grid-template-columns: 1fr 1fr } }
 @media (width < 44rem) { .panels { grid-template-columns: 1fr } }

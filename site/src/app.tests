@@ -32,3 +32,20 @@ test "a bridged pause is marked between the clips on either side of it" {
   expect (pauses[0].x - (before.x + before.width)).abs() < 1.0
   expect (pauses[0].x + pauses[0].width - after.x).abs() < 1.0
 }
+
+test "the help lists the keys" {
+  tab = open_tab("/")
+  tab.click("Help")
+  expect tab.has_text(css("dialog"), "Split the clip at the playhead")
+}
+
+test "the page fits a phone" {
+  tab = open_tab("/")
+  tab.resize(360, 740)
+  expect not tab.overflows_horizontally(css("html"))
+}
+
+test "nothing that someone does at random breaks it" {
+  set_time_limit(2m)
+  open_tab("/").run_random_steps(80)
+}

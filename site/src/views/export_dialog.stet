@@ -19,7 +19,7 @@ pub view ExportDialog(on.close) {
     toasts.show(if is_copied { "Copied." } else { "This browser wouldn't copy it." })
   }
 
-  <Dialog class="export" aria-label="Export" on.close={on.close()}>
+  <Dialog class="roomy" aria-label="Export" on.close={on.close()}>
     <header>
       <h2>"Export {@rows.size.with_noun("volume point", "volume points")}"</h2>
       <IconButton icon={icons.x} label="Close" on.click={on.close()}/>

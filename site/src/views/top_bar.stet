@@ -6,10 +6,12 @@ import ../state/editor
 import ../state/files
 import ./controls { IconButton }
 import ./export_dialog { ExportDialog }
+import ./help { HelpDialog }
 import ./transport { Transport }
 
 pub view TopBar() {
   var is_exporting = false
+  var shows_help = false
 
   <header class="top-bar">
     <h1><Icon name={icons.audio_lines}/>"Music Under Speech"</h1>
@@ -27,6 +29,7 @@ pub view TopBar() {
         disabled={not editor.history.can_redo()}
         on.click={editor.go_forward()}
       />
+      <IconButton icon={icons.circle_question_mark} label="Help" on.click={@shows_help = true}/>
       <FileButton
         class="ghost"
         accept=".json"
@@ -39,6 +42,7 @@ pub view TopBar() {
       <button on.click={@is_exporting = true}><Icon name={icons.download}/>"Export"</button>
     </div>
   </header>
+  if @shows_help { <HelpDialog on.close={@shows_help = false}/> }
   if @is_exporting { <ExportDialog on.close={@is_exporting = false}/> }
 }
 

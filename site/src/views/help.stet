@@ -1,0 +1,36 @@
+import icons
+import widgets/dialog { Dialog }
+import widgets/shortcuts
+import ../state/commands
+import ./controls { IconButton }
+
+pub view HelpDialog(on.close) {
+  <Dialog class="roomy" aria-label="Help" on.close={on.close()}>
+    <header>
+      <h2>"How it works"</h2>
+      <IconButton icon={icons.x} label="Close" on.click={on.close()}/>
+    </header>
+    <div class="columns">
+      <ul class="tips">
+        <li>
+          <b>"Lay out your video's sound."</b>
+          " There's nothing to upload. A clip is just its times and its loudness, and simple tones stand in for it."
+        </li>
+        <li>
+          <b>"Say what gives way to what."</b>
+          " A track fades down just before the other's clips, and never rises in a pause that's shorter than its hold."
+        </li>
+        <li>
+          <b>"Add your own touches."</b>
+          " Double-click a curve for a point. The dashed line through your points is added to the dips, and stays put when the speech moves."
+        </li>
+        <li>
+          <b>"When the narration shifts,"</b>
+          " drag a clip with Shift, and all the later speech comes along. Escape cancels a drag."
+        </li>
+        <li><b>"Export"</b>" the combined points, to use as keyframes in your editor."</li>
+      </ul>
+      <shortcuts.Sheet commands={commands.listed}/>
+    </div>
+  </Dialog>
+}

@@ -47,3 +47,11 @@ test "the keys move a point, though not onto another" {
   expect tab.name_of(css(".handle.selected")) == "+4.5 dB at 0:13.10"
   expect tab.is_visible("There's a point at 0:13.20 already.")
 }
+
+test "a double click on the curve in a dip leaves the volume as it is" {
+  tab = open_tab("/")
+  point_at_level(tab, 35.0, -14.0)
+  tab.double_click(css(".plot"))
+  expect tab.name_of(css(".handle.selected")) == "0.0 dB at 0:35.00"
+  expect drawn_volume(tab, 34.0, 35.5) == "35.0:-14"
+}

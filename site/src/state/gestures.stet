@@ -2,12 +2,17 @@
 import page
 import extra/sortable/dragging
 import ../rules/arrange { Grip, move_clip }
+import ../rules/curve { level_at }
+import ../rules/mix { Lane }
 import ../rules/project { HandPoint, Id }
 import ../rules/shapes { Scale }
 import ../rules/units { Time, greatest_boost, latest_time, snap }
 import ./camera
 import ./editor
 import ./edits
+
+// A click within this many pixels of a curve is on it.
+const curve_reach = 6.0
 
 // A point comes with how far its level changes for each pixel that it's raised.
 type Held = clip(Id, Grip) | point(id: Id, scale: Scale, level_per_pixel: F64)
@@ -34,10 +39,14 @@ pub fn grab_point(id: Id, scale: Scale, event: PointerEvent) {
   begin(:point(id, scale, F64(scale.range()) / plot.height), event)
 }
 
-// Places a point where a plot was clicked.
-pub fn place_point(track: Id, scale: Scale, event: PointerEvent) {
+// Places a point where a plot was clicked. A click on the final curve asks for the volume that's
+// there already, and taking its height as an offset would count the dip twice.
+pub fn place_point(lane: Lane, scale: Scale, event: PointerEvent) {
+  time = pointed_time(event)
+  curve_y = scale.percent(level_at(lane.volume, time)) / 100.0 * event.height
+  if (event.y - curve_y).abs() <= curve_reach { return edits.add_point_on_line(lane.id, time) }
   offset = scale.nearest_offset(F64(greatest_boost) - F64(scale.range()) * event.y / event.height)
-  edits.add_point(HandPoint { track, time: pointed_time(event), offset })
+  edits.add_point(HandPoint { track: lane.id, time, offset })
 }
 
 pub fn pointed_time(event: PointerEvent) -> Time {

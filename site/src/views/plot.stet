@@ -14,7 +14,7 @@ pub view Plot(lane: Lane) {
 
   <div
     class="plot"
-    on.dblclick={if event.target_is_self { gestures.place_point(lane.id, @scale, event) }}
+    on.dblclick={if event.target_is_self { gestures.place_point(lane, @scale, event) }}
   >
     for level in @scale.grid() {
       <span class="grid-line" style.top="{@scale.percent(level)}%">

@@ -92,6 +92,7 @@
 .tips b { color: var(--foreground); font-weight: 500 }
 
 dialog.roomy { width: min(52rem, 100vw - 1.5rem); max-width: none }
+dialog.roomy .tips { align-content: start; gap: 1.1rem; padding-inline-end: 1rem }
 dialog.roomy header { display: flex; align-items: center; justify-content: space-between }
 dialog.roomy h2 { margin: 0 }
 

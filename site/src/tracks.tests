@@ -57,3 +57,11 @@ test "every track can be deleted, and Undo brings back the points too" {
   tab.click("Undo")
   expect tab.count(css(".handle")) == 5
 }
+
+test "a short clip can still be reached under a longer one" {
+  tab = open_tab("/")
+  seek(tab, 28.5)
+  tab.click("Add a clip to Effects")
+  tab.click("Foghorn")
+  expect tab.value("Start (s)") == "29"
+}

@@ -51,3 +51,12 @@ test "a drag goes on while its clip is out of sight" {
   tab.pointer_up()
   expect tab.value("Start (s)") == "40.1" and tab.count(role(:button, "Foghorn")) == 1
 }
+
+test "a close view follows a clip that's moved out of it" {
+  tab = open_tab("/")
+  for _ in 0..2 { tab.click("Zoom in") }
+  tab.click("before dawn")
+  tab.type("Start (s)", "27")
+  tab.press("enter")
+  expect tab.texts(css("#ruler span")).first() == "0:26"
+}

@@ -2,6 +2,7 @@
 import ../rules/units { Span, Time }
 import ../rules/viewport
 import ./editor
+import ./gestures
 import ./player
 
 // This is none while the whole timeline is shown, so that the view grows with the project.
@@ -44,5 +45,27 @@ task follow_playhead {
   restart on player.time
 
   // Scrubbing stops at the edge of the view, and a scroll would throw off a drag.
-  if player.time != @shown.end and not editor.is_previewing { bring_into_view(player.time) }
+  if player.time != @shown.end and not gestures.is_pressed { bring_into_view(player.time) }
+}
+
+live selected_span = if editor.selection is :clip(id) {
+  editor.saved.clips.get(id)?.span
+} else {
+  none
+}
+
+live selected_time = if editor.selection is :point(id) {
+  editor.saved.points.get(id)?.time
+} else {
+  none
+}
+
+task follow_selection {
+  restart on @selected_span, @selected_time
+
+  if @selected_span is some(span) and @shown.shared_with(span) is none {
+    bring_into_view(span.start)
+  }
+
+  if @selected_time is some(time) and time != @shown.end { bring_into_view(time) }
 }

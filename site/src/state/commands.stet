@@ -49,7 +49,11 @@ pub fn press(event: KeyEvent) {
   }
 
   if event.key == " " and page.exists(pressed_by_space) { return }
-  if @listener.press(event, bound) is some(chosen) { run(chosen) }
+
+  // Unless there's something for them to change, Up and Down are left to scroll the page.
+  has_level = editor.selection is :clip(_) | :point(_)
+  usable = bound.filter(command => has_level or command.id is not :louder | :quieter)
+  if @listener.press(event, usable) is some(chosen) { run(chosen) }
 }
 
 pub fn run(chosen: Action) {

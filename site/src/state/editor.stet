@@ -15,7 +15,6 @@ pub live is_unreadable = @slot.is_unreadable
 // How the project would be if the drag that's under way ended now.
 var draft: Project? = none
 
-pub live is_previewing = @draft is not none
 pub live current = @draft else @saved
 pub live saved_lanes = mix.lanes(@saved)
 pub live lanes = if @draft is some(changed) { mix.lanes(changed) } else { @saved_lanes }

@@ -29,6 +29,7 @@ live drag = dragging.drag<Press>(
   on.cancel: editor.discard(),
 )
 
+pub live is_pressed = @drag.is_pressed
 pub live is_dragging = @drag.is_lifted
 
 pub fn grab_clip(id: Id, grip: Grip, event: PointerEvent) { begin(:clip(id, grip), event) }

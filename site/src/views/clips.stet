@@ -14,13 +14,19 @@ const edge_pixels = 8.0
 const edge_share = 0.25
 
 pub view ClipStrip(lane: Lane) {
+  // In this order, a clip that lies within another is drawn on top of it.
+  live stacked = lane.clips
+    .map((id, clip) => (id, clip))
+    .sorted_by(((_, clip)) => (clip.span.start, -clip.span.end))
+
   <div
     class="strip"
+    role="presentation"
     on.click={if event.target_is_self { editor.select(:nothing) }}
     on.dblclick={if event.target_is_self { edits.add_clip(lane.id, gestures.pointed_time(event)) }}
   >
     if lane.clips.size == 0 { <p>"Double-click here to add a clip."</p> }
-    for id, clip in lane.clips key id { <ClipBlock id={id} clip={clip}/> }
+    for (id, clip) in @stacked key id { <ClipBlock id={id} clip={clip}/> }
     <svg viewBox="0 0 100 100" preserveAspectRatio="none" aria-hidden="true">
       if lane.is_automated() { <path class="untouched" d={bars(lane, [], camera.shown)}/> }
       <path class="heard" d={bars(lane, lane.volume, camera.shown)}/>

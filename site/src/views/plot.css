@@ -1,4 +1,4 @@
-.plot { position: relative; height: clamp(9rem, 20vh, 17rem); cursor: crosshair }
+.plot { position: relative; height: clamp(9rem, 24vh, 17rem); cursor: crosshair }
 .plot > svg { position: absolute; inset: 0; width: 100%; height: 100%; pointer-events: none }
 
 polyline { fill: none; stroke-linejoin: round; vector-effect: non-scaling-stroke }

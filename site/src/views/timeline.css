@@ -14,6 +14,7 @@
   display: grid;
   grid-template-columns: minmax(0, 1fr);
   align-content: center;
+  align-items: center;
   gap: 0.15rem;
   padding: 0.25rem 0.75rem;
   border-right: 1px solid var(--rule);
@@ -21,7 +22,7 @@
 }
 
 .corner { grid-template-columns: 1fr auto auto; justify-items: start; padding-inline: 0.3rem }
-.scroll-bar { display: grid; padding: 0.2rem 0.75rem; border-top: 1px solid var(--rule) }
+.scroll-bar { display: grid; padding: 0.3rem 0 0.3rem var(--head-width); border-top: 1px solid var(--rule) }
 .track-button { flex: 1; min-width: 0 }
 .track-button:is(:hover, .selected) { color: var(--tint) }
 .volume-now { color: var(--tint); font-size: 1.35rem; font-variant-numeric: tabular-nums }

@@ -29,6 +29,7 @@ pub view ScrollBar() {
     type="range"
     aria-label="Scroll the timeline"
     aria-valuetext={clock_text(camera.shown.start)}
+    style.--thumb-width="{viewport.percent(camera.whole, camera.shown.length())}%"
     min="0"
     max={camera.whole.end - camera.shown.length()}
     step="50"

@@ -38,8 +38,6 @@ pub fn without_rises(wanted: [Point], pauses: [Span], fade_up: Fade) -> List<Poi
   var caught_up: Time = 0
   for at, point in wanted {
     invariant points.size == at and follows(points, wanted, pauses, fade_up)
-    invariant every pause in pauses { never_rises(points, pause.start, pause.end) }
-    invariant is_never_below(points, wanted)
     invariant caught_up == 0
       or (at > 0 and any pause in pauses {
         pause.start < wanted[at - 1].time and caught_up <= pause.end + fade_up

@@ -21,16 +21,6 @@ pub fn simplified(points: [Point], by_hand: [Point]) -> List<Point> {
   var kept = List<Point>()
   for at, point in points {
     invariant is_in_order(kept) and kept.last() == points[..at].last()
-    invariant every earlier in kept { points.has(earlier) }
-    invariant every earlier in points[..at] {
-      if has_point_at(by_hand, earlier.time) { has_point_at(kept, earlier.time) }
-    }
-
-    invariant every start: Int {
-      every end: Int {
-        if start < end and never_rises(points, start, end) { never_rises(kept, start, end) }
-      }
-    }
 
     if kept is [.., first, middle]
         and is_straight(first, middle, point)

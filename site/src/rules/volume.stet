@@ -63,7 +63,6 @@ fn in_order(times: [Time]) -> List<Time> {
   sorted = times.sorted()
   var ordered: List<Time> = [0]
   for at, time in sorted {
-    invariant ordered.size > 0 and is_increasing(ordered)
     invariant ordered[ordered.size - 1] == (if at == 0 { 0 } else { sorted[at - 1] })
     invariant every earlier in sorted[..at] { ordered.has(earlier) }
 

@@ -27,7 +27,7 @@ The brief doesn't say which wins when your own line climbs during such a pause. 
 ### Two overlapping voices cause the deeper of their dips, never the sum
 
 **Proved:**
-- At every moment the dip is that of the deepest single clip. While two voices both speak, it's exactly the deeper of their two depths.
+- At every moment the dip is that of the deepest single clip. With just two clips, it's exactly the deeper of their depths wherever they overlap.
 - Each point of the final curve is your line less that dip. It may be lower only in a short pause or the fade after one, by the first rule.
 - Without points of your own, no point is lower than the deepest clip alone would take it.
 
@@ -43,7 +43,7 @@ The dips are never stored. They're worked out from the project, by code that can
 
 ### The rest is only tested
 
-That's the drawing, dragging, Undo, saving, the meters, the speech check, and writing the curve to a file. Tests check how strong the tones are that go to Web Audio, but nobody has listened to them. The proofs are about calls that return, so they don't rule out a panic.
+That's the drawing, which edit each control makes, Undo, saving, the meters, the speech check, and writing the curve to a file. Tests check how strong the tones are that go to Web Audio, but nobody has listened to them. The proofs are about calls that return, so they don't rule out a panic.
 
 ## Limits
 

@@ -33,6 +33,19 @@ test "a bridged pause is marked between the clips on either side of it" {
   expect (pauses[0].x + pauses[0].width - after.x).abs() < 1.0
 }
 
+fn bar_heights(path: Text?) -> List<F64> {
+  (path else "").split('M').list().filter_map(bar => (try bar.cut('v').1).to_float())
+}
+
+// Bar 26 is at four seconds, where a dip of 14 dB leaves 0.38 of its height.
+test "the music's bars shrink under speech" {
+  tab = open_tab("/")
+  heard = bar_heights(tab.attribute(css(".kind-music .heard"), "d"))
+  untouched = bar_heights(tab.attribute(css(".kind-music .untouched"), "d"))
+  expect heard[0] == 87.0 and untouched[0] == 87.0
+  expect (heard[26] - 0.38 * untouched[26]).abs() < 1.0
+}
+
 test "the help lists the keys" {
   tab = open_tab("/")
   tab.click("Help")

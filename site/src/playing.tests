@@ -28,6 +28,11 @@ test "the meters show each track and the mix at the playhead" {
   point_at_time(tab, css("#ruler"), 30.0, y: 10.0)
   expect tab.texts(role(:timer)) == ["0:21.00"]
   expect tab.texts(css(".meter")) == ["−12.4 dB", "−16.0 dB", "−15.0 dB", "silent", "−30.0 dB"]
+
+  // A meter spans 60 dB, so a quarter of it is unlit at −15 dB.
+  lamps = "[aria-label='Level of Skipper'] .lamps"
+  unlit = tab.bounding_box(css("{lamps} span")).width / tab.bounding_box(css(lamps)).width
+  expect unlit.to_fixed(2) == "0.25"
   expect tab.texts(css(".volume-now")) == ["−14.0 dB"]
 }
 

@@ -1,13 +1,8 @@
 import json
-import test_tabs { BrowserTab, css, open_tab, role }
+import test_tabs { css, open_tab, role }
+import ./helpers { exported }
 
 with test_tabs
-
-fn exported(tab: BrowserTab) -> Text {
-  tab.click("Export")
-  tab.click("Download CSV")
-  tab.downloads().last()?.text() else ""
-}
 
 // The CSV writer quotes a whole row if one of its cells starts with a sign.
 test "the table, the CSV and the JSON all have the combined points" {

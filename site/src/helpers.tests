@@ -33,3 +33,9 @@ pub fn seek(tab: BrowserTab, seconds: F64) {
   tab.pointer_down()
   tab.pointer_up()
 }
+
+pub fn exported(tab: BrowserTab) -> Text {
+  tab.click("Export")
+  tab.click("Download CSV")
+  tab.downloads().last()?.text() else ""
+}

@@ -1,3 +1,4 @@
+import ./project { HandPoint, Kind }
 import ./templates
 
 test "the example's music has these volume points" {
@@ -25,4 +26,67 @@ test "a track is heard at its clip's loudness plus its volume" {
 test "pauses that overlap are shown as one" {
   spans = [Span { start: 8, end: 9 }, Span { start: 1, end: 6 }, Span { start: 2, end: 4 }]
   expect merged(spans) == [Span { start: 1, end: 6 }, Span { start: 8, end: 9 }]
+}
+
+// A project whose music, which is track 1, has the usual timing and gives way to each of `leaders`
+// by so many decibels.
+fn music_under(leaders: [(Kind, Int, List<(Time, Time)>)]) -> Project {
+  var film = Project()
+  music = film.add_track("Music", :music)
+  for (kind, decibels, spans) in leaders {
+    track = film.add_track(kind.label, kind)
+    film.set_depth(music, track, decibels * decibel)
+    for i, (start, end) in spans {
+      film.add_clip(Clip { track, name: "Clip", span: Span { start, end }, loudness: -i * decibel })
+    }
+  }
+
+  film
+}
+
+fn music_lane(film: Project) -> Lane { lanes(film).last() else panic("there's music") }
+
+fn volume_of(film: Project) -> List<(Int, Int)> {
+  music_lane(film).volume.map(point => (Int(point.time), Int(point.level)))
+}
+
+fn pauses_of(film: Project) -> List<(Time, Time)> {
+  music_lane(film).held_pauses.map(pause => (pause.start, pause.end))
+}
+
+test "a rise that's drawn across a word with its own clip isn't held back" {
+  var film = music_under([(:voice, 12, [(0, 2000), (2000, 2500), (2500, 6000)])])
+  film.add_point(HandPoint { track: 1, time: 1900, offset: 0 })
+  film.add_point(HandPoint { track: 1, time: 2600, offset: 6000 })
+  expect volume_of(film)
+    == [(0, -12_000), (1900, -12_000), (2600, -6000), (6000, -6000), (6800, 6000)]
+  expect pauses_of(film).is_empty()
+}
+
+test "a clip that starts inside a passage doesn't end a pause" {
+  film = music_under([(:voice, 12, [(1000, 5000)]), (:voice, 6, [(4000, 7000), (6000, 9000)])])
+  expect volume_of(film)
+    == [(0, 0), (600, 0), (1000, -12_000), (5000, -12_000), (5400, -6000), (9000, -6000), (9800, 0)]
+  expect pauses_of(film).is_empty()
+}
+
+test "a clip that ends inside a passage doesn't begin a pause" {
+  film = music_under([(:voice, 12, [(1000, 6000), (2000, 5500), (6500, 8000)])])
+  expect pauses_of(film) == [(6000, 6500)]
+}
+
+test "a gap of one millisecond breaks a passage" {
+  expect pauses_of(music_under([(:voice, 12, [(1000, 2000), (2001, 4000)])])) == [(2000, 2001)]
+}
+
+test "a pause that another track sounds through is bridged" {
+  film = music_under([(:voice, 12, [(1000, 3000), (3800, 6000)]), (:effect, 5, [(0, 10_000)])])
+  expect pauses_of(film) == [(3000, 3800)]
+  expect volume_of(film).filter(((time, _)) => 1000 <= time <= 6000)
+    == [(1000, -12_000), (6000, -12_000)]
+}
+
+test "clips that touch on different tracks aren't one passage, even at the same depth" {
+  film = music_under([(:voice, 12, [(1000, 2000), (2500, 4000)]), (:voice, 12, [(2000, 2500)])])
+  expect pauses_of(film) == [(2000, 2500)]
 }

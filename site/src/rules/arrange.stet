@@ -1,4 +1,5 @@
 // Arranging tracks and clips. None of this touches a point that was placed by hand.
+import ./passages { is_recut }
 import ./project { Clip, Id, Kind, Project }
 import ./units { Span, Time, latest_time }
 
@@ -77,6 +78,8 @@ pub fn duplicate_clip(edit project: Project, id: Id) -> Id? {
 
 // Returns the second part, or none if either part would be too short.
 pub fn split_clip(edit project: Project, id: Id, time: Time) -> Id? {
+  claim is_recut(old project, project)
+
   clip = copy (try project.clips.get(id))
   Span { start, end } = clip.span
   if min(time - start, end - time) < shortest_clip { return none }

@@ -1,7 +1,9 @@
 // Works out, from a project, all that the page shows and plays of each track.
 import ./curve { Point, has_point_at, level_at, never_rises }
 import ./dips { Dip, short_pauses }
+import ./passages { is_recut, must_bridge }
 import ./project { Clip, Id, Project, Track }
+import ./spans { covers }
 import ./units { Span, Time, decibel, gain, silence }
 import ./volume { combine }
 
@@ -36,6 +38,17 @@ fn lane(project: Project, id: Id, track: Track) -> Lane {
     }
   }
 
+  // The volume never rises in a short pause between two passages that the track gives way to.
+  claim every pause: Span {
+    if must_bridge(project, track, pause) { never_rises(result.volume, pause.start, pause.end) }
+  }
+
+  // All of those pauses are shown as bridged, and nothing else is.
+  claim every time: Time {
+    covers(result.held_pauses, time)
+      == any pause: Span { must_bridge(project, track, pause) and pause.has(time) }
+  }
+
   // None of the track's hand-placed points is left out of it, or shifted in time.
   claim every _, point in project.points {
     point.track != id or has_point_at(result.volume, point.time)
@@ -51,6 +64,14 @@ fn lane(project: Project, id: Id, track: Track) -> Lane {
     dips_alone: combine(dips, track.timing, []),
     volume: combine(dips, track.timing, by_hand),
     held_pauses: merged(short_pauses(dips, track.timing.hold)),
+  }
+}
+
+// Where the clips are cut makes no difference to a track's volume or its bridged pauses.
+pub proof fn cuts_change_nothing(one: Project, other: Project, id: Id, track: Track) {
+  require is_recut(one, other)
+  claim if lane(one, id, track) returns first and lane(other, id, track) returns second {
+    first.volume == second.volume and first.held_pauses == second.held_pauses
   }
 }
 

@@ -1,4 +1,8 @@
-import ./units { Depth, Span, latest_time }
+import ./arrange { shortest_clip, split_clip }
+import ./mix { lanes }
+import ./project { Clip, HandPoint, Project }
+import ./report { rows }
+import ./units { Depth, Loudness, Span, latest_time }
 
 const timing = Timing { fade_down: 400, hold: 1000, fade_up: 800 }
 
@@ -67,26 +71,42 @@ type Boost = Int where -20 <= it <= 12
 fn Line.dip(self) -> Dip { dip(@start * 100, (@start + @length) * 100, @depth) }
 
 // A slow model of the dips, which shares no code with them.
-fn modeled_depth(lines: [Line], chosen: Timing, time: Int) -> F64 {
+fn modeled_depth(dips: [Dip], chosen: Timing, time: Int) -> F64 {
   var deepest = 0.0
-  for line in lines {
-    end = (line.start + line.length) * 100
-    held =
-      lines.map(next => next.start * 100).filter(start => start < end + chosen.hold).max() else 0
-    down = 1.0 - F64(line.start * 100 - time) / F64(chosen.fade_down)
+  for each in dips {
+    Span { start, end } = each.span
+    held = dips.map(next => next.span.start).filter(next => next < end + chosen.hold).max() else 0
+    down = 1.0 - F64(start - time) / F64(chosen.fade_down)
     up = 1.0 - F64(time - max(end, held)) / F64(chosen.fade_up)
-    deepest = max(deepest, F64(line.depth) * min(1.0, min(down, up)))
+    deepest = max(deepest, F64(each.depth) * min(1.0, min(down, up)))
   }
 
   deepest
 }
 
 // Whether `time` is in a short pause, or no more than `margin` after one.
-fn is_paused(lines: [Line], hold: Int, time: Int, margin: Int) -> Bool {
-  lines.any(line => lines.any(next => {
-    (end, start) = ((line.start + line.length) * 100, next.start * 100)
+fn is_paused(dips: [Dip], hold: Int, time: Int, margin: Int) -> Bool {
+  dips.any(each => dips.any(next => {
+    (end, start) = (each.span.end, next.span.start)
     0 < start - end < hold and end < time <= start + margin
   }))
+}
+
+fn drawn(boosts: [Boost]) -> List<Point> {
+  List.filled_by(boosts.size, i => Point { time: 730 * (i + 1), level: boosts[i] * 1000 })
+}
+
+fn compare_with_model(points: [Point], dips: [Dip], chosen: Timing, by_hand: [Point]) {
+  // Where two fades cross, their corner is moved to a whole millisecond.
+  deepest = dips.map(each => each.depth).max() else 0
+  tolerance = F64(deepest / chosen.fade_down + deepest / chosen.fade_up + 20)
+  for time in 25..16_000 by 25 {
+    level = level_at(points, time)
+    error = F64(level - level_at(by_hand, time)) + modeled_depth(dips, chosen, time)
+    expect error <= 20.0
+    expect error >= -tolerance or is_paused(dips, chosen.hold, time, chosen.fade_up)
+    expect level <= level_at(points, time - 25) or not is_paused(dips, chosen.hold, time, 0)
+  }
 }
 
 test "the lines between the points follow a slow model" (
@@ -94,17 +114,94 @@ test "the lines between the points follow a slow model" (
   chosen: Timing,
   boosts: List<Boost>,
 ) {
-  by_hand = List.filled_by(boosts.size, i => Point { time: 730 * (i + 1), level: boosts[i] * 1000 })
-  points = combine(lines.map(line => line.dip()), chosen, by_hand)
+  (dips, by_hand) = (lines.map(line => line.dip()), drawn(boosts))
+  compare_with_model(combine(dips, chosen, by_hand), dips, chosen, by_hand)
+}
 
-  // Where two fades cross, their corner is moved to a whole millisecond.
-  deepest = lines.map(line => line.depth).max() else 0
-  tolerance = F64(deepest / chosen.fade_down + deepest / chosen.fade_up + 20)
-  for time in 25..16_000 by 25 {
-    level = level_at(points, time)
-    error = F64(level - level_at(by_hand, time)) + modeled_depth(lines, chosen, time)
-    expect error <= 20.0
-    expect error >= -tolerance or is_paused(lines, chosen.hold, time, chosen.fade_up)
-    expect level <= level_at(points, time - 25) or not is_paused(lines, chosen.hold, time, 0)
+// Tracks 1 to 3 are voices. The music gives way to two or three of them, and the second may give
+// way to the first.
+const music = 4
+
+type Voice = Int where 1 <= it <= 3
+data Take { voice: Voice, start: Tenths, length: Length, loudness: Loudness }
+
+data Scene {
+  takes: List<Take>,
+  depths: (Depth, Depth, Depth?),
+  chosen: Timing,
+  boosts: List<Boost>,
+}
+
+fn Scene.project(self) -> Project {
+  var film = Project()
+  for _ in 1..music { _ = film.add_track("Voice", :voice) }
+  _ = film.add_track("Music", :music)
+  film.set_timing(music, @chosen)
+  film.set_depth(music, 1, @depths.0)
+  film.set_depth(music, 2, @depths.1)
+  film.set_depth(music, 3, @depths.2)
+  film.set_depth(2, 1, @depths.2)
+  for each in @takes {
+    span = Span { start: each.start * 100, end: (each.start + each.length) * 100 }
+    film.add_clip(Clip { track: each.voice, name: "Line", span, loudness: each.loudness })
+  }
+
+  film.add_clip(Clip {
+    track: music,
+    name: "Tune",
+    span: Span { start: 0, end: 13_000 },
+    loudness: 0,
+  })
+
+  for point in drawn(@boosts) {
+    film.add_point(HandPoint { track: music, time: point.time, offset: point.level })
+  }
+
+  film
+}
+
+// Finds the passages by listening to each voice, a tenth of a second at a time.
+fn Scene.modeled_dips(self) -> List<Dip> {
+  var dips = List<Dip>()
+  for (voice, ticked) in [(1, some(@depths.0)), (2, some(@depths.1)), (3, @depths.2)] {
+    depth = ticked else continue
+    var since = 0
+    for now in 0..=130 {
+      if @takes.any(each => each.voice == voice and each.start <= now < each.start + each.length) {
+        continue
+      }
+
+      if since < now { dips.push(dip(since * 100, now * 100, depth)) }
+      since = now + 1
+    }
+  }
+
+  dips
+}
+
+test "the curve and the bridged pauses follow a slow model of the passages" (scene: Scene) {
+  (mixed, dips) = (lanes(scene.project())[music - 1], scene.modeled_dips())
+  compare_with_model(mixed.volume, dips, scene.chosen, drawn(scene.boosts))
+  for time in 50..16_000 by 100 {
+    expect mixed.held_pauses.any(pause => pause.has(time))
+      == is_paused(dips, scene.chosen.hold, time, 0)
+  }
+}
+
+test "no split changes any track's volume, its bridged pauses or the export" (
+  scene: Scene,
+  cuts: [u16; 2],
+) {
+  var film = scene.project()
+  before = lanes(film)
+  for cut in cuts {
+    for id, clip in copy film.clips {
+      _ = split_clip(edit film, id, clip.span.start + shortest_clip + Int(cut) % clip.span.length())
+    }
+
+    after = lanes(film)
+    expect after.map(each => each.volume) == before.map(each => each.volume)
+    expect after.map(each => each.held_pauses) == before.map(each => each.held_pauses)
+    expect rows(after, :web) == rows(before, :web)
   }
 }

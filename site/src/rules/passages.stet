@@ -1,0 +1,32 @@
+// Clips on one track that touch or overlap are one unbroken passage, whatever their loudness. So a
+// passage depends only on when its track sounds, and not on where the clips are cut.
+import ./project { Id, Project, Track }
+import ./units { Span }
+
+pub spec fn sounds_at(project: Project, track: Id, time: Int) -> Bool {
+  any _, clip in project.clips {
+    clip.track == track and clip.span.start <= time < clip.span.end
+  }
+}
+
+pub spec fn passage_starts_at(project: Project, track: Id, time: Int) -> Bool {
+  not sounds_at(project, track, time - 1) and sounds_at(project, track, time)
+}
+
+pub spec fn passage_ends_at(project: Project, track: Id, time: Int) -> Bool {
+  sounds_at(project, track, time - 1) and not sounds_at(project, track, time)
+}
+
+// Whether this is a pause, shorter than the hold, between two passages that the track gives way to.
+pub spec fn must_bridge(project: Project, track: Track, pause: Span) -> Bool {
+  pause.length() < track.timing.hold
+    and (any leader, _ in track.gives_way_to { passage_ends_at(project, leader, pause.start) })
+    and (any leader, _ in track.gives_way_to { passage_starts_at(project, leader, pause.end) })
+}
+
+// The projects have the same tracks and points, and each track sounds at the same moments in both.
+pub spec fn is_recut(one: Project, other: Project) -> Bool {
+  identical(one.tracks, other.tracks) and identical(one.points, other.points) and every track: Id {
+    every time: Int { sounds_at(one, track, time) == sounds_at(other, track, time) }
+  }
+}

@@ -16,20 +16,30 @@ Help lists the keys, and Project saves your work as a file.
 
 ## The rules
 
+### Splitting a clip never changes the music
+
+Clips on one track that touch or overlap are one unbroken *passage*, whatever their loudness. A gap of even a millisecond breaks it. A pause begins only where a passage ends, and ends only where a passage starts, so an edge of a clip inside a passage does neither. That goes for the curve, the hatching, the count of pauses, the preview and the export. The clips themselves stay separate, each with its own name, loudness and speech check.
+
+**Proved,** for every project: splitting a clip changes no track's final curve, and none of its bridged pauses.
+
+**Only tested:** that the export, which is written from those curves, stays the same too.
+
 ### Music never rises during a pause shorter than the hold
 
-A pause is any gap from the end of one clip that the track gives way to until the start of another, even on different tracks. One that's exactly as long as the hold isn't bridged.
+A pause lasts from the end of one passage that the track gives way to until the start of another. They may be on different tracks, and other passages may sound in between. One that's exactly as long as the hold isn't bridged. Bridged pauses that touch or overlap are hatched and counted as one.
 
-The brief doesn't say which wins when your own line climbs during such a pause. Here the rule does: your points stay where they are, but the rise waits until the pause ends, and catches up over one fade. To swell in that pause, shorten the hold.
+Where your own line climbs during such a pause, your points stay where they are, but the rise waits until the pause ends, and catches up over one fade. To swell in that pause, shorten the hold.
 
-**Proved,** for every project: no part of a track's final curve goes up during such a pause, whatever was drawn by hand.
+**Proved,** for every project:
+- No part of a track's final curve goes up during such a pause, whatever was drawn by hand.
+- A track's bridged pauses cover every moment of such a pause, and no other. Hatching and counting them are only tested.
 
 ### Two overlapping voices cause the deeper of their dips, never the sum
 
 **Proved:**
-- At every moment the dip is that of the deepest single clip. With just two clips, it's exactly the deeper of their depths wherever they overlap.
+- At every moment the dip is that of the deepest single passage. With just two passages, it's exactly the deeper of their depths wherever they overlap.
 - Each point of the final curve is your line less that dip. It may be lower only in a short pause or the fade after one, by the first rule.
-- Without points of your own, no point is lower than the deepest clip alone would take it.
+- Without points of your own, no point is lower than the deepest passage alone would take it.
 
 **Only tested:** that the curve has a point at every corner, so that the lines between its points are right too. That's compared with a slow model on generated scenes. The shape of a fade, the height of your line, and that a track gives way only to those that are ticked are also only tested.
 
@@ -56,7 +66,7 @@ A timeline holds ten hours, to the millisecond. A dip goes to −40 dB, and a po
     stet prove
     stet release        # writes the site to site/dist
 
-In site/src, rules/ has the plain functions and their claims, state/ has the vars, and views/ has the markup. Start at rules/volume.stet.
+In site/src, rules/ has the plain functions and their claims, state/ has the vars, and views/ has the markup. Start at rules/mix.stet, which turns the passages into dips, and rules/volume.stet, which makes the curve.
 
 The page uses Stet's look, icons, data table, undo, uploads, dialogs, menus, toasts, tooltips and shortcuts, and extra/sortable's dragging. It leaves these parts:
 - extra/zoomable scales a picture both ways, and a timeline zooms only in time.

@@ -1,4 +1,4 @@
-// How far a track dips at each moment, given the clips that it gives way to.
+// How far a track dips at each moment, given the passages that it gives way to.
 import ./units { Depth, Span, Time, second }
 
 pub const shortest_fade = 50
@@ -8,7 +8,7 @@ pub const longest_hold = 5 * second
 pub type Fade = Int where shortest_fade <= it <= longest_fade
 pub type Hold = Int where 0 <= it <= longest_hold
 
-// A track fades down just before a clip starts, and fades up once it has ended, unless another
+// A track fades down just before a passage starts, and fades up once it has ended, unless another
 // starts in less than `hold`.
 pub data Timing { fade_down: Fade = 400, hold: Hold = 1200, fade_up: Fade = 800 }
 
@@ -49,7 +49,7 @@ pub proof fn overlap_is_never_the_sum(one: Dip, other: Dip, timing: Timing, time
   }
 }
 
-// Whether the gap from the end of one clip to the start of another is too short to rise in. They
+// Whether the gap from the end of one passage to the start of another is too short to rise in. They
 // needn't be on the same track, so a change of speaker is bridged too.
 pub fn is_short_pause(before: Span, after: Span, hold: Hold) -> Bool {
   before.end < after.start and after.start - before.end < hold
@@ -89,6 +89,12 @@ pub fn short_pauses(dips: [Dip], hold: Hold) -> List<Span> {
         }
       }
     }
+  }
+
+  claim every pause in result {
+    pause.length() < hold
+      and (any before in dips { before.span.end == pause.start })
+      and (any after in dips { after.span.start == pause.end })
   }
 
   var pauses = List<Span>()

@@ -1,10 +1,12 @@
 // Works out, from a project, all that the page shows and plays of each track.
 import ./curve { Point, has_point_at, level_at, never_rises }
 import ./dips { Dip, short_pauses }
-import ./passages { is_recut, must_bridge }
+import ./passages {
+  is_recut, must_bridge, passage_ends_at, passage_starts_at, passages, same_passages,
+}
 import ./project { Clip, Id, Project, Track }
-import ./spans { covers }
-import ./units { Span, Time, decibel, gain, silence }
+import ./spans { covers, merged }
+import ./units { Depth, Span, Time, decibel, gain, silence }
 import ./volume { combine }
 
 pub data Lane {
@@ -27,17 +29,6 @@ pub fn lanes(project: Project) -> List<Lane> {
 }
 
 fn lane(project: Project, id: Id, track: Track) -> Lane {
-  // The volume never rises in a short pause between two clips that the track gives way to.
-  claim every _, before in project.clips {
-    every _, after in project.clips {
-      if track.gives_way_to.has(before.track)
-          and track.gives_way_to.has(after.track)
-          and 0 < after.span.start - before.span.end < track.timing.hold {
-        never_rises(result.volume, before.span.end, after.span.start)
-      }
-    }
-  }
-
   // The volume never rises in a short pause between two passages that the track gives way to.
   claim every pause: Span {
     if must_bridge(project, track, pause) { never_rises(result.volume, pause.start, pause.end) }
@@ -73,25 +64,59 @@ pub proof fn cuts_change_nothing(one: Project, other: Project, id: Id, track: Tr
   claim if lane(one, id, track) returns first and lane(other, id, track) returns second {
     first.volume == second.volume and first.held_pauses == second.held_pauses
   }
+
+  prove every leader: Id { passages(one, leader) == passages(other, leader) } by {
+    same_passages(one, other, leader)
+  }
+
+  leaders = track.gives_way_to.entry_list()
+  flat_map_same(
+    leaders,
+    leader => dips_under(one, leader.key, leader.value),
+    leaders,
+    leader => dips_under(other, leader.key, leader.value),
+  )
+  prove dips_of(one, track) == dips_of(other, track)
+  prove hand_line(one, id) == hand_line(other, id)
 }
 
+// There's one dip for each passage that the track gives way to.
 fn dips_of(project: Project, track: Track) -> List<Dip> {
   claim every _, clip in project.clips {
     if track.gives_way_to.has(clip.track) {
       any dip in result {
-        dip.span == clip.span and track.gives_way_to.get(clip.track) == dip.depth
+        dip.span.contains(clip.span) and track.gives_way_to.get(clip.track) == dip.depth
       }
     }
   }
 
-  var dips = List<Dip>()
-  for _, clip in project.clips {
-    if track.gives_way_to.get(clip.track) is some(depth) {
-      dips.push(Dip { span: clip.span, depth })
-    }
+  claim every time: Time {
+    (any dip in result { dip.span.start == time })
+      == any leader, _ in track.gives_way_to { passage_starts_at(project, leader, time) }
   }
 
-  dips
+  claim every time: Time {
+    (any dip in result { dip.span.end == time })
+      == any leader, _ in track.gives_way_to { passage_ends_at(project, leader, time) }
+  }
+
+  prove every leader, depth in track.gives_way_to {
+    track.gives_way_to.entry_list().has(MapEntry { key: leader, value: depth })
+  }
+
+  track.gives_way_to.entry_list().flat_map(leader => dips_under(project, leader.key, leader.value))
+}
+
+fn dips_under(project: Project, leader: Id, depth: Depth) -> List<Dip> {
+  claim every time: Time {
+    (any dip in result { dip.span.start == time }) == passage_starts_at(project, leader, time)
+  }
+
+  claim every time: Time {
+    (any dip in result { dip.span.end == time }) == passage_ends_at(project, leader, time)
+  }
+
+  passages(project, leader).map(span => Dip { span, depth })
 }
 
 pub fn hand_line(project: Project, id: Id) -> List<Point> {
@@ -105,19 +130,6 @@ pub fn hand_line(project: Project, id: Id) -> List<Point> {
   }
 
   line.sorted_by(point => point.time)
-}
-
-fn merged(spans: [Span]) -> List<Span> {
-  var joined = List<Span>()
-  for span in spans.sorted_by(span => span.start) {
-    if edit joined.last() is some(last) and span.start <= last.end {
-      last.end = max(last.end, span.end)
-    } else {
-      joined.push(span)
-    }
-  }
-
-  joined
 }
 
 // Music always has a volume curve to show, and another track does once something shapes it.

@@ -1,6 +1,7 @@
 // Clips on one track that touch or overlap are one unbroken passage, whatever their loudness. So a
 // passage depends only on when its track sounds, and not on where the clips are cut.
 import ./project { Id, Project, Track }
+import ./spans { are_apart, cover_is_unique, covers, merged }
 import ./units { Span }
 
 pub spec fn sounds_at(project: Project, track: Id, time: Int) -> Bool {
@@ -29,4 +30,36 @@ pub spec fn is_recut(one: Project, other: Project) -> Bool {
   identical(one.tracks, other.tracks) and identical(one.points, other.points) and every track: Id {
     every time: Int { sounds_at(one, track, time) == sounds_at(other, track, time) }
   }
+}
+
+pub fn passages(project: Project, track: Id) -> List<Span> {
+  claim are_apart(result)
+  claim every time: Int { covers(result, time) == sounds_at(project, track, time) }
+  claim every time: Int {
+    passage_starts_at(project, track, time) == any passage in result { passage.start == time }
+  }
+
+  claim every time: Int {
+    passage_ends_at(project, track, time) == any passage in result { passage.end == time }
+  }
+
+  claim every _, clip in project.clips {
+    clip.track != track or any passage in result { passage.contains(clip.span) }
+  }
+
+  merged(spans_on(project, track))
+}
+
+fn spans_on(project: Project, track: Id) -> List<Span> {
+  claim every time: Int { covers(result, time) == sounds_at(project, track, time) }
+  claim every _, clip in project.clips { clip.track != track or result.has(clip.span) }
+
+  project.clips.values().filter(clip => clip.track == track).map(clip => clip.span)
+}
+
+pub proof fn same_passages(one: Project, other: Project, track: Id) {
+  require is_recut(one, other)
+  claim passages(one, track) == passages(other, track)
+
+  cover_is_unique(passages(one, track), passages(other, track))
 }

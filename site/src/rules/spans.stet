@@ -4,3 +4,63 @@ import ./units { Span }
 pub spec fn covers(spans: [Span], time: Int) -> Bool {
   any span in spans { span.start <= time < span.end }
 }
+
+// The spans are in order, with a gap between each and the next.
+pub spec fn are_apart(spans: [Span]) -> Bool {
+  every later in 0..spans.size {
+    every earlier in 0..later { spans[earlier].end < spans[later].start }
+  }
+}
+
+// Joins the spans that touch or overlap.
+pub fn merged(spans: [Span]) -> List<Span> {
+  claim are_apart(result)
+  claim every time: Int { covers(result, time) == covers(spans, time) }
+  claim every span in spans {
+    any whole in result { whole.contains(span) }
+  }
+
+  sorted = spans.sorted_by(span => span.start)
+  var joined = List<Span>()
+  for at, span in sorted {
+    invariant are_apart(joined)
+    invariant every time: Int { covers(joined, time) == covers(sorted[..at], time) }
+    invariant every done in sorted[..at] {
+      any whole in joined { whole.contains(done) }
+    }
+
+    invariant every whole in joined { at > 0 and whole.start <= sorted[at - 1].start }
+
+    if edit joined.last() is some(last) and span.start <= last.end {
+      last.end = max(last.end, span.end)
+    } else {
+      joined.push(span)
+    }
+  }
+
+  joined
+}
+
+// There's only one way to cover some moments with spans that are apart.
+pub proof fn cover_is_unique(one: [Span], other: [Span]) {
+  require are_apart(one) and are_apart(other)
+  require every time: Int { covers(one, time) == covers(other, time) }
+  claim one == other
+
+  if one.size > 0 { prove covers(one, one[0].start) }
+  if other.size > 0 { prove covers(other, other[0].start) }
+  if one.size > 0 and other.size > 0 {
+    prove one[0].start == other[0].start
+    prove not covers(one, one[0].end) and not covers(other, other[0].end)
+    prove one[0] == other[0]
+    prove every time: Int {
+      covers(one[1..], time) == (covers(one, time) and time >= one[0].end)
+    }
+
+    prove every time: Int {
+      covers(other[1..], time) == (covers(other, time) and time >= one[0].end)
+    }
+
+    cover_is_unique(one[1..], other[1..])
+  }
+}

@@ -35,6 +35,8 @@ pub fn Span.shared_with(self, other: Span) -> Span? {
 
 pub fn Span.has(self, time: Int) -> Bool { @start <= time < @end }
 
+pub spec fn Span.contains(self, other: Span) -> Bool { @start <= other.start and other.end <= @end }
+
 pub fn Span.length(self) -> Int { @end - @start }
 
 // Rounds to the nearest multiple of `step`.

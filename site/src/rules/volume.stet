@@ -36,7 +36,7 @@ pub fn combine(dips: [Dip], timing: Timing, by_hand: [Point]) -> List<Point> {
     }
   }
 
-  // A point that falls within a clip is down by at least that clip's depth.
+  // A point that falls within a passage is down by at least that passage's depth.
   claim every point in result {
     every dip in dips {
       if dip.span.has(point.time) { point.level <= level_at(by_hand, point.time) - dip.depth }

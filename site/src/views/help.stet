@@ -18,7 +18,7 @@ pub view HelpDialog(on.close) {
         </li>
         <li>
           <b>"Say what gives way to what."</b>
-          " A track fades down just before the other's clips, and never rises in a pause that's shorter than its hold."
+          " A track fades down just before the other's clips, and never rises in a pause that's shorter than its hold. Clips on one track that touch or overlap have no pause between them."
         </li>
         <li>
           <b>"Add your own touches."</b>

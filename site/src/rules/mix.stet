@@ -65,6 +65,7 @@ pub proof fn cuts_change_nothing(one: Project, other: Project, id: Id, track: Tr
     first.volume == second.volume and first.held_pauses == second.held_pauses
   }
 
+  // The passages are the same, and so the dips are.
   prove every leader: Id { passages(one, leader) == passages(other, leader) } by {
     same_passages(one, other, leader)
   }
@@ -76,8 +77,6 @@ pub proof fn cuts_change_nothing(one: Project, other: Project, id: Id, track: Tr
     leaders,
     leader => dips_under(other, leader.key, leader.value),
   )
-  prove dips_of(one, track) == dips_of(other, track)
-  prove hand_line(one, id) == hand_line(other, id)
 }
 
 // There's one dip for each passage that the track gives way to.

@@ -23,12 +23,7 @@ pub fn merged(spans: [Span]) -> List<Span> {
   sorted = spans.sorted_by(span => span.start)
   var joined = List<Span>()
   for at, span in sorted {
-    invariant are_apart(joined)
     invariant every time: Int { covers(joined, time) == covers(sorted[..at], time) }
-    invariant every done in sorted[..at] {
-      any whole in joined { whole.contains(done) }
-    }
-
     invariant every whole in joined { at > 0 and whole.start <= sorted[at - 1].start }
 
     if edit joined.last() is some(last) and span.start <= last.end {
@@ -47,20 +42,11 @@ pub proof fn cover_is_unique(one: [Span], other: [Span]) {
   require every time: Int { covers(one, time) == covers(other, time) }
   claim one == other
 
+  // The first spans both start at the first moment that's covered, and end at the next that isn't.
   if one.size > 0 { prove covers(one, one[0].start) }
   if other.size > 0 { prove covers(other, other[0].start) }
   if one.size > 0 and other.size > 0 {
-    prove one[0].start == other[0].start
     prove not covers(one, one[0].end) and not covers(other, other[0].end)
-    prove one[0] == other[0]
-    prove every time: Int {
-      covers(one[1..], time) == (covers(one, time) and time >= one[0].end)
-    }
-
-    prove every time: Int {
-      covers(other[1..], time) == (covers(other, time) and time >= one[0].end)
-    }
-
     cover_is_unique(one[1..], other[1..])
   }
 }

@@ -1,8 +1,9 @@
 import json
 import test_tabs { BoundingBox, BrowserTab, css, open_tab }
+import ./helpers { seek }
 import ./rules/project { HandPoint }
 import ./rules/templates
-import ./rules/units { Time }
+import ./rules/units { Time, latest_time }
 
 with test_tabs
 
@@ -28,4 +29,26 @@ test "the ruler's last label is left out until there's room for all of it" {
   expect tab.texts(css("#ruler span")) == ["0:00", "5:00", "10:00", "15:00"]
   tab.resize(1920, 800)
   expect tab.texts(css("#ruler span")) == ["0:00", "5:00", "10:00", "15:00", "20:00"]
+}
+
+fn are_apart(boxes: [BoundingBox]) -> Bool {
+  boxes.all(box => boxes.count(other => other.overlaps(box)) == 1)
+}
+
+const widths = [320, 390, 720, 1280]
+
+// The zoom closes in on a time near the end, where the labels are longest.
+test "at any width and zoom, the ruler has labels, and each is whole and clear of the others" {
+  set_time_limit(2m)
+  tab = open_tab("/")
+  open_film(tab, each(39_000, 1_201_000, latest_time))
+  tab.resize(each(widths), 800)
+  seek(tab, 37.7)
+  loop {
+    (ruler, labels) = (tab.bounding_box(css("#ruler")), tab.bounding_boxes(css("#ruler span")))
+    expect labels.size >= 2 and are_apart(labels)
+    expect labels.all(label => is_inside(label, ruler))
+    if tab.is_disabled("Zoom in") { break }
+    tab.click("Zoom in")
+  }
 }

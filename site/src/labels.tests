@@ -42,12 +42,15 @@ test "at any width and zoom, the ruler has labels, and each is whole and clear o
   set_time_limit(2m)
   tab = open_tab("/")
   open_film(tab, each(39_000, 1_201_000, latest_time))
-  tab.resize(each(widths), 800)
   seek(tab, 37.7)
   loop {
-    (ruler, labels) = (tab.bounding_box(css("#ruler")), tab.bounding_boxes(css("#ruler span")))
-    expect labels.size >= 2 and are_apart(labels)
-    expect labels.all(label => is_inside(label, ruler))
+    for width in widths {
+      tab.resize(width, 800)
+      (ruler, labels) = (tab.bounding_box(css("#ruler")), tab.bounding_boxes(css("#ruler span")))
+      expect labels.size >= 2 and are_apart(labels)
+      expect labels.all(label => is_inside(label, ruler))
+    }
+
     if tab.is_disabled("Zoom in") { break }
     tab.click("Zoom in")
   }

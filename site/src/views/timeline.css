@@ -39,6 +39,7 @@
 }
 
 #ruler {
+  --label-size: 0.72rem;
   position: relative;
   min-height: 2rem;
   overflow: clip;
@@ -47,15 +48,28 @@
   touch-action: none;
 }
 
-#ruler span {
+/* A container query can't compare with a variable, but it does measure in its container's font. So
+   this font is scaled until one digit of it is as wide as the longest label, and one more for margins. */
+.tick {
   position: absolute;
   bottom: 0;
-  padding: 0 0.3rem 0.15rem;
-  border-left: 1px solid #4a5668;
-  color: var(--muted-foreground);
-  font-size: 0.72rem;
+  height: 3px;
+  box-shadow: inset 1px 0 #4a5668;
+  font-size: calc((var(--longest-label) + 1) * var(--label-size));
+  container-type: inline-size;
   pointer-events: none;
 }
+
+.tick span {
+  position: absolute;
+  bottom: 0;
+  padding: 0 0 0.15rem 0.3rem;
+  border-left: 1px solid #4a5668;
+  color: var(--muted-foreground);
+  font-size: var(--label-size);
+}
+
+@container (width < 1ch) { .tick span { display: none } }
 
 @media (width < 44rem) {
   .timeline { --head-width: 0px }

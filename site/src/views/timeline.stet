@@ -3,7 +3,7 @@ import widgets/menus { Menu, MenuItem }
 import ../rules/curve { level_at }
 import ../rules/mix { Lane }
 import ../rules/project { Kind }
-import ../rules/units { clock_text, offset_text }
+import ../rules/units { offset_text }
 import ../rules/viewport { percent, ticks }
 import ../state/camera
 import ../state/editor
@@ -45,6 +45,7 @@ view Playhead() {
 
 view Ruler() {
   var is_scrubbing = false
+  live marked = ticks(camera.shown)
 
   fn scrub(event: PointerEvent) {
     if @is_scrubbing { player.seek(gestures.pointed_time(event)) }
@@ -52,6 +53,7 @@ view Ruler() {
 
   <div
     id="ruler"
+    style.--longest-label={@marked.map(tick => tick.label.size).max() else 0}
     on.pointerdown={
       @is_scrubbing = event.button == 0
       scrub(event)
@@ -60,8 +62,14 @@ view Ruler() {
     on.pointerup={@is_scrubbing = false}
     on.pointercancel={@is_scrubbing = false}
   >
-    for time in ticks(camera.shown) {
-      <span style.left="{percent(camera.shown, time)}%">{clock_text(time).replace(".00", "")}</span>
+    for tick in @marked {
+      <div
+        class="tick"
+        style.left="{percent(camera.shown, tick.time)}%"
+        style.right="{100.0 - percent(camera.shown, tick.room_until)}%"
+      >
+        <span>{tick.label}</span>
+      </div>
     }
   </div>
 }

@@ -55,3 +55,10 @@ test "at any width and zoom, the ruler has labels, and each is whole and clear o
     tab.click("Zoom in")
   }
 }
+
+test "on a phone, the example's curve doesn't run through the label at −12 dB" {
+  tab = open_tab("/")
+  tab.resize(390, 800)
+  label = tab.bounding_box(css(".plot span", text: "−12 dB"))
+  expect not label.overlaps(tab.bounding_box(css(".volume")))
+}

@@ -4,6 +4,7 @@ import ./helpers { seek }
 import ./rules/project { HandPoint }
 import ./rules/templates
 import ./rules/units { Time, latest_time }
+import ./rules/arrange
 
 with test_tabs
 
@@ -61,4 +62,38 @@ test "on a phone, the example's curve doesn't run through the label at −12 dB"
   tab.resize(390, 800)
   label = tab.bounding_box(css(".plot span", text: "−12 dB"))
   expect not label.overlaps(tab.bounding_box(css(".volume")))
+}
+
+// The curves and the hatching fill the plot's box, and a point at either end sticks out of it.
+test "a plot's labels are clear of all that it could draw, on the usual scale and the deepest" {
+  tab = open_tab("/")
+  for (offset, depth, expected) in [
+    (-12_000, 0, "0 dB, −12 dB"),
+    (-60_000, 40_000, "0 dB, −24 dB, −48 dB, −72 dB, −96 dB"),
+  ] {
+    var film = templates.blank()
+    _ = arrange.add_clip(edit film, 1, 0)
+    film.set_depth(2, 1, depth)
+    for time in [0, latest_time] { film.add_point(HandPoint { track: 2, time, offset }) }
+    tab.store(:local, "project", json.encode(film))
+    for width in widths {
+      tab.resize(width, 600)
+      expect tab.texts(css(".plot span")).join(", ") == expected
+      (timeline, labels) =
+        (tab.bounding_box(css(".timeline")), tab.bounding_boxes(css(".plot span")))
+      expect are_apart(labels) and labels.all(label => is_inside(label, timeline))
+      others = tab.bounding_boxes(css(".plot, .handle, .playhead, .legend, .volume-now"))
+      expect not labels.any(label => others.any(other => other.overlaps(label)))
+    }
+  }
+}
+
+test "the ruler, the clips, the plot and the playhead line up at any width" {
+  tab = open_tab("/")
+  for width in widths {
+    tab.resize(width, 800)
+    ruler = tab.bounding_box(css("#ruler"))
+    others = tab.bounding_boxes(css(".strip, .plot, .playhead"))
+    expect others.all(other => other.x == ruler.x and other.width == ruler.width)
+  }
 }

@@ -57,7 +57,7 @@ That's the drawing, which edit each control makes, Undo, saving, the meters, the
 
 ## Limits
 
-A timeline holds ten hours, to the millisecond. A dip goes to −40 dB, and a point from −60 to +12 dB. Where clips on one track overlap, the loudest is the one that's heard. A clip causes its dip however quiet it is. The bars in a clip follow its level, but their roughness is decoration. The ruler shows a label whole or not at all, so a narrow one may label only every second or fourth tick.
+A timeline holds ten hours, to the millisecond. A dip goes to −40 dB, and a point from −60 to +12 dB. Where clips on one track overlap, the loudest is the one that's heard. A clip causes its dip however quiet it is. The bars in a clip follow its level, but their roughness is decoration. The ruler shows a label whole or not at all, so a narrow one may label only every second or fourth tick. A plot's labels stand beside it, where nothing is drawn over them.
 
 ## The code
 

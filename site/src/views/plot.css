@@ -9,12 +9,15 @@ polyline { fill: none; stroke-linejoin: round; vector-effect: non-scaling-stroke
 .grid-line {
   position: absolute;
   inset-inline: 0;
-  padding-left: 0.25rem;
   border-top: 1px solid var(--rule);
   color: var(--muted-foreground);
   font-size: 0.66rem;
   pointer-events: none;
 }
+
+/* The labels stand beside the plot, beyond the reach of a point on its edge. */
+.grid-line span { position: absolute; right: 100%; margin-inline: 12px; white-space: nowrap; translate: 0 -50% }
+@media (width < 44rem) { .grid-line span { right: auto; left: 100% } }
 
 .held, .key-held { background: repeating-linear-gradient(135deg, #ffa26b55 0 1.5px, #ffa26b10 1.5px 6px) }
 .held { position: absolute; inset-block: 0; pointer-events: none }

@@ -17,9 +17,9 @@ pub view Plot(lane: Lane) {
     on.dblclick={if event.target_is_self { gestures.place_point(lane, @scale, event) }}
   >
     for level in @scale.grid() {
-      <span class="grid-line" style.top="{@scale.percent(level)}%">
-        {decibel_text(level).replace(".0", "")}
-      </span>
+      <div class="grid-line" style.top="{@scale.percent(level)}%">
+        <span>{decibel_text(level).replace(".0", "")}</span>
+      </div>
     }
     for pause in lane.held_pauses key pause.start { <HeldPause pause={pause}/> }
     <Curves lane={lane} scale={@scale}/>

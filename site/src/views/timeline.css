@@ -1,4 +1,5 @@
 .timeline {
+  --scale-width: 3.1rem;
   position: relative;
   overflow: clip;
   border: 1px solid var(--rule);
@@ -22,6 +23,7 @@
 }
 
 .corner { grid-template-columns: 1fr auto auto; justify-items: start; padding-inline: 0.3rem }
+.plot-head { padding-right: var(--scale-width) }
 .scroll-bar { display: grid; padding: 0.3rem 0 0.3rem var(--head-width); border-top: 1px solid var(--rule) }
 .track-button { flex: 1; min-width: 0 }
 .track-button:is(:hover, .selected) { color: var(--tint) }
@@ -71,8 +73,12 @@
 
 @container (width < 1ch) { .tick span { display: none } }
 
+/* With the heads above their lanes, a plot's labels need a margin of their own. */
 @media (width < 44rem) {
   .timeline { --head-width: 0px }
-  .lane { grid-template-columns: minmax(0, 1fr) }
-  .lane-head { grid-auto-flow: column; grid-auto-columns: minmax(0, 1fr); border-right: 0 }
+  .lane { grid-template-columns: minmax(0, 1fr) var(--scale-width) }
+  .lane::after { content: ""; background: var(--panel) }
+  .lane-head { grid-column: 1 / -1; grid-auto-flow: column; grid-auto-columns: minmax(0, 1fr); border-right: 0 }
+  .plot-head { padding-right: 0.75rem }
+  .playhead { right: var(--scale-width) }
 }

@@ -43,13 +43,16 @@ pub fn ticks(shown: Span) -> List<Tick> {
 
 // Where one step is too narrow for a label, every second or fourth tick has its neighbors' room.
 table steps_of_room(place_among_four: Int) -> Int {
-  0 => 4
-  2 => 2
+  0    => 4
+  2    => 2
   else => 1
 }
 
 expect whole(0).end == 30_000 and whole(39_000).end == 40_000 and whole(40_000).end == 45_000
 expect whole(latest_time).end == latest_time
-expect ticks(Span { start: 3000, end: 14_000 }).map(tick => tick.time) == [4000, 6000, 8000, 10_000, 12_000]
+
+expect ticks(Span { start: 3000, end: 14_000 }).map(tick => tick.time)
+  == [4000, 6000, 8000, 10_000, 12_000]
+
 expect percent(Span { start: 2000, end: 6000 }, 3000) == 25.0
 expect within(whole(0), 29_000, 10) == Span { start: 28_000, end: 30_000 }

@@ -38,7 +38,7 @@ Where your own line climbs during such a pause, your points stay where they are,
 
 **Proved:**
 - At every moment the dip is that of the deepest single passage. With just two passages, it's exactly the deeper of their depths wherever they overlap.
-- Each point of the final curve is your line less that dip. It may be lower only in a short pause or the fade after one, by the first rule.
+- Each point of the final curve is your line less that dip. It may be lower only in a short pause or the fade after one, by the rule above.
 - Without points of your own, no point is lower than the deepest passage alone would take it.
 
 **Only tested:** that the curve has a point at every corner, so that the lines between its points are right too. That's compared with a slow model on generated scenes. The shape of a fade, the height of your line, and that a track gives way only to those that are ticked are also only tested.

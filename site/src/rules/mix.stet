@@ -89,6 +89,13 @@ fn dips_of(project: Project, track: Track) -> List<Dip> {
     }
   }
 
+  // A dip never outlasts its passage, or has another track's depth.
+  claim every dip in result {
+    any leader, depth in track.gives_way_to {
+      dip.depth == depth and passages(project, leader).has(dip.span)
+    }
+  }
+
   claim every time: Time {
     (any dip in result { dip.span.start == time })
       == any leader, _ in track.gives_way_to { passage_starts_at(project, leader, time) }

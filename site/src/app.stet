@@ -4,7 +4,9 @@ import widgets/toasts { ToastList }
 import widgets/tooltips { Tooltips }
 import ./state/commands
 import ./state/editor
+import ./state/edits
 import ./state/files
+import ./state/gestures
 import ./state/speaker { Speaker, WebAudio }
 import ./views/dip_panels { GivingWay, TimingPanel }
 import ./views/inspector { Inspector }
@@ -13,6 +15,27 @@ import ./views/timeline { Timeline }
 import ./views/top_bar { TopBar }
 
 with Speaker = WebAudio {}
+
+// These cover every handler and task. The only edits that can alter your points are placing one,
+// dragging it, typing in its fields, and the commands that `commands.run` allows.
+claim never uses editor.change_points except [
+  editor.change,
+  edits.add_point,
+  edits.move_point,
+  commands.delete_point,
+  commands.delete_track,
+]
+
+claim never uses editor.preview_points except [editor.preview, gestures.drag_point]
+claim never uses edits.move_point except [commands.nudge_point, inspector.PointFields]
+claim never uses gestures.drag_point except [gestures.follow]
+claim never uses commands.nudge_point except [commands.run]
+claim never uses commands.delete_point except [commands.run]
+claim never uses commands.delete_track except [commands.run]
+
+// Apart from an edit, the project is replaced only by starting from another, or by Undo and Redo.
+claim never uses editor.save except [editor.change_points, editor.commit, files.start_from]
+claim never uses editor.restore except [editor.go_back, editor.go_forward]
 
 view Page() {
   <div class="app dark" on.keydown={commands.press(event)}>

@@ -46,6 +46,8 @@ fn slide(edit project: Project, clips: Map<Id, Clip>, distance: Int) {
 
 // Music starts out giving way to every voice and effect, whichever of them is added first.
 pub fn add_track(edit project: Project, kind: Kind) -> Id {
+  claim identical(project.points, old project.points)
+
   others = copy project.tracks
   id = project.add_track(numbered(kind.label, others.values().map(track => track.name)), kind)
   for other_id, other in others {
@@ -60,6 +62,8 @@ pub fn add_track(edit project: Project, kind: Kind) -> Id {
 }
 
 pub fn add_clip(edit project: Project, track: Id, start: Time) -> Id? {
+  claim identical(project.points, old project.points)
+
   kind = try project.tracks.get(track)?.kind
   name = numbered("Clip", project.clips.values().map(clip => clip.name))
   project.add_clip(Clip {
@@ -72,6 +76,8 @@ pub fn add_clip(edit project: Project, track: Id, start: Time) -> Id? {
 
 // The copy starts where the clip ends.
 pub fn duplicate_clip(edit project: Project, id: Id) -> Id? {
+  claim identical(project.points, old project.points)
+
   clip = copy (try project.clips.get(id))
   project.add_clip(Clip { ..clip, span: span_from(clip.span.end, clip.span.length()) })
 }

@@ -131,6 +131,10 @@ pub fn Project.remove_clip(edit self, id: Id) { @clips.retain((other, _) => othe
 pub fn Project.add_point(edit self, point: HandPoint) -> ignorable Id? {
   claim every id, other in old @points { @points.get(id) == other }
   claim if result is some(id) { @points.get(id) == point }
+  claim every id, _ in @points { result == id or (old @points).has(id) }
+  claim (result is not none)
+    == (@tracks.has(point.track)
+      and every _, other in old @points { other.track != point.track or other.time != point.time })
 
   if not @tracks.has(point.track) or @points.any((_, other) => other.clashes_with(point)) {
     return none
@@ -144,6 +148,10 @@ pub fn Project.add_point(edit self, point: HandPoint) -> ignorable Id? {
 // Returns false, and leaves the point where it was, if another is at that time.
 pub fn Project.move_point(edit self, id: Id, time: Time, offset: Offset) -> ignorable Bool {
   claim every other, point in old @points { other == id or @points.get(other) == point }
+  claim every other, _ in @points { (old @points).has(other) }
+  claim if (old @points).get(id) is some(point) {
+    @points.get(id) == if result { HandPoint { track: point.track, time, offset } } else { point }
+  }
 
   moved = HandPoint { track: @points.get(id)?.track else return false, time, offset }
   if @points.any((other, point) => other != id and point.clashes_with(moved)) { return false }
@@ -153,6 +161,7 @@ pub fn Project.move_point(edit self, id: Id, time: Time, offset: Offset) -> igno
 
 pub fn Project.remove_point(edit self, id: Id) {
   claim every other, point in old @points { other == id or @points.get(other) == point }
+  claim every other, _ in @points { other != id and (old @points).has(other) }
 
   @points.retain((other, _) => other != id)
 }

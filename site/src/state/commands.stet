@@ -57,6 +57,11 @@ pub fn press(event: KeyEvent) {
 }
 
 pub fn run(chosen: Action) {
+  // No command touches a point unless it's selected, or its track is and the command is Delete.
+  claim before nudge_point(id, _, _) { editor.selection == :point(id) }
+  claim before delete_point(id) { chosen == :delete and editor.selection == :point(id) }
+  claim before delete_track(id) { chosen == :delete and editor.selection == :track(id) }
+
   match chosen {
     :play => player.toggle()
     :rewind => player.seek(0)
@@ -104,8 +109,12 @@ fn nudge_point(id: Id, distance: Int, amount: Int) {
 fn delete_selection() {
   match editor.selection {
     :clip(id) => editor.change(it => it.remove_clip(id))
-    :point(id) => editor.change(it => it.remove_point(id))
-    :track(id) => editor.change(it => it.remove_track(id))
+    :point(id) => delete_point(id)
+    :track(id) => delete_track(id)
     :nothing => {}
   }
 }
+
+fn delete_point(id: Id) { editor.change_points(it => it.remove_point(id)) }
+
+fn delete_track(id: Id) { editor.change_points(it => it.remove_track(id)) }

@@ -33,15 +33,31 @@ pub fn show_dips_of(track: Id) { @tuned_track = track }
 pub fn select(chosen: Selection) { @selection = chosen }
 
 // Makes a change and saves it, as one step for Undo.
-pub fn change<R: Owned>(make_change: fn(edit Project) -> R) -> ignorable R {
+pub fn change<R: Owned + Copy>(make_change: fn(edit Project) -> R) -> ignorable R {
+  change_points(it => keeping_points(edit it, make_change))
+}
+
+// Shows a change without saving it, in place of any that was being shown.
+pub fn preview(make_change: fn(edit Project)) {
+  preview_points(it => keeping_points(edit it, make_change))
+}
+
+fn keeping_points<R: Owned>(edit changed: Project, make_change: fn(edit Project) -> R) -> R {
+  // This is proved of each edit that any handler passes to `change` or `preview`.
+  claim identical(changed.points, old changed.points)
+
+  make_change(edit changed)
+}
+
+// These two may alter the points that were placed by hand, so app.stet limits who calls them.
+pub fn change_points<R: Owned + Copy>(make_change: fn(edit Project) -> R) -> ignorable R {
   var changed = copy @saved
   outcome = make_change(edit changed)
   save(changed)
   outcome
 }
 
-// Shows a change without saving it, in place of any that was being shown.
-pub fn preview(make_change: fn(edit Project)) {
+pub fn preview_points(make_change: fn(edit Project)) {
   var changed = copy @saved
   make_change(edit changed)
   @draft = changed

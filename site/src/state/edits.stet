@@ -41,13 +41,13 @@ pub fn add_point_on_line(track: Id, time: Time) {
 
 // If there's a point at that time already, this just selects it.
 pub fn add_point(point: HandPoint) {
-  editor.change(it => { it.add_point(point) })
+  editor.change_points(it => { it.add_point(point) })
   editor.select(:point(editor.saved.point_at(point.track, point.time) else return))
 }
 
 pub fn move_point(id: Id, time: Time, offset: Offset) {
   if not editor.saved.points.has(id) { return }
-  has_moved = editor.change(it => it.move_point(id, time, offset))
+  has_moved = editor.change_points(it => it.move_point(id, time, offset))
   if not has_moved {
     toasts.show("There's a point at {clock_text(time)} already.", kind: :warning)
   }

@@ -91,7 +91,7 @@ fn drag_point(id: Id, scale: Scale, distance: Int, rise: F64) {
 
   // While it's right over another point, it stays where it last was.
   if (editor.saved.point_at(point.track, time) else id) != id { return }
-  editor.preview(it => {
+  editor.preview_points(it => {
     it.move_point(id, time, scale.nearest_offset(F64(point.offset) + rise))
   })
 }

@@ -19,18 +19,51 @@ pub spec fn never_rises(points: [Point], start: Int, end: Int) -> Bool {
   }
 }
 
-pub fn has_point_at(points: [Point], time: Time) -> Bool { points.any(point => point.time == time) }
+// Whether `point` is within `slack` of the exact, unrounded line from one point to another.
+pub spec fn is_on_line(from: Point, point: Point, to: Point, slack: Int) -> Bool {
+  opaque
+
+  length = to.time - from.time
+  error = (point.level - from.level) * length - (to.level - from.level) * (point.time - from.time)
+  -slack * length <= error <= slack * length
+}
+
+pub fn has_point_at(points: [Point], time: Time) -> Bool {
+  claim result == any point in points { point.time == time }
+
+  points.any(point => point.time == time)
+}
 
 // The level at `time` on the line from one point to another.
 pub fn between(from: Point, to: Point, time: Time) -> Level {
   require from.time <= time <= to.time and from.time < to.time
   claim min(from.level, to.level) <= result <= max(from.level, to.level)
+  claim is_on_line(from, Point { time, level: result }, to, 1)
+  claim if time == from.time { result == from.level }
+  claim if time == to.time { result == to.level }
 
   from.level + (to.level - from.level) * (time - from.time) / (to.time - from.time)
 }
 
 // A curve with no points leaves the volume as it is.
 pub fn level_at(points: [Point], time: Time) -> Level {
+  claim if points.is_empty() { result == 0 }
+  claim if is_in_order(points) and points.first() is some(first) and time <= first.time {
+    result == first.level
+  }
+
+  claim if is_in_order(points) and points.last() is some(last) and time >= last.time {
+    result == last.level
+  }
+
+  claim if is_in_order(points) {
+    every i in 1..points.size {
+      if points[i - 1].time <= time <= points[i].time {
+        result == between(points[i - 1], points[i], time)
+      }
+    }
+  }
+
   next = points.partition_point(point => point.time <= time)
   if next == 0 { return points.first()?.level else 0 }
   if next == points.size { return points[next - 1].level }

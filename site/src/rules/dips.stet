@@ -21,9 +21,22 @@ pub fn Dip.depth_at(self, timing: Timing, time: Time) -> Depth {
   claim if time <= @span.start - timing.fade_down { result == 0 }
   claim if time >= @span.end + timing.fade_up { result == 0 }
 
+  // Each fade is a straight line, rounded down.
+  claim if @span.start - timing.fade_down <= time <= @span.start {
+    is_share(result, @depth, time - (@span.start - timing.fade_down), timing.fade_down)
+  }
+
+  claim if @span.end <= time <= @span.end + timing.fade_up {
+    is_share(result, @depth, @span.end + timing.fade_up - time, timing.fade_up)
+  }
+
   if time < @span.start { return faded(@depth, @span.start - time, timing.fade_down) }
   if time > @span.end { return faded(@depth, time - @span.end, timing.fade_up) }
   @depth
+}
+
+pub spec fn is_share(share: Int, amount: Int, part: Int, whole: Int) -> Bool {
+  share * whole <= amount * part < (share + 1) * whole
 }
 
 fn faded(depth: Depth, distance: Time, fade: Fade) -> Depth {
@@ -74,8 +87,24 @@ fn held_until(span: Span, dips: [Dip], hold: Hold) -> Time {
   end
 }
 
+// `held` is `dip`, kept down until the last of the others that starts less than `hold` after it
+// ends.
+pub spec fn is_bridge_of(held: Dip, dip: Dip, dips: [Dip], hold: Hold) -> Bool {
+  held.depth == dip.depth
+    and held.span.start == dip.span.start
+    and (every next in dips {
+      if next.span.start < dip.span.end + hold { next.span.start <= held.span.end }
+    })
+    and (held.span.end == dip.span.end or any next in dips {
+      next.span.start == held.span.end and dip.span.end < held.span.end < dip.span.end + hold
+    })
+}
+
 // Stretches each dip across the short pauses that follow it.
 pub fn bridged(dips: [Dip], hold: Hold) -> List<Dip> {
+  claim result.size == dips.size
+  claim every i in 0..dips.size { is_bridge_of(result[i], dips[i], dips, hold) }
+
   dips.map(dip => Dip { ..dip, span: Span { ..dip.span, end: held_until(dip.span, dips, hold) } })
 }
 

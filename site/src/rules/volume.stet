@@ -24,7 +24,8 @@ pub fn combine(dips: [Dip], timing: Timing, by_hand: [Point]) -> List<Point> {
 
   // Each point is the hand-drawn level less the deepest dip, unless a short pause keeps it lower.
   claim every point in result {
-    wanted = wanted_level(bridged(dips, timing.hold), timing, by_hand, point.time)
+    wanted =
+      level_at(by_hand, point.time) - depth_at(bridged(dips, timing.hold), timing, point.time)
     is_held = is_near(short_pauses(dips, timing.hold), timing.fade_up, point.time)
     point.level == wanted or (is_held and point.level < wanted)
   }

@@ -1,5 +1,5 @@
 // Works out, from a project, all that the page shows and plays of each track.
-import ./curve { Point, has_point_at, level_at, never_rises }
+import ./curve { Point, has_point_at, is_in_order, level_at, never_rises }
 import ./dips { Dip, short_pauses }
 import ./passages {
   is_recut, must_bridge, passage_ends_at, passage_starts_at, passages, same_passages,
@@ -20,8 +20,24 @@ pub data Lane {
 }
 
 pub fn lanes(project: Project) -> List<Lane> {
+  // Each track has just one lane, and all that `lane` claims is true of it.
+  claim every id, _ in project.tracks {
+    any each in result { each.id == id }
+  }
+
+  claim every later in 0..result.size {
+    every earlier in 0..later { result[earlier].id != result[later].id }
+  }
+
+  claim every each in result {
+    project.tracks.get(each.id) is some(track) and identical(each, lane(project, each.id, track))
+  }
+
   var built = List<Lane>()
-  for id in project.track_order() {
+  order = project.track_order()
+  for at, id in order {
+    invariant built.size == at and every i in 0..at { built[i].id == order[i] }
+
     if project.tracks.get(id) is some(track) { built.push(lane(project, id, track)) }
   }
 
@@ -29,6 +45,17 @@ pub fn lanes(project: Project) -> List<Lane> {
 }
 
 fn lane(project: Project, id: Id, track: Track) -> Lane {
+  claim result.id == id and identical(result.track, track)
+  claim every clip_id, clip in project.clips {
+    clip.track != id or result.clips.get(clip_id) == clip
+  }
+
+  claim every clip_id, clip in result.clips {
+    clip.track == id and project.clips.get(clip_id) == clip
+  }
+
+  claim is_hand_line(result.by_hand, project, id) and is_in_order(result.volume)
+
   // The volume never rises in a short pause between two passages that the track gives way to.
   claim every pause: Span {
     if must_bridge(project, track, pause) { never_rises(result.volume, pause.start, pause.end) }
@@ -125,13 +152,43 @@ fn dips_under(project: Project, leader: Id, depth: Depth) -> List<Dip> {
   passages(project, leader).map(span => Dip { span, depth })
 }
 
+// The line has all of the track's hand-placed points, in order, and no others.
+spec fn is_hand_line(line: [Point], project: Project, id: Id) -> Bool {
+  is_in_order(line)
+    and (every _, placed in project.points {
+      placed.track != id or line.has(Point { time: placed.time, level: placed.offset })
+    })
+    and (every point in line {
+      any _, placed in project.points {
+        placed.track == id and placed.time == point.time and placed.offset == point.level
+      }
+    })
+}
+
 pub fn hand_line(project: Project, id: Id) -> List<Point> {
-  claim every _, point in project.points {
-    point.track != id or result.has(Point { time: point.time, level: point.offset })
-  }
+  claim is_hand_line(result, project, id)
 
   var line = List<Point>()
   for _, point in project.points {
+    invariant every key, placed in project.points {
+      _rest.has(key)
+        or placed.track != id
+        or line.has(Point { time: placed.time, level: placed.offset })
+    }
+
+    invariant every each in line {
+      any key, placed in project.points {
+        not _rest.has(key)
+          and placed.track == id
+          and placed.time == each.time
+          and placed.offset == each.level
+      }
+    }
+
+    invariant every i in 0..line.size {
+      every j in 0..line.size { i == j or line[i].time != line[j].time }
+    }
+
     if point.track == id { line.push(Point { time: point.time, level: point.offset }) }
   }
 

@@ -53,7 +53,12 @@ pub fn Project.new() -> Project { Project { next_id: 1 } }
 
 // The tracks as they're shown, with the voices first and the music last.
 pub fn Project.track_order(self) -> List<Id> {
-  Kind.all.flat_map(kind => @tracks.filter((_, track) => track.kind == kind).keys())
+  claim every id: Id { result.has(id) == @tracks.has(id) }
+  claim every later in 0..result.size {
+    every earlier in 0..later { result[earlier] != result[later] }
+  }
+
+  @tracks.keys().sorted_by(id => Int(@tracks[id].kind))
 }
 
 // When the last clip or point is over.

@@ -30,7 +30,9 @@ pub fn lanes(project: Project) -> List<Lane> {
   }
 
   claim every each in result {
-    project.tracks.get(each.id) is some(track) and identical(each, lane(project, each.id, track))
+    project.tracks.get(each.id) is some(track)
+      and lane(project, each.id, track) returns _
+      and identical(each, lane(project, each.id, track))
   }
 
   var built = List<Lane>()
@@ -71,6 +73,9 @@ fn lane(project: Project, id: Id, track: Track) -> Lane {
   claim every _, point in project.points {
     point.track != id or has_point_at(result.volume, point.time)
   }
+
+  // A track whose curve isn't shown or exported has its volume left alone.
+  claim result.is_automated() or every point in result.volume { point.level == 0 }
 
   dips = dips_of(project, track)
   by_hand = hand_line(project, id)

@@ -2,9 +2,10 @@
 import csv { Csv }
 import fields
 import json { Json }
-import ./curve { has_point_at }
+import ./curve { Point, has_point_at, is_in_order }
 import ./mix { Lane }
-import ./units { gain, second }
+import ./project { Project }
+import ./units { Time, gain, second }
 
 pub type Thousandths = Decimal(3)
 pub type Gain = Decimal(5)
@@ -37,7 +38,50 @@ pub Row is Csv
 pub Row is Json
 pub Row is fields.Fields
 
+// The row says what the point does, and is marked if one was placed by hand at that time. Its gain
+// is only tested.
+spec fn Row.describes(self, lane: Lane, point: Point, rate: FrameRate) -> Bool {
+  @track == lane.track.name
+    and @seconds.units == point.time
+    and @decibels.units == point.level
+    and is_nearest_frame(@frame, point.time, rate)
+    and (@placed == :by_hand) == any placed in lane.by_hand { placed.time == point.time }
+}
+
+spec fn is_nearest_frame(frame: Int, time: Int, rate: FrameRate) -> Bool {
+  opaque
+
+  2 * (frame * rate.seconds * second - time * rate.frames).abs() <= rate.seconds * second
+}
+
+spec fn Row.is_before(self, other: Row) -> Bool {
+  @track_number < other.track_number
+    or (@track_number == other.track_number and @seconds.units < other.seconds.units)
+}
+
 pub fn rows(lanes: [Lane], rate: FrameRate) -> List<Row> {
+  // There's a row for each point of each curve, and no other.
+  claim every index, lane in lanes {
+    if lane.is_automated() {
+      every point in lane.volume {
+        any row in result {
+          row.track_number == index + 1 and row.describes(lane, point, rate)
+        }
+      }
+    }
+  }
+
+  claim every row in result {
+    lanes.get(row.track_number - 1) is some(lane)
+      and lane.is_automated()
+      and any point in lane.volume { row.describes(lane, point, rate) }
+  }
+
+  // They're in order of track and then of time, so none is repeated.
+  claim if every lane in lanes { is_in_order(lane.volume) } {
+    every i in 1..result.size { result[i - 1].is_before(result[i]) }
+  }
+
   var listed = List<Row>()
   for index, lane in lanes {
     if not lane.is_automated() { continue }
@@ -57,7 +101,33 @@ pub fn rows(lanes: [Lane], rate: FrameRate) -> List<Row> {
   listed
 }
 
-fn nearest_frame(time: Int, rate: FrameRate) -> Int {
+// Each point that was placed by hand is exported for its own track, at its own time, and marked.
+pub proof fn every_touch_is_exported(project: Project, rate: FrameRate) {
+  claim if mix.lanes(project) returns lanes and rows(lanes, rate) returns listed {
+    every _, point in project.points {
+      any row in listed {
+        lanes.get(row.track_number - 1)?.id == point.track
+          and row.seconds.units == point.time
+          and row.placed == :by_hand
+      }
+    }
+  }
+
+  prove if mix.lanes(project) returns lanes {
+    every _, point in project.points {
+      any lane in lanes {
+        lane.id == point.track
+          and lane.is_automated()
+          and has_point_at(lane.by_hand, point.time)
+          and has_point_at(lane.volume, point.time)
+      }
+    }
+  }
+}
+
+fn nearest_frame(time: Time, rate: FrameRate) -> Int {
+  claim is_nearest_frame(result, time, rate)
+
   period = rate.seconds * second
   (time * rate.frames + period / 2) / period
 }

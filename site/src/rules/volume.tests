@@ -1,8 +1,8 @@
 import ./arrange { shortest_clip, split_clip }
 import ./mix { lanes }
-import ./project { Clip, HandPoint, Project }
 import ./report { rows }
-import ./units { Depth, Loudness, Span, latest_time }
+import ./scenes { Boost, Length, Scene, Tenths, drawn, music }
+import ./units { Depth, Span, latest_time }
 
 const timing = Timing { fade_down: 400, hold: 1000, fade_up: 800 }
 
@@ -62,11 +62,7 @@ test "a dip at the latest time is cut off there" {
   expect points.last() == Point { time: latest_time, level: -5000 }
 }
 
-// Generated scenes are ten seconds long, so that their clips often meet.
-type Tenths = Int where 0 <= it <= 100
-type Length = Int where 1 <= it <= 30
 data Line { start: Tenths, length: Length, depth: Depth }
-type Boost = Int where -20 <= it <= 12
 
 fn Line.dip(self) -> Dip { dip(@start * 100, (@start + @length) * 100, @depth) }
 
@@ -92,10 +88,6 @@ fn is_paused(dips: [Dip], hold: Int, time: Int, margin: Int) -> Bool {
   }))
 }
 
-fn drawn(boosts: [Boost]) -> List<Point> {
-  List.filled_by(boosts.size, i => Point { time: 730 * (i + 1), level: boosts[i] * 1000 })
-}
-
 fn compare_with_model(points: [Point], dips: [Dip], chosen: Timing, by_hand: [Point]) {
   // Where two fades cross, their corner is moved to a whole millisecond.
   deepest = dips.map(each => each.depth).max() else 0
@@ -118,56 +110,20 @@ test "the lines between the points follow a slow model" (
   compare_with_model(combine(dips, chosen, by_hand), dips, chosen, by_hand)
 }
 
-// Tracks 1 to 3 are voices. The music gives way to two or three of them, and the second may give
-// way to the first.
-const music = 4
-
-type Voice = Int where 1 <= it <= 3
-data Take { voice: Voice, start: Tenths, length: Length, loudness: Loudness }
-
-data Scene {
-  takes: List<Take>,
-  depths: (Depth, Depth, Depth?),
-  chosen: Timing,
-  boosts: List<Boost>,
-}
-
-fn Scene.project(self) -> Project {
-  var film = Project()
-  for _ in 1..music { _ = film.add_track("Voice", :voice) }
-  _ = film.add_track("Music", :music)
-  film.set_timing(music, @chosen)
-  film.set_depth(music, 1, @depths.0)
-  film.set_depth(music, 2, @depths.1)
-  film.set_depth(music, 3, @depths.2)
-  film.set_depth(2, 1, @depths.2)
-  for each in @takes {
-    span = Span { start: each.start * 100, end: (each.start + each.length) * 100 }
-    film.add_clip(Clip { track: each.voice, name: "Line", span, loudness: each.loudness })
-  }
-
-  film.add_clip(Clip {
-    track: music,
-    name: "Tune",
-    span: Span { start: 0, end: 13_000 },
-    loudness: 0,
-  })
-
-  for point in drawn(@boosts) {
-    film.add_point(HandPoint { track: music, time: point.time, offset: point.level })
-  }
-
-  film
-}
-
 // Finds the passages by listening to each voice, a tenth of a second at a time.
-fn Scene.modeled_dips(self) -> List<Dip> {
+fn modeled_dips(scene: Scene) -> List<Dip> {
   var dips = List<Dip>()
-  for (voice, ticked) in [(1, some(@depths.0)), (2, some(@depths.1)), (3, @depths.2)] {
+  for (voice, ticked) in [
+    (1, some(scene.depths.0)),
+    (2, some(scene.depths.1)),
+    (3, scene.depths.2),
+  ] {
     depth = ticked else continue
     var since = 0
     for now in 0..=130 {
-      if @takes.any(each => each.voice == voice and each.start <= now < each.start + each.length) {
+      if scene.takes.any(
+        each => each.voice == voice and each.start <= now < each.start + each.length
+      ) {
         continue
       }
 
@@ -180,7 +136,7 @@ fn Scene.modeled_dips(self) -> List<Dip> {
 }
 
 test "the curve and the bridged pauses follow a slow model of the passages" (scene: Scene) {
-  (mixed, dips) = (lanes(scene.project())[music - 1], scene.modeled_dips())
+  (mixed, dips) = (lanes(scene.project())[music - 1], modeled_dips(scene))
   compare_with_model(mixed.volume, dips, scene.chosen, drawn(scene.boosts))
   for time in 50..16_000 by 100 {
     expect mixed.held_pauses.any(pause => pause.has(time))

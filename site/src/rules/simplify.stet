@@ -1,7 +1,5 @@
-import ./curve { Point, between, has_point_at, is_in_order, never_rises }
-
-// How far from a straight line rounding alone can put a point, in thousandths of a decibel.
-const rounding_error = 3
+import ./curve { Point, has_point_at, is_in_order, is_on_line, never_rises }
+import ./slopes { Slopes, narrowed, rounding_error }
 
 // Leaves out the points that lie along a straight line, apart from those that were placed by hand.
 pub fn simplified(points: [Point], by_hand: [Point]) -> List<Point> {
@@ -18,24 +16,56 @@ pub fn simplified(points: [Point], by_hand: [Point]) -> List<Point> {
     }
   }
 
+  // No real corner is dropped, and neither is an end.
+  claim passes_through(result, points)
+  claim result.first() == points.first() and result.last() == points.last()
+
   var kept = List<Point>()
+
+  // The slopes that the last line may have, if it's to pass all the points that it has replaced.
+  var allowed: Slopes? = none
   for at, point in points {
     invariant is_in_order(kept) and kept.last() == points[..at].last()
-
-    if kept is [.., first, middle]
-        and is_straight(first, middle, point)
-        and not has_point_at(by_hand, middle.time) {
-      kept[kept.size - 1] = point
-    } else {
-      kept.push(point)
+    invariant kept.first() == points[..at].first()
+    invariant passes_through(kept, points)
+    invariant if kept is [.., first, last] {
+      every dropped in points {
+        if first.time < dropped.time < last.time {
+          allowed is some(range) and range.all_pass(first, dropped)
+        }
+      }
     }
+
+    if kept is [.., first, middle] {
+      narrower = narrowed(allowed, first, middle)
+      if narrower.reach(first, point)
+          and climbs_alike(first, middle, point)
+          and not has_point_at(by_hand, middle.time) {
+        kept[kept.size - 1] = point
+        allowed = narrower
+        continue
+      }
+    }
+
+    kept.push(point)
+    allowed = none
   }
 
   kept
 }
 
-fn is_straight(first: Point, middle: Point, last: Point) -> Bool {
-  // Joining a level line to one that climbs, however gently, could put a rise into a pause.
+// Each line of the curve passes all the points between its ends, give or take rounding.
+pub spec fn passes_through(curve: [Point], points: [Point]) -> Bool {
+  every i in 1..curve.size {
+    every point in points {
+      if curve[i - 1].time < point.time < curve[i].time {
+        is_on_line(curve[i - 1], point, curve[i], rounding_error)
+      }
+    }
+  }
+}
+
+// Joining a level line to one that climbs, however gently, could put a rise into a pause.
+fn climbs_alike(first: Point, middle: Point, last: Point) -> Bool {
   (middle.level > first.level) == (last.level > middle.level)
-    and (between(first, last, middle.time) - middle.level).abs() <= rounding_error
 }

@@ -62,6 +62,13 @@ test "a dip at the latest time is cut off there" {
   expect points.last() == Point { time: latest_time, level: -5000 }
 }
 
+// Each of these corners is within rounding of the line to the next, but the errors mustn't add up.
+test "fades that start close together don't tilt the quiet minute before them" {
+  crowd = List.filled_by(60, i => dip(63_000 + 9 * i, 70_000, 1000))
+  points = combine(crowd, Timing { ..timing, fade_down: 3000 }, [])
+  expect level_at(points, 60_000) >= -3
+}
+
 data Line { start: Tenths, length: Length, depth: Depth }
 
 fn Line.dip(self) -> Dip { dip(@start * 100, (@start + @length) * 100, @depth) }

@@ -23,9 +23,13 @@ pub spec fn never_rises(points: [Point], start: Int, end: Int) -> Bool {
 pub spec fn is_on_line(from: Point, point: Point, to: Point, slack: Int) -> Bool {
   opaque
 
-  length = to.time - from.time
-  error = (point.level - from.level) * length - (to.level - from.level) * (point.time - from.time)
-  -slack * length <= error <= slack * length
+  -slack * (to.time - from.time) <= bulge(from, point, to) <= slack * (to.time - from.time)
+}
+
+// How far `point` is above that line, times the line's length, which makes it a whole number.
+pub spec fn bulge(from: Point, point: Point, to: Point) -> Int {
+  (point.level - from.level) * (to.time - from.time)
+    - (to.level - from.level) * (point.time - from.time)
 }
 
 pub fn has_point_at(points: [Point], time: Time) -> Bool {

@@ -1,5 +1,7 @@
-import ./curve { Point, has_point_at, is_in_order, is_on_line, never_rises }
+import ./curve { Point, has_point_at, is_in_order, is_on_line, level_at, never_rises }
+import ./lines { errors_add, next_after, point_on }
 import ./slopes { Slopes, narrowed, rounding_error }
+import ./units { Time }
 
 // Leaves out the points that lie along a straight line, apart from those that were placed by hand.
 pub fn simplified(points: [Point], by_hand: [Point]) -> List<Point> {
@@ -19,6 +21,9 @@ pub fn simplified(points: [Point], by_hand: [Point]) -> List<Point> {
   // No real corner is dropped, and neither is an end.
   claim passes_through(result, points)
   claim result.first() == points.first() and result.last() == points.last()
+  claim every time: Time {
+    (level_at(result, time) - level_at(points, time)).abs() <= rounding_error + 2
+  }
 
   var kept = List<Point>()
 
@@ -51,6 +56,12 @@ pub fn simplified(points: [Point], by_hand: [Point]) -> List<Point> {
     allowed = none
   }
 
+  prove every time: Time {
+    (level_at(kept, time) - level_at(points, time)).abs() <= rounding_error + 2
+  } by {
+    stays_close(kept, points, time)
+  }
+
   kept
 }
 
@@ -68,4 +79,22 @@ pub spec fn passes_through(curve: [Point], points: [Point]) -> Bool {
 // Joining a level line to one that climbs, however gently, could put a rise into a pause.
 fn climbs_alike(first: Point, middle: Point, last: Point) -> Bool {
   (middle.level > first.level) == (last.level > middle.level)
+}
+
+proof fn stays_close(kept: [Point], points: [Point], time: Time) {
+  require is_in_order(kept) and is_in_order(points) and passes_through(kept, points)
+  require kept.first() == points.first() and kept.last() == points.last()
+  require every point in kept { points.has(point) }
+  claim (level_at(kept, time) - level_at(points, time)).abs() <= rounding_error + 2
+
+  (long, short) = (next_after(kept, time), next_after(points, time))
+  if 0 < short < points.size {
+    (from, to, first, last) = (kept[long - 1], kept[long], points[short - 1], points[short])
+    prove from.time <= first.time and last.time <= to.time
+    prove first == from or from.time < first.time
+    prove last == to or last.time < to.time
+    errors_add(from, first, point_on(points, time), last, to, rounding_error)
+    prove is_on_line(from, point_on(points, time), to, rounding_error + 1)
+    prove is_on_line(from, point_on(kept, time), to, 1)
+  }
 }

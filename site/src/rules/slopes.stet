@@ -42,12 +42,25 @@ pub fn narrowed(allowed: Slopes?, from: Point, point: Point) -> Slopes {
   }
 
   (rise, run) = (point.level - from.level, point.time - from.time)
-  least = Slope { rise: rise - rounding_error, run }
-  most = Slope { rise: rise + rounding_error, run }
-  before = allowed else return Slopes { least, most }
+  passing = Slopes {
+    least: Slope { rise: rise - rounding_error, run },
+    most: Slope { rise: rise + rounding_error, run },
+  }
+
+  prove passing.all_pass(from, point)
+  if allowed is some(wider) { wider.shared_with(passing) } else { passing }
+}
+
+fn Slopes.shared_with(self, other: Slopes) -> Slopes {
+  claim every from: Point {
+    every to: Point {
+      if result.allow(from, to) { @allow(from, to) and other.allow(from, to) }
+    }
+  }
+
   Slopes {
-    least: if least.is_at_most(before.least) { before.least } else { least },
-    most: if most.is_at_most(before.most) { most } else { before.most },
+    least: if @least.is_at_most(other.least) { other.least } else { @least },
+    most: if @most.is_at_most(other.most) { @most } else { other.most },
   }
 }
 

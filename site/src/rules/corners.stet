@@ -6,7 +6,17 @@ import ./units { Time, latest_time }
 // How deep one dip is at the start and the end of a stretch in which it's straight.
 data Line { first: Int, last: Int }
 
+// The times include both ends of each of the dip's fades, which the timeline's ends may cut short.
+spec fn has_bends(times: [Time], dip: Dip, timing: Timing) -> Bool {
+  times.has(max(dip.span.start - timing.fade_down, 0))
+    and times.has(dip.span.start)
+    and times.has(dip.span.end)
+    and times.has(min(dip.span.end + timing.fade_up, latest_time))
+}
+
 pub fn corners(dips: [Dip], timing: Timing) -> List<Time> {
+  claim every dip in dips { has_bends(result, dip, timing) }
+
   bends = dips.flat_map(dip => bends_of(dip, timing)).sorted()
   var crossings = List<Time>()
   for i in 1..bends.size {
@@ -17,6 +27,8 @@ pub fn corners(dips: [Dip], timing: Timing) -> List<Time> {
 }
 
 fn bends_of(dip: Dip, timing: Timing) -> List<Time> {
+  claim has_bends(result, dip, timing)
+
   (start, end) = (dip.span.start, dip.span.end)
   [max(start - timing.fade_down, 0), start, end, min(end + timing.fade_up, latest_time)]
 }

@@ -104,9 +104,10 @@ pub proof fn keeps_its_gap(
     and is_straight(lower, start, end)
     and start <= time <= end
     and start < end
-  require level_at(upper, start) - level_at(lower, start) >= gap
-  require level_at(upper, end) - level_at(lower, end) >= gap
-  claim level_at(upper, time) - level_at(lower, time) >= gap - 4
+  claim if level_at(upper, start) - level_at(lower, start) >= gap
+      and level_at(upper, end) - level_at(lower, end) >= gap {
+    level_at(upper, time) - level_at(lower, time) >= gap - 4
+  }
 
   follows_a_line(upper, start, time, end)
   follows_a_line(lower, start, time, end)

@@ -1,12 +1,12 @@
 // Works out, from a project, all that the page shows and plays of each track.
 import ./curve { Point, has_point_at, is_in_order, level_at, never_rises }
-import ./dips { Dip, short_pauses }
+import ./dips { Dip, bridge_covers, bridged, depth_at, short_pauses }
 import ./passages {
   is_recut, must_bridge, passage_ends_at, passage_starts_at, passages, same_passages,
 }
 import ./project { Clip, Id, Project, Track }
 import ./spans { covers, merged }
-import ./units { Depth, Span, Time, decibel, gain, silence }
+import ./units { Depth, Span, Time, decibel, gain, silence, tolerance }
 import ./volume { combine }
 
 pub data Lane {
@@ -69,6 +69,27 @@ fn lane(project: Project, id: Id, track: Track) -> Lane {
       == any pause: Span { must_bridge(project, track, pause) and pause.has(time) }
   }
 
+  // It's fully down throughout each clip that it gives way to, with a fade before and after it.
+  claim every _, clip in project.clips {
+    if track.gives_way_to.get(clip.track) is some(depth) {
+      every time: Time {
+        result.lowered_at(time)
+          >= Dip { span: clip.span, depth }.depth_at(track.timing, time) - tolerance
+      }
+    }
+  }
+
+  // It stays that far down through a short pause.
+  claim every leader, depth in track.gives_way_to {
+    every pause: Span {
+      if must_bridge(project, track, pause) and passage_ends_at(project, leader, pause.start) {
+        every time: Time {
+          if pause.has(time) { result.lowered_at(time) >= depth - tolerance }
+        }
+      }
+    }
+  }
+
   // None of the track's hand-placed points is left out of it, or shifted in time.
   claim every _, point in project.points {
     point.track != id or has_point_at(result.volume, point.time)
@@ -79,6 +100,35 @@ fn lane(project: Project, id: Id, track: Track) -> Lane {
 
   dips = dips_of(project, track)
   by_hand = hand_line(project, id)
+  prove every pause: Span {
+    if must_bridge(project, track, pause) {
+      any held in short_pauses(dips, track.timing.hold) { held.contains(pause) }
+    }
+  }
+
+  prove every leader, depth in track.gives_way_to {
+    every pause: Span {
+      if must_bridge(project, track, pause) and passage_ends_at(project, leader, pause.start) {
+        any held in bridged(dips, track.timing.hold) {
+          held.span.contains(pause) and held.depth == depth
+        }
+      }
+    }
+  }
+
+  prove every dip in dips {
+    every part: Span {
+      every time: Time {
+        if dip.span.contains(part) {
+          Dip { span: part, depth: dip.depth }.depth_at(track.timing, time)
+            <= depth_at(bridged(dips, track.timing.hold), track.timing, time)
+        }
+      }
+    }
+  } by {
+    bridge_covers(dips, dip, part, track.timing, time)
+  }
+
   Lane {
     id,
     track,
@@ -88,6 +138,11 @@ fn lane(project: Project, id: Id, track: Track) -> Lane {
     volume: combine(dips, track.timing, by_hand),
     held_pauses: merged(short_pauses(dips, track.timing.hold)),
   }
+}
+
+// How far the final curve is below the hand-drawn line.
+pub spec fn Lane.lowered_at(self, time: Time) -> Int {
+  level_at(@by_hand, time) - level_at(@volume, time)
 }
 
 // Where the clips are cut makes no difference to a track's volume or its bridged pauses.
@@ -117,6 +172,14 @@ fn dips_of(project: Project, track: Track) -> List<Dip> {
     if track.gives_way_to.has(clip.track) {
       any dip in result {
         dip.span.contains(clip.span) and track.gives_way_to.get(clip.track) == dip.depth
+      }
+    }
+  }
+
+  claim every leader, depth in track.gives_way_to {
+    every time: Time {
+      if passage_ends_at(project, leader, time) {
+        any dip in result { dip.span.end == time and dip.depth == depth }
       }
     }
   }

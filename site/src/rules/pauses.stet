@@ -12,7 +12,11 @@ pub spec fn is_near(pauses: [Span], fade_up: Fade, time: Int) -> Bool {
 
 // The times at which a curve needs points, so that a rise waits no longer than it has to.
 pub fn edges(pauses: [Span], fade_up: Fade) -> List<Time> {
-  claim every pause in pauses { result.has(pause.end) }
+  claim every pause in pauses {
+    result.has(pause.start)
+      and result.has(pause.end)
+      and result.has(min(pause.end + fade_up, latest_time))
+  }
 
   var times = List<Time>()
   for pause in pauses {

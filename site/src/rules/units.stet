@@ -9,6 +9,9 @@ pub const silence = -60 * decibel
 pub const deepest_dip = 40 * decibel
 pub const greatest_boost = 12 * decibel
 
+// How far rounding can move the lines between a curve's points, which is 0.01 dB.
+pub const tolerance = decibel / 100
+
 pub type Time = Int where 0 <= it <= latest_time
 
 // How loud a clip is by itself, where 0 is full scale.

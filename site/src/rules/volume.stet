@@ -5,9 +5,11 @@ import ./curve { Point, has_point_at, is_in_order, level_at, never_rises }
 import ./dips { Dip, Timing, bridged, depth_at, is_short_pause, short_pauses }
 import ./pauses { edges, is_near, without_rises }
 import ./simplify { simplified }
-import ./units { Level, Time }
+import ./units { Level, Span, Time, tolerance }
+import ./volume_lemmas { fills_in, is_wanted }
 
 pub fn combine(dips: [Dip], timing: Timing, by_hand: [Point]) -> List<Point> {
+  proved require is_in_order(by_hand)
   claim is_in_order(result)
 
   // The track never rises during a short pause, whatever has been drawn by hand.
@@ -44,12 +46,35 @@ pub fn combine(dips: [Dip], timing: Timing, by_hand: [Point]) -> List<Point> {
     }
   }
 
+  // At every moment it's down by all that each dip asks for, in its fades and its bridge too.
+  claim every dip in bridged(dips, timing.hold) {
+    every time: Time {
+      level_at(result, time) <= level_at(by_hand, time) - dip.depth_at(timing, time) + tolerance
+    }
+  }
+
+  // The dips never lift the track above the hand-drawn line.
+  claim every time: Time {
+    level_at(result, time) <= level_at(by_hand, time) + tolerance
+  }
+
   held = bridged(dips, timing.hold)
   pauses = short_pauses(dips, timing.hold)
+  wanted = wanted_points(held, pauses, timing, by_hand)
+  points = without_rises(wanted, pauses, timing.fade_up)
+  proof fills_in(points, wanted, held, pauses, timing, by_hand)
+  simplified(points, by_hand)
+}
+
+// The curve as it would be if no rise had to wait.
+fn wanted_points(dips: [Dip], pauses: [Span], timing: Timing, by_hand: [Point]) -> List<Point> {
+  claim is_wanted(result, dips, pauses, timing, by_hand)
+
   placed_times = by_hand.map(point => point.time)
-  times = in_order(corners(held, timing) + edges(pauses, timing.fade_up) + placed_times)
-  wanted = times.map(time => Point { time, level: wanted_level(held, timing, by_hand, time) })
-  simplified(without_rises(wanted, pauses, timing.fade_up), by_hand)
+  times = in_order(corners(dips, timing) + edges(pauses, timing.fade_up) + placed_times)
+  wanted = times.map(time => Point { time, level: wanted_level(dips, timing, by_hand, time) })
+  prove every time in times { has_point_at(wanted, time) }
+  wanted
 }
 
 fn wanted_level(dips: [Dip], timing: Timing, by_hand: [Point], time: Time) -> Level {
@@ -58,7 +83,7 @@ fn wanted_level(dips: [Dip], timing: Timing, by_hand: [Point], time: Time) -> Le
 
 // Sorts the times, drops any repeats, and starts them at 0.
 fn in_order(times: [Time]) -> List<Time> {
-  claim is_increasing(result)
+  claim is_increasing(result) and result.has(0)
   claim every time in times { result.has(time) }
 
   sorted = times.sorted()

@@ -98,12 +98,12 @@ fn is_paused(dips: [Dip], hold: Int, time: Int, margin: Int) -> Bool {
 fn compare_with_model(points: [Point], dips: [Dip], chosen: Timing, by_hand: [Point]) {
   // Where two fades cross, their corner is moved to a whole millisecond.
   deepest = dips.map(each => each.depth).max() else 0
-  tolerance = F64(deepest / chosen.fade_down + deepest / chosen.fade_up + 20)
+  leeway = F64(deepest / chosen.fade_down + deepest / chosen.fade_up + 20)
   for time in 25..16_000 by 25 {
     level = level_at(points, time)
     error = F64(level - level_at(by_hand, time)) + modeled_depth(dips, chosen, time)
     expect error <= 20.0
-    expect error >= -tolerance or is_paused(dips, chosen.hold, time, chosen.fade_up)
+    expect error >= -leeway or is_paused(dips, chosen.hold, time, chosen.fade_up)
     expect level <= level_at(points, time - 25) or not is_paused(dips, chosen.hold, time, 0)
   }
 }

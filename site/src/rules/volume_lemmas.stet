@@ -1,0 +1,195 @@
+// Why a curve that's right at its points is right between them: it has a point wherever the
+// hand-drawn line or a dip bends, so all three are straight from each point to the next.
+import ./curve { Point, bulge, has_point_at, is_in_order, is_on_line, level_at }
+import ./dips { Dip, Timing, depth_at }
+import ./lines { is_straight, keeps_its_fade, keeps_its_gap, meets_its_point, next_after }
+import ./pauses { follows }
+import ./units { Span, Time, latest_time }
+
+// There's a point wherever one is needed, and each is the hand-drawn level less the deepest dip.
+pub spec fn is_wanted(
+  points: [Point],
+  dips: [Dip],
+  pauses: [Span],
+  timing: Timing,
+  by_hand: [Point],
+) -> Bool {
+  rides_on(points, by_hand)
+    and (every dip in dips { has_bends_of(points, dip, timing) })
+    and (every pause in pauses { has_edges_of(points, pause, timing) })
+    and (every point in points {
+      point.level == level_at(by_hand, point.time) - depth_at(dips, timing, point.time)
+    })
+}
+
+pub proof fn fills_in(
+  points: [Point],
+  wanted: [Point],
+  dips: [Dip],
+  pauses: [Span],
+  timing: Timing,
+  by_hand: [Point],
+) {
+  require is_in_order(by_hand) and is_wanted(wanted, dips, pauses, timing, by_hand)
+  require points.size == wanted.size and follows(points, wanted, pauses, timing.fade_up)
+  claim every time: Time { level_at(points, time) <= level_at(by_hand, time) + 5 }
+  claim every dip in dips {
+    every time: Time {
+      level_at(points, time) <= level_at(by_hand, time) - dip.depth_at(timing, time) + 5
+    }
+  }
+
+  prove every time: Time {
+    if has_point_at(wanted, time) { has_point_at(points, time) }
+  }
+
+  prove rides_on(points, by_hand)
+  prove every time: Time { level_at(points, time) <= level_at(by_hand, time) + 5 } by {
+    follows_neighbors(points, by_hand, time, 0)
+  }
+
+  prove every dip in dips {
+    every time: Time {
+      level_at(points, time) <= level_at(by_hand, time) - dip.depth_at(timing, time) + 5
+    }
+  } by {
+    stays_under(points, by_hand, dip, timing, time)
+  }
+}
+
+spec fn rides_on(points: [Point], by_hand: [Point]) -> Bool {
+  is_in_order(points)
+    and has_point_at(points, 0)
+    and every placed in by_hand { has_point_at(points, placed.time) }
+}
+
+spec fn has_edges_of(points: [Point], pause: Span, timing: Timing) -> Bool {
+  has_point_at(points, pause.start)
+    and has_point_at(points, pause.end)
+    and has_point_at(points, min(pause.end + timing.fade_up, latest_time))
+}
+
+spec fn has_bends_of(points: [Point], dip: Dip, timing: Timing) -> Bool {
+  has_point_at(points, max(dip.span.start - timing.fade_down, 0))
+    and has_point_at(points, dip.span.start)
+    and has_point_at(points, dip.span.end)
+    and has_point_at(points, min(dip.span.end + timing.fade_up, latest_time))
+}
+
+spec fn dip_point(dip: Dip, timing: Timing, time: Time) -> Point {
+  Point { time, level: -dip.depth_at(timing, time) }
+}
+
+proof fn dip_is_straight(dip: Dip, timing: Timing, start: Time, time: Time, end: Time) {
+  require start <= time < end
+  require not (start < dip.span.start - timing.fade_down < end)
+    and not (start < dip.span.start < end)
+  require not (start < dip.span.end < end) and not (start < dip.span.end + timing.fade_up < end)
+  claim is_on_line(
+    dip_point(dip, timing, start),
+    dip_point(dip, timing, time),
+    dip_point(dip, timing, end),
+    1,
+  )
+
+  (first, point, last) =
+    (dip_point(dip, timing, start), dip_point(dip, timing, time), dip_point(dip, timing, end))
+  (begins, ends) = (dip.span.start - timing.fade_down, dip.span.end + timing.fade_up)
+  if begins <= start and end <= dip.span.start {
+    rounded_line(first, point, last, -dip.depth * begins, dip.depth, timing.fade_down)
+  } else if dip.span.end <= start and end <= ends {
+    rounded_line(first, point, last, dip.depth * ends, -dip.depth, timing.fade_up)
+  } else {
+    prove first.level == point.level and point.level == last.level
+  }
+}
+
+// Each point's depth is (base + slope * time) / length, rounded down.
+proof fn rounded_line(first: Point, point: Point, last: Point, base: Int, slope: Int, length: Int) {
+  require first.time <= point.time < last.time
+  require 0 <= left_over(first, base, slope, length) < length
+  require 0 <= left_over(point, base, slope, length) < length
+  require 0 <= left_over(last, base, slope, length) < length
+  claim is_on_line(first, point, last, 1)
+
+  (before, after) = (point.time - first.time, last.time - point.time)
+  at_first = left_over(first, base, slope, length) * after
+  at_point = left_over(point, base, slope, length) * (before + after)
+  at_last = left_over(last, base, slope, length) * before
+  prove 0 <= at_first <= length * after and 0 <= at_last <= length * before
+  prove 0 <= at_point <= length * (before + after)
+  prove bulge(first, point, last) * length == at_point - at_first - at_last
+  scaling_keeps_order(bulge(first, point, last), before + after, length)
+  scaling_keeps_order(bulge(first, point, last), -(before + after), length)
+}
+
+spec fn left_over(point: Point, base: Int, slope: Int, length: Int) -> Int {
+  base + slope * point.time + point.level * length
+}
+
+// Whether the curve's level at `time` depends on this point, since no other comes between them.
+spec fn is_neighbor(points: [Point], point: Point, time: Time) -> Bool {
+  every other in points {
+    not (point.time < other.time <= time) and not (time <= other.time < point.time)
+  }
+}
+
+// A moment is about as far below the hand-drawn line as the points on either side of it are.
+proof fn follows_neighbors(points: [Point], by_hand: [Point], time: Time, gap: Int) {
+  require is_in_order(by_hand) and rides_on(points, by_hand)
+  claim if (every point in points {
+    if is_neighbor(points, point, time) { point.level <= level_at(by_hand, point.time) - gap }
+  }) {
+    level_at(points, time) <= level_at(by_hand, time) - gap + 4
+  }
+
+  claim if (every point in points {
+    if is_neighbor(points, point, time) { point.level >= level_at(by_hand, point.time) - gap }
+  }) {
+    level_at(points, time) >= level_at(by_hand, time) - gap - 4
+  }
+
+  next = next_after(points, time)
+  start = points[next - 1].time
+  meets_its_point(points, next - 1)
+  prove is_neighbor(points, points[next - 1], time)
+  if next < points.size and start < time {
+    end = points[next].time
+    meets_its_point(points, next)
+    prove is_neighbor(points, points[next], time)
+    prove is_straight(points, start, end) and is_straight(by_hand, start, end)
+    keeps_its_gap(by_hand, points, start, time, end, gap)
+    keeps_its_gap(points, by_hand, start, time, end, -gap)
+  } else {
+    prove level_at(by_hand, time) == level_at(by_hand, start)
+  }
+}
+
+proof fn stays_under(points: [Point], by_hand: [Point], dip: Dip, timing: Timing, time: Time) {
+  require is_in_order(by_hand) and rides_on(points, by_hand) and has_bends_of(points, dip, timing)
+  require every point in points {
+    point.level <= level_at(by_hand, point.time) - dip.depth_at(timing, point.time)
+  }
+
+  claim level_at(points, time) <= level_at(by_hand, time) - dip.depth_at(timing, time) + 5
+
+  next = next_after(points, time)
+  start = points[next - 1].time
+  meets_its_point(points, next - 1)
+  if next < points.size {
+    end = points[next].time
+    meets_its_point(points, next)
+    prove is_straight(points, start, end) and is_straight(by_hand, start, end)
+    dip_is_straight(dip, timing, start, time, end)
+    keeps_its_fade(
+      by_hand,
+      points,
+      dip_point(dip, timing, start),
+      dip_point(dip, timing, time),
+      dip_point(dip, timing, end),
+    )
+  } else {
+    prove level_at(by_hand, time) == level_at(by_hand, start)
+    prove dip.depth_at(timing, time) == dip.depth_at(timing, start)
+  }
+}

@@ -35,6 +35,16 @@ pub fn Dip.depth_at(self, timing: Timing, time: Time) -> Depth {
   @depth
 }
 
+// No dip that's deeper than `limit` has any part, or either fade, at `time`.
+pub spec fn are_no_deeper(dips: [Dip], timing: Timing, time: Int, limit: Int) -> Bool {
+  every dip in dips { dip.depth <= limit or not timing.reaches(dip.span, time) }
+}
+
+pub spec fn Timing.reaches(self, span: Span, time: Int) -> Bool {
+  span.start - @fade_down < time < span.end + @fade_up
+}
+
+// `share` is `part` / `whole` of `amount`, rounded down.
 pub spec fn is_share(share: Int, amount: Int, part: Int, whole: Int) -> Bool {
   share * whole <= amount * part < (share + 1) * whole
 }

@@ -10,6 +10,13 @@ pub spec fn is_near(pauses: [Span], fade_up: Fade, time: Int) -> Bool {
   any pause in pauses { pause.start < time < pause.end + fade_up }
 }
 
+// Whether a rise could wait all the way from one of these times to the other.
+pub spec fn is_one_wait(pauses: [Span], fade_up: Fade, one: Int, other: Int) -> Bool {
+  every time: Time {
+    if min(one, other) < time < max(one, other) { is_near(pauses, fade_up, time) }
+  }
+}
+
 // The times at which a curve needs points, so that a rise waits no longer than it has to.
 pub fn edges(pauses: [Span], fade_up: Fade) -> List<Time> {
   claim every pause in pauses {

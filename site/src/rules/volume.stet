@@ -2,11 +2,13 @@
 // that the page draws, plays and exports.
 import ./corners { corners }
 import ./curve { Point, has_point_at, is_in_order, level_at, never_rises }
-import ./dips { Dip, Timing, bridged, depth_at, is_short_pause, short_pauses }
+import ./dips { Dip, Timing, are_no_deeper, bridged, depth_at, is_short_pause, short_pauses }
 import ./pauses { edges, is_near, without_rises }
 import ./simplify { simplified }
-import ./units { Level, Span, Time, tolerance }
-import ./volume_lemmas { fills_in, is_wanted }
+import ./units { Depth, Level, Span, Time, tolerance }
+import ./volume_lemmas {
+  bridges_are_near, fills_in, is_floor_of_wait, is_wanted, stays_above, waits_above,
+}
 
 pub fn combine(dips: [Dip], timing: Timing, by_hand: [Point]) -> List<Point> {
   proved require is_in_order(by_hand)
@@ -58,11 +60,58 @@ pub fn combine(dips: [Dip], timing: Timing, by_hand: [Point]) -> List<Point> {
     level_at(result, time) <= level_at(by_hand, time) + tolerance
   }
 
+  // Unless a rise may be waiting, it's down by no more than the deepest dip that's under way.
+  claim every time: Time {
+    every limit: Depth {
+      if not is_near(short_pauses(dips, timing.hold), timing.fade_up, time)
+          and are_no_deeper(dips, timing, time, limit) {
+        level_at(result, time) >= level_at(by_hand, time) - limit - tolerance
+      }
+    }
+  }
+
+  // While a rise waits, the track goes no lower than it's wanted at some moment of that wait.
+  claim every time: Time {
+    every floor: Int {
+      if is_floor_of_wait(
+        bridged(dips, timing.hold),
+        short_pauses(dips, timing.hold),
+        timing,
+        by_hand,
+        time,
+        floor,
+      ) {
+        level_at(result, time) >= floor - tolerance
+      }
+    }
+  }
+
   held = bridged(dips, timing.hold)
   pauses = short_pauses(dips, timing.hold)
   wanted = wanted_points(held, pauses, timing, by_hand)
   points = without_rises(wanted, pauses, timing.fade_up)
   proof fills_in(points, wanted, held, pauses, timing, by_hand)
+  prove every time: Time {
+    every limit: Depth {
+      if not is_near(pauses, timing.fade_up, time) and are_no_deeper(dips, timing, time, limit) {
+        level_at(points, time) >= level_at(by_hand, time) - limit - 5
+      }
+    }
+  } by {
+    bridges_are_near(dips, timing, time, limit)
+    stays_above(points, wanted, held, pauses, timing, by_hand, time, limit)
+  }
+
+  prove every time: Time {
+    every floor: Int {
+      if is_floor_of_wait(held, pauses, timing, by_hand, time, floor) {
+        level_at(points, time) >= floor
+      }
+    }
+  } by {
+    waits_above(points, wanted, held, pauses, timing, by_hand, time, floor)
+  }
+
   simplified(points, by_hand)
 }
 

@@ -95,17 +95,69 @@ fn is_paused(dips: [Dip], hold: Int, time: Int, margin: Int) -> Bool {
   }))
 }
 
+// The height of a curve, unrounded, and without the code's `level_at`.
+fn modeled_level(points: [Point], time: Int) -> F64 {
+  before =
+    points.last_where(point => point.time <= time) else return F64(points.first()?.level else 0)
+  after = points.first_where(point => point.time > time) else return F64(before.level)
+  share = F64(time - before.time) / F64(after.time - before.time)
+  F64(before.level) + F64(after.level - before.level) * share
+}
+
 fn compare_with_model(points: [Point], dips: [Dip], chosen: Timing, by_hand: [Point]) {
   // Where two fades cross, their corner is moved to a whole millisecond.
   deepest = dips.map(each => each.depth).max() else 0
   leeway = F64(deepest / chosen.fade_down + deepest / chosen.fade_up + 20)
   for time in 25..16_000 by 25 {
-    level = level_at(points, time)
-    error = F64(level - level_at(by_hand, time)) + modeled_depth(dips, chosen, time)
+    level = modeled_level(points, time)
+    error = level - modeled_level(by_hand, time) + modeled_depth(dips, chosen, time)
     expect error <= 20.0
     expect error >= -leeway or is_paused(dips, chosen.hold, time, chosen.fade_up)
-    expect level <= level_at(points, time - 25) or not is_paused(dips, chosen.hold, time, 0)
+    expect level <= modeled_level(points, time - 25) or not is_paused(dips, chosen.hold, time, 0)
   }
+
+  for pause in modeled_pauses(dips, chosen.hold) {
+    check_wait(points, dips, chosen, by_hand, pause)
+  }
+}
+
+// Short pauses that touch or overlap are one.
+fn modeled_pauses(dips: [Dip], hold: Int) -> List<Span> {
+  var pauses = List<Span>(), since = 0
+  for now in 100..16_000 by 100 {
+    if is_paused(dips, hold, now, 0) { continue }
+    if since < now - 100 { pauses.push(Span { start: since, end: now - 100 }) }
+    since = now
+  }
+
+  pauses
+}
+
+// In a short pause the track falls only as far as it's asked to, and afterward it catches up at
+// least as fast as one straight fade would.
+fn check_wait(points: [Point], dips: [Dip], chosen: Timing, by_hand: [Point], pause: Span) {
+  Span { start, end } = pause
+  floor = min(modeled_level(points, start), lowest_wanted(dips, chosen, by_hand, start, end))
+  for time in start..=end by 25 { expect modeled_level(points, time) >= floor - 20.0 }
+
+  goal = lowest_wanted(dips, chosen, by_hand, end, end + chosen.fade_up)
+  held = min(modeled_level(points, end), goal)
+  for time in end + 25..=end + chosen.fade_up by 25 {
+    if is_paused(dips, chosen.hold, time, 0) { break }
+    expect modeled_level(points, time)
+      >= held + (goal - held) * F64(time - end) / F64(chosen.fade_up) - 20.0
+  }
+}
+
+// It's lowest at an end, at a hand-placed point, or where some passage starts or ends.
+fn lowest_wanted(dips: [Dip], chosen: Timing, by_hand: [Point], start: Time, end: Time) -> F64 {
+  var times: List<Time> = [start, end]
+  for point in by_hand { times.push(point.time) }
+  for each in dips { times.extend([each.span.start, each.span.end]) }
+  levels = times
+    .filter(time => start <= time <= end)
+    .map(time => modeled_level(by_hand, time) - modeled_depth(dips, chosen, time))
+  levels.min() else panic("both ends are there")
 }
 
 test "the lines between the points follow a slow model" (

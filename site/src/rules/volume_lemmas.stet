@@ -1,10 +1,10 @@
 // Why a curve that's right at its points is right between them: it has a point wherever the
 // hand-drawn line or a dip bends, so all three are straight from each point to the next.
 import ./curve { Point, bulge, has_point_at, is_in_order, is_on_line, level_at }
-import ./dips { Dip, Timing, depth_at }
+import ./dips { Dip, Timing, are_no_deeper, bridged, depth_at, short_pauses }
 import ./lines { is_straight, keeps_its_fade, keeps_its_gap, meets_its_point, next_after }
-import ./pauses { follows }
-import ./units { Span, Time, latest_time }
+import ./pauses { follows, is_near, is_one_wait }
+import ./units { Depth, Span, Time, latest_time }
 
 // There's a point wherever one is needed, and each is the hand-drawn level less the deepest dip.
 pub spec fn is_wanted(
@@ -191,5 +191,120 @@ proof fn stays_under(points: [Point], by_hand: [Point], dip: Dip, timing: Timing
   } else {
     prove level_at(by_hand, time) == level_at(by_hand, start)
     prove dip.depth_at(timing, time) == dip.depth_at(timing, start)
+  }
+}
+
+// Bridging deepens nothing but the short pauses and the fades after them.
+pub proof fn bridges_are_near(dips: [Dip], timing: Timing, time: Time, limit: Depth) {
+  require short_pauses(dips, timing.hold) returns _ and bridged(dips, timing.hold) returns _
+  require not is_near(short_pauses(dips, timing.hold), timing.fade_up, time)
+  require are_no_deeper(dips, timing, time, limit)
+  claim are_no_deeper(bridged(dips, timing.hold), timing, time, limit)
+}
+
+pub proof fn stays_above(
+  points: [Point],
+  wanted: [Point],
+  dips: [Dip],
+  pauses: [Span],
+  timing: Timing,
+  by_hand: [Point],
+  time: Time,
+  limit: Depth,
+) {
+  require is_in_order(by_hand) and is_wanted(wanted, dips, pauses, timing, by_hand)
+  require points.size == wanted.size and follows(points, wanted, pauses, timing.fade_up)
+  require not is_near(pauses, timing.fade_up, time) and are_no_deeper(dips, timing, time, limit)
+  claim level_at(points, time) >= level_at(by_hand, time) - limit - 5
+
+  prove every moment: Time {
+    if has_point_at(wanted, moment) { has_point_at(points, moment) }
+  }
+
+  prove every point in points {
+    if is_neighbor(points, point, time) { point.level >= level_at(by_hand, point.time) - limit }
+  } by {
+    prove not is_near(pauses, timing.fade_up, point.time)
+    prove are_no_deeper(dips, timing, point.time, limit)
+    prove depth_at(dips, timing, point.time) <= limit
+  }
+
+  follows_neighbors(points, by_hand, time, limit)
+}
+
+// A rise may be waiting at `time`, and throughout that wait the hand-drawn line less the deepest
+// dip is at least `floor`.
+pub spec fn is_floor_of_wait(
+  dips: [Dip],
+  pauses: [Span],
+  timing: Timing,
+  by_hand: [Point],
+  time: Time,
+  floor: Int,
+) -> Bool {
+  is_near(pauses, timing.fade_up, time) and every moment: Time {
+    if is_one_wait(pauses, timing.fade_up, moment, time) {
+      level_at(by_hand, moment) - depth_at(dips, timing, moment) >= floor
+    }
+  }
+}
+
+pub proof fn waits_above(
+  points: [Point],
+  wanted: [Point],
+  dips: [Dip],
+  pauses: [Span],
+  timing: Timing,
+  by_hand: [Point],
+  time: Time,
+  floor: Int,
+) {
+  require is_in_order(by_hand) and is_wanted(wanted, dips, pauses, timing, by_hand)
+  require points.size == wanted.size and follows(points, wanted, pauses, timing.fade_up)
+  require is_floor_of_wait(dips, pauses, timing, by_hand, time, floor)
+  claim level_at(points, time) >= floor
+
+  next = next_after(wanted, time)
+  prove is_in_order(points)
+  prove every point in wanted {
+    if is_one_wait(pauses, timing.fade_up, point.time, time) { point.level >= floor }
+  }
+
+  prove is_one_wait(pauses, timing.fade_up, wanted[next - 1].time, time)
+  never_sinks(points, wanted, pauses, timing, next - 1, time, floor)
+  if next < points.size {
+    prove is_one_wait(pauses, timing.fade_up, wanted[next].time, time)
+    prove points[next].level >= floor
+  }
+}
+
+// A point that's held back is no lower than the one before it, which is in the same wait.
+proof fn never_sinks(
+  points: [Point],
+  wanted: [Point],
+  pauses: [Span],
+  timing: Timing,
+  at: Int,
+  time: Time,
+  floor: Int,
+) {
+  require points.size == wanted.size and follows(points, wanted, pauses, timing.fade_up)
+  require is_in_order(wanted) and every pause in pauses { has_point_at(wanted, pause.start) }
+  require every point in wanted {
+    if is_one_wait(pauses, timing.fade_up, point.time, time) { point.level >= floor }
+  }
+
+  require 0 <= at < points.size
+    and wanted[at].time <= time
+    and is_one_wait(pauses, timing.fade_up, wanted[at].time, time)
+  claim points[at].level >= floor
+  decreases at
+
+  if points[at].level != wanted[at].level {
+    prove every moment: Int {
+      if wanted[at - 1].time < moment <= wanted[at].time { is_near(pauses, timing.fade_up, moment) }
+    }
+
+    never_sinks(points, wanted, pauses, timing, at - 1, time, floor)
   }
 }

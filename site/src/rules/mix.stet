@@ -1,9 +1,11 @@
 // Works out, from a project, all that the page shows and plays of each track.
 import ./curve { Point, has_point_at, is_in_order, level_at, never_rises }
-import ./dips { Dip, bridge_covers, bridged, depth_at, short_pauses }
+import ./dips { Dip, are_no_deeper, bridge_covers, bridged, depth_at, short_pauses }
 import ./passages {
-  is_recut, must_bridge, passage_ends_at, passage_starts_at, passages, same_passages,
+  asks_at_most, is_long_pause, is_recut, may_wait_at, must_bridge, passage_ends_at,
+  passage_starts_at, passages, same_passages, sounds_at,
 }
+import ./pauses { is_near }
 import ./project { Clip, Id, Project, Track }
 import ./spans { covers, merged }
 import ./units { Depth, Span, Time, decibel, gain, silence, tolerance }
@@ -90,6 +92,32 @@ fn lane(project: Project, id: Id, track: Track) -> Lane {
     }
   }
 
+  // Unless a rise may be waiting, it's down by no more than the deepest clip that's sounding or
+  // fading asks for. So dips never add up.
+  claim every time: Time {
+    every limit: Depth {
+      if not may_wait_at(project, track, time) and asks_at_most(project, track, time, limit) {
+        result.lowered_at(time) <= limit + tolerance
+      }
+    }
+  }
+
+  // Between the fades of a long pause, it's back up on the hand-drawn line.
+  claim every pause: Span {
+    every time: Time {
+      if is_long_pause(project, track, pause)
+          and pause.start + track.timing.fade_up <= time <= pause.end - track.timing.fade_down {
+        result.lowered_at(time).abs() <= tolerance
+      }
+    }
+  }
+
+  // The rest of what `combine` claims is true of its curves too.
+  claim if dips_of(project, track) returns dips {
+    is_combined(result.volume, dips, track, result.by_hand)
+      and is_combined(result.dips_alone, dips, track, [])
+  }
+
   // None of the track's hand-placed points is left out of it, or shifted in time.
   claim every _, point in project.points {
     point.track != id or has_point_at(result.volume, point.time)
@@ -129,6 +157,26 @@ fn lane(project: Project, id: Id, track: Track) -> Lane {
     bridge_covers(dips, dip, part, track.timing, time)
   }
 
+  prove every time: Time {
+    every limit: Depth {
+      if not may_wait_at(project, track, time) and asks_at_most(project, track, time, limit) {
+        not is_near(short_pauses(dips, track.timing.hold), track.timing.fade_up, time)
+          and are_no_deeper(dips, track.timing, time, limit)
+      }
+    }
+  } by {
+    dips_ask_no_more(project, track, time, limit)
+  }
+
+  prove every pause: Span {
+    every time: Time {
+      if is_long_pause(project, track, pause)
+          and pause.start + track.timing.fade_up <= time <= pause.end - track.timing.fade_down {
+        not may_wait_at(project, track, time) and asks_at_most(project, track, time, 0)
+      }
+    }
+  }
+
   Lane {
     id,
     track,
@@ -143,6 +191,39 @@ fn lane(project: Project, id: Id, track: Track) -> Lane {
 // How far the final curve is below the hand-drawn line.
 pub spec fn Lane.lowered_at(self, time: Time) -> Int {
   level_at(@by_hand, time) - level_at(@volume, time)
+}
+
+spec fn is_combined(curve: [Point], dips: [Dip], track: Track, by_hand: [Point]) -> Bool {
+  is_in_order(by_hand)
+    and combine(dips, track.timing, by_hand) returns _
+    and curve == combine(dips, track.timing, by_hand)
+}
+
+proof fn dips_ask_no_more(project: Project, track: Track, time: Time, limit: Depth) {
+  require dips_of(project, track) returns _
+    and short_pauses(dips_of(project, track), track.timing.hold) returns _
+  require not may_wait_at(project, track, time) and asks_at_most(project, track, time, limit)
+  claim not is_near(
+    short_pauses(dips_of(project, track), track.timing.hold),
+    track.timing.fade_up,
+    time,
+  )
+  claim are_no_deeper(dips_of(project, track), track.timing, time, limit)
+
+  prove every pause in short_pauses(dips_of(project, track), track.timing.hold) {
+    must_bridge(project, track, pause)
+  }
+
+  // Some clip sounds at the moment of a passage that's nearest to `time`.
+  prove every leader, depth in track.gives_way_to {
+    every span: Span {
+      if passages(project, leader) returns _ and passages(project, leader).has(span) {
+        depth <= limit or not track.timing.reaches(span, time)
+      }
+    }
+  } by {
+    prove sounds_at(project, leader, time.clamp(span.start, span.end - 1))
+  }
 }
 
 // Where the clips are cut makes no difference to a track's volume or its bridged pauses.

@@ -25,6 +25,33 @@ pub spec fn must_bridge(project: Project, track: Track, pause: Span) -> Bool {
     and (any leader, _ in track.gives_way_to { passage_starts_at(project, leader, pause.end) })
 }
 
+// Whether `time` is in such a pause or the fade after it, where a rise may be waiting.
+pub spec fn may_wait_at(project: Project, track: Track, time: Int) -> Bool {
+  any pause: Span {
+    must_bridge(project, track, pause) and pause.start < time < pause.end + track.timing.fade_up
+  }
+}
+
+// Of the clips that the track gives way to, none that's within a fade of `time` asks for more than
+// `limit`.
+pub spec fn asks_at_most(project: Project, track: Track, time: Int, limit: Int) -> Bool {
+  every _, clip in project.clips {
+    if track.gives_way_to.get(clip.track) is some(depth) and track.timing.reaches(clip.span, time) {
+      depth <= limit
+    }
+  }
+}
+
+// Nothing that the track gives way to sounds in this stretch, which is at least as long as the
+// hold.
+pub spec fn is_long_pause(project: Project, track: Track, pause: Span) -> Bool {
+  pause.length() >= track.timing.hold and every _, clip in project.clips {
+    not track.gives_way_to.has(clip.track)
+      or clip.span.end <= pause.start
+      or pause.end <= clip.span.start
+  }
+}
+
 // The projects have the same tracks and points, and each track sounds at the same moments in both.
 pub spec fn is_recut(one: Project, other: Project) -> Bool {
   identical(one.tracks, other.tracks) and identical(one.points, other.points) and every track: Id {

@@ -40,6 +40,9 @@ fn maskings_by(music: Lane, voice: Lane) -> List<Masking> {
     if margin >= clear_margin { continue }
     needed =
       clear_margin - (least_margin(speech, voice, without_dips) else panic("they still overlap"))
+
+    // If the dip is deep enough already, the line falls short only by the curve's rounding.
+    if needed <= dip_under(music, voice) { continue }
     remedy = Depth.of(needed.ceil_div(decibel) * decibel)
     found.push(Masking {
       id,
@@ -53,6 +56,8 @@ fn maskings_by(music: Lane, voice: Lane) -> List<Masking> {
 
   found
 }
+
+fn dip_under(music: Lane, voice: Lane) -> Depth { music.track.gives_way_to.get(voice.id) else 0 }
 
 // Returns none if the music doesn't play during the speech.
 fn least_margin(speech: Clip, voice: Lane, music: Lane) -> Int? {

@@ -1,8 +1,9 @@
 // Finds the speech that doesn't stand far enough above the music.
-import ./curve { level_at }
+import ./curve { Point, is_in_order, level_at }
+import ./gaps { least_gap }
 import ./mix { Lane }
-import ./project { Clip, Id }
-import ./units { Depth, Time, decibel }
+import ./project { Clip, Id, Project }
+import ./units { Depth, Time, decibel, deepest_dip, tolerance }
 
 // A common rule of thumb for speech over music.
 pub const clear_margin = 10 * decibel
@@ -20,6 +21,25 @@ pub data Masking {
 
 // The worst comes first.
 pub fn maskings(lanes: [Lane]) -> List<Masking> {
+  claim every i in 1..result.size { result[i - 1].margin <= result[i].margin }
+  claim if every lane in lanes { has_ordered_curves(lane) } {
+    every masking in result {
+      any voice in lanes {
+        any music in lanes {
+          voice.track.kind == :voice
+            and music.track.kind == :music
+            and masking.is_true_of(voice, music)
+        }
+      }
+    }
+  }
+
+  claim if every lane in lanes { has_ordered_curves(lane) } {
+    every voice in lanes {
+      every music in lanes { misses_nothing(result, voice, music) }
+    }
+  }
+
   var found = List<Masking>()
   for voice in lanes {
     for music in lanes {
@@ -33,54 +53,174 @@ pub fn maskings(lanes: [Lane]) -> List<Masking> {
 }
 
 fn maskings_by(music: Lane, voice: Lane) -> List<Masking> {
-  var found = List<Masking>()
-  without_dips = Lane { ..music, volume: music.by_hand }
-  for id, speech in voice.clips {
-    margin = least_margin(speech, voice, music) else continue
-    if margin >= clear_margin { continue }
-    needed =
-      clear_margin - (least_margin(speech, voice, without_dips) else panic("they still overlap"))
+  claim if has_ordered_curves(voice) and has_ordered_curves(music) {
+    misses_nothing(result, voice, music)
+      and every masking in result { masking.is_true_of(voice, music) }
+  }
 
-    // If the dip is deep enough already, the line falls short only by the curve's rounding.
-    if needed <= dip_under(music, voice) { continue }
-    remedy = Depth.of(needed.ceil_div(decibel) * decibel)
-    found.push(Masking {
-      id,
-      speech,
-      music: music.id,
-      music_name: music.track.name,
-      margin,
-      remedy,
-    })
+  var found = List<Masking>()
+  for id, speech in voice.clips {
+    if masking_of(id, speech, voice, music) is some(masking) { found.push(masking) }
   }
 
   found
 }
 
-fn dip_under(music: Lane, voice: Lane) -> Depth { music.track.gives_way_to.get(voice.id) else 0 }
-
-// Returns none if the music doesn't play during the speech.
-fn least_margin(speech: Clip, voice: Lane, music: Lane) -> Int? {
-  var margins = List<Int>()
-  for _, tune in music.clips {
-    shared = speech.span.shared_with(tune.span) else continue
-
-    // Both curves are straight between their points, so they're closest at one of those or at an
-    // end.
-    var times: List<Time> = [shared.start, shared.end]
-    for point in voice.volume {
-      if shared.has(point.time) { times.push(point.time) }
-    }
-
-    for point in music.volume {
-      if shared.has(point.time) { times.push(point.time) }
-    }
-
-    for time in times {
-      spoken = speech.loudness + level_at(voice.volume, time)
-      margins.push(spoken - (tune.loudness + level_at(music.volume, time)))
+fn masking_of(id: Id, speech: Clip, voice: Lane, music: Lane) -> Masking? {
+  proved require voice.clips.get(id) == speech
+  claim if result is some(masking) { masking.id == id and masking.music == music.id }
+  claim if has_ordered_curves(voice) and has_ordered_curves(music) {
+    if result is some(masking) {
+      masking.is_true_of(voice, music)
+    } else {
+      needs_no_warning(speech, voice, music)
     }
   }
 
+  margin = try least_margin(speech, voice, music, music.volume)
+  if margin >= clear_margin { return none }
+  needed = clear_margin
+    - (least_margin(speech, voice, music, music.by_hand) else panic("they still overlap"))
+
+  // If the dip is deep enough already, the line falls short only by the curve's rounding.
+  if needed <= (music.track.gives_way_to.get(voice.id) else 0) { return none }
+  remedy = Depth.of(needed.ceil_div(decibel) * decibel)
+  Masking { id, speech, music: music.id, music_name: music.track.name, margin, remedy }
+}
+
+// Returns none if the music, which follows `curve`, doesn't play during the speech.
+fn least_margin(speech: Clip, voice: Lane, music: Lane, curve: [Point]) -> Int? {
+  claim if result is none {
+    every _, tune in music.clips { not speech.span.overlaps(tune.span.start, tune.span.end) }
+  }
+
+  claim if result is some(margin) { comes_within(speech, voice, music, curve, margin) }
+  claim if result is some(margin) and is_in_order(voice.volume) and is_in_order(curve) {
+    stays_above(speech, voice, music, curve, margin - tolerance)
+  }
+
+  var margins = List<Int>()
+  for _, tune in music.clips {
+    invariant every key, done in music.clips {
+      every time: Time {
+        if not _rest.has(key)
+            and is_in_order(voice.volume)
+            and is_in_order(curve)
+            and speech.span.has(time)
+            and done.span.has(time) {
+          any margin in margins {
+            margin_at(speech, voice, done, curve, time) >= margin - tolerance
+          }
+        }
+      }
+    }
+
+    shared = speech.span.shared_with(tune.span) else continue
+    margins.push(speech.loudness - tune.loudness + least_gap(voice.volume, curve, shared))
+  }
+
   margins.min()
+}
+
+// How far the speech is above one of the music's clips, if the music follows `curve`.
+spec fn margin_at(speech: Clip, voice: Lane, tune: Clip, curve: [Point], time: Time) -> Int {
+  speech.loudness + level_at(voice.volume, time) - (tune.loudness + level_at(curve, time))
+}
+
+// The speech is at least `margin` above the music at every moment when both sound.
+spec fn stays_above(speech: Clip, voice: Lane, music: Lane, curve: [Point], margin: Int) -> Bool {
+  every _, tune in music.clips {
+    every time: Time {
+      if speech.span.has(time) and tune.span.has(time) {
+        margin_at(speech, voice, tune, curve, time) >= margin
+      }
+    }
+  }
+}
+
+// It's no more than `margin` above at some moment when both sound, or just as one of them ends.
+spec fn comes_within(speech: Clip, voice: Lane, music: Lane, curve: [Point], margin: Int) -> Bool {
+  any _, tune in music.clips {
+    (start, end) = (max(speech.span.start, tune.span.start), min(speech.span.end, tune.span.end))
+    start < end and any time: Time {
+      start <= time <= end and margin_at(speech, voice, tune, curve, time) <= margin
+    }
+  }
+}
+
+spec fn Masking.is_true_of(self, voice: Lane, music: Lane) -> Bool {
+  opaque
+
+  @music == music.id
+    and @music_name == music.track.name
+    and voice.clips.get(@id) == @speech
+    and @margin < 10 * decibel
+    and comes_within(@speech, voice, music, music.volume, @margin)
+    and stays_above(@speech, voice, music, music.volume, @margin - tolerance)
+    and is_remedy(@remedy, @speech, voice, music)
+}
+
+// It's deeper than the present dip, and is the fewest whole decibels that leave the speech clear
+// when they're taken off the music's hand-drawn line.
+spec fn is_remedy(remedy: Depth?, speech: Clip, voice: Lane, music: Lane) -> Bool {
+  depth = remedy
+    else return comes_within(speech, voice, music, music.by_hand, 10 * decibel - deepest_dip - 1)
+  depth > (music.track.gives_way_to.get(voice.id) else 0)
+    and depth % decibel == 0
+    and stays_above(speech, voice, music, music.by_hand, 10 * decibel - depth - tolerance)
+    and comes_within(speech, voice, music, music.by_hand, 10 * decibel - (depth - decibel) - 1)
+}
+
+// The speech is clear of the music's final curve, or of its hand-drawn line less the present dip.
+spec fn needs_no_warning(speech: Clip, voice: Lane, music: Lane) -> Bool {
+  opaque
+
+  depth = music.track.gives_way_to.get(voice.id) else 0
+  stays_above(speech, voice, music, music.volume, 10 * decibel - tolerance)
+    or stays_above(speech, voice, music, music.by_hand, 10 * decibel - depth - tolerance)
+}
+
+spec fn has_ordered_curves(lane: Lane) -> Bool {
+  is_in_order(lane.volume) and is_in_order(lane.by_hand)
+}
+
+spec fn misses_nothing(found: [Masking], voice: Lane, music: Lane) -> Bool {
+  voice.track.kind != :voice or music.track.kind != :music or every id, speech in voice.clips {
+    needs_no_warning(speech, voice, music)
+      or any masking in found { masking.id == id and masking.music == music.id }
+  }
+}
+
+// In any project, a line that has no warning is 10 dB above the music as it's heard, within
+// rounding.
+pub proof fn no_warning_means_clear(
+  project: Project,
+  voice: Lane,
+  music: Lane,
+  id: Id,
+  speech: Clip,
+) {
+  require mix.lanes(project) returns _
+  require (any lane in mix.lanes(project) { identical(lane, voice) })
+    and (any lane in mix.lanes(project) { identical(lane, music) })
+  require voice.track.kind == :voice
+    and music.track.kind == :music
+    and voice.clips.get(id) == speech
+  claim if mix.lanes(project) returns mixed and maskings(mixed) returns found {
+    (any masking in found { masking.id == id and masking.music == music.id })
+      or stays_above(speech, voice, music, music.volume, 10 * decibel - 2 * tolerance)
+  }
+
+  prove every lane in mix.lanes(project) { has_ordered_curves(lane) }
+  prove if maskings(mix.lanes(project)) returns found { misses_nothing(found, voice, music) }
+  prove speech.track == voice.id and project.clips.get(id) == speech
+  prove every time: Time {
+    if speech.span.has(time) {
+      music.lowered_at(time) >= (music.track.gives_way_to.get(voice.id) else 0) - tolerance
+    }
+  }
+
+  prove if needs_no_warning(speech, voice, music) {
+    stays_above(speech, voice, music, music.volume, 10 * decibel - 2 * tolerance)
+  }
 }

@@ -1,5 +1,11 @@
 import ./scenes { Scene, drawn, music }
 
+// A label with a fraction is rounded, as 29.97 is from 30 / 1.001.
+fn frames_a_second(label: Str) -> F64 {
+  rounded = label.to_float() else panic("it's a number")
+  if label.has('.') { rounded.ceil() / 1.001 } else { rounded }
+}
+
 test "the music's curve can be read back from the CSV and from the JSON" (
   scene: Scene,
   rate: FrameRate,
@@ -22,9 +28,7 @@ test "the music's curve can be read back from the CSV and from the JSON" (
     expect time == seconds and level == decibels
     expect cells[6] == if is_placed { "by_hand" } else { "automatically" }
     expect (factor - 10.0.pow(decibels / 20.0)).abs() <= 0.000_005_1
-
-    // A rate's label is rounded, as 29.97 is from 30,000 / 1001.
-    expect (frame - seconds * (rate.label.to_float() else panic("it's a number"))).abs() <= 0.501
+    expect (frame - seconds * frames_a_second(rate.label)).abs() <= 0.500_001
 
     item = document.root().item(first + i)
     expect ["seconds", "frame", "decibels", "gain"].map(name => item.at(name).float())

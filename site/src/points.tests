@@ -1,4 +1,4 @@
-import test_tabs { css, open_tab }
+import test_tabs { css, open_tab, role }
 import ./helpers { drawn_volume, point_at_level, point_at_time, strip }
 
 with test_tabs
@@ -54,4 +54,48 @@ test "a double click on the curve in a dip leaves the volume as it is" {
   tab.double_click(css(".plot"))
   expect tab.name_of(css(".handle.selected")) == "0.0 dB at 0:35.00"
   expect drawn_volume(tab, 34.0, 35.5) == "35.0:-14"
+}
+
+test "dropping a clip keeps what another tab did to a point during the drag" {
+  (one, other) = (open_tab("/"), open_tab("/"))
+  point_at_time(one, strip("Narrator"), 4.0)
+  one.pointer_down()
+  point_at_time(one, strip("Narrator"), 3.0)
+  expect drawn_volume(one, 0.1, 1.5) == "0.6:0 1.0:-14"
+  other.press_in(swell, "up")
+  if each(false, true) { point_at_time(one, strip("Narrator"), 2.5) }
+  one.pointer_up()
+  expect one.is_visible("+4.5 dB at 0:11.80") and other.is_visible("+4.5 dB at 0:11.80")
+}
+
+test "Undo, Redo and a reload each leave the points as they were at that step" {
+  tab = open_tab("/")
+  raised = "+4.5 dB at 0:11.80"
+  tab.press_in("Foghorn", "right")
+  tab.press_in(swell, "up")
+  tab.type("Hold", "0")
+  for (button, expected) in [
+    ("Undo", raised),
+    ("Undo", swell),
+    ("Undo", swell),
+    ("Redo", swell),
+    ("Redo", raised),
+    ("Redo", raised),
+    ("Undo", raised),
+    ("Undo", swell),
+  ] {
+    tab.click(button)
+    expect tab.is_visible(expected) and tab.count(css(".handle")) == 5
+  }
+
+  tab.reload()
+  expect tab.is_visible(swell) and tab.count(css(".handle")) == 5
+}
+
+test "each plot shows only its own track's points" {
+  tab = open_tab("/")
+  tab.click(role(:button, "Effects"))
+  tab.click("Add a point at the playhead")
+  expect tab.name_of(css(".kind-effect .handle")) == "0.0 dB at 0:00.00"
+  expect tab.count(css(".kind-music .handle")) == 5
 }

@@ -90,3 +90,12 @@ test "clips that touch on different tracks aren't one passage, even at the same 
   film = music_under([(:voice, 12, [(1000, 2000), (2500, 4000)]), (:voice, 12, [(2000, 2500)])])
   expect pauses_of(film) == [(2000, 2500)]
 }
+
+// The three clips are at 0, −1 and −2 dB.
+test "where clips on one track overlap, the loudest is heard, whichever was added first" {
+  var film = music_under([(:voice, 12, [(1000, 2000), (1000, 4000), (3000, 5000)])])
+  times: List<Time> = [1500, 2000, 3500, 4000, 5000]
+  expect times.map(time => lanes(film)[0].heard_at(time)) == [0, -1000, -1000, -2000, none]
+  film.set_loudness(film.clips.keys()[2], -500)
+  expect lanes(film)[0].heard_at(3500) == -500
+}

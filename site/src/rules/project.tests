@@ -40,3 +40,12 @@ test "a saved project reads back, unless it breaks a rule" {
   expect json.try_decode<Project>(saved.replace(`"end":2000`, `"end":1000`)) is none
   expect json.try_decode<Project>(`{}`) is none
 }
+
+test "a saved project can't have two points at one time on one track" {
+  var project = Project()
+  track = project.add_track("Music", :music)
+  for time in [500, 900] { project.add_point(HandPoint { track, time, offset: -time }) }
+  saved = json.encode(project)
+  expect json.try_decode<Project>(saved) == project
+  expect json.try_decode<Project>(saved.replace(`"time":900`, `"time":500`)) is none
+}

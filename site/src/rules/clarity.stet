@@ -212,7 +212,6 @@ pub proof fn no_warning_means_clear(
   }
 
   prove every lane in mix.lanes(project) { has_ordered_curves(lane) }
-  prove if maskings(mix.lanes(project)) returns found { misses_nothing(found, voice, music) }
   prove speech.track == voice.id and project.clips.get(id) == speech
   prove every time: Time {
     if speech.span.has(time) {

@@ -151,14 +151,6 @@ pub proof fn bridge_covers(dips: [Dip], dip: Dip, part: Span, timing: Timing, ti
   claim Dip { span: part, depth: dip.depth }.depth_at(timing, time)
     <= depth_at(bridged(dips, timing.hold), timing, time)
 
-  prove every near: Time {
-    every far: Time {
-      every fade: Fade {
-        if near <= far { faded(dip.depth, far, fade) <= faded(dip.depth, near, fade) }
-      }
-    }
-  }
-
   if dips.find(dip) is some(at) {
     prove Dip { span: part, depth: dip.depth }.depth_at(timing, time)
       <= bridged(dips, timing.hold)[at].depth_at(timing, time)

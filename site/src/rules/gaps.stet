@@ -22,7 +22,6 @@ pub fn least_gap(upper: [Point], lower: [Point], span: Span) -> Int {
   times = [span.start, span.end] + times_within(upper, span) + times_within(lower, span)
   least = times.map(time => level_at(upper, time) - level_at(lower, time)).min()
     else panic("both ends are there")
-  prove every time in times { gap_at(upper, lower, time) >= least }
   prove every time: Time {
     if is_in_order(upper) and is_in_order(lower) and span.has(time) {
       gap_at(upper, lower, time) >= least - tolerance

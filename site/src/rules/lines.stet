@@ -22,11 +22,6 @@ pub spec fn next_after(curve: [Point], time: Int) -> Int {
   curve.find_where(point => point.time > time) else curve.size
 }
 
-pub proof fn meets_its_point(curve: [Point], at: Int) {
-  require is_in_order(curve) and 0 <= at < curve.size
-  claim level_at(curve, curve[at].time) == curve[at].level
-}
-
 // If a short line's ends are near a long one, then a point that's near either is near the other.
 pub proof fn errors_add(
   from: Point,
@@ -43,9 +38,6 @@ pub proof fn errors_add(
 
   (long, short) = (to.time - from.time, last.time - first.time)
 
-  // The short line's own error, at the point's time, is a blend of those at its ends.
-  blend = bulge(from, first, to) * (last.time - point.time)
-    + bulge(from, last, to) * (point.time - first.time)
   blend_is_bounded(
     bulge(from, first, to),
     last.time - point.time,
@@ -53,9 +45,12 @@ pub proof fn errors_add(
     point.time - first.time,
     slack * long,
   )
-  prove bulge(from, point, to) * short - bulge(first, point, last) * long == blend
+
+  // The short line's own error, at the point's time, is a blend of those at its ends.
+  prove bulge(from, point, to) * short - bulge(first, point, last) * long
+    == bulge(from, first, to) * (last.time - point.time)
+      + bulge(from, last, to) * (point.time - first.time)
   fractions_are_close(bulge(from, point, to), long, bulge(first, point, last), short, slack)
-  fractions_are_close(bulge(first, point, last), short, bulge(from, point, to), long, slack)
 }
 
 proof fn blend_is_bounded(one: Int, weight: Int, other: Int, other_weight: Int, limit: Int) {
@@ -85,9 +80,6 @@ proof fn follows_a_line(curve: [Point], start: Time, time: Time, end: Time) {
       curve[next],
       1,
     )
-  } else {
-    prove level_at(curve, start) == level_at(curve, time)
-      and level_at(curve, time) == level_at(curve, end)
   }
 }
 

@@ -210,10 +210,6 @@ proof fn dips_ask_no_more(project: Project, track: Track, time: Time, limit: Dep
   )
   claim are_no_deeper(dips_of(project, track), track.timing, time, limit)
 
-  prove every pause in short_pauses(dips_of(project, track), track.timing.hold) {
-    must_bridge(project, track, pause)
-  }
-
   // Some clip sounds at the moment of a passage that's nearest to `time`.
   prove every leader, depth in track.gives_way_to {
     every span: Span {

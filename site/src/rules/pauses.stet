@@ -1,9 +1,9 @@
 // Bridging isn't enough to keep a track down. An earlier, deeper dip may still be fading up during
 // a short pause, or the hand-drawn line may climb there. Such a rise waits until the pause is over,
 // and then takes one fade to catch up.
-import ./curve { Point, between, is_in_order, never_rises }
+import ./curve { Point, is_in_order, is_on_line, never_rises }
 import ./dips { Fade }
-import ./units { Span, Time, latest_time }
+import ./units { Level, Span, Time, latest_time }
 
 // Whether `time` is in one of the pauses, or in the fade that follows it.
 pub spec fn is_near(pauses: [Span], fade_up: Fade, time: Int) -> Bool {
@@ -60,7 +60,7 @@ pub fn without_rises(wanted: [Point], pauses: [Span], fade_up: Fade) -> List<Poi
         level = previous.level
         caught_up = min(point.time + fade_up, latest_time)
       } else if point.time < caught_up {
-        level = between(previous, Point { time: caught_up, level }, point.time)
+        level = climbed(previous, Point { time: caught_up, level }, point.time)
       }
     }
 
@@ -68,6 +68,15 @@ pub fn without_rises(wanted: [Point], pauses: [Span], fade_up: Fade) -> List<Poi
   }
 
   points
+}
+
+// Each step of a rise starts from the last, so rounding down could stall it among close points.
+fn climbed(from: Point, to: Point, time: Time) -> Level {
+  require from.time < time < to.time and from.level < to.level
+  claim from.level < result <= to.level
+  claim is_on_line(from, Point { time, level: result }, to, 1)
+
+  from.level + ((to.level - from.level) * (time - from.time)).ceil_div(to.time - from.time)
 }
 
 // Each point is where it's wanted, or else a pause has stopped it from rising that far.

@@ -31,8 +31,6 @@ pub fn simplified(points: [Point], by_hand: [Point]) -> List<Point> {
   var allowed: Slopes? = none
   for at, point in points {
     invariant is_in_order(kept) and kept.last() == points[..at].last()
-    invariant kept.first() == points[..at].first()
-    invariant passes_through(kept, points)
     invariant if kept is [.., first, last] {
       every dropped in points {
         if first.time < dropped.time < last.time {
@@ -91,8 +89,6 @@ proof fn stays_close(kept: [Point], points: [Point], time: Time) {
   if 0 < short < points.size {
     (from, to, first, last) = (kept[long - 1], kept[long], points[short - 1], points[short])
     prove from.time <= first.time and last.time <= to.time
-    prove first == from or from.time < first.time
-    prove last == to or last.time < to.time
     errors_add(from, first, point_on(points, time), last, to, rounding_error)
     prove is_on_line(from, point_on(points, time), to, rounding_error + 1)
     prove is_on_line(from, point_on(kept, time), to, 1)

@@ -98,6 +98,7 @@ pub fn combine(dips: [Dip], timing: Timing, by_hand: [Point]) -> List<Point> {
       }
     }
   } by {
+    // The claim is about the passages, and the curve is made from their bridged dips.
     bridges_are_near(dips, timing, time, limit)
     stays_above(points, wanted, held, pauses, timing, by_hand, time, limit)
   }

@@ -160,6 +160,16 @@ fn lowest_wanted(dips: [Dip], chosen: Timing, by_hand: [Point], start: Time, end
   levels.min() else panic("both ends are there")
 }
 
+// These shallow fades cross at many corners a millisecond apart, just after the pause at 9.8 s.
+test "rounding at each of many corners doesn't stall a rise that's catching up" {
+  dips = [
+    (42, 16, 27), (83, 1, 2), (42, 29, 4), (96, 4, 737), (50, 21, 2), (3, 22, 0), (0, 11, 0),
+    (54, 4, 135), (57, 1, 63), (36, 22, 72), (42, 29, 3), (49, 9, 117), (98, 2, 4),
+  ].map(((start, length, depth)) => Line { start, length, depth }.dip())
+  (chosen, by_hand) = (Timing { fade_down: 50, hold: 2501, fade_up: 1688 }, drawn([-19, -10]))
+  compare_with_model(combine(dips, chosen, by_hand), dips, chosen, by_hand)
+}
+
 test "the lines between the points follow a slow model" (
   lines: List<Line>,
   chosen: Timing,

@@ -2,7 +2,7 @@
 // hand-drawn line or a dip bends, so all three are straight from each point to the next.
 import ./curve { Point, bulge, has_point_at, is_in_order, is_on_line, level_at }
 import ./dips { Dip, Timing, are_no_deeper, bridged, depth_at, short_pauses }
-import ./lines { is_straight, keeps_its_fade, keeps_its_gap, meets_its_point, next_after }
+import ./lines { is_straight, keeps_its_fade, keeps_its_gap, next_after }
 import ./pauses { follows, is_near, is_one_wait }
 import ./units { Depth, Span, Time, latest_time }
 
@@ -22,6 +22,7 @@ pub spec fn is_wanted(
     })
 }
 
+// The 5 here is half of `tolerance`. Simplifying the curve may use the other half.
 pub proof fn fills_in(
   points: [Point],
   wanted: [Point],
@@ -43,7 +44,6 @@ pub proof fn fills_in(
     if has_point_at(wanted, time) { has_point_at(points, time) }
   }
 
-  prove rides_on(points, by_hand)
   prove every time: Time { level_at(points, time) <= level_at(by_hand, time) + 5 } by {
     follows_neighbors(points, by_hand, time, 0)
   }
@@ -99,8 +99,6 @@ proof fn dip_is_straight(dip: Dip, timing: Timing, start: Time, time: Time, end:
     rounded_line(first, point, last, -dip.depth * begins, dip.depth, timing.fade_down)
   } else if dip.span.end <= start and end <= ends {
     rounded_line(first, point, last, dip.depth * ends, -dip.depth, timing.fade_up)
-  } else {
-    prove first.level == point.level and point.level == last.level
   }
 }
 
@@ -118,9 +116,9 @@ proof fn rounded_line(first: Point, point: Point, last: Point, base: Int, slope:
   at_last = left_over(last, base, slope, length) * before
   prove 0 <= at_first <= length * after and 0 <= at_last <= length * before
   prove 0 <= at_point <= length * (before + after)
+
+  // The exact line has no bulge, so all of it comes from what the rounding left over.
   prove bulge(first, point, last) * length == at_point - at_first - at_last
-  scaling_keeps_order(bulge(first, point, last), before + after, length)
-  scaling_keeps_order(bulge(first, point, last), -(before + after), length)
 }
 
 spec fn left_over(point: Point, base: Int, slope: Int, length: Int) -> Int {
@@ -151,17 +149,10 @@ proof fn follows_neighbors(points: [Point], by_hand: [Point], time: Time, gap: I
 
   next = next_after(points, time)
   start = points[next - 1].time
-  meets_its_point(points, next - 1)
-  prove is_neighbor(points, points[next - 1], time)
   if next < points.size and start < time {
     end = points[next].time
-    meets_its_point(points, next)
-    prove is_neighbor(points, points[next], time)
-    prove is_straight(points, start, end) and is_straight(by_hand, start, end)
     keeps_its_gap(by_hand, points, start, time, end, gap)
     keeps_its_gap(points, by_hand, start, time, end, -gap)
-  } else {
-    prove level_at(by_hand, time) == level_at(by_hand, start)
   }
 }
 
@@ -175,11 +166,8 @@ proof fn stays_under(points: [Point], by_hand: [Point], dip: Dip, timing: Timing
 
   next = next_after(points, time)
   start = points[next - 1].time
-  meets_its_point(points, next - 1)
   if next < points.size {
     end = points[next].time
-    meets_its_point(points, next)
-    prove is_straight(points, start, end) and is_straight(by_hand, start, end)
     dip_is_straight(dip, timing, start, time, end)
     keeps_its_fade(
       by_hand,
@@ -188,9 +176,6 @@ proof fn stays_under(points: [Point], by_hand: [Point], dip: Dip, timing: Timing
       dip_point(dip, timing, time),
       dip_point(dip, timing, end),
     )
-  } else {
-    prove level_at(by_hand, time) == level_at(by_hand, start)
-    prove dip.depth_at(timing, time) == dip.depth_at(timing, start)
   }
 }
 
@@ -225,8 +210,6 @@ pub proof fn stays_above(
     if is_neighbor(points, point, time) { point.level >= level_at(by_hand, point.time) - limit }
   } by {
     prove not is_near(pauses, timing.fade_up, point.time)
-    prove are_no_deeper(dips, timing, point.time, limit)
-    prove depth_at(dips, timing, point.time) <= limit
   }
 
   follows_neighbors(points, by_hand, time, limit)
@@ -265,17 +248,8 @@ pub proof fn waits_above(
   claim level_at(points, time) >= floor
 
   next = next_after(wanted, time)
-  prove is_in_order(points)
-  prove every point in wanted {
-    if is_one_wait(pauses, timing.fade_up, point.time, time) { point.level >= floor }
-  }
 
-  prove is_one_wait(pauses, timing.fade_up, wanted[next - 1].time, time)
   never_sinks(points, wanted, pauses, timing, next - 1, time, floor)
-  if next < points.size {
-    prove is_one_wait(pauses, timing.fade_up, wanted[next].time, time)
-    prove points[next].level >= floor
-  }
 }
 
 // A point that's held back is no lower than the one before it, which is in the same wait.
@@ -301,10 +275,6 @@ proof fn never_sinks(
   decreases at
 
   if points[at].level != wanted[at].level {
-    prove every moment: Int {
-      if wanted[at - 1].time < moment <= wanted[at].time { is_near(pauses, timing.fade_up, moment) }
-    }
-
     never_sinks(points, wanted, pauses, timing, at - 1, time, floor)
   }
 }

@@ -16,6 +16,8 @@ Help lists the keys, and Project saves your work as a file.
 
 ## The rules
 
+What's proved is proved of the curves that the page is given, one for each track. Levels are rounded to 0.001 dB, so what's said of the lines between a curve's points holds to within 0.01 dB. That music never rises in a short pause is exact.
+
 ### Splitting a clip never changes the music
 
 Clips on one track that touch or overlap are one unbroken *passage*, whatever their loudness. A gap of even a millisecond breaks it. A pause begins only where a passage ends, and ends only where a passage starts, so an edge of a clip inside a passage does neither. That goes for the curve, the hatching, the count of pauses, the preview and the export. The clips themselves stay separate, each with its own name, loudness and speech check.
@@ -32,28 +34,59 @@ Where your own line climbs during such a pause, your points stay where they are,
 
 **Proved,** for every project:
 - No part of a track's final curve goes up during such a pause, whatever was drawn by hand.
-- A track's bridged pauses cover every moment of such a pause, and no other. Hatching and counting them are only tested.
+- It stays down by at least the depth of the passage that has just ended.
+- While a rise waits, the track goes no lower than your line less the dips does at some moment of that wait. A wait is a short pause and the fade after it, or an unbroken run of those.
+- A track's bridged pauses cover every moment of such a pause, and no other.
+
+**Only tested:** that a rise catches up steadily over its fade, and the hatching and counting of pauses.
 
 ### Two overlapping voices cause the deeper of their dips, never the sum
 
-**Proved:**
-- At every moment the dip is that of the deepest single passage. With just two passages, it's exactly the deeper of their depths wherever they overlap.
-- Each point of the final curve is your line less that dip. It may be lower only in a short pause or the fade after one, by the rule above.
-- Without points of your own, no point is lower than the deepest passage alone would take it.
+**Proved,** for every project and every millisecond:
+- A track is below your line by at least the whole depth throughout each clip that it gives way to, and by at least a straight fade before and after it. It's never above your line.
+- Outside a wait, it's no further below than the deepest of the clips that are sounding or fading asks for. Clips on tracks that aren't ticked don't count.
+- Between the fades of a silence that's at least as long as the hold, it's back on your line.
 
-**Only tested:** that the curve has a point at every corner, so that the lines between its points are right too. That's compared with a slow model on generated scenes. The shape of a fade, the height of your line, and that a track gives way only to those that are ticked are also only tested.
+**Proved** exactly, of the curve's points:
+- Each is your line less the dip of the deepest single passage, and may be lower only in a wait.
+- Without points of your own, none is lower than the deepest passage alone would take it.
+
+**Only tested:** that between its points a fade goes no lower than it should, which takes a point wherever two fades cross. That's compared with a slow model on generated scenes.
 
 ### Recalculating the dips never moves or deletes a point placed by hand
 
 The dips are never stored. They're worked out from the project, by code that can only read it.
 
 **Proved:**
-- No edit of a clip, a depth or a timing changes any of your points. Adding, moving or deleting one leaves the others alone, and deleting a track takes only its own.
-- Each of your points has a point in the final curve at the very same time.
+- Every edit that a handler makes leaves your points alone, apart from placing a point, dragging one, typing in its fields, nudging it, deleting it and deleting its track. The last three happen only to what's selected. This rests on Stet's experimental model of a page.
+- Adding, moving or deleting a point leaves the others alone, and deleting a track takes only its own.
+- A track's dashed line runs straight through all of its own points, and has no others.
+- Each of your points has a point in the final curve at the very same time, and a row in the export that's marked as yours.
+
+**Only tested:** that those six controls make the edit that they should, and that saving, opening, Undo and a second tab keep your points.
+
+### The export is the final curve
+
+**Proved:** it has one row for each point of each plotted curve, in order, and no others. Each has the point's exact seconds and decibels and its nearest frame, and is marked only if you placed it. A track that has no plot has its volume left at 0 dB.
+
+**Only tested:** the gain, the frame rates, and writing the rows as CSV and JSON. Both files are read back on generated scenes.
+
+### The speech check finds each line that's less than 10 dB above the music
+
+The dip that it offers is the fewest whole decibels that would clear the line if they were taken off the music's dashed line. It doesn't count on another track's dip, or on a rise that's waiting. A line whose dip is that deep already gets no warning.
+
+**Proved,** for every project:
+- A line with no warning is at least 9.98 dB above each music track at every moment. The 0.02 is rounding.
+- A warning's line does come within 10 dB, and its figure is the closest that they come, counting the moment at which a clip ends. The worst is listed first.
+- The dip that's offered is as described above, and is deeper than the present one. None is offered only if it would have to be over 40 dB.
+
+**Only tested:** that taking the offer removes the warning, and that none is listed twice, both on generated films.
 
 ### The rest is only tested
 
-That's the drawing, which edit each control makes, Undo, saving, the meters, the speech check, and writing the curve to a file. Tests check how strong the tones are that go to Web Audio, but nobody has listened to them. The proofs are about calls that return, so they don't rule out a panic.
+That's the drawing, which edit each control makes, and the meters. Tests check how strong the tones are that go to Web Audio, but nobody has listened to them.
+
+The proofs are about calls that return, so they don't rule out a panic. A project that's read from a file or from the browser's storage is checked at run time, and is refused if it has, say, two points at one time on one track.
 
 ## Limits
 
@@ -66,7 +99,7 @@ A timeline holds ten hours, to the millisecond. A dip goes to −40 dB, and a po
     stet prove
     stet release        # writes the site to site/dist
 
-In site/src, rules/ has the plain functions and their claims, state/ has the vars, and views/ has the markup. Start at rules/mix.stet, which turns the passages into dips, and rules/volume.stet, which makes the curve.
+In site/src, rules/ has the plain functions and their claims, state/ has the vars, and views/ has the markup. Start at rules/mix.stet, which turns the passages into dips, and rules/volume.stet, which makes the curve. rules/lines.stet and rules/volume_lemmas.stet hold only proofs. Make a new edit through `editor.change` or `editor.preview`, and `stet prove` checks that it leaves the points alone.
 
 The page uses Stet's look, icons, data table, undo, uploads, dialogs, menus, toasts, tooltips and shortcuts, and extra/sortable's dragging. It leaves these parts:
 - extra/zoomable scales a picture both ways, and a timeline zooms only in time.

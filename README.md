@@ -58,7 +58,7 @@ Where your own line climbs during such a pause, your points stay where they are,
 The dips are never stored. They're worked out from the project, by code that can only read it.
 
 **Proved:**
-- Every edit that a handler makes leaves your points alone, apart from placing a point, dragging one, typing in its fields, nudging it, deleting it and deleting its track. The last three happen only to what's selected. This rests on Stet's experimental model of a page.
+- Every edit that a handler makes leaves your points alone, apart from placing a point, dragging one, typing in its fields, nudging it, deleting it and deleting its track. The last three happen only to what's selected. Undo, Redo and starting from another project aren't edits, and replace the whole project. This rests on Stet's experimental model of a page.
 - Adding, moving or deleting a point leaves the others alone, and deleting a track takes only its own.
 - A track's dashed line runs straight through all of its own points, and has no others.
 - Each of your points has a point in the final curve at the very same time, and a row in the export that's marked as yours.

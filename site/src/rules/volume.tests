@@ -57,6 +57,19 @@ test "a rise that's drawn by hand waits for a short pause to end" {
   ])
 }
 
+test "a rise that's drawn after a short pause doesn't wait, whatever was drawn in the pause" {
+  dips = [dip(0, 2000, 12_000), dip(2900, 6000, 12_000)]
+  line = curve([(2000, 0), (2700, 1000), (2800, 0), (3000, 0), (3100, 10_000)])
+  expect level_at(combine(dips, timing, line), 3100) == -2000
+}
+
+// The line climbs 0.009 dB in the pause, and is at 0.039 dB when the first voice's fade is over.
+test "a line that barely climbs doesn't slow the change to a quieter dip" {
+  dips = [dip(0, 2000, 15_000), dip(2900, 9000, 10_000)]
+  points = combine(dips, Timing { ..timing, fade_up: 3000 }, curve([(0, 0), (50_000, 500)]))
+  expect level_at(points, 3900) == -10_000 + 39 - 6
+}
+
 test "a dip at the latest time is cut off there" {
   points = combine([dip(latest_time - 1000, latest_time, 5000)], timing, [])
   expect points.last() == Point { time: latest_time, level: -5000 }

@@ -17,6 +17,11 @@ pub spec fn is_one_wait(pauses: [Span], fade_up: Fade, one: Int, other: Int) -> 
   }
 }
 
+// None of the pauses has any part between these times.
+pub spec fn is_free(pauses: [Span], start: Int, end: Int) -> Bool {
+  every pause in pauses { pause.end <= start or end <= pause.start }
+}
+
 // The times at which a curve needs points, so that a rise waits no longer than it has to.
 pub fn edges(pauses: [Span], fade_up: Fade) -> List<Time> {
   claim every pause in pauses {

@@ -3,7 +3,7 @@
 import ./corners { corners }
 import ./curve { Point, has_point_at, is_in_order, level_at, never_rises }
 import ./dips { Dip, Timing, are_no_deeper, bridged, depth_at, is_short_pause, short_pauses }
-import ./pauses { edges, is_near, without_rises }
+import ./pauses { edges, is_free, is_near, without_rises }
 import ./simplify { simplified }
 import ./units { Depth, Level, Span, Time, tolerance }
 import ./volume_lemmas {
@@ -32,6 +32,17 @@ pub fn combine(dips: [Dip], timing: Timing, by_hand: [Point]) -> List<Point> {
       level_at(by_hand, point.time) - depth_at(bridged(dips, timing.hold), timing, point.time)
     is_held = is_near(short_pauses(dips, timing.hold), timing.fade_up, point.time)
     point.level == wanted or (is_held and point.level < wanted)
+  }
+
+  // Only a short pause can leave the track further below that than it was.
+  claim every earlier in result {
+    every later in result {
+      if earlier.time < later.time
+          and is_free(short_pauses(dips, timing.hold), earlier.time, later.time) {
+        lag(later, bridged(dips, timing.hold), timing, by_hand)
+          <= lag(earlier, bridged(dips, timing.hold), timing, by_hand)
+      }
+    }
   }
 
   // However many dips pile up, they take the track no lower than one of them would alone.
@@ -114,6 +125,11 @@ pub fn combine(dips: [Dip], timing: Timing, by_hand: [Point]) -> List<Point> {
   }
 
   simplified(points, by_hand)
+}
+
+// How far a point is below the hand-drawn line less the deepest dip.
+spec fn lag(point: Point, dips: [Dip], timing: Timing, by_hand: [Point]) -> Int {
+  level_at(by_hand, point.time) - depth_at(dips, timing, point.time) - point.level
 }
 
 // The curve as it would be if no rise had to wait.

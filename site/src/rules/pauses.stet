@@ -1,9 +1,12 @@
 // Bridging isn't enough to keep a track down. An earlier, deeper dip may still be fading up during
 // a short pause, or the hand-drawn line may climb there. Such a rise waits until the pause is over,
-// and then takes one fade to catch up.
-import ./curve { Point, is_in_order, is_on_line, never_rises }
+// and then takes one fade to catch up. Whatever climbs after the pause doesn't wait.
+import ./curve { Point, is_in_order, never_rises }
 import ./dips { Fade }
-import ./units { Level, Span, Time, latest_time }
+import ./units { Span, Time, latest_time }
+
+// A rise that has had to wait until `start`.
+data Rise { start: Time, height: Int } where height > 0
 
 // Whether `time` is in one of the pauses, or in the fade that follows it.
 pub spec fn is_near(pauses: [Span], fade_up: Fade, time: Int) -> Bool {
@@ -48,24 +51,28 @@ pub fn without_rises(wanted: [Point], pauses: [Span], fade_up: Fade) -> List<Poi
 
   claim result.size == wanted.size and follows(result, wanted, pauses, fade_up)
   claim every pause in pauses { never_rises(result, pause.start, pause.end) }
-  claim is_never_below(result, wanted)
+  claim is_never_below(result, wanted) and keeps_up(result, wanted, pauses)
 
   var points = List<Point>()
-  var caught_up: Time = 0
+  var waiting: Rise? = none
   for at, point in wanted {
     invariant points.size == at and follows(points, wanted, pauses, fade_up)
-    invariant caught_up == 0
-      or (at > 0 and any pause in pauses {
-        pause.start < wanted[at - 1].time and caught_up <= pause.end + fade_up
-      })
+    invariant keeps_up(points, wanted, pauses)
+    invariant if waiting is some(rise) {
+      at > 0 and rise.start <= wanted[at - 1].time and any pause in pauses {
+        pause.start < rise.start <= pause.end
+      }
+    }
 
     var level = point.level
     if points.last() is some(previous) and level > previous.level {
       if pauses.any(pause => pause.overlaps(previous.time, point.time)) {
+        waiting = Rise { start: point.time, height: level - previous.level }
         level = previous.level
-        caught_up = min(point.time + fade_up, latest_time)
-      } else if point.time < caught_up {
-        level = climbed(previous, Point { time: caught_up, level }, point.time)
+      } else if waiting is some(rise) and point.time < rise.start + fade_up {
+        new_climb = max(level - wanted[at - 1].level, 0)
+        made_up = rise.made_between(previous.time, point.time, fade_up)
+        level = min(level, previous.level + new_climb + made_up)
       }
     }
 
@@ -75,13 +82,23 @@ pub fn without_rises(wanted: [Point], pauses: [Span], fade_up: Fade) -> List<Poi
   points
 }
 
-// Each step of a rise starts from the last, so rounding down could stall it among close points.
-fn climbed(from: Point, to: Point, time: Time) -> Level {
-  require from.time < time < to.time and from.level < to.level
-  claim from.level < result <= to.level
-  claim is_on_line(from, Point { time, level: result }, to, 1)
+// Both ends are measured from the rise's start, so rounding can't add up over many close points.
+fn Rise.made_between(self, from: Time, to: Time, fade_up: Fade) -> Int {
+  require @start <= from <= to
+  claim result >= 0
 
-  from.level + ((to.level - from.level) * (time - from.time)).ceil_div(to.time - from.time)
+  @height * (to - @start) / fade_up - @height * (from - @start) / fade_up
+}
+
+// Between pauses, the points fall no further behind those that were wanted.
+pub spec fn keeps_up(points: [Point], wanted: [Point], pauses: [Span]) -> Bool {
+  points.size <= wanted.size and every later in 0..points.size {
+    every earlier in 0..later {
+      if is_free(pauses, wanted[earlier].time, wanted[later].time) {
+        wanted[later].level - points[later].level <= wanted[earlier].level - points[earlier].level
+      }
+    }
+  }
 }
 
 // Each point is where it's wanted, or else a pause has stopped it from rising that far.

@@ -70,6 +70,21 @@ test "a line that barely climbs doesn't slow the change to a quieter dip" {
   expect level_at(points, 3900) == -10_000 + 39 - 6
 }
 
+test "a line that climbs and then dives in a pause lowers the track only once it's below it" {
+  dips = [dip(0, 2000, 12_000), dip(2900, 6000, 12_000)]
+  line = curve([(2000, -24_000), (2100, 12_000), (2500, -60_000)])
+  expect combine(dips, timing, line).filter(point => 2000 <= point.time <= 2900)
+    == curve([(2000, -36_000), (2100, -36_000), (2300, -36_000), (2500, -72_000)])
+}
+
+// The rise catches up at 15 dB a second, and the line comes down to meet it at 45.
+test "a line that dives while a rise is catching up doesn't take the track down early" {
+  dips = [dip(0, 2000, 12_000), dip(2900, 6000, 12_000)]
+  line = curve([(2000, 0), (2900, 12_000), (3700, -24_000)])
+  expect combine(dips, timing, line).filter(point => 2900 <= point.time <= 3700)
+    == curve([(2900, -12_000), (3100, -9000), (3700, -36_000)])
+}
+
 test "a dip at the latest time is cut off there" {
   points = combine([dip(latest_time - 1000, latest_time, 5000)], timing, [])
   expect points.last() == Point { time: latest_time, level: -5000 }

@@ -207,6 +207,41 @@ test "the lines between the points follow a slow model" (
   compare_with_model(combine(dips, chosen, by_hand), dips, chosen, by_hand)
 }
 
+// The level at each millisecond, as someone at a fader would set it. They never raise it in a short
+// pause, and afterward they make up what they held back at a steady rate.
+fn modeled_fader(dips: [Dip], chosen: Timing, by_hand: [Point]) -> List<F64> {
+  wanted =
+    List.filled_by(16_000, time => modeled_level(by_hand, time) - modeled_depth(dips, chosen, time))
+  var levels: List<F64> = [wanted[0]], held_back = 0.0
+  for time in 1..wanted.size {
+    if is_paused(dips, chosen.hold, time, 0) {
+      levels.push(min(wanted[time], levels[time - 1]))
+      held_back = wanted[time] - levels[time]
+    } else {
+      rise = max(wanted[time] - wanted[time - 1], 0.0) + held_back / F64(chosen.fade_up)
+      levels.push(min(wanted[time], levels[time - 1] + rise))
+    }
+  }
+
+  levels
+}
+
+test "the curve is neither above nor below a fader's, even while a rise waits" (
+  lines: [Line; 4],
+  chosen: Timing,
+  boosts: [Boost; 16],
+) {
+  (dips, by_hand) = (lines.map(line => line.dip()), drawn(boosts))
+  (points, levels) = (combine(dips, chosen, by_hand), modeled_fader(dips, chosen, by_hand))
+
+  // A corner is moved to a whole millisecond, and a rise may pass a few of them as it catches up.
+  steepest = List.filled_by(levels.size - 1, time => (levels[time + 1] - levels[time]).abs()).max()
+  leeway = 20.0 + 5.0 * (steepest else panic("there are many levels"))
+  for time in 0..levels.size by 5 {
+    expect (modeled_level(points, time) - levels[time]).abs() <= leeway
+  }
+}
+
 // Finds the passages by listening to each voice, a tenth of a second at a time.
 fn modeled_dips(scene: Scene) -> List<Dip> {
   var dips = List<Dip>()

@@ -3,10 +3,15 @@
 // and then takes one fade to catch up. Whatever climbs after the pause doesn't wait.
 import ./curve { Point, is_in_order, never_rises }
 import ./dips { Fade }
+import ./slopes { rounding_error }
 import ./units { Span, Time, latest_time }
 
 // A rise that has had to wait until `start`.
-data Rise { start: Time, height: Int } where height > 0
+data Rise { start: Time, height: Int } where height >= 0
+
+// `meetings` are the times between two points at which the track gets back to the level that's
+// wanted. It bends there, so the curve is right only once it has points at those times too.
+pub data HeldBack { points: List<Point>, meetings: List<Time> }
 
 // Whether `time` is in one of the pauses, or in the fade that follows it.
 pub spec fn is_near(pauses: [Span], fade_up: Fade, time: Int) -> Bool {
@@ -43,43 +48,53 @@ pub fn edges(pauses: [Span], fade_up: Fade) -> List<Time> {
   times
 }
 
-pub fn without_rises(wanted: [Point], pauses: [Span], fade_up: Fade) -> List<Point> {
+pub fn without_rises(wanted: [Point], pauses: [Span], fade_up: Fade) -> HeldBack {
   proved require is_in_order(wanted)
   proved require every pause in pauses {
     any point in wanted { point.time == pause.end }
   }
 
-  claim result.size == wanted.size and follows(result, wanted, pauses, fade_up)
-  claim every pause in pauses { never_rises(result, pause.start, pause.end) }
-  claim is_never_below(result, wanted) and keeps_up(result, wanted, pauses)
+  claim result.points.size == wanted.size and follows(result.points, wanted, pauses, fade_up)
+  claim every pause in pauses { never_rises(result.points, pause.start, pause.end) }
+  claim is_never_below(result.points, wanted) and keeps_up(result.points, wanted, pauses)
 
-  var points = List<Point>()
+  var points = List<Point>(), meetings = List<Time>()
   var waiting: Rise? = none
   for at, point in wanted {
     invariant points.size == at and follows(points, wanted, pauses, fade_up)
     invariant keeps_up(points, wanted, pauses)
     invariant if waiting is some(rise) {
-      at > 0 and rise.start <= wanted[at - 1].time and any pause in pauses {
-        pause.start < rise.start <= pause.end
-      }
+      at > 0
+        and rise.start <= wanted[at - 1].time
+        and any pause in pauses { pause.start < rise.start <= pause.end }
     }
 
-    var level = point.level
-    if points.last() is some(previous) and level > previous.level {
+    // The last point is no further behind than the part of the rise that's still to be made.
+    invariant if waiting is some(rise) and points[at - 1].level < wanted[at - 1].level {
+      wanted[at - 1].level - points[at - 1].level
+        <= rise.height - rise.height * (wanted[at - 1].time - rise.start) / fade_up
+    }
+
+    var ceiling: Int = point.level
+    if points.last() is some(previous) and max(wanted[at - 1].level, point.level) > previous.level {
       if pauses.any(pause => pause.overlaps(previous.time, point.time)) {
-        waiting = Rise { start: point.time, height: level - previous.level }
-        level = previous.level
-      } else if waiting is some(rise) and point.time < rise.start + fade_up {
-        new_climb = max(level - wanted[at - 1].level, 0)
-        made_up = rise.made_between(previous.time, point.time, fade_up)
-        level = min(level, previous.level + new_climb + made_up)
+        ceiling = previous.level
+        waiting = Rise { start: point.time, height: max(point.level - ceiling, 0) }
+      } else if waiting is some(rise) and point.time <= rise.start + fade_up {
+        new_climb = max(point.level - wanted[at - 1].level, 0)
+        ceiling = previous.level + new_climb + rise.made_between(previous.time, point.time, fade_up)
+      }
+
+      (below, above) = (wanted[at - 1].level - previous.level, ceiling - point.level)
+      if min(below, above) > rounding_error {
+        meetings.push(previous.time + (point.time - previous.time) * below / (below + above))
       }
     }
 
-    points.push(Point { time: point.time, level })
+    points.push(Point { time: point.time, level: min(point.level, ceiling) })
   }
 
-  points
+  HeldBack { points, meetings }
 }
 
 // Both ends are measured from the rise's start, so rounding can't add up over many close points.

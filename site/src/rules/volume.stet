@@ -99,8 +99,9 @@ pub fn combine(dips: [Dip], timing: Timing, by_hand: [Point]) -> List<Point> {
 
   held = bridged(dips, timing.hold)
   pauses = short_pauses(dips, timing.hold)
-  wanted = wanted_points(held, pauses, timing, by_hand)
-  points = without_rises(wanted, pauses, timing.fade_up)
+  wanted =
+    with_meetings(wanted_points(held, pauses, timing, by_hand), held, pauses, timing, by_hand)
+  points = without_rises(wanted, pauses, timing.fade_up).points
   proof fills_in(points, wanted, held, pauses, timing, by_hand)
   prove every time: Time {
     every limit: Depth {
@@ -141,6 +142,39 @@ fn wanted_points(dips: [Dip], pauses: [Span], timing: Timing, by_hand: [Point]) 
   wanted = times.map(time => Point { time, level: wanted_level(dips, timing, by_hand, time) })
   prove every time in times { has_point_at(wanted, time) }
   wanted
+}
+
+// Adds a point wherever a track that's been held back meets that curve again.
+fn with_meetings(
+  wanted: [Point],
+  dips: [Dip],
+  pauses: [Span],
+  timing: Timing,
+  by_hand: [Point],
+) -> List<Point> {
+  proved require is_wanted(wanted, dips, pauses, timing, by_hand)
+  claim is_wanted(result, dips, pauses, timing, by_hand)
+
+  var points: List<Point> = wanted
+  for time in without_rises(wanted, pauses, timing.fade_up).meetings {
+    invariant every i in 0..points.size {
+      every j in 0..points.size { i == j or points[i].time != points[j].time }
+    }
+
+    invariant every point in wanted { points.has(point) }
+    invariant every point in points { lag(point, dips, timing, by_hand) == 0 }
+
+    if not has_point_at(points, time) {
+      points.push(Point { time, level: wanted_level(dips, timing, by_hand, time) })
+    }
+  }
+
+  sorted = points.sorted_by(point => point.time)
+  prove every time: Time {
+    if has_point_at(wanted, time) { has_point_at(sorted, time) }
+  }
+
+  sorted
 }
 
 fn wanted_level(dips: [Dip], timing: Timing, by_hand: [Point], time: Time) -> Level {

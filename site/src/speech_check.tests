@@ -29,3 +29,11 @@ test "no dip is offered for speech that's too quiet for one" {
   expect warnings(tab)
     == ["“Rain or shine” is 25.0 dB below Music. No dip is deep enough, so make the speech louder."]
 }
+
+test "a line that's just short of 10 dB doesn't read as 10 dB" {
+  tab = open_tab("/")
+  tab.click("“Rain or shine”")
+  tab.type("Loudness (dB)", "-15.03")
+  tab.press("enter")
+  expect warnings(tab) == ["“Rain or shine” is 9.9 dB above Music. Deepen the dip to −10.0 dB"]
+}

@@ -3,7 +3,7 @@ import ./curve { Point, is_in_order, level_at }
 import ./gaps { least_gap }
 import ./mix { Lane }
 import ./project { Clip, Id, Project }
-import ./units { Depth, Time, decibel, deepest_dip, tolerance }
+import ./units { Depth, Time, decibel, deepest_dip, snap, tolerance }
 
 // A common rule of thumb for speech over music.
 pub const clear_margin = 10 * decibel
@@ -17,6 +17,14 @@ pub data Masking {
   margin: Int,
   // A dip that would make the speech clear, or none if no dip is deep enough.
   remedy: Depth?,
+}
+
+// The margin as it's shown, to a tenth of a decibel. One that falls short reads as short.
+pub fn Masking.shown_margin(self) -> Int {
+  claim result % 100 == 0 and (result - @margin).abs() < 100
+  claim if @margin < 10 * decibel { result < 10 * decibel }
+
+  snap(@margin, decibel / 10)
 }
 
 // The worst comes first.

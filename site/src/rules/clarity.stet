@@ -24,7 +24,9 @@ pub fn Masking.shown_margin(self) -> Int {
   claim result % 100 == 0 and (result - @margin).abs() < 100
   claim if @margin < 10 * decibel { result < 10 * decibel }
 
-  snap(@margin, decibel / 10)
+  tenth = decibel / 10
+  nearest = snap(@margin, tenth)
+  if @margin < clear_margin { min(nearest, clear_margin - tenth) } else { nearest }
 }
 
 // The worst comes first.

@@ -36,6 +36,8 @@ claim never uses commands.delete_track except [commands.run]
 // Apart from an edit, the project is replaced only by starting from another, or by Undo and Redo.
 claim never uses editor.save except [editor.change_points, editor.commit, files.start_from]
 claim never uses editor.restore except [editor.go_back, editor.go_forward]
+claim never uses editor.store except [editor.save, editor.restore]
+claim never uses Storage.set except [editor.store]
 
 view Page() {
   <div class="app dark" on.keydown={commands.press(event)}>

@@ -24,3 +24,36 @@ test "a tab that wakes shows what another has saved meanwhile, and builds on it"
   tab.reload()
   expect tab.is_visible(their_point)
 }
+
+type Way = delete | slide | undo | redo | replace
+
+test "no way of saving overwrites work that this tab hasn't shown" {
+  tab = open_tab("/")
+  tab.focus("Foghorn")
+  for key in ["right", "right", "ctrl+z"] { tab.press(key) }
+  place_point_unheard(tab)
+  theirs = tab.stored(:local, "project")
+  match each(Way.delete, :slide, :undo, :redo, :replace) {
+    :delete => tab.press("delete")
+    :slide => tab.type("Hold", "0")
+    :undo => tab.click("Undo")
+    :redo => tab.click("Redo")
+    :replace => for button in ["Project", "Start a blank project", "Replace"] { tab.click(button) }
+  }
+
+  expect tab.stored(:local, "project") == theirs
+  expect tab.is_visible(their_point) and tab.is_disabled("Undo") and tab.is_disabled("Redo")
+  expect tab.is_visible("Another tab has changed the project, so try that again.")
+}
+
+test "edits that there's no room to save stay on the page" {
+  tab = open_tab("/")
+  tab.press_in("Foghorn", "right")
+  tab.set_storage_full(true)
+  tab.press("right")
+  tab.hide()
+  tab.show()
+  tab.press("right")
+  expect tab.value("Start (s)") == "29.3"
+  expect tab.is_visible("Your changes couldn't be saved on this device.")
+}

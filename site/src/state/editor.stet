@@ -71,7 +71,7 @@ fn save(changed: Project) {
   discard()
   if changed == @saved { return }
   @history.record(@saved)
-  @slot.set(changed)
+  store(changed)
 }
 
 pub fn open(replacement: Project) {
@@ -94,8 +94,10 @@ pub fn go_forward() {
 
 fn restore(version: Project) {
   discard()
-  @slot.set(version)
+  store(version)
 }
+
+fn store(version: Project) { @slot.set(version) }
 
 // Once another tab has changed the project, an Undo here would erase that tab's work.
 fn forget_history() {

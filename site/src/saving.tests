@@ -20,7 +20,9 @@ test "a tab that wakes shows what another has saved meanwhile, and builds on it"
   place_point_unheard(tab)
   tab.show()
   tab.press_in("Foghorn", "right")
-  expect tab.value("Start (s)") == "29.1"
+  tab.hide()
+  tab.show()
+  expect tab.value("Start (s)") == "29.1" and tab.is_enabled("Undo")
   tab.reload()
   expect tab.is_visible(their_point)
 }

@@ -1,6 +1,7 @@
 // The project that's open, its history, and what's selected in it.
 import storage
 import extra/undo { History }
+import widgets/toasts
 import ../rules/clarity
 import ../rules/mix
 import ../rules/project { Id, Project }
@@ -97,7 +98,24 @@ fn restore(version: Project) {
   store(version)
 }
 
-fn store(version: Project) { @slot.set(version) }
+// `version` was made from what this tab shows, so it mustn't replace anything newer.
+fn store(version: Project) {
+  shown = copy @saved
+  @slot.read_again()
+  if @saved == shown {
+    @slot.set(version)
+  } else {
+    toasts.show("Another tab has changed the project, so try that again.", kind: :warning)
+  }
+}
+
+// A tab that's frozen, or that's been left by a link, doesn't hear what another saves.
+task read_on_waking {
+  loop {
+    await Window.wait_for(["visibilitychange"])
+    @slot.read_again()
+  }
+}
 
 // Once another tab has changed the project, an Undo here would erase that tab's work.
 fn forget_history() {

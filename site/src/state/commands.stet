@@ -17,6 +17,9 @@ const level_step = 500
 // Space plays, unless the focus is on a control that it would usually press.
 const pressed_by_space = ":is(button, [type=checkbox]):focus:not(.clip, .handle, .track-button)"
 
+// These need a key of their own, since Tab selects each clip and point on its way to them.
+const selection_fields = "[aria-label=Selection] input"
+
 pub table Action | label: Str                         | keys: Str {
   play           | "Play or pause"                    | "space"
   rewind         | "Go back to the start"             | "home"
@@ -26,6 +29,7 @@ pub table Action | label: Str                         | keys: Str {
   much_later     | "Move it 1 s later"                | "shift+right"
   louder         | "Make it 0.5 dB louder"            | "up"
   quieter        | "Make it 0.5 dB quieter"           | "down"
+  go_to_fields   | "Type its name or its numbers"     | "e"
   split          | "Split the clip at the playhead"   | "s"
   duplicate      | "Duplicate the clip"               | "d"
   delete         | "Delete it"                        | "delete"
@@ -71,6 +75,7 @@ pub fn run(chosen: Action) {
     :much_later => nudge(large_step)
     :louder => raise(level_step)
     :quieter => raise(-level_step)
+    :go_to_fields => Window.focus_match(selection_fields, 0)
     :split => if editor.selection is :clip(id) { edits.split_clip(id, player.time) }
     :duplicate => if editor.selection is :clip(id) { edits.duplicate_clip(id) }
     :delete => delete_selection()

@@ -29,3 +29,11 @@ test "the keyboard reaches the same fields as a click, for each track, clip and 
 
   expect tab.is_disabled("Undo")
 }
+
+test "Backspace in a menu doesn't delete the point that's selected" {
+  tab = open_tab("/")
+  tab.click("+4.0 dB at 0:11.80")
+  tab.click("Project")
+  press_each(tab, ["l", "backspace", "escape"])
+  expect tab.count(css(".handle")) == 5
+}

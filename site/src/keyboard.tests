@@ -1,4 +1,5 @@
 import test_tabs { BrowserTab, css, open_tab, role }
+import ./state/commands { Action }
 
 with test_tabs
 
@@ -36,4 +37,23 @@ test "Backspace in a menu doesn't delete the point that's selected" {
   tab.click("Project")
   press_each(tab, ["l", "backspace", "escape"])
   expect tab.count(css(".handle")) == 5
+}
+
+// Space is left out, since it picks an item or presses a button.
+test "no shortcut reaches the timeline from a menu or a dialog" {
+  tab = open_tab("/")
+  tab.click("Foghorn")
+  before = tab.screen()
+  shortcuts = Action.all.filter(each => each != :play).map(each => each.keys.replace("mod", "ctrl"))
+  for opener in ["Project", "Add track", "Help"] {
+    tab.click(opener)
+    for key in shortcuts + ["backspace"] {
+      tab.press(key)
+      expect tab.stored(:local, "project") is none
+    }
+
+    tab.press("escape")
+    tab.click("Foghorn")
+    expect tab.screen() == before
+  }
 }

@@ -52,6 +52,7 @@ pub fn press(event: KeyEvent) {
     return
   }
 
+  if page.exists("[role=menu]:focus-within") { return }
   if event.key == " " and page.exists(pressed_by_space) { return }
 
   // Unless there's something for them to change, Up and Down are left to scroll the page.

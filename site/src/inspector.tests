@@ -1,5 +1,5 @@
 import test_tabs { open_tab, role }
-import ./helpers { drawn_volume }
+import ./helpers { drawn_volume, strip }
 
 with test_tabs
 
@@ -65,4 +65,14 @@ test "a tap on another clip doesn't lose an entry" {
   tab.type("Name", "Bell")
   tab.tap("Rain or shine")
   expect tab.value("Name") == "Rain or shine" and tab.is_visible(role(:button, "Bell"))
+}
+
+test "dragging another clip with a finger doesn't lose an entry" {
+  tab = open_tab("/")
+  tab.tap("Foghorn")
+  tab.type("Name", "Bell")
+  tab.finger_down(strip("Narrator"), 110.0, 30.0)
+  tab.finger_move(strip("Narrator"), 70.0, 30.0)
+  tab.finger_up()
+  expect tab.is_visible(role(:button, "Bell"))
 }

@@ -39,3 +39,26 @@ pub fn exported(tab: BrowserTab) -> Text {
   tab.click("Download CSV")
   tab.downloads().last()?.text() else ""
 }
+
+pub type Pointer = mouse | finger
+
+// Drags the target sideways, from its middle.
+pub fn drag_by(tab: BrowserTab, pointer: Pointer, target: Str, pixels: F64) {
+  // It's measured against the timeline, since the target moves.
+  timeline = css(".timeline")
+  (held, frame) = (tab.bounding_box(target), tab.bounding_box(timeline))
+  (x, y) = (held.x + held.width / 2.0 - frame.x, held.y + held.height / 2.0 - frame.y)
+  match pointer {
+    :mouse => {
+      tab.point_at(timeline, x, y)
+      tab.pointer_down()
+      tab.point_at(timeline, x + pixels, y)
+      tab.pointer_up()
+    }
+    :finger => {
+      tab.finger_down(timeline, x, y)
+      tab.finger_move(timeline, x + pixels, y)
+      tab.finger_up()
+    }
+  }
+}

@@ -1,5 +1,5 @@
 import test_tabs { open_tab, role }
-import ./helpers { drawn_volume, strip }
+import ./helpers { Pointer, drag_by, drawn_volume }
 
 with test_tabs
 
@@ -71,8 +71,25 @@ test "dragging another clip with a finger doesn't lose an entry" {
   tab = open_tab("/")
   tab.tap("Foghorn")
   tab.type("Name", "Bell")
-  tab.finger_down(strip("Narrator"), 110.0, 30.0)
-  tab.finger_move(strip("Narrator"), 70.0, 30.0)
-  tab.finger_up()
+  drag_by(tab, :finger, "The harbor wakes", -40.0)
   expect tab.is_visible(role(:button, "Bell"))
+}
+
+test "no drag loses an entry, and no entry loses a drag" {
+  tab = open_tab("/")
+  for pointer in Pointer.all {
+    for (target, field, dragged_to) in [
+      ("Foghorn", "Start (s)", "30"),
+      ("Ines?", "Start (s)", "15"),
+      ("+4.0 dB at 0:11.80", "Time (s)", "12.8"),
+    ] {
+      tab.click("Foghorn")
+      tab.type("Loudness (dB)", "-3")
+      drag_by(tab, pointer, target, 26.0)
+      expect tab.value(field) == dragged_to
+      tab.click("Foghorn")
+      expect tab.value("Loudness (dB)") == "-3"
+      for _ in 0..2 { tab.click("Undo") }
+    }
+  }
 }

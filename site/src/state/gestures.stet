@@ -1,4 +1,5 @@
 // Dragging things on the timeline. A drag is only a preview until it's dropped.
+import browser
 import page
 import extra/sortable/dragging
 import ../rules/arrange { Grip, move_clip }
@@ -55,6 +56,8 @@ pub fn pointed_time(event: PointerEvent) -> Time {
 }
 
 fn begin(held: Held, event: PointerEvent) {
+  // A field saves its entry as the focus leaves, and a finger's drag wouldn't move the focus.
+  if document.query_selector("input:focus") is some(field) { field.blur() }
   pressed = Press { held, time: time_at(event.client_x), client_y: event.client_y }
   @drag.begin(pressed, event.handle, on_handle: true)
 }

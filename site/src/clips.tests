@@ -1,4 +1,4 @@
-import test_tabs { BrowserTab, open_tab }
+import test_tabs { BrowserTab, css, open_tab }
 import ./helpers { drawn_volume, point_at_time, strip }
 
 with test_tabs
@@ -76,4 +76,11 @@ test "two tabs share the project, and neither can undo the other's work" {
   other.press_in("Foghorn", "right")
   expect drawn_volume(one, 28.0, 30.0) == "28.8:0 29.2:-5"
   expect one.is_disabled("Undo") and other.is_enabled("Undo")
+}
+
+test "a clip that's dropped under another stays selected" {
+  tab = open_tab("/")
+  start_drag(tab, 4.0, 8.0)
+  tab.pointer_up()
+  expect tab.texts(css(".clip.selected b")) == ["The harbor wakes"]
 }

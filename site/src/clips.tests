@@ -84,3 +84,20 @@ test "a clip that's dropped under another stays selected" {
   tab.pointer_up()
   expect tab.texts(css(".clip.selected b")) == ["The harbor wakes"]
 }
+
+test "a drag selects its clip wherever it ends, and only a click in a gap unselects it" {
+  tab = open_tab("/")
+  for from in [2.1, 4.0, 5.9] {
+    for to in [0.5, 3.0, 8.0, 12.0] {
+      start_drag(tab, from, to)
+      tab.pointer_up()
+      expect tab.texts(css(".clip.selected b")) == ["The harbor wakes"]
+      tab.press("ctrl+z")
+    }
+  }
+
+  point_at_time(tab, strip("Narrator"), 12.0)
+  tab.pointer_down()
+  tab.pointer_up()
+  expect tab.count(css(".clip.selected")) == 0
+}

@@ -14,6 +14,9 @@ const edge_pixels = 8.0
 const edge_share = 0.25
 
 pub view ClipStrip(lane: Lane) {
+  // The strip also gets a click when a clip's drag ends anywhere else in it.
+  var is_gap_pressed = false
+
   // In this order, a clip that lies within another is drawn on top of it.
   live stacked = lane.clips
     .map((id, clip) => (id, clip))
@@ -22,7 +25,8 @@ pub view ClipStrip(lane: Lane) {
   <div
     class="strip"
     role="presentation"
-    on.click={if event.target_is_self { editor.select(:nothing) }}
+    on.pointerdown={@is_gap_pressed = event.target_is_self}
+    on.click={if @is_gap_pressed and event.target_is_self { editor.select(:nothing) }}
     on.dblclick={if event.target_is_self { edits.add_clip(lane.id, gestures.pointed_time(event)) }}
   >
     if lane.clips.size == 0 { <p>"Double-click here to add a clip."</p> }

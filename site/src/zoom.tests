@@ -1,5 +1,5 @@
 import test_tabs { css, open_tab, role, wait }
-import ./helpers { point_at_time, seek, strip }
+import ./helpers { drag_by, point_at_time, seek, strip }
 
 with test_tabs
 
@@ -59,4 +59,13 @@ test "a close view follows a clip that's moved out of it" {
   tab.type("Start (s)", "27")
   tab.press("enter")
   expect tab.texts(css("#ruler span")).first() == "0:26"
+}
+
+// The entry makes the timeline 210 seconds long, so ten pixels are about two seconds.
+test "a clip doesn't jump if its drag saves an entry that stretches the timeline" {
+  tab = open_tab("/")
+  tab.click("Foghorn")
+  tab.type("Start (s)", "200")
+  drag_by(tab, :mouse, "Ines?", 10.0)
+  expect tab.value("Start (s)") == "16.05"
 }

@@ -1,5 +1,5 @@
 import test_tabs { css, open_tab, role, wait }
-import ./helpers { drag_by, point_at_time, seek, strip }
+import ./helpers { Pointer, drag_by, point_at_time, seek, strip }
 
 with test_tabs
 
@@ -68,4 +68,19 @@ test "a clip doesn't jump if its drag saves an entry that stretches the timeline
   tab.type("Start (s)", "200")
   drag_by(tab, :mouse, "Ines?", 10.0)
   expect tab.value("Start (s)") == "16.05"
+}
+
+// The ruler is about 1,034 pixels wide.
+test "a drag goes as far as the pointer, however the entry that it saves would change the view" {
+  tab = open_tab("/")
+  pointer = each(Pointer.mouse, :finger)
+  for (zooms, entry, seconds_shown) in [(0, "7", 40.0), (0, "200", 210.0), (2, "27", 10.0)] {
+    for _ in 0..zooms { tab.click("Zoom in") }
+    tab.click("before dawn")
+    tab.type("Start (s)", entry)
+    drag_by(tab, pointer, "The harbor wakes", 103.0)
+    start = tab.value("Start (s)").to_float() else panic("it's a number")
+    expect ((start - 2.0) / seconds_shown).to_fixed(2) == "0.10"
+    for _ in 0..2 { tab.click("Undo") }
+  }
 }

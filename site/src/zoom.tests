@@ -67,10 +67,10 @@ test "a clip doesn't jump if its drag saves an entry that stretches the timeline
   tab.click("Foghorn")
   tab.type("Start (s)", "200")
   drag_by(tab, :mouse, "Ines?", 10.0)
-  expect tab.value("Start (s)") == "16.05"
+  expect tab.value("Start (s)") == "16"
 }
 
-// The ruler is about 1,034 pixels wide.
+// The ruler is about 1,060 pixels wide.
 test "a drag goes as far as the pointer, however the entry that it saves would change the view" {
   tab = open_tab("/")
   pointer = each(Pointer.mouse, :finger)
@@ -78,9 +78,19 @@ test "a drag goes as far as the pointer, however the entry that it saves would c
     for _ in 0..zooms { tab.click("Zoom in") }
     tab.click("before dawn")
     tab.type("Start (s)", entry)
-    drag_by(tab, pointer, "The harbor wakes", 103.0)
+    drag_by(tab, pointer, "The harbor wakes", 106.0)
     start = tab.value("Start (s)").to_float() else panic("it's a number")
     expect ((start - 2.0) / seconds_shown).to_fixed(2) == "0.10"
     for _ in 0..2 { tab.click("Undo") }
   }
+}
+
+test "a close view follows a clip that's dropped outside it" {
+  tab = open_tab("/")
+  for _ in 0..2 { tab.click("Zoom in") }
+  point_at_time(tab, strip("Narrator"), 27.6)
+  tab.pointer_down()
+  point_at_time(tab, strip("Narrator"), 40.6)
+  tab.pointer_up()
+  expect tab.value("Start (s)") == "10.05" and tab.is_visible(role(:button, "before dawn"))
 }

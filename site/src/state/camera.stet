@@ -63,6 +63,7 @@ live selected_time = if editor.selection is :point(id) {
 task follow_selection {
   restart on @selected_span, @selected_time
 
+  if gestures.is_pressed { return }
   if @selected_span is some(span) and @shown.shared_with(span) is none {
     bring_into_view(span.start)
   }

@@ -19,9 +19,12 @@ const curve_reach = 6.0
 type Held = clip(Id, Grip) | point(id: Id, scale: Scale, level_per_pixel: F64)
 
 // What was pressed, and where the pointer was.
-data Press { held: Held, time: Int, client_y: F64 }
+data Press { held: Held, client_x: F64, client_y: F64 }
 
 var press: Press? = none
+
+// It's read once the drag has begun, since the press may save an entry that changes the view.
+var pressed_time = 0
 
 live drag = dragging.drag<Press>(
   on.lift: lift(value),
@@ -58,7 +61,7 @@ pub fn pointed_time(event: PointerEvent) -> Time {
 fn begin(held: Held, event: PointerEvent) {
   // A field saves its entry as the focus leaves, and a finger's drag wouldn't move the focus.
   if document.query_selector("input:focus") is some(field) { field.blur() }
-  pressed = Press { held, time: time_at(event.client_x), client_y: event.client_y }
+  pressed = Press { held, client_x: event.client_x, client_y: event.client_y }
   @drag.begin(pressed, event.handle, on_handle: true)
 }
 
@@ -74,13 +77,14 @@ fn lift(take pressed: Press) {
     :point(id, _, _) => editor.select(:point(id))
   }
 
+  @pressed_time = time_at(pressed.client_x)
   @press = pressed
   follow()
 }
 
 fn follow() {
-  Press { held, time, client_y } = copy (@press else return)
-  distance = snap(time_at(@drag.pointer.x) - time, camera.time_step)
+  Press { held, client_y, .. } = copy (@press else return)
+  distance = snap(time_at(@drag.pointer.x) - @pressed_time, camera.time_step)
   match held {
     :clip(id, grip) => editor.preview(it => move_clip(edit it, id, grip, distance))
     :point(id, scale, level_per_pixel) =>

@@ -1,5 +1,5 @@
 import test_tabs { css, open_tab, role }
-import ./helpers { drawn_volume, point_at_level, point_at_time, strip }
+import ./helpers { drag_by, drawn_volume, point_at_level, point_at_time, strip }
 
 with test_tabs
 
@@ -98,4 +98,13 @@ test "each plot shows only its own track's points" {
   tab.click("Add a point at the playhead")
   expect tab.name_of(css(".kind-effect .handle")) == "0.0 dB at 0:00.00"
   expect tab.count(css(".kind-music .handle")) == 5
+}
+
+test "a point that's dragged sideways keeps the level that was typed for it" {
+  tab = open_tab("/")
+  tab.click(swell)
+  tab.type("Change (dB)", "4.2")
+  tab.press("enter")
+  drag_by(tab, :mouse, css(".handle.selected"), 16.0)
+  expect tab.name_of(css(".handle.selected")) == "+4.2 dB at 0:12.40"
 }

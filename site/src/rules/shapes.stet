@@ -24,8 +24,21 @@ pub fn Scale.percent(self, level: Int) -> F64 {
 pub fn Scale.range(self) -> Int { greatest_boost - @floor }
 
 // The nearest level in the plot that a point can have, to half a decibel.
-pub fn Scale.nearest_offset(self, level: F64) -> Offset {
-  snap(level.to_int_clamped(max(@floor, silence), greatest_boost), decibel / 2)
+pub fn Scale.nearest_offset(self, level: Int) -> Offset {
+  snap(level.clamp(max(@floor, silence), greatest_boost), decibel / 2)
+}
+
+// The level of a point once the pointer has dragged it up by `rise`.
+pub fn Scale.dragged(self, offset: Offset, rise: Int) -> Offset {
+  // It goes no further than twice as far as the pointer, and never the other way.
+  claim if @floor <= offset { min(2 * rise, 0) <= result - offset <= max(2 * rise, 0) }
+
+  // Within the plot, it stays within a quarter of a decibel of the pointer.
+  claim if max(@floor, silence) <= offset + rise <= greatest_boost {
+    (result - offset - rise).abs() <= decibel / 4
+  }
+
+  @nearest_offset(offset + rise)
 }
 
 pub fn Scale.grid(self) -> List<Int> {

@@ -50,7 +50,8 @@ pub fn place_point(lane: Lane, scale: Scale, event: PointerEvent) {
   time = pointed_time(event)
   curve_y = scale.percent(level_at(lane.volume, time)) / 100.0 * event.height
   if (event.y - curve_y).abs() <= curve_reach { return edits.add_point_on_line(lane.id, time) }
-  offset = scale.nearest_offset(F64(greatest_boost) - F64(scale.range()) * event.y / event.height)
+  offset =
+    scale.nearest_offset(greatest_boost - rounded(F64(scale.range()) * event.y / event.height))
   edits.add_point(HandPoint { track: lane.id, time, offset })
 }
 
@@ -88,19 +89,17 @@ fn follow() {
   match held {
     :clip(id, grip) => editor.preview(it => move_clip(edit it, id, grip, distance))
     :point(id, scale, level_per_pixel) =>
-      drag_point(id, scale, distance, (client_y - @drag.pointer.y) * level_per_pixel)
+      drag_point(id, scale, distance, rounded((client_y - @drag.pointer.y) * level_per_pixel))
   }
 }
 
-fn drag_point(id: Id, scale: Scale, distance: Int, rise: F64) {
+fn drag_point(id: Id, scale: Scale, distance: Int, rise: Int) {
   point = copy (editor.saved.points.get(id) else return)
   time = (point.time + distance).clamp(camera.shown.start, camera.shown.end)
 
   // While it's right over another point, it stays where it last was.
   if (editor.saved.point_at(point.track, time) else id) != id { return }
-  editor.preview_points(it => {
-    it.move_point(id, time, scale.nearest_offset(F64(point.offset) + rise))
-  })
+  editor.preview_points(it => { it.move_point(id, time, scale.dragged(point.offset, rise)) })
 }
 
 // The time that's at this distance from the window's left edge. It may be off the timeline.
@@ -109,3 +108,5 @@ fn time_at(client_x: F64) -> Int {
   offset = (client_x - ruler.x) / ruler.width * F64(camera.shown.length())
   camera.shown.start + offset.round().to_int_clamped(-latest_time, latest_time)
 }
+
+fn rounded(level: F64) -> Int { level.round().to_int() else panic("a plot has some height") }

@@ -9,7 +9,7 @@ const grid_step = 12 * decibel
 const bars_across = 260
 
 // The levels that a plot has room for, from the greatest boost down to `floor`.
-pub data Scale { floor: Int }
+pub data Scale { floor: Int } where floor < 0 and floor % grid_step == 0
 
 pub fn Scale.fitting(lane: Lane) -> Scale {
   lowest = (lane.volume + lane.dips_alone + lane.by_hand).map(point => point.level).min() else 0
@@ -38,7 +38,7 @@ pub fn Scale.dragged(self, offset: Offset, rise: Int) -> Offset {
     (result - offset - rise).abs() <= decibel / 4
   }
 
-  @nearest_offset(offset + rise)
+  if rise.abs() < decibel / 4 { offset } else { @nearest_offset(offset + rise) }
 }
 
 pub fn Scale.grid(self) -> List<Int> {

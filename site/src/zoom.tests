@@ -94,3 +94,14 @@ test "a close view follows a clip that's dropped outside it" {
   tab.pointer_up()
   expect tab.value("Start (s)") == "10.05" and tab.is_visible(role(:button, "before dawn"))
 }
+
+// The view ends at 20 seconds, and the clip at 28.
+test "a clip isn't trimmed by a drag at the edge of the view" {
+  tab = open_tab("/")
+  tab.click("Zoom in")
+  point_at_time(tab, strip("Music"), 39.9)
+  tab.pointer_down()
+  point_at_time(tab, strip("Music"), 35.9)
+  tab.pointer_up()
+  expect tab.value("Length (s)") == "28"
+}

@@ -105,3 +105,22 @@ test "a clip isn't trimmed by a drag at the edge of the view" {
   tab.pointer_up()
   expect tab.value("Length (s)") == "28"
 }
+
+// Each view is 5 seconds long, and the clip lasts from 16.7 to 22.
+test "a drag trims just the ends that are in sight, and otherwise moves the clip" {
+  tab = open_tab("/")
+  clip = role(:button, "I've fished here for years")
+  for _ in 0..3 { tab.click("Zoom in") }
+  for first in [16_000, 16_700, 16_800, 17_000, 18_000] {
+    tab.type("Scroll the timeline", "{first}")
+    width = tab.bounding_box(clip).width
+    for (x, is_in_sight) in [(3.0, first <= 16_700), (width - 3.0, first >= 17_000)] {
+      tab.point_at(clip, x, 20.0)
+      tab.pointer_down()
+      tab.point_at(clip, width / 2.0, 20.0)
+      tab.pointer_up()
+      expect (tab.value("Length (s)") != "5.3") == is_in_sight
+      tab.click("Undo")
+    }
+  }
+}

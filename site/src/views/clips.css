@@ -20,7 +20,7 @@
 .clip.masked { border: 1px dashed var(--trouble); background: #5a2027d0 }
 .clip.selected { border-color: white; outline: 1px solid white; outline-offset: 0 }
 
-.clip::before, .clip::after {
+.shows-start::before, .shows-end::after {
   content: "";
   position: absolute;
   inset-block: 0;

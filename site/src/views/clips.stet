@@ -40,9 +40,12 @@ pub view ClipStrip(lane: Lane) {
 
 view ClipBlock(id: Id, clip: Clip) {
   part = camera.shown.shared_with(clip.span) else return
+  (shows_start, shows_end) = (part.start == clip.span.start, part.end == clip.span.end)
 
   <button
     class="plain clip"
+    class.shows-start={shows_start}
+    class.shows-end={shows_end}
     class.selected={editor.selection == :clip(id)}
     class.masked={editor.maskings.any(masking => masking.id == id)}
     aria-label={clip.name}
@@ -50,14 +53,15 @@ view ClipBlock(id: Id, clip: Clip) {
     style.width="{percent(camera.shown, part.end) - percent(camera.shown, part.start)}%"
     on.click={editor.select(:clip(id))}
     on.focus={editor.select(:clip(id))}
-    on.pointerdown={gestures.grab_clip(id, grip_for(event), event)}
+    on.pointerdown={gestures.grab_clip(id, grip_for(event, shows_start, shows_end), event)}
   >
     <span class="caption"><b>{clip.name}</b><small>{decibel_text(clip.loudness)}</small></span>
   </button>
 }
 
-fn grip_for(event: PointerEvent) -> Grip {
+fn grip_for(event: PointerEvent, shows_start: Bool, shows_end: Bool) -> Grip {
   edge = min(edge_pixels, event.width * edge_share)
   if event.shift { return :with_later }
-  if event.x < edge { :start } else if event.x > event.width - edge { :end } else { :whole }
+  if shows_start and event.x < edge { return :start }
+  if shows_end and event.x > event.width - edge { :end } else { :whole }
 }

@@ -46,3 +46,12 @@ test "the page says so if what it kept can't be read" {
   tab.reload()
   expect tab.has_text(css(".alert"), "couldn't be read") and tab.count(css(".clip")) == 10
 }
+
+test "a file isn't a project just because it has a next_id" {
+  tab = open_tab("/")
+  text = each(`{"orders":[],"next_id":5}`, `{"next_id":9223372036854775807}`)
+  tab.add_file("other.json", "application/json", text.bytes)
+  tab.type(css("input[type=file]"), "other.json")
+  expect tab.is_visible("That file isn't a project that was saved here.")
+    and tab.is_disabled("Undo")
+}

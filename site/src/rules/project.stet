@@ -51,6 +51,9 @@ pub Project is Json
 
 pub fn Project.new() -> Project { Project { next_id: 1 } }
 
+// Returns none unless the text is a project as this page saves them.
+pub fn Project.from_file(text: Str) -> Project? { json.try_decode<Project>(text) }
+
 // The tracks as they're shown, with the voices first and the music last.
 pub fn Project.track_order(self) -> List<Id> {
   claim every id: Id { result.has(id) == @tracks.has(id) }

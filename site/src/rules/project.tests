@@ -1,3 +1,5 @@
+import ./scenes { Scene }
+
 fn one_second(track: Id) -> Clip {
   Clip { track, name: "Hello", span: Span { start: 1000, end: 2000 }, loudness: -16_000 }
 }
@@ -48,4 +50,20 @@ test "a saved project can't have two points at one time on one track" {
   saved = json.encode(project)
   expect json.try_decode<Project>(saved) == project
   expect json.try_decode<Project>(saved.replace(`"time":900`, `"time":500`)) is none
+}
+
+test "every saved project can be opened" (scene: Scene) {
+  expect Project.from_file(json.pretty(json.encode(scene.project()))) == scene.project()
+}
+
+test "a file opens only if all of it is read, and the project can be added to" (
+  next_id: Int,
+  stray: Int?,
+) {
+  extra = stray.map(number => `,"stray":` + "{number}") else ""
+  text = `{"tracks":[],"clips":[],"points":[],"next_id":` + "{next_id}{extra}" + `}`
+  var opened = Project.from_file(text) else return
+  expect json.encode(opened) == text
+  _ = opened.add_track("Voice", :voice)
+  expect opened.tracks.size == 1
 }

@@ -17,7 +17,7 @@ pub action open(file: File) {
   queue if running
 
   text = await Files.read_text(file)
-  match json.try_decode<Project>(text else "") {
+  match Project.from_file(text else "") {
     some(opened) => start_from(opened)
     none => toasts.show("That file isn't a project that was saved here.", kind: :error)
   }

@@ -13,6 +13,9 @@ pub table Kind | label: Str | usual_loudness: Loudness | usual_length: Time | us
 
 pub type Id = Int
 
+// Ids are used one at a time by hand, so a file that has used more than this wasn't saved here.
+const most_ids = 1_000_000_000_000
+
 pub data Track {
   name: Text,
   kind: Kind,
@@ -52,7 +55,10 @@ pub Project is Json
 pub fn Project.new() -> Project { Project { next_id: 1 } }
 
 // Returns none unless the text is a project as this page saves them.
-pub fn Project.from_file(text: Str) -> Project? { json.try_decode<Project>(text) }
+pub fn Project.from_file(text: Str) -> Project? {
+  opened = json.decode_strict<Project>(text) catch _ { return none }
+  if opened.next_id <= most_ids { opened } else { none }
+}
 
 // The tracks as they're shown, with the voices first and the music last.
 pub fn Project.track_order(self) -> List<Id> {

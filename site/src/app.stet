@@ -17,7 +17,7 @@ import ./views/top_bar { TopBar }
 with Speaker = WebAudio {}
 
 // These cover every handler and task. The only edits that can alter your points are placing one,
-// dragging it, typing in its fields, and the commands that `commands.run` allows.
+// dragging it, typing in its fields, nudging it, and deleting it or its track.
 claim never uses editor.change_points except [
   editor.change,
   edits.add_point,
@@ -30,8 +30,9 @@ claim never uses editor.preview_points except [editor.preview, gestures.drag_poi
 claim never uses edits.move_point except [commands.nudge_point, inspector.PointFields]
 claim never uses gestures.drag_point except [gestures.follow]
 claim never uses commands.nudge_point except [commands.run]
-claim never uses commands.delete_point except [commands.run]
-claim never uses commands.delete_track except [commands.run]
+claim never uses commands.delete_point except [commands.delete_selection]
+claim never uses commands.delete_track except [commands.delete_selection]
+claim never uses commands.delete_selection except [commands.run]
 
 // Apart from an edit, the project is replaced only by starting from another, or by Undo and Redo.
 claim never uses editor.save except [editor.change_points, editor.commit, files.start_from]

@@ -57,3 +57,20 @@ test "no shortcut reaches the timeline from a menu or a dialog" {
     expect tab.screen() == before
   }
 }
+
+test "only the arrows and Delete change a point that's selected" {
+  tab = open_tab("/")
+  swell = "+4.0 dB at 0:11.80"
+  var changing = List<Str>()
+  for command in Action.all {
+    if command is :undo | :redo { continue }
+    tab.click(swell)
+    tab.press(command.keys)
+    if tab.is_enabled("Undo") {
+      changing.push(command.keys)
+      tab.click("Undo")
+    }
+  }
+
+  expect changing == ["left", "right", "shift+left", "shift+right", "up", "down", "delete"]
+}

@@ -62,11 +62,6 @@ pub fn press(event: KeyEvent) {
 }
 
 pub fn run(chosen: Action) {
-  // No command touches a point unless it's selected, or its track is and the command is Delete.
-  claim before nudge_point(id, _, _) { editor.selection == :point(id) }
-  claim before delete_point(id) { chosen == :delete and editor.selection == :point(id) }
-  claim before delete_track(id) { chosen == :delete and editor.selection == :track(id) }
-
   match chosen {
     :play => player.toggle()
     :rewind => player.seek(0)
@@ -79,7 +74,7 @@ pub fn run(chosen: Action) {
     :go_to_fields => Window.focus_match(selection_fields, 0)
     :split => if editor.selection is :clip(id) { edits.split_clip(id, player.time) }
     :duplicate => if editor.selection is :clip(id) { edits.duplicate_clip(id) }
-    :delete => delete_selection()
+    :delete => delete_selection(chosen)
     :zoom_in => camera.zoom_in()
     :zoom_out => camera.zoom_out()
     :undo => editor.go_back()
@@ -107,12 +102,17 @@ fn raise(amount: Int) {
 }
 
 fn nudge_point(id: Id, distance: Int, amount: Int) {
+  proved require editor.selection == :point(id)
+
   point = copy (editor.saved.points.get(id) else return)
   time = (point.time + distance).clamp(0, latest_time)
   edits.move_point(id, time, (point.offset + amount).clamp(silence, greatest_boost))
 }
 
-fn delete_selection() {
+// It's given the command so that no other can lead here.
+fn delete_selection(chosen: Action) {
+  proved require chosen == :delete
+
   match editor.selection {
     :clip(id) => editor.change(it => it.remove_clip(id))
     :point(id) => delete_point(id)
@@ -121,6 +121,14 @@ fn delete_selection() {
   }
 }
 
-fn delete_point(id: Id) { editor.change_points(it => it.remove_point(id)) }
+fn delete_point(id: Id) {
+  proved require editor.selection == :point(id)
 
-fn delete_track(id: Id) { editor.change_points(it => it.remove_track(id)) }
+  editor.change_points(it => it.remove_point(id))
+}
+
+fn delete_track(id: Id) {
+  proved require editor.selection == :track(id)
+
+  editor.change_points(it => it.remove_track(id))
+}

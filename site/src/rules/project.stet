@@ -107,7 +107,9 @@ pub fn Project.set_depth(edit self, id: Id, leader: Id, depth: Depth?) {
 }
 
 pub fn Project.remove_track(edit self, id: Id) {
+  claim not @tracks.has(id)
   claim every other, point in old @points { point.track == id or @points.get(other) == point }
+  claim every other, clip in old @clips { clip.track == id or @clips.get(other) == clip }
 
   @tracks.retain((other, _) => other != id)
   @clips.retain((_, clip) => clip.track != id)
@@ -165,6 +167,9 @@ pub fn Project.move_point(edit self, id: Id, time: Time, offset: Offset) -> igno
   claim every other, _ in @points { (old @points).has(other) }
   claim if (old @points).get(id) is some(point) {
     @points.get(id) == if result { HandPoint { track: point.track, time, offset } } else { point }
+      and result == every other_id, other in old @points {
+        other_id == id or other.track != point.track or other.time != time
+      }
   }
 
   moved = HandPoint { track: @points.get(id)?.track else return false, time, offset }

@@ -38,6 +38,7 @@ pub proof fn errors_add(
 
   (long, short) = (to.time - from.time, last.time - first.time)
 
+  // A blend of two errors is no worse than the limit on each.
   blend_is_bounded(
     bulge(from, first, to),
     last.time - point.time,

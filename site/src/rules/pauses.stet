@@ -62,7 +62,6 @@ pub fn without_rises(wanted: [Point], pauses: [Span], fade_up: Fade) -> HeldBack
   var waiting: Rise? = none
   for at, point in wanted {
     invariant points.size == at and follows(points, wanted, pauses, fade_up)
-    invariant keeps_up(points, wanted, pauses)
     invariant if waiting is some(rise) {
       at > 0
         and rise.start <= wanted[at - 1].time

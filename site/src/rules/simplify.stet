@@ -88,6 +88,8 @@ proof fn stays_close(kept: [Point], points: [Point], time: Time) {
   (long, short) = (next_after(kept, time), next_after(points, time))
   if 0 < short < points.size {
     (from, to, first, last) = (kept[long - 1], kept[long], points[short - 1], points[short])
+
+    // The short line lies within the long one that replaced it.
     prove from.time <= first.time and last.time <= to.time
     errors_add(from, first, point_on(points, time), last, to, rounding_error)
     prove is_on_line(from, point_on(points, time), to, rounding_error + 1)

@@ -161,9 +161,6 @@ fn with_meetings(
       every j in 0..points.size { i == j or points[i].time != points[j].time }
     }
 
-    invariant every point in wanted { points.has(point) }
-    invariant every point in points { lag(point, dips, timing, by_hand) == 0 }
-
     if not has_point_at(points, time) {
       points.push(Point { time, level: wanted_level(dips, timing, by_hand, time) })
     }

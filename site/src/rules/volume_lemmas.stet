@@ -114,6 +114,8 @@ proof fn rounded_line(first: Point, point: Point, last: Point, base: Int, slope:
   at_first = left_over(first, base, slope, length) * after
   at_point = left_over(point, base, slope, length) * (before + after)
   at_last = left_over(last, base, slope, length) * before
+
+  // Rounding leaves over at most one step at the ends, and at most one at the point.
   prove 0 <= at_first <= length * after and 0 <= at_last <= length * before
   prove 0 <= at_point <= length * (before + after)
 

@@ -2,6 +2,14 @@
 
 A volume automation editor for video makers. It lowers music around speech, bridges short pauses, and keeps your own adjustments when the narration moves. It's one web page with no server, written in Stet. Stet's pages are experimental, and this one has been tried only in Chromium.
 
+## Open questions
+
+- **Should the speech check add up music tracks?** It takes one at a time. Two that are each 10 dB below a line are only 7 dB below it together, and there's no warning.
+- **Should the export have at most one point a frame?** Each point has its nearest frame, so two can share one with different levels, and an editor may keep either. The rules below are about the exact seconds.
+- **How long a film has to be quick?** See Limits.
+- **Should a selected point follow the keys wherever the focus is?** It does, outside fields, menus and dialogs, and Tab selects each point that it passes. So Down on a checkbox lowers that point, and doesn't scroll.
+- **Should saves outlast a crash?** A browser that's killed can lose a minute of them. Storage that doesn't would mean moving everyone's saved project. And if storage is full, the page says so, but doesn't ask before you leave.
+
 ## Using it
 
 It opens on a short example, and keeps your work in the browser. There's no audio to upload, since a clip is just its times and a loudness that you type.
@@ -12,7 +20,7 @@ It opens on a short example, and keeps your work in the browser. There's no audi
 - **Play it,** as meters and simple tones. The speech check lists each line that's less than 10 dB above a music track, and offers a deeper dip.
 - **Export** the combined points as CSV or JSON, with seconds, frames, decibels and gain.
 
-Help lists the keys, and Project saves your work as a file.
+Help lists the keys. E goes to the selection's fields, and while a track is selected the arrows move the playhead. Project saves your work as a file. Undo keeps 200 steps, until you leave or another tab changes the project. An edit is turned down, with a notice, if another tab has saved something that this one hasn't shown yet.
 
 ## The rules
 
@@ -30,15 +38,16 @@ Clips on one track that touch or overlap are one unbroken *passage*, whatever th
 
 A pause lasts from the end of one passage that the track gives way to until the start of another. They may be on different tracks, and other passages may sound in between. One that's exactly as long as the hold isn't bridged. Bridged pauses that touch or overlap are hatched and counted as one.
 
-Where your own line climbs during such a pause, your points stay where they are, but the rise waits until the pause ends, and catches up over one fade. To swell in that pause, shorten the hold.
+Where your own line climbs during such a pause, your points stay where they are, but the rise waits until the pause ends, and catches up over one fade. A climb after the pause doesn't wait. If your line falls meanwhile, the track follows it down from where they meet. To swell in that pause, shorten the hold.
 
 **Proved,** for every project:
 - No part of a track's final curve goes up during such a pause, whatever was drawn by hand.
 - It stays down by at least the depth of the passage that has just ended.
 - While a rise waits, the track goes no lower than your line less the dips does at some moment of that wait. A wait is a short pause and the fade after it, or an unbroken run of those.
+- From one of the curve's points to a later one, it falls further behind your line less the dips only if there's a short pause between them.
 - A track's bridged pauses cover every moment of such a pause, and no other.
 
-**Only tested:** that a rise catches up steadily over its fade, and the hatching and counting of pauses.
+**Only tested:** that a rise catches up steadily over its fade, and that a track that's held back doesn't fall early, both against a slow model of a fader. So are the hatching and counting of pauses.
 
 ### Two overlapping voices cause the deeper of their dips, never the sum
 
@@ -51,7 +60,7 @@ Where your own line climbs during such a pause, your points stay where they are,
 - Each is your line less the dip of the deepest single passage, and may be lower only in a wait.
 - Without points of your own, none is lower than the deepest passage alone would take it.
 
-**Only tested:** that between its points a fade goes no lower than it should, which takes a point wherever two fades cross. That's compared with a slow model on generated scenes.
+**Only tested:** that between its points a fade goes no lower than it should, which takes a point wherever two fades cross, to the millisecond. That's compared with a slow model on generated scenes.
 
 ### Recalculating the dips never moves or deletes a point placed by hand
 
@@ -59,11 +68,11 @@ The dips are never stored. They're worked out from the project, by code that can
 
 **Proved:**
 - Every edit that a handler makes leaves your points alone, apart from placing a point, dragging one, typing in its fields, nudging it, deleting it and deleting its track. The last three happen only to what's selected. Undo, Redo and starting from another project aren't edits, and replace the whole project. This rests on Stet's experimental model of a page.
-- Adding, moving or deleting a point leaves the others alone, and deleting a track takes only its own.
+- Adding, moving or deleting a point leaves the others alone, and deleting a track takes only its own. A point goes where it's moved, unless another is at that time.
 - A track's dashed line runs straight through all of its own points, and has no others.
 - Each of your points has a point in the final curve at the very same time, and a row in the export that's marked as yours.
 
-**Only tested:** that those six controls make the edit that they should, and that saving, opening, Undo and a second tab keep your points.
+**Only tested:** that those six controls make the edit that they should, that keys in a menu or a dialog don't reach them, and that saving, opening, Undo and a second tab keep your points. Two tabs that save within a few milliseconds can still lose one of the two changes.
 
 ### The export is the final curve
 
@@ -77,7 +86,7 @@ The dip that it offers is the fewest whole decibels that would clear the line if
 
 **Proved,** for every project:
 - A line with no warning is at least 9.98 dB above each music track at every moment. The 0.02 is rounding.
-- A warning's line does come within 10 dB, and its figure is the closest that they come, counting the moment at which a clip ends. The worst is listed first.
+- A warning's line does come within 10 dB, and its figure is the closest that they come, counting the moment at which a clip ends. It's rounded to a tenth, but never up to 10. The worst is listed first.
 - The dip that's offered is as described above, and is deeper than the present one. None is offered only if it would have to be over 40 dB.
 
 **Only tested:** that taking the offer removes the warning, and that none is listed twice, both on generated films.
@@ -86,11 +95,13 @@ The dip that it offers is the fewest whole decibels that would clear the line if
 
 That's the drawing, which edit each control makes, and the meters. Tests check how strong the tones are that go to Web Audio, but nobody has listened to them.
 
-The proofs are about calls that return, so they don't rule out a panic. A project that's read from a file or from the browser's storage is checked at run time, and is refused if it has, say, two points at one time on one track.
+The proofs are about calls that return, so they don't rule out a panic. A project that's read from a file or from the browser's storage is checked at run time, and is refused if it has, say, two points at one time on one track. A file is also refused if it has a field that a project doesn't.
 
 ## Limits
 
 A timeline holds ten hours, to the millisecond. A dip goes to −40 dB, and a point from −60 to +12 dB. Where clips on one track overlap, the loudest is the one that's heard. A clip causes its dip however quiet it is. The bars in a clip follow its level, but their roughness is decoration. The ruler shows a label whole or not at all, so a narrow one may label only every second or fourth tick. A plot's labels stand beside it, where nothing is drawn over them.
+
+The work of an edit grows with the square of the number of passages. In a test build, one took about 0.2 s in a half-hour film of 400 lines, 2 s in two hours, and a minute in ten.
 
 ## The code
 

@@ -84,6 +84,7 @@ pub fn without_rises(wanted: [Point], pauses: [Span], fade_up: Fade) -> HeldBack
         ceiling = previous.level + new_climb + rise.made_between(previous.time, point.time, fade_up)
       }
 
+      // They meet if the ceiling goes from below what's wanted to above it, by more than rounding.
       (below, above) = (wanted[at - 1].level - previous.level, ceiling - point.level)
       if min(below, above) > rounding_error {
         meetings.push(previous.time + (point.time - previous.time) * below / (below + above))

@@ -109,7 +109,7 @@ fn nudge_point(id: Id, distance: Int, amount: Int) {
   edits.move_point(id, time, (point.offset + amount).clamp(silence, greatest_boost))
 }
 
-// It's given the command so that no other can lead here.
+// It's given the command, so that a caller has to prove that it was Delete.
 fn delete_selection(chosen: Action) {
   proved require chosen == :delete
 

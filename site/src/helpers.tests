@@ -1,5 +1,9 @@
 import test_tabs { BrowserTab, css }
 
+pub fn press_each(tab: BrowserTab, keys: [Str]) {
+  for key in keys { tab.press(key) }
+}
+
 // Moves the pointer over a time, while the timeline shows its first 40 seconds.
 pub fn point_at_time(tab: BrowserTab, target: Str, seconds: F64, y: F64 = 30.0) {
   tab.point_at(target, tab.bounding_box(target).width * seconds / 40.0, y)

@@ -1,11 +1,8 @@
-import test_tabs { BrowserTab, css, open_tab, role }
+import test_tabs { css, open_tab, role }
+import ./helpers { press_each }
 import ./state/commands { Action }
 
 with test_tabs
-
-fn press_each(tab: BrowserTab, keys: [Str]) {
-  for key in keys { tab.press(key) }
-}
 
 test "a point can be placed with the keyboard alone" {
   tab = open_tab("/")

@@ -1,4 +1,13 @@
+import json
 import test_tabs { BrowserTab, css }
+import ./rules/project { Project }
+import ./rules/templates
+
+// The project that a reload would show.
+pub fn stored_project(tab: BrowserTab) -> Project {
+  text = tab.stored(:local, "project") else return templates.example()
+  json.try_decode<Project>(text) else panic("the page saved it")
+}
 
 pub fn press_each(tab: BrowserTab, keys: [Str]) {
   for key in keys { tab.press(key) }

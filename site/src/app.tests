@@ -46,10 +46,11 @@ test "the music's bars shrink under speech" {
   expect (heard[26] - 0.38 * untouched[26]).abs() < 1.0
 }
 
-test "the help lists the keys" {
+test "the help lists the keys, and says where they work" {
   tab = open_tab("/")
   tab.click("Help")
   expect tab.has_text(css("dialog"), "Split the clip at the playhead")
+  expect tab.has_text(css("dialog"), "change the selection only while the focus is in the timeline")
 }
 
 test "the page fits a phone" {

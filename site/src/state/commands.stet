@@ -5,7 +5,7 @@ import ../rules/arrange { move_clip }
 import ../rules/project { Id }
 import ../rules/units { greatest_boost, latest_time, silence }
 import ./camera
-import ./editor
+import ./editor { Selection }
 import ./edits
 import ./gestures
 import ./player
@@ -16,6 +16,10 @@ const level_step = 500
 
 // Space plays, unless the focus is on a control that it would usually press.
 const pressed_by_space = ":is(button, [type=checkbox]):focus:not(.clip, .handle, .track-button)"
+
+// While the focus is on one of these, no key changes the selection. A control is left out if it, or
+// something round it, has the class `selection-keys`.
+const away_from_selection = ":is(a, button, input, select, textarea, .dip-settings):focus:not(.selection-keys, .selection-keys *)"
 
 // These need a key of their own, since Tab selects each clip and point on its way to them.
 const selection_fields = "[aria-label=Selection] input"
@@ -55,10 +59,21 @@ pub fn press(event: KeyEvent) {
   if page.exists("[role=menu]:focus-within") { return }
   if event.key == " " and page.exists(pressed_by_space) { return }
 
-  // Unless there's something for them to change, Up and Down are left to scroll the page.
-  has_level = editor.selection is :clip(_) | :point(_)
-  usable = bound.filter(command => has_level or command.id is not :louder | :quieter)
+  is_away = page.exists(away_from_selection)
+  usable = bound.filter(command => applies(command.id, editor.selection, is_away))
   if @listener.press(event, usable) is some(chosen) { run(chosen) }
+}
+
+// A key that doesn't apply is left to the browser, so Up and Down scroll the page.
+fn applies(command: Action, selection: Selection, is_away: Bool) -> Bool {
+  is_movable = selection is :clip(_) | :point(_)
+  match command {
+    // With no clip or point to move, these move the playhead, from anywhere.
+    :earlier | :later | :much_earlier | :much_later => not (is_movable and is_away)
+    :louder | :quieter => is_movable and not is_away
+    :split | :duplicate | :delete => not is_away
+    :play | :rewind | :go_to_fields | :zoom_in | :zoom_out | :undo | :redo => true
+  }
 }
 
 pub fn run(chosen: Action) {

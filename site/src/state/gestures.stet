@@ -59,9 +59,17 @@ pub fn pointed_time(event: PointerEvent) -> Time {
   snap(time_at(event.client_x), camera.time_step).clamp(camera.shown.start, camera.shown.end)
 }
 
+// A finger's drag doesn't move the focus. So a control would keep the keys, and a field wouldn't
+// save its entry.
+pub fn release_focus() {
+  if document.query_selector("input:focus, :focus:not(.timeline *)") is some(control) {
+    control.blur()
+  }
+}
+
 fn begin(held: Held, event: PointerEvent) {
-  // A field saves its entry as the focus leaves, and a finger's drag wouldn't move the focus.
-  if document.query_selector("input:focus") is some(field) { field.blur() }
+  // The timeline doesn't hear a press that may begin a drag.
+  release_focus()
   pressed = Press { held, client_x: event.client_x, client_y: event.client_y }
   @drag.begin(pressed, event.handle, on_handle: true)
 }

@@ -1,4 +1,6 @@
-// The settings of one track's dips: what it gives way to, and how quickly.
+// The settings of one track's dips: what it gives way to, and how quickly. Each panel can take
+// the focus, so that a key isn't heard as the timeline's after a click beside a slider, or once the
+// slider has gone.
 import ../rules/dips { Timing, longest_fade, longest_hold, shortest_fade }
 import ../rules/mix { Lane }
 import ../rules/units { decibel, decibel_text, deepest_dip, seconds_text }
@@ -6,7 +8,7 @@ import ../state/editor
 import ./controls { Slider, TrackName }
 
 pub view GivingWay(lane: Lane) {
-  <section class="panel" aria-label="Giving way">
+  <section class="panel dip-settings" aria-label="Giving way" tabindex="-1">
     <h2>
       <select
         aria-label="Track that gives way"
@@ -72,7 +74,7 @@ pub view TimingPanel(lane: Lane) {
 
   fn try_out(changed: Timing) { editor.preview(it => it.set_timing(lane.id, changed)) }
 
-  <section class="panel" aria-label="Timing">
+  <section class="panel dip-settings" aria-label="Timing" tabindex="-1">
     <h2>
       "Timing"
       <span class="badge">"{lane.held_pauses.size.with_noun("pause", "pauses")} bridged"</span>

@@ -28,6 +28,10 @@ pub view HelpDialog(on.close) {
           <b>"When the narration shifts,"</b>
           " drag a clip with Shift, and all the later speech comes along. Escape cancels a drag."
         </li>
+        <li>
+          <b>"Delete, Backspace, S, D and the arrows"</b>
+          " change the selection only while the focus is in the timeline or the Selection panel, on Play, Back to the start, Undo or Redo, on a line's name in the speech check, or on no control. Click in the timeline to make them work again."
+        </li>
         <li><b>"Export"</b>" the combined points, to use as keyframes in your editor."</li>
       </ul>
       <shortcuts.Sheet commands={commands.listed}/>

@@ -14,7 +14,7 @@ import ./fields { NameField, NumberField }
 
 // What's selected may have been deleted or undone since.
 pub view Inspector() {
-  <section class="panel" aria-label="Selection" tabindex="-1">
+  <section class="panel selection-keys" aria-label="Selection" tabindex="-1">
     if editor.selection is :clip(id) and editor.current.clips.get(id) is some(clip) {
       <ClipFields key={id} id={id} clip={clip}/>
     } else if editor.selection is :point(id) and editor.current.points.get(id) is some(point) {

@@ -39,7 +39,7 @@ view Warning(masking: Masking) {
 
   <li>
     <div>
-      <button class="link" on.click={show_clip()}>"“{masking.speech.name}”"</button>
+      <button class="link selection-keys" on.click={show_clip()}>"“{masking.speech.name}”"</button>
       " is {decibel_text(masking.shown_margin().abs())} {side} {masking.music_name}."
     </div>
     if masking.remedy is some(depth) {

@@ -17,7 +17,12 @@ import ./transport { Meter }
 import ./zoom { ScrollBar, ZoomButtons, scroll_by_wheel }
 
 pub view Timeline() {
-  <section class="timeline" aria-label="Timeline" on.wheel={scroll_by_wheel(event)}>
+  <section
+    class="timeline selection-keys"
+    aria-label="Timeline"
+    on.pointerdown={gestures.release_focus()}
+    on.wheel={scroll_by_wheel(event)}
+  >
     <div class="lane"><div class="lane-head corner"><AddTrack/><ZoomButtons/></div><Ruler/></div>
     for lane in editor.lanes { <Track lane={lane}/> }
     if editor.lanes.is_empty() {

@@ -18,12 +18,14 @@ pub view TopBar() {
     <Transport/>
     <div class="buttons">
       <IconButton
+        class="selection-keys"
         icon={icons.undo_2}
         label="Undo"
         disabled={not editor.history.can_undo()}
         on.click={editor.go_back()}
       />
       <IconButton
+        class="selection-keys"
         icon={icons.redo_2}
         label="Redo"
         disabled={not editor.history.can_redo()}

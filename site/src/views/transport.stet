@@ -7,7 +7,7 @@ import ../state/player
 import ./controls { IconButton }
 
 pub view Transport() {
-  <div class="transport">
+  <div class="transport selection-keys">
     <IconButton icon={icons.skip_back} label="Back to the start" on.click={player.seek(0)}/>
     <button class="primary play" on.click={player.toggle()}>
       if player.is_playing {

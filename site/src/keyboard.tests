@@ -71,3 +71,15 @@ test "only the arrows and Delete change a point that's selected" {
 
   expect changing == ["left", "right", "shift+left", "shift+right", "up", "down", "delete"]
 }
+
+test "the arrows move the playhead once the selection has been deleted or undone" {
+  tab = open_tab("/")
+  (target, key) = each(
+    ("Foghorn", "delete"),
+    ("+4.0 dB at 0:11.80", "delete"),
+    ("Add a clip to Effects", "ctrl+z"),
+  )
+  tab.click(target)
+  press_each(tab, [key, "shift+right"])
+  expect tab.texts(role(:timer)) == ["0:01.00"]
+}

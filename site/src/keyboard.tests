@@ -1,5 +1,5 @@
-import test_tabs { css, open_tab, role }
-import ./helpers { press_each }
+import test_tabs { BrowserTab, css, open_tab, role }
+import ./helpers { point_at_time, press_each, strip }
 import ./state/commands { Action }
 
 with test_tabs
@@ -82,4 +82,50 @@ test "the arrows move the playhead once the selection has been deleted or undone
   tab.click(target)
   press_each(tab, [key, "shift+right"])
   expect tab.texts(role(:timer)) == ["0:01.00"]
+}
+
+type Loss = clip_deleted | point_deleted | track_deleted | undone | redone | other_tab
+
+fn lose_selection(tab: BrowserTab, loss: Loss) {
+  match loss {
+    :clip_deleted => for button in ["Foghorn", "Delete clip"] { tab.click(button) }
+    :point_deleted => for button in ["+4.0 dB at 0:11.80", "Delete point"] { tab.click(button) }
+    :track_deleted => for button in [role(:button, "Effects"), "Delete track"] { tab.click(button) }
+    :undone => for button in ["Add a clip to Effects", "Undo"] { tab.click(button) }
+    :redone => for button in ["Foghorn", "Delete clip", "Undo", "Foghorn", "Redo"] {
+      tab.click(button)
+    }
+    :other_tab => {
+      tab.click("Foghorn")
+      open_tab("/").press_in("Foghorn", "delete")
+    }
+  }
+}
+
+// What the page shows after each key.
+fn screens_after_keys(tab: BrowserTab) -> List<Text> {
+  keys = ["shift+right", "right", "up", "down", "s", "d", "delete", "e", "left", "shift+left"]
+  keys.map(key => {
+    tab.press(key)
+    tab.screen()
+  })
+}
+
+test "however the selection has gone, the keys act as they do with nothing selected" {
+  set_time_limit(2m)
+  tab = open_tab("/")
+  lose_selection(tab, Loss.all[each(0..Loss.all.size)])
+  expect tab.is_visible("Try it")
+  screens = screens_after_keys(tab)
+  point_at_time(tab, strip("Narrator"), 12.0)
+  tab.pointer_down()
+  tab.pointer_up()
+  expect screens == screens_after_keys(tab) and screens[1].contains("0:01.10")
+}
+
+test "Undo brings back a deleted clip as the selection" {
+  tab = open_tab("/")
+  tab.click("Foghorn")
+  press_each(tab, ["delete", "ctrl+z", "right"])
+  expect tab.value("Start (s)") == "29.1"
 }

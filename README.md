@@ -19,7 +19,7 @@ It opens on a short example, and keeps your work in the browser. There's no audi
 - **Play it,** as meters and simple tones. The speech check lists each line that's less than 10 dB above a music track, and offers a deeper dip.
 - **Export** the combined points as CSV or JSON, with seconds, frames, decibels and gain.
 
-Help lists the keys. E goes to the selection's fields, and while a track is selected the arrows move the playhead.
+Help lists the keys. E goes to the selection's fields, and Left and Right move the playhead unless a clip or a point is selected. Once what was selected has been deleted or undone, nothing is selected, until Undo or Redo brings it back.
 
 Delete, Backspace, S, D and the arrows change the selection only while the focus is in the timeline or the Selection panel, on Play, Back to the start, Undo or Redo, on a line's name in the speech check, or on no control. Anywhere else they're left to the control, and Up and Down can scroll. The dip settings keep the focus after a click between their controls too. A click or a touch in the timeline makes the keys work again, and saves an entry that's being typed.
 

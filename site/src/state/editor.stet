@@ -22,7 +22,16 @@ pub live lanes = if @draft is some(changed) { mix.lanes(changed) } else { @saved
 pub live maskings = clarity.maskings(@lanes)
 
 pub var history = History<Project>.new(max_steps: 200)
-pub var selection = Selection.nothing
+
+// What was selected last. It's kept when that's deleted, so that Undo brings it back selected.
+var last_selected = Selection.nothing
+
+pub live selection: Selection = match @last_selected {
+  :clip(id) if @current.clips.has(id) => :clip(id)
+  :point(id) if @current.points.has(id) => :point(id)
+  :track(id) if @current.tracks.has(id) => :track(id)
+  else => :nothing
+}
 
 // The track whose dip settings are shown. Until one is chosen it's the last, which is usually
 // music.
@@ -31,7 +40,7 @@ pub live tuned_lane = @lanes.first_where(lane => lane.id == @tuned_track) else @
 
 pub fn show_dips_of(track: Id) { @tuned_track = track }
 
-pub fn select(chosen: Selection) { @selection = chosen }
+pub fn select(chosen: Selection) { @last_selected = chosen }
 
 // Makes a change and saves it, as one step for Undo.
 pub fn change<R: Owned + Copy>(make_change: fn(edit Project) -> R) -> ignorable R {
@@ -77,7 +86,7 @@ fn save(changed: Project) {
 
 pub fn open(replacement: Project) {
   save(replacement)
-  @selection = :nothing
+  @last_selected = :nothing
   @tuned_track = none
 }
 

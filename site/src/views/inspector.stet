@@ -12,7 +12,6 @@ import ../state/player
 import ./controls { IconButton }
 import ./fields { NameField, NumberField }
 
-// What's selected may have been deleted or undone since.
 pub view Inspector() {
   <section class="panel selection-keys" aria-label="Selection" tabindex="-1">
     if editor.selection is :clip(id) and editor.current.clips.get(id) is some(clip) {

@@ -59,3 +59,24 @@ test "edits that there's no room to save stay on the page" {
   expect tab.value("Start (s)") == "29.3"
   expect tab.is_visible("Your changes couldn't be saved on this device.")
 }
+
+// The test's tab always agrees to leave.
+fn asks_at_reload(tab: BrowserTab) -> Bool {
+  earlier = tab.browser_messages().size
+  tab.reload()
+  tab.browser_messages()[earlier..] == ["Leave site?"]
+}
+
+test "the browser asks before a reload loses a move, until a later save succeeds" {
+  tab = open_tab("/")
+  tab.set_storage_full(true)
+  tab.press_in("Foghorn", "right")
+  expect tab.value("Start (s)") == "29.1" and asks_at_reload(tab)
+
+  tab.press_in("Foghorn", "right")
+  tab.set_storage_full(false)
+  tab.press("right")
+  expect not asks_at_reload(tab)
+  tab.click("Foghorn")
+  expect tab.value("Start (s)") == "29.2"
+}

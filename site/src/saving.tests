@@ -29,20 +29,29 @@ test "a tab that wakes shows what another has saved meanwhile, and builds on it"
 
 type Way = delete | slide | undo | redo | replace
 
-test "no way of saving overwrites work that this tab hasn't shown" {
+// Foghorn is selected, and there's a step to undo and one to redo.
+fn open_edited_tab() -> BrowserTab {
   tab = open_tab("/")
   tab.focus("Foghorn")
   for key in ["right", "right", "ctrl+z"] { tab.press(key) }
-  place_point_unheard(tab)
-  theirs = tab.stored(:local, "project")
-  match each(Way.delete, :slide, :undo, :redo, :replace) {
+  tab
+}
+
+fn save_by(tab: BrowserTab, way: Way) {
+  match way {
     :delete => tab.press("delete")
     :slide => tab.type("Hold", "0")
     :undo => tab.click("Undo")
     :redo => tab.click("Redo")
     :replace => for button in ["Project", "Start a blank project", "Replace"] { tab.click(button) }
   }
+}
 
+test "no way of saving overwrites work that this tab hasn't shown" {
+  tab = open_edited_tab()
+  place_point_unheard(tab)
+  theirs = tab.stored(:local, "project")
+  save_by(tab, each(Way.delete, :slide, :undo, :redo, :replace))
   expect tab.stored(:local, "project") == theirs
   expect tab.is_visible(their_point) and tab.is_disabled("Undo") and tab.is_disabled("Redo")
   expect tab.is_visible("Another tab has changed the project, so try that again.")
@@ -79,4 +88,33 @@ test "the browser asks before a reload loses a move, until a later save succeeds
   expect not asks_at_reload(tab)
   tab.click("Foghorn")
   expect tab.value("Start (s)") == "29.2"
+}
+
+test "however a change was made, the browser asks just when a reload would lose it" {
+  set_time_limit(2m)
+  tab = open_edited_tab()
+  before = tab.stored(:local, "project")
+  is_full = each(false, true)
+  tab.set_storage_full(is_full)
+  save_by(tab, each(Way.delete, :slide, :undo, :redo, :replace))
+  is_lost = tab.stored(:local, "project") == before
+  expect is_lost == is_full and asks_at_reload(tab) == is_lost
+}
+
+test "with nothing to lose, the browser doesn't ask, even if storage is full" {
+  tab = open_tab("/")
+  tab.press_in("Foghorn", "right")
+  tab.set_storage_full(true)
+  for button in ["Ines?", "Play", "Project", "Start a blank project"] { tab.click(button) }
+  expect tab.is_visible("Replace this project?") and not asks_at_reload(tab)
+}
+
+test "unsaved work can be saved to a file without a question, but leaving the page asks" {
+  tab = open_tab("/")
+  tab.set_storage_full(true)
+  tab.press_in("Foghorn", "right")
+  for button in ["Project", "Save to a file"] { tab.click(button) }
+  expect tab.downloads()[0].text().contains("29100") and tab.browser_messages().is_empty()
+  tab.visit("/?elsewhere")
+  expect tab.browser_messages() == ["Leave site?"]
 }

@@ -7,7 +7,7 @@ A volume automation editor for video makers. It lowers music around speech, brid
 - **Should the speech check add up music tracks?** It takes one at a time. Two that are each 10 dB below a line are only 7 dB below it together, and there's no warning.
 - **Should the export have at most one point a frame?** Each point has its nearest frame, so two can share one with different levels, and an editor may keep either. The rules below are about the exact seconds.
 - **How long a film has to be quick?** See Limits.
-- **Should saves outlast a crash?** A browser that's killed can lose a minute of them. Storage that doesn't would mean moving everyone's saved project. And if storage is full, the page says so, but doesn't ask before you leave.
+- **Should saves outlast a crash?** A browser that's killed can lose a minute of them. Storage that doesn't would mean moving everyone's saved project.
 
 ## Using it
 
@@ -24,6 +24,8 @@ Help lists the keys. E goes to the selection's fields, and Left and Right move t
 Delete, Backspace, S, D and the arrows change the selection only while the focus is in the timeline or the Selection panel, on Play, Back to the start, Undo or Redo, on a line's name in the speech check, or on no control. Anywhere else they're left to the control, and Up and Down can scroll. The dip settings keep the focus after a click between their controls too. A click or a touch in the timeline makes the keys work again, and saves an entry that's being typed.
 
 Project saves your work as a file. Undo keeps 200 steps, until you leave or another tab changes the project. An edit is turned down, with a notice, if another tab has saved something that this one hasn't shown yet.
+
+If a change can't be saved, as when storage is full, the page keeps it and says so. The browser then asks before you reload or leave, until a later save succeeds. Otherwise it never asks.
 
 ## The rules
 

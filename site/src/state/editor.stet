@@ -1,4 +1,5 @@
 // The project that's open, its history, and what's selected in it.
+import router
 import storage
 import extra/undo { History }
 import widgets/toasts
@@ -116,6 +117,12 @@ fn store(version: Project) {
   } else {
     toasts.show("Another tab has changed the project, so try that again.", kind: :warning)
   }
+}
+
+task guard_unsaved_changes {
+  run while @slot.has_failed
+
+  await router.ask_before_leaving("Your changes couldn't be saved. Leave anyway?")
 }
 
 // A tab that's frozen, or that's been left by a link, doesn't hear what another saves.

@@ -1,5 +1,5 @@
 import json
-import test_tabs { BrowserTab, open_tab }
+import test_tabs { BrowserTab, css, open_tab, role }
 import ./rules/project { HandPoint }
 import ./rules/templates
 
@@ -117,4 +117,15 @@ test "unsaved work can be saved to a file without a question, but leaving the pa
   expect tab.downloads()[0].text().contains("29100") and tab.browser_messages().is_empty()
   tab.visit("/?elsewhere")
   expect tab.browser_messages() == ["Leave site?"]
+}
+
+test "a tab whose save has failed doesn't go on to erase another tab's point" {
+  (one, other) = (open_tab("/"), open_tab("/"))
+  one.set_storage_full(true)
+  one.press_in("Foghorn", "right")
+  one.set_storage_full(false)
+  other.click(role(:button, "Music"))
+  other.click("Add a point at the playhead")
+  one.press("right")
+  expect other.count(css(".handle")) == 6
 }

@@ -129,3 +129,20 @@ test "a tab whose save has failed doesn't go on to erase another tab's point" {
   one.press("right")
   expect other.count(css(".handle")) == 6
 }
+
+test "after a failed save, no way of saving overwrites another tab's work, and leaving asks" {
+  set_time_limit(2m)
+  tab = open_edited_tab()
+  tab.set_storage_full(true)
+
+  // This leaves two unsaved steps, so that there's still one to lose after an Undo.
+  for key in ["right", "right", "right", "ctrl+z"] { tab.press(key) }
+  tab.set_storage_full(false)
+  place_point_unheard(tab)
+  theirs = tab.stored(:local, "project")
+  save_by(tab, each(Way.delete, :slide, :undo, :redo, :replace))
+  expect tab.stored(:local, "project") == theirs
+  expect tab.is_visible("Your changes couldn't be saved on this device.") and asks_at_reload(tab)
+  tab.press_in(their_point, "up")
+  expect not asks_at_reload(tab) and tab.is_visible("+3.5 dB at 0:20.00")
+}

@@ -113,7 +113,8 @@ fn store(version: Project) {
   shown = copy @saved
   @slot.read_again()
   if @saved == shown {
-    @slot.set(version)
+    // After a failed save the slot hides what's newer. `set` would erase that, and `change` fails.
+    @slot.change(it => it = copy version)
   } else {
     toasts.show("Another tab has changed the project, so try that again.", kind: :warning)
   }

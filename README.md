@@ -25,7 +25,7 @@ Delete, Backspace, S, D and the arrows change the selection only while the focus
 
 Project saves your work as a file. Undo keeps 200 steps, until you leave or another tab changes the project. An edit is turned down, with a notice, if another tab has saved something that this one hasn't shown yet.
 
-If a change can't be saved, as when storage is full, the page keeps it and says so. The browser then asks before you reload or leave, until a later save succeeds. Otherwise it never asks. If another tab saves meanwhile, this one's saves go on failing, so as not to erase that work. Save its project to a file, and reload.
+If a change can't be saved, as when storage is full, the page keeps it and says so. The browser then asks before you reload or leave, until a later save succeeds or you undo all that's unsaved. Otherwise it never asks. If another tab saves meanwhile, this one's saves go on failing, so as not to erase that work. Save its project to a file, and reload.
 
 ## The rules
 

@@ -146,3 +146,13 @@ test "after a failed save, no way of saving overwrites another tab's work, and l
   tab.press_in(their_point, "up")
   expect not asks_at_reload(tab) and tab.is_visible("+3.5 dB at 0:20.00")
 }
+
+test "the browser stops asking once every unsaved change has been undone" {
+  tab = open_tab("/")
+  if each(false, true) { tab.press_in("Ines?", "right") }
+  tab.set_storage_full(true)
+  tab.press_in("Foghorn", "right")
+  (keys, asks) = each(("ctrl+z", false), ("right ctrl+z", true), ("ctrl+z ctrl+shift+z", true))
+  for key in keys.words() { tab.press(key) }
+  expect asks_at_reload(tab) == asks
+}

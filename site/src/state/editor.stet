@@ -14,6 +14,9 @@ live slot = storage.slot("project", templates.example(), on.outside_change: forg
 pub live saved = @slot.value
 pub live is_unreadable = @slot.is_unreadable
 
+// How the project was before its saves began to fail. Going back to that leaves nothing to lose.
+var last_kept: Project? = none
+
 // How the project would be if the drag that's under way ended now.
 var draft: Project? = none
 
@@ -113,6 +116,8 @@ fn store(version: Project) {
   shown = copy @saved
   @slot.read_again()
   if @saved == shown {
+    if not @slot.has_failed { @last_kept = shown }
+
     // After a failed save the slot hides what's newer. `set` would erase that, and `change` fails.
     @slot.change(it => it = copy version)
   } else {
@@ -121,7 +126,7 @@ fn store(version: Project) {
 }
 
 task guard_unsaved_changes {
-  run while @slot.has_failed
+  run while @slot.has_failed and @last_kept != @saved
 
   await router.ask_before_leaving("Your changes couldn't be saved. Leave anyway?")
 }

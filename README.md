@@ -73,11 +73,12 @@ The dips are never stored. They're worked out from the project, by code that can
 
 **Proved:**
 - Every edit that a handler makes leaves your points alone, apart from placing a point, dragging one, typing in its fields, nudging it, deleting it and deleting its track. The last three happen only to what's selected. Undo, Redo and starting from another project aren't edits, and replace the whole project. This rests on Stet's experimental model of a page.
+- Undo and Redo aside, no command but Delete removes a point or a track, whatever is selected, and nothing else on the page does, short of starting from another project.
 - Adding, moving or deleting a point leaves the others alone, and deleting a track takes only its own. A point goes where it's moved, unless another is at that time.
 - A track's dashed line runs straight through all of its own points, and has no others.
 - Each of your points has a point in the final curve at the very same time, and a row in the export that's marked as yours.
 
-**Only tested:** that those six controls make the edit that they should, that keys in a menu or a dialog don't reach them, and that saving, opening, Undo and a second tab keep your points. Two tabs that save within a few milliseconds can still lose one of the two changes.
+**Only tested:** that those six controls make the edit that they should, which command each key and button gives, that only Undo and Redo go through the history, that keys reach the selection only from the places listed above and never from the dip settings, and that saving, opening, Undo and a second tab keep your points. Two tabs that save within a few milliseconds can still lose one of the two changes.
 
 ### The export is the final curve
 

@@ -2,6 +2,7 @@ import uploads { DropZone }
 import widgets/dialog { ConfirmDialog }
 import widgets/toasts { ToastList }
 import widgets/tooltips { Tooltips }
+import ./rules/project
 import ./state/commands
 import ./state/editor
 import ./state/edits
@@ -30,6 +31,8 @@ claim never uses editor.preview_points except [editor.preview, gestures.drag_poi
 claim never uses edits.move_point except [commands.nudge_point, inspector.PointFields]
 claim never uses gestures.drag_point except [gestures.follow]
 claim never uses commands.nudge_point except [commands.run]
+claim never uses project.Project.remove_point except [commands.delete_point]
+claim never uses project.Project.remove_track except [commands.delete_track]
 claim never uses commands.delete_point except [commands.delete_selection]
 claim never uses commands.delete_track except [commands.delete_selection]
 claim never uses commands.delete_selection except [commands.run]

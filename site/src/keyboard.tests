@@ -1,5 +1,5 @@
 import test_tabs { BrowserTab, css, open_tab, role }
-import ./helpers { point_at_time, press_each, strip }
+import ./helpers { point_at_time, press_each, seek, stored_project, strip }
 import ./state/commands { Action }
 
 with test_tabs
@@ -128,4 +128,36 @@ test "Undo brings back a deleted clip as the selection" {
   tab.click("Foghorn")
   press_each(tab, ["delete", "ctrl+z", "right"])
   expect tab.value("Start (s)") == "29.1"
+}
+
+test "D and S do nothing to a track" {
+  tab = open_tab("/")
+  tab.click(role(:button, "Music"))
+  press_each(tab, ["d", "s"])
+  expect tab.count(css(".track")) == 4 and tab.count(css(".handle")) == 5
+  expect tab.is_disabled("Undo")
+}
+
+// Each selection comes with the numbers of tracks and points that deleting it leaves. The first is
+// a gap, which selects nothing.
+test "Undo and Redo aside, only Delete removes a point or a track, whatever is selected" {
+  set_time_limit(2m)
+  tab = open_tab("/")
+  (target, left_by_delete) = each(
+    (strip("Effects"), (4, 5)),
+    ("Morning theme", (4, 5)),
+    ("+4.0 dB at 0:11.80", (4, 4)),
+    (role(:button, "Effects"), (3, 5)),
+    (role(:button, "Music"), (3, 0)),
+  )
+  for command in Action.all {
+    if command is :undo | :redo { continue }
+    if command == :split { seek(tab, 5.0) }
+    tab.click(target)
+    tab.press(command.keys)
+    left = stored_project(tab)
+    expect (left.tracks.size, left.points.size)
+      == if command == :delete { left_by_delete } else { (4, 5) }
+    if tab.is_enabled("Undo") { tab.click("Undo") }
+  }
 }

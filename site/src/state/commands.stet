@@ -50,6 +50,10 @@ const bound = listed + [Command { id: Action.delete, label: "", keys: "backspace
 
 var listener = Listener()
 
+// The command that `run` was given. Whatever deletes has to prove that this is Delete. A parameter
+// wouldn't do, since another command could pass `:delete` for it.
+var asked_for: Action? = none
+
 pub fn press(event: KeyEvent) {
   if gestures.is_dragging {
     if event.key == "Escape" { gestures.cancel() }
@@ -77,6 +81,11 @@ fn applies(command: Action, selection: Selection, is_away: Bool) -> Bool {
 }
 
 pub fn run(chosen: Action) {
+  // No command turns into another, or replaces the project.
+  claim never uses run
+  claim never uses editor.open
+
+  @asked_for = chosen
   match chosen {
     :play => player.toggle()
     :rewind => player.seek(0)
@@ -89,7 +98,7 @@ pub fn run(chosen: Action) {
     :go_to_fields => Window.focus_match(selection_fields, 0)
     :split => if editor.selection is :clip(id) { edits.split_clip(id, player.time) }
     :duplicate => if editor.selection is :clip(id) { edits.duplicate_clip(id) }
-    :delete => delete_selection(chosen)
+    :delete => delete_selection()
     :zoom_in => camera.zoom_in()
     :zoom_out => camera.zoom_out()
     :undo => editor.go_back()
@@ -124,9 +133,8 @@ fn nudge_point(id: Id, distance: Int, amount: Int) {
   edits.move_point(id, time, (point.offset + amount).clamp(silence, greatest_boost))
 }
 
-// It's given the command, so that a caller has to prove that it was Delete.
-fn delete_selection(chosen: Action) {
-  proved require chosen == :delete
+fn delete_selection() {
+  proved require @asked_for == :delete
 
   match editor.selection {
     :clip(id) => editor.change(it => it.remove_clip(id))

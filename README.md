@@ -80,6 +80,17 @@ The dips are never stored. They're worked out from the project, by code that can
 
 **Only tested:** that those six controls make the edit that they should, which command each key and button gives, that only Undo and Redo go through the history, that keys reach the selection only from the places listed above and never from the dip settings, and that saving, opening, Undo and a second tab keep your points. Two tabs that save within a few milliseconds can still lose one of the two changes.
 
+### Arranging a clip changes only its times, and leaves the others alone
+
+**Proved,** for every project:
+- Both parts of a split clip, and a duplicate, have the original's track, name and loudness. The parts meet at the cut, which is refused only if one would be under 0.1 s. A duplicate is as long as its original and starts where that ends, or earlier if it would run off the timeline.
+- A move takes the clip as far as it's asked to, or until it reaches an end of the timeline. With Shift, the clips of its kind that start no earlier go just as far, and all stop together.
+- A trim moves one edge as far as it's asked to, but not off the timeline, and doesn't shorten a clip to under 0.1 s.
+- A new clip is on the track and at the time that were asked for, or earlier if it would run off the timeline. It has its kind's usual length and loudness, and a name of its own.
+- None of these changes another clip, a track or a point, or a moved clip's track, name or loudness.
+
+**Only tested:** which clip, time and distance each control asks for.
+
 ### The export is the final curve
 
 **Proved:** it has one row for each point of each plotted curve, in order, and no others. Each has the point's exact seconds and decibels and its nearest frame, and is marked only if you placed it. A track that has no plot has its volume left at 0 dB.

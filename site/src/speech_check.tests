@@ -1,5 +1,5 @@
 import test_tabs { BrowserTab, css, open_tab }
-import ./helpers { point_at_level }
+import ./helpers { point_at_level, seek, stored_project }
 
 with test_tabs
 
@@ -36,4 +36,33 @@ test "a line that's just short of 10 dB doesn't read as 10 dB" {
   tab.type("Loudness (dB)", "-15.03")
   tab.press("enter")
   expect warnings(tab) == ["“Rain or shine” is 9.9 dB above Music. Deepen the dip to −10.0 dB"]
+}
+
+// The times and the loudness of each of Skipper's clips that's called "Rain or shine".
+fn quiet_lines(tab: BrowserTab) -> List<(Int, Int, Int)> {
+  stored_project(tab).clips
+    .values()
+    .filter(clip => clip.track == 2 and clip.name == "Rain or shine")
+    .map(clip => (Int(clip.span.start), Int(clip.span.end), Int(clip.loudness)))
+}
+
+test "both parts of a split line are judged by the loudness that was typed" {
+  tab = open_tab("/")
+  seek(tab, 25.0)
+  tab.press_in("Rain or shine", "s")
+  expect quiet_lines(tab) == [(23_900, 25_000, -18_000), (25_000, 26_900, -18_000)]
+  warning = "“Rain or shine” is 7.0 dB above Music. Deepen the dip to −12.0 dB"
+  expect warnings(tab) == [warning, warning]
+}
+
+test "a duplicate is judged by its original's loudness, against the music that it's under" {
+  tab = open_tab("/")
+  tab.press_in("Rain or shine", "d")
+  expect quiet_lines(tab) == [(23_900, 26_900, -18_000), (26_900, 29_900, -18_000)]
+  expect warnings(tab) == [
+    "“Rain or shine” is 6.0 dB above Music. Deepen the dip to −13.0 dB",
+    "“Rain or shine” is 7.0 dB above Music. Deepen the dip to −12.0 dB",
+  ]
+  tab.click(css("[aria-label='Speech check'] li:first-child .link"))
+  expect tab.value("Start (s)") == "26.9"
 }

@@ -4,7 +4,6 @@ A volume automation editor for video makers. It lowers music around speech, brid
 
 ## Open questions
 
-- **Should the speech check add up music tracks?** It takes one at a time. Two that are each 10 dB below a line are only 7 dB below it together, and there's no warning.
 - **Should the export have at most one point a frame?** Each point has its nearest frame, so two can share one with different levels, and an editor may keep either. The rules below are about the exact seconds.
 - **How long a film has to be quick?** See Limits.
 - **Should saves outlast a crash?** A browser that's killed can lose a minute of them. Storage that doesn't would mean moving everyone's saved project.
@@ -98,6 +97,8 @@ The dips are never stored. They're worked out from the project, by code that can
 **Only tested:** the gain, the frame rates, and writing the rows as CSV and JSON. Both files are read back on generated scenes.
 
 ### The speech check finds each line that's less than 10 dB above the music
+
+It takes one music track at a time, and its panel says so when there's more than one. Two that are each 10 dB below a line are only 7 dB below it together, and there's no warning.
 
 The dip that it offers is the fewest whole decibels that would clear the line if they were taken off the music's dashed line. It doesn't count on another track's dip, or on a rise that's waiting. A line whose dip is that deep already gets no warning.
 

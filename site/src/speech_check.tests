@@ -1,4 +1,4 @@
-import test_tabs { BrowserTab, css, open_tab }
+import test_tabs { BrowserTab, css, open_tab, role }
 import ./helpers { point_at_level, seek, stored_project }
 
 with test_tabs
@@ -65,4 +65,16 @@ test "a duplicate is judged by its original's loudness, against the music that i
   ]
   tab.click(css("[aria-label='Speech check'] li:first-child .link"))
   expect tab.value("Start (s)") == "26.9"
+}
+
+test "with more than one music track, the panel says that it takes them one at a time" {
+  tab = open_tab("/")
+  (panel, note) = (css("[aria-label='Speech check']"), "one music track at a time")
+  expect not tab.has_text(panel, note)
+  for button in ["Add track", role(:menuitem, "Music")] { tab.click(button) }
+  expect tab.has_text(panel, note)
+  tab.click("Deepen the dip to −12.0 dB")
+  expect tab.is_visible("No music is in the way of speech.") and tab.has_text(panel, note)
+  tab.click("Delete track")
+  expect not tab.has_text(panel, note)
 }

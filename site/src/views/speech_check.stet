@@ -25,6 +25,9 @@ pub view SpeechCheck() {
     }
     <p>
       "Speech is easiest to follow when it's at least {decibel_text(clear_margin)} above the music."
+      if editor.lanes.count(lane => lane.track.kind == :music) > 1 {
+        " This checks one music track at a time. Together they may be louder."
+      }
     </p>
   </section>
 }

@@ -2,12 +2,6 @@
 
 A volume automation editor for video makers. It lowers music around speech, bridges short pauses, and keeps your own adjustments when the narration moves. It's one web page with no server, written in Stet. Stet's pages are experimental, and this one has been tried only in Chromium.
 
-## Open questions
-
-- **Should the export have at most one point a frame?** Each point has its nearest frame, so two can share one with different levels, and an editor may keep either. The rules below are about the exact seconds.
-- **How long a film has to be quick?** See Limits.
-- **Should saves outlast a crash?** A browser that's killed can lose a minute of them. Storage that doesn't would mean moving everyone's saved project.
-
 ## Using it
 
 It opens on a short example, and keeps your work in the browser. There's no audio to upload, since a clip is just its times and a loudness that you type.
@@ -18,7 +12,7 @@ It opens on a short example, and keeps your work in the browser. There's no audi
 - **Play it,** as meters and simple tones. The speech check lists each line that's less than 10 dB above a music track, and offers a deeper dip.
 - **Export** the combined points as CSV or JSON, with seconds, frames, decibels and gain.
 
-Help lists the keys. E goes to the selection's fields, and Left and Right move the playhead unless a clip or a point is selected. Once what was selected has been deleted or undone, nothing is selected, until Undo or Redo brings it back.
+Help lists all the keys, and there are none for a drag with Shift or for unselecting. E goes to the selection's fields, and Left and Right move the playhead unless a clip or a point is selected. Once what was selected has been deleted or undone, nothing is selected, until Undo or Redo brings it back.
 
 Delete, Backspace, S, D and the arrows change the selection only while the focus is in the timeline or the Selection panel, on Play, Back to the start, Undo or Redo, on a line's name in the speech check, or on no control. Anywhere else they're left to the control, and Up and Down can scroll. The dip settings keep the focus after a click between their controls too. A click or a touch in the timeline makes the keys work again, and saves an entry that's being typed.
 
@@ -77,7 +71,7 @@ The dips are never stored. They're worked out from the project, by code that can
 - A track's dashed line runs straight through all of its own points, and has no others.
 - Each of your points has a point in the final curve at the very same time, and a row in the export that's marked as yours.
 
-**Only tested:** that those six controls make the edit that they should, which command each key and button gives, that only Undo and Redo go through the history, that keys reach the selection only from the places listed above and never from the dip settings, and that saving, opening, Undo and a second tab keep your points. Two tabs that save within a few milliseconds can still lose one of the two changes.
+**Only tested:** that those six controls make the edit that they should, which command each key and button gives, that only Undo and Redo go through the history, that keys reach the selection only from the places listed above and never from the dip settings, and that saving, opening, Undo and a second tab keep your points.
 
 ### Arranging a clip changes only its times, and leaves the others alone
 
@@ -91,6 +85,8 @@ The dips are never stored. They're worked out from the project, by code that can
 **Only tested:** which clip, time and distance each control asks for.
 
 ### The export is the final curve
+
+Two points can share a frame with different levels, and an editor may keep either. The rules above are about the exact seconds.
 
 **Proved:** it has one row for each point of each plotted curve, in order, and no others. Each has the point's exact seconds and decibels and its nearest frame, and is marked only if you placed it. A track that has no plot has its volume left at 0 dB.
 
@@ -119,7 +115,9 @@ The proofs are about calls that return, so they don't rule out a panic. A projec
 
 A timeline holds ten hours, to the millisecond. A dip goes to −40 dB, and a point from −60 to +12 dB. Where clips on one track overlap, the loudest is the one that's heard. A clip causes its dip however quiet it is. The bars in a clip follow its level, but their roughness is decoration. The ruler shows a label whole or not at all, so a narrow one may label only every second or fourth tick. A plot's labels stand beside it, where nothing is drawn over them.
 
-The work of an edit grows with the square of the number of passages. In a test build, one took about 0.2 s in a half-hour film of 400 lines, 2 s in two hours, and a minute in ten.
+The work of an edit grows with the square of the number of passages. In a test build, one took about 0.2 s in a half-hour film of 400 lines, 2 s in two hours, and a minute in ten. That's accepted for now.
+
+The project is kept in the browser's local storage. A browser that's killed may lose its last minute of saves, and two tabs that save within a few milliseconds may lose one change.
 
 ## The code
 
@@ -128,7 +126,7 @@ The work of an edit grows with the square of the number of passages. In a test b
     stet prove
     stet release        # writes the site to site/dist
 
-In site/src, rules/ has the plain functions and their claims, state/ has the vars, and views/ has the markup. Start at rules/mix.stet, which turns the passages into dips, and rules/volume.stet, which makes the curve. rules/lines.stet and rules/volume_lemmas.stet hold only proofs. Make a new edit through `editor.change` or `editor.preview`, and `stet prove` checks that it leaves the points alone.
+In site/src, rules/ has the plain functions and their claims, state/ has the vars, and views/ has the markup. Start at rules/mix.stet, which turns the passages into dips, and rules/volume.stet, which makes the curve. rules/lines.stet and rules/volume_lemmas.stet hold only proofs. Make a new edit through `editor.change` or `editor.preview`, and `stet prove` checks that it leaves the points alone. The keys change the selection from a new control only if it, or something round it, has the class `selection-keys`.
 
 The page uses Stet's look, icons, data table, undo, uploads, dialogs, menus, toasts, tooltips and shortcuts, and extra/sortable's dragging. It leaves these parts:
 - extra/zoomable scales a picture both ways, and a timeline zooms only in time.

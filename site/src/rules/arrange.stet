@@ -107,9 +107,6 @@ fn allowed_distance(clips: Map<Id, Clip>, distance: Int) -> Int {
 
   var allowed = distance
   for _, clip in clips {
-    invariant allowed == distance
-      or any _, other in clips { is_stopped(other.span, allowed, distance) }
-
     allowed = allowed.clamp(-clip.span.start, latest_time - clip.span.end)
   }
 

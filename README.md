@@ -7,6 +7,7 @@ A volume automation editor for video makers. It lowers music around speech, brid
 It opens on a short example, and keeps your work in the browser. There's no audio to upload, since a clip is just its times and a loudness that you type.
 
 - **Arrange the clips.** Drag one to move it, or its edge to trim it. With Shift, all the later clips of its kind come along. Double-click a gap to add one, and select one to type its numbers.
+- **Or import your narration.** Select a voice track, and choose Import subtitles. Do it again after a recut.
 - **Say what gives way to what.** Any track can give way to any other, each by its own depth. Set its fades and its hold.
 - **Add your own touches.** Double-click a volume plot to place a point. The dashed line through your points is added to the dips.
 - **Play it,** as meters and simple tones. The speech check lists each line that's less than 10 dB above a music track, and offers a deeper dip.
@@ -19,6 +20,18 @@ Delete, Backspace, S, D and the arrows change the selection only while the focus
 Project saves your work as a file. Undo keeps 200 steps, until you leave or another tab changes the project. An edit is turned down, with a notice, if another tab has saved something that this one hasn't shown yet.
 
 If a change can't be saved, as when storage is full, the page keeps it and says so. The browser then asks before you reload or leave, until a later save succeeds or you undo all that's unsaved. Otherwise it never asks. If another tab saves meanwhile, this one's saves go on failing, so as not to erase that work. Save its project to a file, and reload.
+
+### Importing subtitles
+
+The file is SRT or WebVTT, in UTF-8. Each cue becomes one clip, at its exact times, named by its text without tags. A cue is skipped if it has no length, or if its name is empty, begins with ♪, or is just one phrase in square brackets.
+
+A cue goes to the selected track, unless it has a voice tag such as `<v Skipper>`. Then it goes to the first voice track of that name, ignoring case, which is made if there's none. A track that gets any cue loses all its old clips, and keeps its settings and points.
+
+Your typed loudness survives. Among a track's clips of exactly the same name, in order of start, the first new one takes the first old one's loudness, the second the second's, and so on. Those that start together go in order of end. Any other gets −16 dB.
+
+A dialog first says what each track will lose and get. Its shift is rounded to the millisecond and added to every time, and has to leave every clip within the ten hours. The import is one step for Undo, or none if it would change nothing.
+
+The whole file is refused if it isn't subtitles or has no speech, or at the first cue whose times can't be read or that ends before it starts, even one that would be skipped. A time needs three digits of milliseconds, and minutes and seconds under 60. Text that stands alone after an empty line counts as a cue whose times can't be read, so that no speech is dropped unnoticed.
 
 ## The rules
 
@@ -114,6 +127,8 @@ The proofs are about calls that return, so they don't rule out a panic. A projec
 ## Limits
 
 A timeline holds ten hours, to the millisecond. A dip goes to −40 dB, and a point from −60 to +12 dB. Where clips on one track overlap, the loudest is the one that's heard. A clip causes its dip however quiet it is. The bars in a clip follow its level, but their roughness is decoration. The ruler shows a label whole or not at all, so a narrow one may label only every second or fourth tick. A plot's labels stand beside it, where nothing is drawn over them.
+
+An import knows a line only by its words. So a reworded line loses its loudness, and a repeated one may take another's.
 
 The work of an edit grows with the square of the number of passages. In a test build, one took about 0.2 s in a half-hour film of 400 lines, 2 s in two hours, and a minute in ten. That's accepted for now.
 

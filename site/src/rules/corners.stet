@@ -1,6 +1,7 @@
 // Finds the moments at which the deepest of some dips may change its slope. Between two of them
 // it's a straight line, so they're the only places where a curve needs points.
 import ./dips { Dip, Timing }
+import ./nearby { Nearby }
 import ./units { Time, latest_time }
 
 // How deep one dip is at the start and the end of a stretch in which it's straight.
@@ -18,9 +19,11 @@ pub fn corners(dips: [Dip], timing: Timing) -> List<Time> {
   claim every dip in dips { has_bends(result, dip, timing) }
 
   bends = dips.flat_map(dip => bends_of(dip, timing)).sorted()
+  nearby = Nearby(dips, timing)
   var crossings = List<Time>()
   for i in 1..bends.size {
-    crossings.append(crossings_between(bends[i - 1], bends[i], dips, timing))
+    // No dip begins between two bends, so all that matter are there at the first.
+    crossings.append(crossings_between(bends[i - 1], bends[i], nearby.at(bends[i - 1]), timing))
   }
 
   bends + crossings

@@ -3,6 +3,7 @@
 import ./corners { corners }
 import ./curve { Point, has_point_at, is_in_order, level_at, never_rises }
 import ./dips { Dip, Timing, are_no_deeper, bridged, depth_at, is_short_pause, short_pauses }
+import ./nearby { Nearby }
 import ./pauses { edges, is_free, is_near, without_rises }
 import ./simplify { simplified }
 import ./units { Depth, Level, Span, Time, tolerance }
@@ -139,7 +140,8 @@ fn wanted_points(dips: [Dip], pauses: [Span], timing: Timing, by_hand: [Point]) 
 
   placed_times = by_hand.map(point => point.time)
   times = in_order(corners(dips, timing) + edges(pauses, timing.fade_up) + placed_times)
-  wanted = times.map(time => Point { time, level: wanted_level(dips, timing, by_hand, time) })
+  nearby = Nearby(dips, timing)
+  wanted = times.map(time => Point { time, level: wanted_level(nearby, timing, by_hand, time) })
   prove every time in times { has_point_at(wanted, time) }
   wanted
 }
@@ -155,6 +157,7 @@ fn with_meetings(
   proved require is_wanted(wanted, dips, pauses, timing, by_hand)
   claim is_wanted(result, dips, pauses, timing, by_hand)
 
+  nearby = Nearby(dips, timing)
   var points: List<Point> = wanted
   for time in without_rises(wanted, pauses, timing.fade_up).meetings {
     invariant every i in 0..points.size {
@@ -162,7 +165,7 @@ fn with_meetings(
     }
 
     if not has_point_at(points, time) {
-      points.push(Point { time, level: wanted_level(dips, timing, by_hand, time) })
+      points.push(Point { time, level: wanted_level(nearby, timing, by_hand, time) })
     }
   }
 
@@ -174,8 +177,8 @@ fn with_meetings(
   sorted
 }
 
-fn wanted_level(dips: [Dip], timing: Timing, by_hand: [Point], time: Time) -> Level {
-  level_at(by_hand, time) - depth_at(dips, timing, time)
+fn wanted_level(nearby: Nearby, timing: Timing, by_hand: [Point], time: Time) -> Level {
+  level_at(by_hand, time) - depth_at(nearby.at(time), timing, time)
 }
 
 // Sorts the times, drops any repeats, and starts them at 0.

@@ -74,12 +74,16 @@ pub proof fn overlap_is_never_the_sum(one: Dip, other: Dip, timing: Timing, time
 
 // Whether the gap from the end of one passage to the start of another is too short to rise in. They
 // needn't be on the same track, so a change of speaker is bridged too.
-pub fn is_short_pause(before: Span, after: Span, hold: Hold) -> Bool {
+pub spec fn is_short_pause(before: Span, after: Span, hold: Hold) -> Bool {
   before.end < after.start and after.start - before.end < hold
 }
 
 // When the last of the short pauses that follow `span` ends. With none, that's when `span` does.
 fn held_until(span: Span, dips: [Dip], hold: Hold) -> Time {
+  proved require every later in 0..dips.size {
+    every earlier in 0..later { dips[earlier].span.start <= dips[later].span.start }
+  }
+
   claim result >= span.end
   claim every next in dips {
     if is_short_pause(span, next.span, hold) { result >= next.span.start }
@@ -89,12 +93,8 @@ fn held_until(span: Span, dips: [Dip], hold: Hold) -> Time {
     is_short_pause(span, next.span, hold) and result == next.span.start
   }
 
-  var end = span.end
-  for next in dips {
-    if is_short_pause(span, next.span, hold) { end = max(end, next.span.start) }
-  }
-
-  end
+  too_late = dips.partition_point(next => next.span.start < span.end + hold)
+  if too_late == 0 { span.end } else { max(span.end, dips[too_late - 1].span.start) }
 }
 
 // `held` is `dip`, kept down until the last of the others that starts less than `hold` after it
@@ -115,7 +115,8 @@ pub fn bridged(dips: [Dip], hold: Hold) -> List<Dip> {
   claim result.size == dips.size
   claim every i in 0..dips.size { is_bridge_of(result[i], dips[i], dips, hold) }
 
-  dips.map(dip => Dip { ..dip, span: Span { ..dip.span, end: held_until(dip.span, dips, hold) } })
+  sorted = dips.sorted_by(dip => dip.span.start)
+  dips.map(dip => Dip { ..dip, span: Span { ..dip.span, end: held_until(dip.span, sorted, hold) } })
 }
 
 // The stretches in which the track mustn't rise. They may overlap.
@@ -136,9 +137,10 @@ pub fn short_pauses(dips: [Dip], hold: Hold) -> List<Span> {
       and (any after in dips { after.span.start == pause.end })
   }
 
+  sorted = dips.sorted_by(dip => dip.span.start)
   var pauses = List<Span>()
   for dip in dips {
-    end = held_until(dip.span, dips, hold)
+    end = held_until(dip.span, sorted, hold)
     if end > dip.span.end { pauses.push(Span { start: dip.span.end, end }) }
   }
 

@@ -35,9 +35,17 @@ pub fn least_gap(upper: [Point], lower: [Point], span: Span) -> Int {
 
 fn times_within(curve: [Point], span: Span) -> List<Time> {
   claim every time in result { span.has(time) }
-  claim every point in curve { not span.has(point.time) or result.has(point.time) }
+  claim if is_in_order(curve) {
+    every point in curve { not span.has(point.time) or result.has(point.time) }
+  }
 
-  curve.filter(point => span.has(point.time)).map(point => point.time)
+  var times = List<Time>()
+  for at in curve.partition_point(point => point.time < span.start)..curve.size {
+    if not span.has(curve[at].time) { break }
+    times.push(curve[at].time)
+  }
+
+  times
 }
 
 proof fn points_are_enough(upper: [Point], lower: [Point], span: Span, time: Time, gap: Int) {

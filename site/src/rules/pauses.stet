@@ -4,6 +4,7 @@
 import ./curve { Point, is_in_order, never_rises }
 import ./dips { Fade }
 import ./slopes { rounding_error }
+import ./spans { any_overlaps, merged }
 import ./units { Span, Time, latest_time }
 
 // A rise that has had to wait until `start`.
@@ -58,6 +59,7 @@ pub fn without_rises(wanted: [Point], pauses: [Span], fade_up: Fade) -> HeldBack
   claim every pause in pauses { never_rises(result.points, pause.start, pause.end) }
   claim is_never_below(result.points, wanted) and keeps_up(result.points, wanted, pauses)
 
+  paused = merged(pauses)
   var points = List<Point>(), meetings = List<Time>()
   var waiting: Rise? = none
   for at, point in wanted {
@@ -76,7 +78,7 @@ pub fn without_rises(wanted: [Point], pauses: [Span], fade_up: Fade) -> HeldBack
 
     var ceiling: Int = point.level
     if points.last() is some(previous) and max(wanted[at - 1].level, point.level) > previous.level {
-      if pauses.any(pause => pause.overlaps(previous.time, point.time)) {
+      if any_overlaps(paused, previous.time, point.time) {
         ceiling = previous.level
         waiting = Rise { start: point.time, height: max(point.level - ceiling, 0) }
       } else if waiting is some(rise) and point.time <= rise.start + fade_up {

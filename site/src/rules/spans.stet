@@ -36,6 +36,15 @@ pub fn merged(spans: [Span]) -> List<Span> {
   joined
 }
 
+// Whether any of the spans has a part between these times.
+pub fn any_overlaps(spans: [Span], start: Int, end: Int) -> Bool {
+  proved require are_apart(spans)
+  claim result == any span in spans { span.overlaps(start, end) }
+
+  next = spans.partition_point(span => span.end <= start)
+  next < spans.size and spans[next].start < end
+}
+
 // There's only one way to cover some moments with spans that are apart.
 pub proof fn cover_is_unique(one: [Span], other: [Span]) {
   require are_apart(one) and are_apart(other)

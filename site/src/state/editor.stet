@@ -24,6 +24,7 @@ pub live current = @draft else @saved
 pub live saved_lanes = mix.lanes(@saved)
 pub live lanes = if @draft is some(changed) { mix.lanes(changed) } else { @saved_lanes }
 pub live maskings = clarity.maskings(@lanes)
+pub live masked_clips = Set.of(@maskings.map(masking => masking.id))
 
 pub var history = History<Project>.new(max_steps: 200)
 

@@ -47,7 +47,7 @@ view ClipBlock(id: Id, clip: Clip) {
     class.shows-start={shows_start}
     class.shows-end={shows_end}
     class.selected={editor.selection == :clip(id)}
-    class.masked={editor.maskings.any(masking => masking.id == id)}
+    class.masked={editor.masked_clips.has(id)}
     aria-label={clip.name}
     style.left="{percent(camera.shown, part.start)}%"
     style.width="{percent(camera.shown, part.end) - percent(camera.shown, part.start)}%"

@@ -1,4 +1,3 @@
-import ./dips { depth_at }
 import ./scenes { Length, Tenths }
 import ./units { Depth, Span, latest_time }
 

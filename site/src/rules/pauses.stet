@@ -4,7 +4,7 @@
 import ./curve { Point, is_in_order, never_rises }
 import ./dips { Fade }
 import ./slopes { rounding_error }
-import ./spans { any_overlaps, merged }
+import ./spans { any_overlaps, merged, overlap_alike }
 import ./units { Span, Time, latest_time }
 
 // A rise that has had to wait until `start`.
@@ -78,6 +78,7 @@ pub fn without_rises(wanted: [Point], pauses: [Span], fade_up: Fade) -> HeldBack
 
     var ceiling: Int = point.level
     if points.last() is some(previous) and max(wanted[at - 1].level, point.level) > previous.level {
+      proof overlap_alike(paused, pauses, previous.time, point.time)
       if any_overlaps(paused, previous.time, point.time) {
         ceiling = previous.level
         waiting = Rise { start: point.time, height: max(point.level - ceiling, 0) }

@@ -45,6 +45,21 @@ pub fn any_overlaps(spans: [Span], start: Int, end: Int) -> Bool {
   next < spans.size and spans[next].start < end
 }
 
+// Spans that cover the same moments overlap the same stretches.
+pub proof fn overlap_alike(one: [Span], other: [Span], start: Int, end: Int) {
+  require start < end and every time: Int { covers(one, time) == covers(other, time) }
+  claim (any span in one { span.overlaps(start, end) })
+    == any span in other { span.overlaps(start, end) }
+
+  if one.first_where(span => span.overlaps(start, end)) is some(span) {
+    prove covers(one, max(start, span.start))
+  }
+
+  if other.first_where(span => span.overlaps(start, end)) is some(span) {
+    prove covers(other, max(start, span.start))
+  }
+}
+
 // There's only one way to cover some moments with spans that are apart.
 pub proof fn cover_is_unique(one: [Span], other: [Span]) {
   require are_apart(one) and are_apart(other)

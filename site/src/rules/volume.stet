@@ -3,7 +3,7 @@
 import ./corners { corners }
 import ./curve { Point, has_point_at, is_in_order, level_at, never_rises }
 import ./dips { Dip, Timing, are_no_deeper, bridged, depth_at, is_short_pause, short_pauses }
-import ./nearby { Nearby }
+import ./nearby { Nearby, nearby_is_enough }
 import ./pauses { edges, is_free, is_near, without_rises }
 import ./simplify { simplified }
 import ./units { Depth, Level, Span, Time, tolerance }
@@ -142,6 +142,12 @@ fn wanted_points(dips: [Dip], pauses: [Span], timing: Timing, by_hand: [Point]) 
   times = in_order(corners(dips, timing) + edges(pauses, timing.fade_up) + placed_times)
   nearby = Nearby(dips, timing)
   wanted = times.map(time => Point { time, level: wanted_level(nearby, timing, by_hand, time) })
+  prove every time: Time {
+    depth_at(nearby.at(time), timing, time) == depth_at(dips, timing, time)
+  } by {
+    nearby_is_enough(nearby, dips, timing, time)
+  }
+
   prove every time in times { has_point_at(wanted, time) }
   wanted
 }
@@ -165,6 +171,7 @@ fn with_meetings(
     }
 
     if not has_point_at(points, time) {
+      proof nearby_is_enough(nearby, dips, timing, time)
       points.push(Point { time, level: wanted_level(nearby, timing, by_hand, time) })
     }
   }

@@ -13,7 +13,7 @@ pub table Kind | label: Str | usual_loudness: Loudness | usual_length: Time | us
 
 pub type Id = Int
 
-// Ids are used one at a time by hand, so a file that has used more than this wasn't saved here.
+// Each id is a track, a clip or a point, so a file that has used more than this wasn't saved here.
 const most_ids = 1_000_000_000_000
 
 pub data Track {
@@ -76,6 +76,10 @@ pub fn Project.end(self) -> Time {
     @clips.values().map(clip => clip.span.end).max() else 0,
     @points.values().map(point => point.time).max() else 0,
   )
+}
+
+pub fn Project.clips_on(self, track: Id) -> List<Clip> {
+  @clips.values().filter(clip => clip.track == track)
 }
 
 pub fn Project.point_at(self, track: Id, time: Time) -> Id? {
@@ -142,6 +146,13 @@ pub fn Project.set_loudness(edit self, id: Id, loudness: Loudness) {
 }
 
 pub fn Project.remove_clip(edit self, id: Id) { @clips.retain((other, _) => other != id) }
+
+pub fn Project.replace_clips(edit self, track: Id, clips: [Clip]) {
+  proved require @tracks.has(track) and every clip in clips { clip.track == track }
+
+  @clips.retain((_, clip) => clip.track != track)
+  for clip in clips { @add_clip(clip) }
+}
 
 // Returns none if the track has gone, or has a point at that time already.
 pub fn Project.add_point(edit self, point: HandPoint) -> ignorable Id? {

@@ -8,8 +8,10 @@ import ./state/editor
 import ./state/edits
 import ./state/files
 import ./state/gestures
+import ./state/importing
 import ./state/speaker { Speaker, WebAudio }
 import ./views/dip_panels { GivingWay, TimingPanel }
+import ./views/import_dialog { ImportDialog }
 import ./views/inspector { Inspector }
 import ./views/speech_check { SpeechCheck }
 import ./views/timeline { Timeline }
@@ -64,6 +66,7 @@ view Page() {
         <SpeechCheck/>
       </div>
     </main>
+    if importing.pending is some(pending) { <ImportDialog pending={pending}/> }
     <ConfirmDialog/>
     <Tooltips/>
     <ToastList/>

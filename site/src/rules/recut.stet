@@ -9,6 +9,25 @@ pub fn fits(cues: [Cue], shift: Int) -> Bool {
   cues.all(cue => -cue.start <= shift <= latest_time - cue.end)
 }
 
+// What an import would do to a track that gets cues.
+pub data Change { key track: Id, name: Text, is_new: Bool, loses: Int, gets: Int }
+
+pub fn changes(project: Project, selected: Id, cues: [Cue]) -> List<Change> {
+  var cast = copy project
+  add_speakers(edit cast, cues)
+  voices = voices_by_name(cast.tracks)
+  targets = cues.map(cue => track_for(cue, selected, voices))
+  cast.tracks
+    .map((id, track) => Change {
+      track: id,
+      name: track.name,
+      is_new: not project.tracks.has(id),
+      loses: project.clips_on(id).size,
+      gets: targets.count(target => target == id),
+    })
+    .filter(change => change.gets > 0)
+}
+
 pub fn import_cues(edit project: Project, selected: Id, cues: [Cue], shift: Int) {
   require fits(cues, shift)
   claim identical(project.points, old project.points)

@@ -94,7 +94,7 @@ fn modeled(start: Project, selected: Id, cues: [Cue], shift: Int) -> Project {
   film
 }
 
-test "an import follows a slow model, and changes nothing the second time" (
+test "an import follows a slow model, does what it announced, and changes nothing the second time" (
   placed: List<(Drawn, Loudness)>,
   said: List<(Drawn, Bool)>,
   timing: Timing,
@@ -118,9 +118,22 @@ test "an import follows a slow model, and changes nothing the second time" (
 
   selected = each(1, 2)
   expected = modeled(film, selected, cues, shift * 500)
+  (before, announced) = (copy film, changes(film, selected, cues))
   import_cues(edit film, selected, cues, shift * 500)
   expect film.tracks == expected.tracks and film.points == expected.points
   for track, _ in film.tracks { expect lines_on(film, track) == lines_on(expected, track) }
+
+  // The model gives a new id to every clip of a track that gets cues.
+  recut = expected.tracks.filter(
+    (track, _) => expected.clips.any((id, clip) => clip.track == track and not before.clips.has(id))
+  )
+  expect announced == recut.map((id, track) => Change {
+    track: id,
+    name: track.name,
+    is_new: id > 4,
+    loses: lines_on(before, id).size,
+    gets: lines_on(expected, id).size,
+  })
 
   once = copy film
   import_cues(edit film, selected, cues, shift * 500)

@@ -1,5 +1,6 @@
 // The panel that edits whatever is selected.
 import icons
+import uploads { FileButton }
 import ../rules/arrange { move_clip, shortest_clip }
 import ../rules/curve { level_at }
 import ../rules/mix { Lane }
@@ -8,6 +9,7 @@ import ../rules/units { greatest_boost, latest_time, offset_text, silence }
 import ../state/commands
 import ../state/editor
 import ../state/edits
+import ../state/importing
 import ../state/player
 import ./controls { IconButton }
 import ./fields { NameField, NumberField }
@@ -111,6 +113,15 @@ view TrackFields(id: Id, track: Track) {
   </div>
   <button on.click={edits.add_clip(id, player.time)}>"Add a clip at the playhead"</button>
   <button on.click={edits.add_point_on_line(id, player.time)}>"Add a point at the playhead"</button>
+  if track.kind == :voice {
+    <FileButton
+      accept=".srt,.vtt"
+      multiple={false}
+      on.files={for file in value { importing.read_file(file, id) }}
+    >
+      "Import subtitles"
+    </FileButton>
+  }
 }
 
 view Tips() {

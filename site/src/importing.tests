@@ -1,0 +1,188 @@
+import test_tabs { BrowserTab, css, open_tab, role }
+import ./helpers { stored_project }
+import ./rules/curve { level_at }
+import ./rules/mix { lanes }
+import ./rules/recut { lines_on }
+import ./rules/subtitles { first_cut, second_cut, srt }
+import ./rules/templates
+import ./rules/units { Time }
+
+with test_tabs
+
+pub fn choose_subtitles(tab: BrowserTab, track: Str, file: [u8]) {
+  tab.click(role(:button, track))
+  tab.add_file("film.srt", "text/plain", file)
+  tab.type(css("[aria-label='Selection'] input[type=file]"), "film.srt")
+}
+
+pub fn announced(tab: BrowserTab) -> List<Text> { tab.texts(css("dialog li, dialog .muted")) }
+
+// The final volume of the last track at each of these times.
+pub fn music_at(tab: BrowserTab, times: [Time]) -> List<Int> {
+  music = lanes(stored_project(tab)).last() else panic("there's music")
+  times.map(time => Int(level_at(music.volume, time)))
+}
+
+fn is_untouched(tab: BrowserTab) -> Bool {
+  stored_project(tab) == templates.example() and tab.is_disabled("Undo")
+}
+
+test "only a voice track offers to import subtitles" {
+  tab = open_tab("/")
+  for (target, is_offered) in [
+    ("Skipper", true), ("Effects", false), ("Music", false), ("Ines?", false),
+  ] {
+    tab.click(role(:button, target))
+    expect tab.is_visible("Import subtitles") == is_offered
+  }
+}
+
+test "an SRT file replaces the narration once it's agreed to, as one step" {
+  tab = open_tab("/")
+  file = "\u{feff}" + first_cut.replace("\n", "\r\n")
+  choose_subtitles(tab, "Narrator", file)
+  expect announced(tab) == ["Narrator loses 5 clips and gets 3.", "1 cue is skipped."]
+  expect tab.value("Shift by (s)") == "0"
+  if each(true, false) { tab.click("Cancel") } else { tab.press("escape") }
+  expect not tab.is_visible(role(:dialog)) and is_untouched(tab)
+
+  choose_subtitles(tab, "Narrator", file)
+  tab.click("Import")
+  expect lines_on(stored_project(tab), 1) == [
+    (3000, 7000, "The harbor wakes", -16_000),
+    (7800, 10_500, "before dawn", -16_000),
+    (33_000, 36_000, "[softly] Home by [noon]", -16_000),
+  ]
+  expect tab.texts(css("[aria-label='Narrator track'] .clip b"))
+    == ["The harbor wakes", "before dawn", "[softly] Home by [noon]"]
+  tab.click(role(:button, "Music"))
+  expect music_at(tab, [7400, 15_000]) == [-14_000, 0] and tab.is_visible("1 pause bridged")
+  expect stored_project(tab).points == templates.example().points
+  tab.click("Undo")
+  expect is_untouched(tab)
+}
+
+test "typed loudness survives in order of start, and a second import changes nothing" {
+  tab = open_tab("/")
+  file = srt([
+    ("Rain or shine", 30_000, 32_000),
+    ("Rain or shine", 25_000, 28_000),
+    ("I've fished here for years", 17_000, 22_300),
+    ("rain or shine", 500, 550),
+  ])
+  notice = "Nothing changed, since the clips match those subtitles."
+  for is_repeat in [false, true] {
+    choose_subtitles(tab, "Skipper", file)
+    tab.click("Import")
+    expect lines_on(stored_project(tab), 2) == [
+      (500, 550, "rain or shine", -16_000),
+      (17_000, 22_300, "I've fished here for years", -15_000),
+      (25_000, 28_000, "Rain or shine", -18_000),
+      (30_000, 32_000, "Rain or shine", -16_000),
+    ]
+    expect tab.is_visible(notice) == is_repeat
+  }
+
+  tab.click("Undo")
+  expect is_untouched(tab)
+}
+
+test "voice tags send cues to their speakers' tracks, and make one that's missing" {
+  tab = open_tab("/")
+  choose_subtitles(tab, "Narrator", second_cut)
+  expect announced(tab) == [
+    "Skipper loses 2 clips and gets 1.",
+    "Ines, a new track, loses 0 clips and gets 1.",
+    "0 cues are skipped.",
+  ]
+  tab.click("Import")
+  film = stored_project(tab)
+  ines = film.tracks.keys().last() else panic("there are tracks")
+  expect lines_on(film, 1) == lines_on(templates.example(), 1)
+  expect lines_on(film, 2) == [(24_000, 27_000, "Rain or shine", -18_000)]
+  expect lines_on(film, ines) == [(26_000, 28_500, "Fish & chips <hot>", -16_000)]
+  expect tab.texts(css(".kind-voice .track-button")) == ["Narrator", "Skipper", "Ines"]
+  expect film.tracks[4].gives_way_to.get(ines) == 12_000
+  expect music_at(tab, [25_000, 26_500]) == [-9000, -12_000]
+
+  choose_subtitles(tab, "Narrator", second_cut)
+  expect announced(tab)[1] == "Ines loses 1 clip and gets 1."
+  tab.click("Import")
+  expect stored_project(tab) == film
+  tab.click("Undo")
+  expect is_untouched(tab)
+}
+
+test "Import waits for a shift that keeps the clips within the ten hours" {
+  set_time_limit(2m)
+  tab = open_tab("/")
+  choose_subtitles(tab, "Narrator", srt([("Ines?", 3_602_000, 3_606_000)]))
+  outside = "With this shift, a clip would fall outside the timeline's ten hours."
+  for (typed, problem) in [
+    ("-3603", outside),
+    ("−3603", outside),
+    ("32395", outside),
+    ("32394.001", outside),
+    ("1e300", outside),
+    ("", "The shift has to be a number."),
+    ("soon", "The shift has to be a number."),
+  ] {
+    tab.type("Shift by (s)", typed)
+    tab.press("enter")
+    expect tab.is_disabled("Import") and tab.texts(css("#import-problem")) == [problem]
+  }
+
+  for typed in ["-3602", "32394", " +0.5 ", each("-3600", "−3600")] {
+    tab.type("Shift by (s)", typed)
+    expect tab.is_enabled("Import") and not tab.is_visible(outside)
+  }
+
+  tab.click("Import")
+  tab.reload()
+  tab.click("Ines?")
+  expect tab.value("Start (s)") == "2" and tab.value("Length (s)") == "4"
+}
+
+test "a file that's refused changes nothing, and a notice says why" {
+  set_time_limit(2m)
+  tab = open_tab("/")
+  times = "00:00:07,800 --> 00:00:10,500"
+  tab.click("Project")
+  tab.click("Save to a file")
+  not_subtitles = "That file isn't SRT or WebVTT subtitles in UTF-8."
+  files: List<(List<u8>, Text)> = [
+    (
+      first_cut.replace(times, "00:00:07,800 --> 00:00:07,000").into_bytes(),
+      "The cue on line 7 ends before it starts.",
+    ),
+    (
+      first_cut.replace(times, "00:00:07,8x0 --> 00:00:10,500").into_bytes(),
+      "The cue's times on line 7 can't be read.",
+    ),
+    (
+      srt([("♪ la la ♪", 0, 1000), ("<i></i>", 1000, 2000), ("Hello", 5000, 5000)]).into_bytes(),
+      "Those subtitles have no speech.",
+    ),
+    ([], not_subtitles),
+    (tab.downloads()[0].body, not_subtitles),
+    (concat([first_cut, [u8(0xe9)]]), not_subtitles),
+  ]
+  for (file, notice) in files {
+    choose_subtitles(tab, "Narrator", file)
+    expect tab.is_visible(notice) and tab.count(css(".toast")) == 1
+    expect not tab.is_visible(role(:dialog)) and is_untouched(tab)
+    tab.reload()
+  }
+}
+
+test "cues that touch, overlap or are out of order make passages like any clips" {
+  tab = open_tab("/")
+  for button in ["Project", "Start a blank project"] { tab.click(button) }
+  spans = [(9200, 10_000), (2000, 4000), (4000, 6000), (5000, 5500), (6500, 8000)]
+  choose_subtitles(tab, "Voice", srt(spans.map(((start, end)) => ("Line", start, end))))
+  tab.click("Import")
+  tab.click(role(:button, "Music"))
+  expect tab.count(css(".clip")) == 5 and tab.is_visible("1 pause bridged")
+  expect music_at(tab, List.filled_by(6001, i => 2000 + i)).all(level => level == -12_000)
+  expect music_at(tab, [8800]) == [0]
+}

@@ -1,4 +1,5 @@
 import test_tabs { BrowserTab, css, open_tab }
+import ./rules/subtitles { first_cut }
 
 with test_tabs
 
@@ -54,4 +55,20 @@ test "a file isn't a project just because it has a next_id" {
   tab.type(css("input[type=file]"), "other.json")
   expect tab.is_visible("That file isn't a project that was saved here.")
     and tab.is_disabled("Undo")
+}
+
+test "subtitles that are dropped or opened get a notice of how to import them, as Help says too" {
+  set_time_limit(2m)
+  tab = open_tab("/")
+  tab.add_file("film.txt", "text/plain", each(first_cut, "WEBVTT", "1\n0:01,x --> 0:02\nHi").bytes)
+  if each(true, false) {
+    tab.drop_files(css(".timeline"), ["film.txt"])
+  } else {
+    tab.type(css("input[type=file]"), "film.txt")
+  }
+
+  expect tab.is_visible("Those are subtitles. Select a voice track, and choose Import subtitles.")
+    and tab.is_disabled("Undo")
+  tab.click("Help")
+  expect tab.has_text(css("dialog"), "Import subtitles from a voice track's Selection panel")
 }

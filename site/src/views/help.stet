@@ -17,6 +17,10 @@ pub view HelpDialog(on.close) {
           " There's nothing to upload. A clip is just its times and its loudness, and simple tones stand in for it."
         </li>
         <li>
+          <b>"Import subtitles"</b>
+          " from a voice track's Selection panel, as SRT or WebVTT, for a clip at each cue. Do it again after a recut. It replaces the clips, and keeps your points and the loudness of each line whose words are the same."
+        </li>
+        <li>
           <b>"Say what gives way to what."</b>
           " A track fades down just before the other's clips, and never rises in a pause that's shorter than its hold. Clips on one track that touch or overlap have no pause between them."
         </li>

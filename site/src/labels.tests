@@ -1,7 +1,9 @@
 import json
 import test_tabs { BoundingBox, BrowserTab, css, open_tab }
 import ./helpers { seek }
+import ./importing { choose_subtitles }
 import ./rules/project { HandPoint }
+import ./rules/subtitles { srt }
 import ./rules/templates
 import ./rules/units { Time, latest_time }
 import ./rules/arrange
@@ -96,4 +98,21 @@ test "the ruler, the clips, the plot and the playhead line up at any width" {
     others = tab.bounding_boxes(css(".strip, .plot, .playhead"))
     expect others.all(other => other.x == ruler.x and other.width == ruler.width)
   }
+}
+
+test "long lines and speakers' names widen nothing, and leave their figures in sight" {
+  set_time_limit(2m)
+  tab = open_tab("/")
+  tab.resize(each(390, 1280), 800)
+  long = each("the harbor wakes and ".repeat(40) + "on", "w".repeat(800))
+  choose_subtitles(tab, "Skipper", srt([(long, 1000, 9000), ("<v {long}>Hello", 30_000, 31_000)]))
+  listed = css("dialog ul")
+  expect tab.bounding_boxes(css("dialog li")).all(row => is_inside(row, tab.bounding_box(listed)))
+  expect not tab.overflows_horizontally(listed) and tab.bounding_box(listed).height < 100.0
+  tab.click("Import")
+  tab.click(css("[aria-label='Skipper track'] .clip"))
+  expect tab.value("Name") == long and not tab.overflows_horizontally(css("html"))
+  warnings = css("[aria-label='Speech check'] ul")
+  expect is_inside(tab.bounding_box("Deepen the dip to −10.0 dB"), tab.bounding_box(warnings))
+  expect not tab.overflows_horizontally(warnings)
 }

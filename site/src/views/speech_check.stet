@@ -1,8 +1,12 @@
 import icons { Icon }
+import unicode
 import ../rules/clarity { Masking, clear_margin }
 import ../rules/units { decibel_text }
 import ../state/camera
 import ../state/editor
+
+// A longer name would push its warning out of sight.
+const longest_name = 60
 
 pub view SpeechCheck() {
   <section class="panel" aria-label="Speech check" tabindex="-1">
@@ -38,11 +42,12 @@ view Warning(masking: Masking) {
     camera.bring_into_view(masking.speech.span.start)
   }
 
+  name = unicode.truncate(masking.speech.name, longest_name)
   side = if masking.margin < 0 { "below" } else { "above" }
 
   <li>
     <div>
-      <button class="link selection-keys" on.click={show_clip()}>"“{masking.speech.name}”"</button>
+      <button class="link selection-keys" on.click={show_clip()}>"“{name}”"</button>
       " is {decibel_text(masking.shown_margin().abs())} {side} {masking.music_name}."
     </div>
     if masking.remedy is some(depth) {

@@ -1,7 +1,9 @@
+import json
 import test_tabs { BrowserTab, css, open_tab, role }
-import ./helpers { stored_project }
+import ./helpers { exported, press_each, stored_project }
 import ./rules/curve { level_at }
 import ./rules/mix { lanes }
+import ./rules/project { HandPoint }
 import ./rules/recut { lines_on }
 import ./rules/subtitles { first_cut, second_cut, srt }
 import ./rules/templates
@@ -185,4 +187,84 @@ test "cues that touch, overlap or are out of order make passages like any clips"
   expect tab.count(css(".clip")) == 5 and tab.is_visible("1 pause bridged")
   expect music_at(tab, List.filled_by(6001, i => 2000 + i)).all(level => level == -12_000)
   expect music_at(tab, [8800]) == [0]
+}
+
+test "no key in the dialog reaches the track behind it, and a mistyped shift stays to be mended" {
+  set_time_limit(2m)
+  tab = open_tab("/")
+  tab.press_in("Foghorn", "right")
+  before = stored_project(tab)
+  choose_subtitles(tab, "Narrator", first_cut)
+  for place in [css("dialog h2"), css("dialog li")] {
+    tab.click(place)
+    press_each(tab, ["backspace", "delete", "ctrl+z"])
+  }
+
+  for key in ["backspace", "delete", "ctrl+z"] { tab.press_in("Cancel", key) }
+  tab.type("Shift by (s)", "1 hour")
+  tab.click(css("dialog h2"))
+  tab.press("tab")
+  expect tab.value("Shift by (s)") == "1 hour" and tab.is_disabled("Import")
+  tab.press("escape")
+  expect stored_project(tab) == before and not tab.is_visible(role(:dialog))
+  choose_subtitles(tab, "Narrator", first_cut)
+  expect tab.value("Shift by (s)") == "0"
+}
+
+test "an import shows the whole timeline, and one that changes nothing leaves Redo alone" {
+  tab = open_tab("/")
+  for _ in 0..2 { tab.click("Zoom in") }
+  file = srt([("Late", 60_000, 61_000)])
+  choose_subtitles(tab, "Narrator", file)
+  tab.press("enter")
+  expect tab.is_disabled("Zoom out") and tab.is_visible("Late")
+  tab.press_in("Late", "right")
+  tab.click("Undo")
+  choose_subtitles(tab, "Narrator", file)
+  tab.click("Import")
+  tab.click("Redo")
+  expect lines_on(stored_project(tab), 1) == [(60_100, 61_100, "Late", -16_000)]
+}
+
+test "a cue of a millisecond is an ordinary clip, to be warned of, moved and exported" {
+  tab = open_tab("/")
+  choose_subtitles(tab, "Skipper", srt([("Oh", 25_000, 25_001)]))
+  tab.click("Import")
+  tab.click("“Oh”")
+  press_each(tab, ["right", "d"])
+  expect lines_on(stored_project(tab), 2)
+    == [(25_100, 25_101, "Oh", -16_000), (25_101, 25_102, "Oh", -16_000)]
+  expect exported(tab).contains(`"Music","25.102","753","-9.000"`)
+}
+
+test "the dialog follows another tab's edits, and can't import to a track that has gone" {
+  (tab, other) = (open_tab("/"), open_tab("/"))
+  choose_subtitles(tab, "Narrator", first_cut)
+  other.press_in("Ines?", "delete")
+  expect announced(tab)[0] == "Narrator loses 4 clips and gets 3."
+  other.click(role(:button, "Narrator"))
+  other.click("Delete track")
+  expect tab.is_disabled("Import") and tab.is_visible("The track that you selected has gone.")
+}
+
+test "an import doesn't overwrite a point that this tab hasn't shown" {
+  tab = open_tab("/")
+  choose_subtitles(tab, "Narrator", first_cut)
+  var newer = templates.example()
+  newer.add_point(HandPoint { track: 1, time: 20_000, offset: 3000 })
+  tab.store(:local, "project", json.encode(newer), is_heard: false)
+  tab.click("Import")
+  expect stored_project(tab) == newer
+  expect tab.is_visible("Another tab has changed the project, so try that again.")
+}
+
+test "an import that there's no room to save stays on the page, and leaving asks" {
+  tab = open_tab("/")
+  tab.set_storage_full(true)
+  choose_subtitles(tab, "Narrator", second_cut)
+  tab.click("Import")
+  expect tab.is_visible("Fish & chips <hot>")
+    and tab.is_visible("Your changes couldn't be saved on this device.")
+  tab.reload()
+  expect tab.browser_messages() == ["Leave site?"]
 }

@@ -1,6 +1,8 @@
 import json
-import test_tabs { open_tab }
+import test_tabs { css, open_tab, role }
+import ./importing { announced, choose_subtitles, music_at }
 import ./rules/project { Clip, HandPoint }
+import ./rules/subtitles { srt }
 import ./rules/templates
 import ./rules/units { Span }
 
@@ -37,4 +39,25 @@ test "a half-hour film with 400 lines can be edited and exported" with test_tabs
   tab.click("Export")
   tab.click("Download CSV")
   expect tab.downloads()[0].text().lines().count(line => line.contains("by_hand")) == 60
+}
+
+test "a two-hour film of 1,600 lines can be imported and edited" with test_tabs {
+  set_time_limit(2m)
+  cues = List.filled_by(1600, i => {
+    start = 1000 + i * 4500
+    ("Line {i}", start, start + if i % 2 == 0 { 3500 } else { 2000 })
+  })
+
+  tab = open_tab("/")
+  for button in ["Project", "Start a blank project"] { tab.click(button) }
+  choose_subtitles(tab, "Voice", srt(cues))
+  expect announced(tab) == ["Voice loses 0 clips and gets 1600.", "0 cues are skipped."]
+  tab.click("Import")
+  expect tab.count(css(".clip")) == 1600 and music_at(tab, [7_196_000]) == [-12_000]
+  tab.click(role(:button, "Music"))
+  expect tab.is_visible("800 pauses bridged")
+  tab.focus("Line 1599")
+  expect tab.value("Start (s)") == "7196.5"
+  tab.press("shift+right")
+  expect tab.is_visible("799 pauses bridged")
 }

@@ -77,7 +77,7 @@ test "no key on any other control changes a clip or a point, or deletes a track"
   expect press_keys_at_each_stop(tab, "Give way to Narrator", "Fade up").size == 9
   for alone in [
     "Track that gives way",
-    css("[aria-label='Speech check'] li:first-child > button"),
+    css("[aria-label='Speech check'] li:first-of-type > button"),
   ] {
     expect press_keys_at_each_stop(tab, alone, alone).size == 1
   }

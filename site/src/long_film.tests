@@ -1,5 +1,5 @@
 import json
-import test_tabs { css, open_tab, role }
+import test_tabs { css, open_tab, role, wait }
 import ./importing { announced, choose_subtitles, music_at }
 import ./rules/project { Clip, HandPoint }
 import ./rules/subtitles { srt }
@@ -60,4 +60,32 @@ test "a two-hour film of 1,600 lines can be imported and edited" with test_tabs 
   expect tab.value("Start (s)") == "7196.5"
   tab.press("shift+right")
   expect tab.is_visible("799 pauses bridged")
+}
+
+test "a long film draws only the captions and warnings that can be seen, and has them all"
+    with test_tabs {
+  set_time_limit(2m)
+  var film = templates.blank()
+  span = Span { start: 0, end: 1_800_000 }
+  film.add_clip(Clip { track: 2, name: "Tune", span, loudness: -10_000 })
+  tab = open_tab("/")
+  tab.store(:local, "project", json.encode(film))
+  cues = List.filled_by(400, i => ("Line {i}", i * 4500, i * 4500 + 2000))
+  choose_subtitles(tab, "Voice", srt(cues))
+  tab.click("Import")
+  list = css("[aria-label='Speech check'] ul")
+  expect tab.is_visible("400 warnings") and tab.count(css(".clip.masked")) == 400
+  expect tab.count(css("[aria-label='Speech check'] li")) < 100
+
+  // A new worst one comes into sight at the top.
+  tab.press_in("Line 200", "down")
+  wait(1s)
+  expect tab.bounding_box("“Line 200”").overlaps(tab.bounding_box(list))
+  tab.scroll_by(list, 0.0, 100_000.0)
+  wait(1s)
+  expect tab.bounding_box("“Line 399”").overlaps(tab.bounding_box(list))
+
+  expect tab.texts(css(".clip b")) == ["Tune"]
+  for _ in 0..2 { tab.click("Zoom in") }
+  expect tab.texts(css(".clip b")).has("Line 1")
 }

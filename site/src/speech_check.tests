@@ -63,7 +63,7 @@ test "a duplicate is judged by its original's loudness, against the music that i
     "“Rain or shine” is 6.0 dB above Music. Deepen the dip to −13.0 dB",
     "“Rain or shine” is 7.0 dB above Music. Deepen the dip to −12.0 dB",
   ]
-  tab.click(css("[aria-label='Speech check'] li:first-child .link"))
+  tab.click(css("[aria-label='Speech check'] li:first-of-type .link"))
   expect tab.value("Start (s)") == "26.9"
 }
 

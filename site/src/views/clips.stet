@@ -13,6 +13,10 @@ import ../state/gestures
 const edge_pixels = 8.0
 const edge_share = 0.25
 
+// A clip that's a smaller part of the view than this has no room for a letter, and in a long film
+// such captions would take most of the time that it takes to draw.
+const least_percent_for_caption = 0.25
+
 pub view ClipStrip(lane: Lane) {
   // The strip also gets a click when a clip's drag ends anywhere else in it.
   var is_gap_pressed = false
@@ -41,6 +45,7 @@ pub view ClipStrip(lane: Lane) {
 view ClipBlock(id: Id, clip: Clip) {
   part = camera.shown.shared_with(clip.span) else return
   (shows_start, shows_end) = (part.start == clip.span.start, part.end == clip.span.end)
+  width = percent(camera.shown, part.end) - percent(camera.shown, part.start)
 
   <button
     class="plain clip"
@@ -50,12 +55,14 @@ view ClipBlock(id: Id, clip: Clip) {
     class.masked={editor.masked_clips.has(id)}
     aria-label={clip.name}
     style.left="{percent(camera.shown, part.start)}%"
-    style.width="{percent(camera.shown, part.end) - percent(camera.shown, part.start)}%"
+    style.width="{width}%"
     on.click={editor.select(:clip(id))}
     on.focus={editor.select(:clip(id))}
     on.pointerdown={gestures.grab_clip(id, grip_for(event, shows_start, shows_end), event)}
   >
-    <span class="caption"><b>{clip.name}</b><small>{decibel_text(clip.loudness)}</small></span>
+    if width >= least_percent_for_caption {
+      <span class="caption"><b>{clip.name}</b><small>{decibel_text(clip.loudness)}</small></span>
+    }
   </button>
 }
 

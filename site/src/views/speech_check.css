@@ -1,4 +1,4 @@
-ul { display: grid; gap: 0.7rem; max-height: 8rem; margin: 0; padding: 0; overflow-y: auto }
+ul { max-height: 8rem; margin: 0; padding: 0; overflow-y: auto; list-style: none }
 
 li {
   display: grid;
@@ -9,6 +9,8 @@ li {
   border-left: 2px solid var(--trouble);
   overflow-wrap: anywhere;
 }
+
+li + li { margin-top: 0.7rem }
 
 .all-clear { display: grid; flex: 1; place-content: center; justify-items: center; gap: 0.4rem }
 .all-clear :global(svg) { width: 2rem; height: 2rem; color: var(--primary-text) }

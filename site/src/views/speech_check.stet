@@ -22,7 +22,7 @@ pub view SpeechCheck() {
       </div>
     } else {
       <ul>
-        for masking in editor.maskings key (masking.id, masking.music) {
+        for masking in editor.maskings key (masking.id, masking.music) row_height 64 {
           <Warning masking={masking}/>
         }
       </ul>

@@ -138,9 +138,26 @@ fn slide(edit project: Project, clips: Map<Id, Clip>, distance: Int) {
   }
 }
 
+// Each track that was there has the same name, kind and timing, and gives way as it did to the
+// rest.
+pub spec fn keeps_settings(before: Project, after: Project) -> Bool {
+  every id, track in before.tracks {
+    after.tracks.get(id) is some(now)
+      and now.name == track.name
+      and now.kind == track.kind
+      and now.timing == track.timing
+      and every leader, _ in before.tracks {
+        now.gives_way_to.get(leader) == track.gives_way_to.get(leader)
+      }
+  }
+}
+
 // Music starts out giving way to every voice and effect, whichever of them is added first.
 pub fn add_track(edit project: Project, kind: Kind) -> Id {
   claim identical(project.points, old project.points)
+  claim identical(project.clips, old project.clips) and keeps_settings(old project, project)
+  claim not (old project).tracks.has(result) and project.tracks.get(result)?.kind == kind
+  claim every id, _ in project.tracks { id == result or (old project).tracks.has(id) }
 
   others = copy project.tracks
   id = project.add_track(numbered(kind.label, others.values().map(track => track.name)), kind)

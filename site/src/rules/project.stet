@@ -149,9 +149,49 @@ pub fn Project.remove_clip(edit self, id: Id) { @clips.retain((other, _) => othe
 
 pub fn Project.replace_clips(edit self, track: Id, clips: [Clip]) {
   proved require @tracks.has(track) and every clip in clips { clip.track == track }
+  claim identical(@tracks, old @tracks) and @clips_on(track) == clips
+  claim every other: Id { other == track or @clips_on(other) == old @clips_on(other) }
+  claim every id, clip in old @clips { clip.track == track or @clips.get(id) == clip }
 
+  spec entries = @clips.entry_list()
   @clips.retain((_, clip) => clip.track != track)
-  for clip in clips { @add_clip(clip) }
+  prove every other: Id {
+    @clips_on(other) == if other == track { [] } else { old @clips_on(other) }
+  } by {
+    clearing_keeps_others(entries, track, other)
+  }
+
+  for at, clip in clips {
+    invariant @clips_on(track) == clips[..at]
+    invariant every other: Id { other == track or @clips_on(other) == old @clips_on(other) }
+    invariant every id, kept in old @clips { kept.track == track or @clips.get(id) == kept }
+
+    spec before = @clips.values()
+    @add_clip(clip)
+    prove @clips.values() == before + [clip]
+    prove every other: Id {
+      @clips_on(other)
+        == before.filter(each => each.track == other) + if other == track { [clip] } else { [] }
+    } by {
+      filter_join(before, [clip], each => each.track == other)
+    }
+  }
+}
+
+proof fn clearing_keeps_others(entries: [MapEntry<Id, Clip>], cleared: Id, track: Id) {
+  claim entries
+      .filter(entry => entry.value.track != cleared)
+      .map(entry => entry.value)
+      .filter(clip => clip.track == track)
+    == if track == cleared {
+      []
+    } else {
+      entries.map(entry => entry.value).filter(clip => clip.track == track)
+    }
+
+  if entries.size > 0 {
+    clearing_keeps_others(entries[..entries.size - 1], cleared, track)
+  }
 }
 
 // Returns none if the track has gone, or has a point at that time already.

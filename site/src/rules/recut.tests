@@ -1,4 +1,3 @@
-import ./arrange
 import ./dips { Timing }
 import ./project { HandPoint }
 import ./subtitles { first_cut, parse, second_cut, srt }

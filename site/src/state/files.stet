@@ -20,11 +20,10 @@ pub action open(file: File) {
   text = await Files.read_text(file)
   match Project.from_file(text else "") {
     some(opened) => start_from(opened)
-    none if are_subtitles(text else "") =>
-      toasts.show(
-        "Those are subtitles. Select a voice track, and choose Import subtitles.",
-        kind: :warning,
-      )
+    none if are_subtitles(text else "") => toasts.show(
+      "Those are subtitles. Select a voice track, and choose Import subtitles.",
+      kind: :warning,
+    )
     none => toasts.show("That file isn't a project that was saved here.", kind: :error)
   }
 }

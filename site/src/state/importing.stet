@@ -15,6 +15,8 @@ pub var pending: Pending? = none
 pub action read_file(chosen: File, track: Id) {
   queue if running
 
+  claim never uses Storage.set
+
   text = await Files.read_text(chosen)
   file = subtitles.parse(text else "") catch refusal {
     return toasts.show(refusal.reason(), kind: :error)
@@ -31,6 +33,10 @@ pub fn finish(shift: Int) {
     recut.import_cues(edit it, track, file.cues, shift)
     it != editor.saved
   })
-  if not has_changed { toasts.show("Nothing changed, since the clips match those subtitles.") }
+
+  if not has_changed {
+    toasts.show("Nothing changed, since the clips match those subtitles.")
+  }
+
   camera.show_all()
 }

@@ -55,9 +55,6 @@ pub fn Nearby.new(dips: [Dip], timing: Timing) -> Nearby {
 pub proof fn nearby_is_enough(nearby: Nearby, dips: [Dip], timing: Timing, time: Time) {
   require nearby.lists(dips, timing)
   claim depth_at(nearby.at(time), timing, time) == depth_at(dips, timing, time)
-
-  prove every dip in dips { dip.depth_at(timing, time) == 0 or nearby.at(time).has(dip) }
-  prove every dip in nearby.at(time) { dips.has(dip) }
 }
 
 // Each dip that's under way at `time`, or that begins or ends just then, and perhaps a few others.

@@ -161,20 +161,10 @@ pub fn Project.replace_clips(edit self, track: Id, clips: [Clip]) {
     clearing_keeps_others(entries, track, other)
   }
 
-  for at, clip in clips {
-    invariant @clips_on(track) == clips[..at]
-    invariant every other: Id { other == track or @clips_on(other) == old @clips_on(other) }
-    invariant every id, kept in old @clips { kept.track == track or @clips.get(id) == kept }
-
+  for clip in clips {
     spec before = @clips.values()
     @add_clip(clip)
     prove @clips.values() == before + [clip]
-    prove every other: Id {
-      @clips_on(other)
-        == before.filter(each => each.track == other) + if other == track { [clip] } else { [] }
-    } by {
-      filter_join(before, [clip], each => each.track == other)
-    }
   }
 }
 

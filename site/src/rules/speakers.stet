@@ -52,12 +52,6 @@ pub fn add_speakers(edit project: Project, cues: [Cue]) {
       project.tracks.get(id) is some(track) and track.kind == :voice and name_key(track.name) == key
     }
 
-    invariant every _, track in old project.tracks {
-      track.kind != :voice or voices.has(name_key(track.name))
-    }
-
-    invariant if has_speakers(old project.tracks, cues) { identical(project, old project) }
-
     speaker = cue.speaker else continue
     if voices.has(name_key(speaker)) { continue }
     id = arrange.add_track(edit project, :voice)

@@ -97,6 +97,16 @@ The dips are never stored. They're worked out from the project, by code that can
 
 **Only tested:** which clip, time and distance each control asks for.
 
+### An import gives each cue one clip, and leaves the rest alone
+
+**Proved,** for every project, any cues and any shift that fits:
+- It changes none of your points, no track's name or timing, and no depth between tracks that were there. A track that gets no cue has just the clips that it had.
+- A track that gets cues has exactly one clip for each, with its name and its shifted times, and no others. A cue with a speaker goes to a voice track of that name, and any other to the selected track.
+- Importing the same cues again, with the same track and shift, changes nothing.
+- Reading a file saves nothing, so one that's refused changes nothing.
+
+**Only tested:** reading the file into cues, and so what's skipped or refused. So are which loudness a clip gets, that the first track of a name is the one chosen, how a new track is set up, and the dialog's figures, all against a slow model. So are the dialog itself, Undo and saving.
+
 ### The export is the final curve
 
 Two points can share a frame with different levels, and an editor may keep either. The rules above are about the exact seconds.
@@ -120,7 +130,7 @@ The dip that it offers is the fewest whole decibels that would clear the line if
 
 ### The rest is only tested
 
-That's the drawing, which edit each control makes, and the meters. Tests check how strong the tones are that go to Web Audio, but nobody has listened to them.
+That's the drawing, which edit each control makes, and the meters. A test also checks that a two-hour film's curves, warnings and export are just what they were before edits were made faster. Tests check how strong the tones are that go to Web Audio, but nobody has listened to them.
 
 The proofs are about calls that return, so they don't rule out a panic. A project that's read from a file or from the browser's storage is checked at run time, and is refused if it has, say, two points at one time on one track. A file is also refused if it has a field that a project doesn't.
 
@@ -130,7 +140,15 @@ A timeline holds ten hours, to the millisecond. A dip goes to −40 dB, and a po
 
 An import knows a line only by its words. So a reworded line loses its loudness, and a repeated one may take another's.
 
-The work of an edit grows with the square of the number of passages. In a test build, one took about 0.2 s in a half-hour film of 400 lines, 2 s in two hours, and a minute in ten. That's accepted for now.
+These timings are from `stet profile` in Chromium, drawing included, with 240 points and a warning for every line. A test build takes up to twice as long. No test checks them.
+
+| Film | A nudge | An import |
+|-|-|-|
+| 20 minutes, 280 lines | 0.03 s | 0.2 s |
+| Two hours, 1,600 lines | 0.1 s | 0.7 s |
+| Ten hours, 8,000 lines | 0.3 s | 2.6 s |
+
+A clip that's under a 400th of the view has no caption until you zoom in. The speech check shows the first 60 characters or so of a line's name, and draws only the warnings near those in sight.
 
 The project is kept in the browser's local storage. A browser that's killed may lose its last minute of saves, and two tabs that save within a few milliseconds may lose one change.
 
@@ -141,9 +159,10 @@ The project is kept in the browser's local storage. A browser that's killed may 
     stet prove
     stet release        # writes the site to site/dist
 
-In site/src, rules/ has the plain functions and their claims, state/ has the vars, and views/ has the markup. Start at rules/mix.stet, which turns the passages into dips, and rules/volume.stet, which makes the curve. rules/lines.stet and rules/volume_lemmas.stet hold only proofs. Make a new edit through `editor.change` or `editor.preview`, and `stet prove` checks that it leaves the points alone. The keys change the selection from a new control only if it, or something round it, has the class `selection-keys`.
+In site/src, rules/ has the plain functions and their claims, state/ has the vars, and views/ has the markup. Start at rules/mix.stet, which turns the passages into dips, and rules/volume.stet, which makes the curve. rules/subtitles.stet reads a file of cues, and rules/recut.stet imports them. rules/lines.stet and rules/volume_lemmas.stet hold only proofs. Make a new edit through `editor.change` or `editor.preview`, and `stet prove` checks that it leaves the points alone. The keys change the selection from a new control only if it, or something round it, has the class `selection-keys`.
 
 The page uses Stet's look, icons, data table, undo, uploads, dialogs, menus, toasts, tooltips and shortcuts, and extra/sortable's dragging. It leaves these parts:
+- The import dialog doesn't use the data table, since it has just one sentence for each track.
 - extra/zoomable scales a picture both ways, and a timeline zooms only in time.
 - extra/sortable's lists aren't needed, since tracks are grouped by kind, and their order changes nothing in the mix.
 - The combobox's MultiSelect would choose what a track gives way to, but each choice needs its own slider, so they're rows with checkboxes.

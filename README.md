@@ -105,7 +105,7 @@ The dips are never stored. They're worked out from the project, by code that can
 - Importing the same cues again, with the same track and shift, changes nothing.
 - Reading a file saves nothing, so one that's refused changes nothing.
 
-**Only tested:** reading the file into cues, and so what's skipped or refused. So are which loudness a clip gets, that the first track of a name is the one chosen, how a new track is set up, and the dialog's figures, all against a slow model. So are the dialog itself, Undo and saving.
+**Only tested:** reading the file into cues, and so what's skipped or refused. So are which shifts fit, that the first track of a name is the one chosen, the dialog, Undo and saving. Each clip's loudness, how a new track is set up and the dialog's figures are compared with a slow model.
 
 ### The export is the final curve
 

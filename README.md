@@ -11,6 +11,7 @@ It opens on a short example, and keeps your work in the browser. There's no audi
 - **Say what gives way to what.** Any track can give way to any other, each by its own depth. Set its fades and its hold.
 - **Add your own touches.** Double-click a volume plot to place a point. The dashed line through your points is added to the dips.
 - **Play it,** as meters and simple tones. The speech check lists each line that's less than 10 dB above a music track, and offers a deeper dip.
+- **Dip further for one quiet line.** Select its clip, and type an "Extra dip (dB)".
 - **Export** the combined points as CSV or JSON, with seconds, frames, decibels and gain.
 
 Help lists all the keys, and there are none for a drag with Shift or for unselecting. E goes to the selection's fields, and Left and Right move the playhead unless a clip or a point is selected. Once what was selected has been deleted or undone, nothing is selected, until Undo or Redo brings it back.
@@ -21,13 +22,23 @@ Project saves your work as a file. Undo keeps 200 steps, until you leave or anot
 
 If a change can't be saved, as when storage is full, the page keeps it and says so. The browser then asks before you reload or leave, until a later save succeeds or you undo all that's unsaved. Otherwise it never asks. If another tab saves meanwhile, this one's saves go on failing, so as not to erase that work. Save its project to a file, and reload.
 
+### An extra dip for one clip
+
+Every clip has an extra dip, from 0 to 40 dB. It starts at 0, as it does in a project that was saved before there was one. Each track that gives way to the clip's track dips for that clip by its usual depth plus the extra, to 40 dB at most, with its usual fades. Any other track is left alone, and the depth sliders don't move.
+
+If a short pause begins just as the clip ends, the extra dip is held through it, like the rest of the dip. Where the clip ends in the middle of a passage, the track fades up to its usual depth at once. Where clips overlap, the deepest counts, so extra dips never add up either.
+
+It stays with its clip through a move or a trim, and a duplicate and both parts of a split have it too. A clip that has one is marked with a small triangle in the timeline, however narrow it is.
+
+The speech check judges the new curve. Its offer still sets the whole track's depth, and takes no account of extra dips.
+
 ### Importing subtitles
 
 The file is SRT or WebVTT, in UTF-8. Each cue becomes one clip, at its exact times, named by its text without tags. A cue is skipped if it has no length, or if its name is empty, begins with ♪, or is just one phrase in square brackets.
 
 A cue goes to the selected track, unless it has a voice tag such as `<v Skipper>`. Then it goes to the first voice track of that name, ignoring case, which is made if there's none. A track that gets any cue loses all its old clips, and keeps its settings and points.
 
-Your typed loudness survives. Among a track's clips of exactly the same name, in order of start, the first new one takes the first old one's loudness, the second the second's, and so on. Those that start together go in order of end. Any other gets −16 dB.
+Your typed loudness and extra dip survive. Among a track's clips of exactly the same name, in order of start, the first new one takes both from the first old one, the second from the second, and so on. Those that start together go in order of end. Any other gets −16 dB and no extra dip.
 
 A dialog first says what each track will lose and get. Its shift is rounded to the millisecond and added to every time, and has to leave every clip within the ten hours. The import is one step for Undo, or none if it would change nothing.
 
@@ -138,7 +149,7 @@ The proofs are about calls that return, so they don't rule out a panic. A projec
 
 A timeline holds ten hours, to the millisecond. A dip goes to −40 dB, and a point from −60 to +12 dB. Where clips on one track overlap, the loudest is the one that's heard. A clip causes its dip however quiet it is. The bars in a clip follow its level, but their roughness is decoration. The ruler shows a label whole or not at all, so a narrow one may label only every second or fourth tick. A plot's labels stand beside it, where nothing is drawn over them.
 
-An import knows a line only by its words. So a reworded line loses its loudness, and a repeated one may take another's.
+An import knows a line only by its words. So a reworded line loses its loudness and its extra dip, and a repeated one may take another's.
 
 These timings are from `stet profile` in Chromium, drawing included, with 240 points and a warning for every line. A test build takes up to twice as long. No test checks them.
 

@@ -84,7 +84,7 @@
 .setting input { margin: 0 }
 
 .fields { display: flex; flex-wrap: wrap; gap: 0.5rem }
-.fields label { flex: 1; gap: 0.15rem; min-width: 0; font-size: 0.75rem; white-space: nowrap }
+.fields label { flex: 1 1 40%; gap: 0.15rem; min-width: 0; font-size: 0.75rem; white-space: nowrap }
 .fields .name-field { flex-basis: 100% }
 .fields input { width: 100%; min-width: 0; font-size: 0.875rem }
 

@@ -18,12 +18,14 @@ spec fn keeps_the_rest(before: Project, after: Project, changed: Id?, added: Id?
     }
 }
 
-// The project has a clip with these times, and with the original's track, name and loudness.
+// The project has a clip with these times, and with the original's track, name, loudness and extra
+// dip.
 spec fn has_retimed(project: Project, id: Id, original: Clip, start: Int, end: Int) -> Bool {
   project.clips.get(id) is some(clip)
     and clip.track == original.track
     and clip.name == original.name
     and clip.loudness == original.loudness
+    and clip.extra_dip == original.extra_dip
     and clip.span.start == start
     and clip.span.end == end
 }
@@ -180,6 +182,7 @@ pub fn add_clip(edit project: Project, track: Id, start: Time) -> Id? {
     project.clips.get(added) is some(clip)
       and clip.track == track
       and clip.loudness == owner.kind.usual_loudness
+      and clip.extra_dip == 0
       and clip.span.length() == owner.kind.usual_length
       and clip.span.start == min(start, latest_time - owner.kind.usual_length)
       and every _, other in (old project).clips { other.name != clip.name }

@@ -23,7 +23,8 @@ pub data Track {
   gives_way_to: Map<Id, Depth> = Map(),
 }
 
-pub data Clip { track: Id, name: Text, span: Span, loudness: Loudness }
+// A track that gives way to the clip's track dips for this clip by `extra_dip` more than usual.
+pub data Clip { track: Id, name: Text, span: Span, loudness: Loudness, extra_dip: Depth = 0 }
 
 pub data HandPoint { track: Id, time: Time, offset: Offset }
 
@@ -143,6 +144,10 @@ pub fn Project.set_span(edit self, id: Id, span: Span) {
 
 pub fn Project.set_loudness(edit self, id: Id, loudness: Loudness) {
   if edit @clips.get(id) is some(clip) { clip.loudness = loudness }
+}
+
+pub fn Project.set_extra_dip(edit self, id: Id, extra_dip: Depth) {
+  if edit @clips.get(id) is some(clip) { clip.extra_dip = extra_dip }
 }
 
 pub fn Project.remove_clip(edit self, id: Id) { @clips.retain((other, _) => other != id) }

@@ -5,7 +5,7 @@ import ../rules/arrange { move_clip, shortest_clip }
 import ../rules/curve { level_at }
 import ../rules/mix { Lane }
 import ../rules/project { Clip, HandPoint, Id, Track }
-import ../rules/units { greatest_boost, latest_time, offset_text, silence }
+import ../rules/units { deepest_dip, greatest_boost, latest_time, offset_text, silence }
 import ../state/commands
 import ../state/editor
 import ../state/edits
@@ -67,6 +67,14 @@ view ClipFields(id: Id, clip: Clip) {
       least={silence}
       most={0}
       on.enter={editor.change(it => it.set_loudness(id, value))}
+    />
+    <NumberField
+      label="Extra dip"
+      unit="dB"
+      amount={clip.extra_dip}
+      least={0}
+      most={deepest_dip}
+      on.enter={editor.change(it => it.set_extra_dip(id, value))}
     />
   </div>
   <p>"Drag an edge to trim it. Drag with Shift to bring along the later clips of its kind."</p>

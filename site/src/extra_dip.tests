@@ -1,5 +1,5 @@
 import test_tabs { BrowserTab, css, open_tab, role }
-import ./helpers { drag_by, exported, seek, stored_project }
+import ./helpers { drag_by, drawn_volume, exported, seek, stored_project }
 import ./rules/templates
 
 with test_tabs
@@ -12,11 +12,82 @@ fn give_extra_dip(tab: BrowserTab, name: Str, decibels: Str) {
   tab.press("enter")
 }
 
+// The music's final volume, as the page shows it with the playhead at this time.
+fn shown_volume(tab: BrowserTab, seconds: F64) -> Text {
+  seek(tab, seconds)
+  tab.texts(css(".kind-music .volume-now")).join(" ")
+}
+
+fn warnings(tab: BrowserTab) -> List<Text> { tab.texts(css("[aria-label='Speech check'] li")) }
+
+test "an extra dip clears one line's warning, leaves the rest alone, and is one step for Undo" {
+  tab = open_tab("/")
+  give_extra_dip(tab, "Rain or shine", "3")
+  expect shown_volume(tab, 18.5) == "−9.0 dB" and shown_volume(tab, 25.5) == "−12.0 dB"
+  expect tab.texts(role(:group, "Level of Music")) == ["−28.0 dB"]
+  expect drawn_volume(tab, 23.5, 28.0) == "23.9:-14 24.0:-12 26.9:-12 27.7:0"
+  expect tab.value("Dip under Skipper") == "9000" and warnings(tab).is_empty()
+  tab.click("Undo")
+  expect stored_project(tab) == templates.example() and tab.is_disabled("Undo")
+  expect warnings(tab).size == 1 and tab.value(field) == "0"
+}
+
+test "the speech check's offer takes no account of an extra dip" {
+  tab = open_tab("/")
+  give_extra_dip(tab, "Rain or shine", "1")
+  expect shown_volume(tab, 25.5) == "−10.0 dB"
+  expect warnings(tab) == ["“Rain or shine” is 8.0 dB above Music. Deepen the dip to −12.0 dB"]
+  tab.click("Deepen the dip to −12.0 dB")
+  expect shown_volume(tab, 25.5) == "−13.0 dB" and shown_volume(tab, 18.5) == "−12.0 dB"
+  expect warnings(tab).is_empty()
+}
+
+// The seconds and the decibels of each point that's exported.
+fn exported_points(tab: BrowserTab) -> Text {
+  rows = exported(tab).replace(`"`, "").lines()[1..].map(line => line.split(',').list())
+  tab.press("escape")
+  rows.map(cells => "{cells[2]}:{cells[4]}").join(" ")
+}
+
+test "the export has the usual fades round an extra dip, which goes to 40 dB at most" {
+  tab = open_tab("/")
+  for button in ["Project", "Start a blank project", role(:button, "Voice")] { tab.click(button) }
+  tab.click("Add a clip at the playhead")
+  tab.type("Start (s)", "5")
+  tab.press("enter")
+  for (typed, low) in [("6", "-18.000"), ("2.5", "-14.500"), ("40", "-40.000")] {
+    give_extra_dip(tab, "Clip 1", typed)
+    expect exported_points(tab) == "0.000:0.000 4.600:0.000 5.000:{low} 8.000:{low} 8.800:0.000"
+  }
+
+  tab.click(role(:button, "Music"))
+  tab.click("Give way to Voice")
+  expect exported_points(tab) == "0.000:0.000"
+}
+
+test "an extra dip moves with its clip, and is kept by a reload and in a file" {
+  tab = open_tab("/")
+  give_extra_dip(tab, "Home by noon", "6")
+  tab.type("Start (s)", "33.5")
+  expect shown_volume(tab, 36.3) == "−20.0 dB"
+  tab.reload()
+  expect shown_volume(tab, 36.3) == "−20.0 dB"
+  for button in ["Project", "Save to a file", "Project", "Start a blank project", "Replace"] {
+    tab.click(button)
+  }
+
+  expect tab.count(css(".clip")) == 0
+  tab.add_file("film.json", "application/json", tab.downloads()[0].body)
+  tab.type(css("input[type=file]"), "film.json")
+  expect shown_volume(tab, 36.3) == "−20.0 dB"
+}
+
 test "an extra dip has to be from 0 to 40, and a duplicate has it but a new clip doesn't" {
   tab = open_tab("/")
   tab.click("Foghorn")
   expect tab.value(field) == "0"
   give_extra_dip(tab, "Foghorn", "4")
+  expect shown_volume(tab, 30.0) == "−9.0 dB"
   tab.type(field, each("41", "-3", "−3"))
   tab.press("enter")
   expect tab.is_visible("Extra dip has to be from 0 to 40 dB.") and tab.value(field) == "4"

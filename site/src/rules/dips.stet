@@ -115,8 +115,21 @@ pub fn bridged(dips: [Dip], hold: Hold) -> List<Dip> {
   claim result.size == dips.size
   claim every i in 0..dips.size { is_bridge_of(result[i], dips[i], dips, hold) }
 
+  bridged_to(dips, dips, hold)
+}
+
+// Stretches each of the chosen dips to the last of `dips` that starts less than `hold` after it.
+pub fn bridged_to(chosen: [Dip], dips: [Dip], hold: Hold) -> List<Dip> {
+  claim result.size == chosen.size
+  claim every i in 0..chosen.size { is_bridge_of(result[i], chosen[i], dips, hold) }
+
   sorted = dips.sorted_by(dip => dip.span.start)
-  dips.map(dip => Dip { ..dip, span: Span { ..dip.span, end: held_until(dip.span, sorted, hold) } })
+  chosen.map(dip => Dip { ..dip, span: Span { ..dip.span, end: held_until(dip.span, sorted, hold) } })
+}
+
+// All the dips that shape a curve: the passages' own, bridged, and the extra ones within them.
+pub fn all_dips(dips: [Dip], extras: [Dip], hold: Hold) -> List<Dip> {
+  bridged(dips, hold) + extras
 }
 
 // The stretches in which the track mustn't rise. They may overlap.

@@ -1,6 +1,7 @@
 // Works out, from a project, all that the page shows and plays of each track.
 import ./curve { Point, has_point_at, is_in_order, level_at, never_rises }
 import ./dips { Dip, are_no_deeper, bridge_covers, bridged, depth_at, short_pauses }
+import ./extras { extras_of }
 import ./passages {
   asks_at_most, is_long_pause, is_recut, may_wait_at, must_bridge, passage_ends_at,
   passage_starts_at, passages, same_passages, sounds_at,
@@ -127,6 +128,7 @@ fn lane(project: Project, id: Id, track: Track) -> Lane {
   claim result.is_automated() or every point in result.volume { point.level == 0 }
 
   dips = dips_of(project, track)
+  extras = extras_of(project, track, dips)
   by_hand = hand_line(project, id)
   prove every pause: Span {
     if must_bridge(project, track, pause) {
@@ -182,8 +184,8 @@ fn lane(project: Project, id: Id, track: Track) -> Lane {
     track,
     clips: project.clips.filter((_, clip) => clip.track == id),
     by_hand,
-    dips_alone: combine(dips, track.timing, []),
-    volume: combine(dips, track.timing, by_hand),
+    dips_alone: combine(dips, track.timing, [], extras: extras),
+    volume: combine(dips, track.timing, by_hand, extras: extras),
     held_pauses: merged(short_pauses(dips, track.timing.hold)),
   }
 }

@@ -99,3 +99,46 @@ test "where clips on one track overlap, the loudest is heard, whichever was adde
   film.set_loudness(film.clips.keys()[2], -500)
   expect lanes(film)[0].heard_at(3500) == -500
 }
+
+// One voice, which the music gives way to by 12 dB. Each clip has a start, an end and an extra dip.
+fn with_extra_dips(clips: [(Time, Time, Int)]) -> Project {
+  var film = music_under([(:voice, 12, clips.map(((start, end, _)) => (start, end)))])
+  for i, id in film.clips.keys() { film.set_extra_dip(id, clips[i].2 * decibel) }
+  film
+}
+
+test "a word with an extra dip has the usual fades, and makes no pause in its passage" {
+  film = with_extra_dips([(1000, 3000, 0), (3000, 3500, 12), (3500, 4000, 0), (4000, 6000, 0)])
+  expect volume_of(film) == [
+    (0, 0), (600, 0), (1000, -12_000), (2800, -12_000), (3000, -24_000),
+    (3500, -24_000), (3900, -12_000), (6000, -12_000), (6800, 0),
+  ]
+  expect pauses_of(film).is_empty()
+}
+
+test "an extra dip that ends its passage is held through a short pause" {
+  film = with_extra_dips([(1000, 3000, 12), (4000, 6000, 0)])
+  expect volume_of(film) == [
+    (0, 0), (600, 0), (1000, -24_000), (4000, -24_000), (4400, -12_000), (6000, -12_000), (6800, 0),
+  ]
+  expect pauses_of(film) == [(3000, 4000)]
+}
+
+test "an extra dip that's still fading up doesn't lift the music in a short pause" {
+  film = with_extra_dips([(1000, 2800, 12), (2800, 3000, 0), (4000, 6000, 0)])
+  expect volume_of(film).filter(((time, _)) => 2800 <= time <= 4800)
+    == [(2800, -24_000), (3000, -18_000), (4000, -18_000), (4800, -12_000)]
+}
+
+test "extra dips that overlap don't add up" {
+  volume = music_lane(with_extra_dips([(1000, 5000, 3), (2000, 3000, 6), (2500, 4000, 6)])).volume
+  times: List<Time> = [1200, 2700, 4500]
+  expect times.map(time => level_at(volume, time)) == [-15_000, -18_000, -15_000]
+}
+
+test "each track adds an extra dip to its own depth, even a depth of 0" {
+  var film = templates.example()
+  film.set_depth(1, 2, 0)
+  film.set_extra_dip(10, 3 * decibel)
+  expect lanes(film).map(each => level_at(each.volume, 25_500)) == [-3000, 0, 0, -12_000]
+}

@@ -2,7 +2,7 @@
 // so there's nothing for a recalculation to overwrite.
 import json { Json }
 import ./dips { Timing }
-import ./units { Depth, Loudness, Offset, Span, Time }
+import ./units { Depth, Loudness, Offset, Span, Time, deepest_dip }
 
 // `usual_depth` is how far another track gives way to this kind, until the person says otherwise.
 pub table Kind | label: Str | usual_loudness: Loudness | usual_length: Time | usual_depth: Depth {
@@ -25,6 +25,9 @@ pub data Track {
 
 // A track that gives way to the clip's track dips for this clip by `extra_dip` more than usual.
 pub data Clip { track: Id, name: Text, span: Span, loudness: Loudness, extra_dip: Depth = 0 }
+
+// How far a track dips for this clip, if it gives way to the clip's track by `usual`.
+pub fn Clip.deepen(self, usual: Depth) -> Depth { min(usual + @extra_dip, deepest_dip) }
 
 pub data HandPoint { track: Id, time: Time, offset: Offset }
 

@@ -18,7 +18,7 @@ pub fn drawn(boosts: [Boost]) -> List<Point> {
 pub const music = 4
 
 pub type Voice = Int where 1 <= it <= 3
-pub data Take { voice: Voice, start: Tenths, length: Length, loudness: Loudness }
+pub data Take { voice: Voice, start: Tenths, length: Length, loudness: Loudness, extra: Depth? }
 
 pub data Scene {
   takes: List<Take>,
@@ -38,7 +38,7 @@ pub fn Scene.project(self) -> Project {
   film.set_depth(2, 1, @depths.2)
   for each in @takes {
     span = Span { start: each.start * 100, end: (each.start + each.length) * 100 }
-    film.add_clip(Clip { track: each.voice, name: "Line", span, loudness: each.loudness })
+    film.add_clip(Clip { track: each.voice, name: "Line", span, loudness: each.loudness, extra_dip: each.extra else 0 })
   }
 
   film.add_clip(Clip {

@@ -2,7 +2,7 @@
 // that the page draws, plays and exports.
 import ./corners { corners }
 import ./curve { Point, has_point_at, is_in_order, level_at, never_rises }
-import ./dips { Dip, Timing, are_no_deeper, bridged, depth_at, is_short_pause, short_pauses }
+import ./dips { Dip, Timing, all_dips, are_no_deeper, depth_at, is_short_pause, short_pauses }
 import ./nearby { Nearby, nearby_is_enough }
 import ./pauses { edges, is_free, is_near, without_rises }
 import ./simplify { simplified }
@@ -11,7 +11,8 @@ import ./volume_lemmas {
   bridges_are_near, fills_in, is_floor_of_wait, is_wanted, stays_above, waits_above,
 }
 
-pub fn combine(dips: [Dip], timing: Timing, by_hand: [Point]) -> List<Point> {
+// `dips` are the passages' own, and the pauses lie between them. `extras` only go deeper.
+pub fn combine(dips: [Dip], timing: Timing, by_hand: [Point], extras: [Dip] = []) -> List<Point> {
   proved require is_in_order(by_hand)
   claim is_in_order(result)
 
@@ -29,8 +30,8 @@ pub fn combine(dips: [Dip], timing: Timing, by_hand: [Point]) -> List<Point> {
 
   // Each point is the hand-drawn level less the deepest dip, unless a short pause keeps it lower.
   claim every point in result {
-    wanted =
-      level_at(by_hand, point.time) - depth_at(bridged(dips, timing.hold), timing, point.time)
+    wanted = level_at(by_hand, point.time)
+      - depth_at(all_dips(dips, extras, timing.hold), timing, point.time)
     is_held = is_near(short_pauses(dips, timing.hold), timing.fade_up, point.time)
     point.level == wanted or (is_held and point.level < wanted)
   }
@@ -40,8 +41,8 @@ pub fn combine(dips: [Dip], timing: Timing, by_hand: [Point]) -> List<Point> {
     every later in result {
       if earlier.time < later.time
           and is_free(short_pauses(dips, timing.hold), earlier.time, later.time) {
-        lag(later, bridged(dips, timing.hold), timing, by_hand)
-          <= lag(earlier, bridged(dips, timing.hold), timing, by_hand)
+        lag(later, all_dips(dips, extras, timing.hold), timing, by_hand)
+          <= lag(earlier, all_dips(dips, extras, timing.hold), timing, by_hand)
       }
     }
   }
@@ -49,7 +50,8 @@ pub fn combine(dips: [Dip], timing: Timing, by_hand: [Point]) -> List<Point> {
   // However many dips pile up, they take the track no lower than one of them would alone.
   claim every point in result {
     if by_hand.is_empty() and point.level < 0 {
-      any dip in dips { point.level >= -dip.depth }
+      (any dip in dips { point.level >= -dip.depth })
+        or any extra in extras { point.level >= -extra.depth }
     }
   }
 
@@ -61,7 +63,7 @@ pub fn combine(dips: [Dip], timing: Timing, by_hand: [Point]) -> List<Point> {
   }
 
   // At every moment it's down by all that each dip asks for, in its fades and its bridge too.
-  claim every dip in bridged(dips, timing.hold) {
+  claim every dip in all_dips(dips, extras, timing.hold) {
     every time: Time {
       level_at(result, time) <= level_at(by_hand, time) - dip.depth_at(timing, time) + tolerance
     }
@@ -76,7 +78,8 @@ pub fn combine(dips: [Dip], timing: Timing, by_hand: [Point]) -> List<Point> {
   claim every time: Time {
     every limit: Depth {
       if not is_near(short_pauses(dips, timing.hold), timing.fade_up, time)
-          and are_no_deeper(dips, timing, time, limit) {
+          and are_no_deeper(dips, timing, time, limit)
+          and are_no_deeper(extras, timing, time, limit) {
         level_at(result, time) >= level_at(by_hand, time) - limit - tolerance
       }
     }
@@ -86,7 +89,7 @@ pub fn combine(dips: [Dip], timing: Timing, by_hand: [Point]) -> List<Point> {
   claim every time: Time {
     every floor: Int {
       if is_floor_of_wait(
-        bridged(dips, timing.hold),
+        all_dips(dips, extras, timing.hold),
         short_pauses(dips, timing.hold),
         timing,
         by_hand,
@@ -98,7 +101,7 @@ pub fn combine(dips: [Dip], timing: Timing, by_hand: [Point]) -> List<Point> {
     }
   }
 
-  held = bridged(dips, timing.hold)
+  held = all_dips(dips, extras, timing.hold)
   pauses = short_pauses(dips, timing.hold)
   wanted =
     with_meetings(wanted_points(held, pauses, timing, by_hand), held, pauses, timing, by_hand)
@@ -106,7 +109,9 @@ pub fn combine(dips: [Dip], timing: Timing, by_hand: [Point]) -> List<Point> {
   proof fills_in(points, wanted, held, pauses, timing, by_hand)
   prove every time: Time {
     every limit: Depth {
-      if not is_near(pauses, timing.fade_up, time) and are_no_deeper(dips, timing, time, limit) {
+      if not is_near(pauses, timing.fade_up, time)
+          and are_no_deeper(dips, timing, time, limit)
+          and are_no_deeper(extras, timing, time, limit) {
         level_at(points, time) >= level_at(by_hand, time) - limit - 5
       }
     }

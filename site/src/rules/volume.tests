@@ -102,17 +102,26 @@ data Line { start: Tenths, length: Length, depth: Depth }
 fn Line.dip(self) -> Dip { dip(@start * 100, (@start + @length) * 100, @depth) }
 
 // A slow model of the dips, which shares no code with them.
-fn modeled_depth(dips: [Dip], chosen: Timing, time: Int) -> F64 {
+fn modeled_depth(dips: [Dip], extras: [Dip], chosen: Timing, time: Int) -> F64 {
   var deepest = 0.0
   for each in dips {
-    Span { start, end } = each.span
-    held = dips.map(next => next.span.start).filter(next => next < end + chosen.hold).max() else 0
-    down = 1.0 - F64(start - time) / F64(chosen.fade_down)
-    up = 1.0 - F64(time - max(end, held)) / F64(chosen.fade_up)
-    deepest = max(deepest, F64(each.depth) * min(1.0, min(down, up)))
+    deepest = max(deepest, modeled_fade(modeled_bridge(each, dips, chosen.hold), chosen, time))
   }
 
+  for each in extras { deepest = max(deepest, modeled_fade(each, chosen, time)) }
   deepest
+}
+
+fn modeled_bridge(each: Dip, dips: [Dip], hold: Int) -> Dip {
+  Span { start, end } = each.span
+  held = dips.map(next => next.span.start).filter(next => next < end + hold).max() else 0
+  dip(start, max(end, held), each.depth)
+}
+
+fn modeled_fade(each: Dip, chosen: Timing, time: Int) -> F64 {
+  down = 1.0 - F64(each.span.start - time) / F64(chosen.fade_down)
+  up = 1.0 - F64(time - each.span.end) / F64(chosen.fade_up)
+  F64(each.depth) * min(1.0, min(down, up))
 }
 
 // Whether `time` is in a short pause, or no more than `margin` after one.
@@ -132,20 +141,26 @@ fn modeled_level(points: [Point], time: Int) -> F64 {
   F64(before.level) + F64(after.level - before.level) * share
 }
 
-fn compare_with_model(points: [Point], dips: [Dip], chosen: Timing, by_hand: [Point]) {
+fn compare_with_model(
+  points: [Point],
+  dips: [Dip],
+  chosen: Timing,
+  by_hand: [Point],
+  extras: [Dip] = [],
+) {
   // Where two fades cross, their corner is moved to a whole millisecond.
-  deepest = dips.map(each => each.depth).max() else 0
+  deepest = (dips + extras).map(each => each.depth).max() else 0
   leeway = F64(deepest / chosen.fade_down + deepest / chosen.fade_up + 20)
   for time in 25..16_000 by 25 {
     level = modeled_level(points, time)
-    error = level - modeled_level(by_hand, time) + modeled_depth(dips, chosen, time)
+    error = level - modeled_level(by_hand, time) + modeled_depth(dips, extras, chosen, time)
     expect error <= 20.0
     expect error >= -leeway or is_paused(dips, chosen.hold, time, chosen.fade_up)
     expect level <= modeled_level(points, time - 25) or not is_paused(dips, chosen.hold, time, 0)
   }
 
   for pause in modeled_pauses(dips, chosen.hold) {
-    check_wait(points, dips, chosen, by_hand, pause)
+    check_wait(points, dips, extras, chosen, by_hand, pause)
   }
 }
 
@@ -163,12 +178,20 @@ fn modeled_pauses(dips: [Dip], hold: Int) -> List<Span> {
 
 // In a short pause the track falls only as far as it's asked to, and afterward it catches up at
 // least as fast as one straight fade would.
-fn check_wait(points: [Point], dips: [Dip], chosen: Timing, by_hand: [Point], pause: Span) {
+fn check_wait(
+  points: [Point],
+  dips: [Dip],
+  extras: [Dip],
+  chosen: Timing,
+  by_hand: [Point],
+  pause: Span,
+) {
   Span { start, end } = pause
-  floor = min(modeled_level(points, start), lowest_wanted(dips, chosen, by_hand, start, end))
+  floor =
+    min(modeled_level(points, start), lowest_wanted(dips, extras, chosen, by_hand, start, end))
   for time in start..=end by 25 { expect modeled_level(points, time) >= floor - 20.0 }
 
-  goal = lowest_wanted(dips, chosen, by_hand, end, end + chosen.fade_up)
+  goal = lowest_wanted(dips, extras, chosen, by_hand, end, end + chosen.fade_up)
   held = min(modeled_level(points, end), goal)
   for time in end + 25..=end + chosen.fade_up by 25 {
     if is_paused(dips, chosen.hold, time, 0) { break }
@@ -177,14 +200,21 @@ fn check_wait(points: [Point], dips: [Dip], chosen: Timing, by_hand: [Point], pa
   }
 }
 
-// It's lowest at an end, at a hand-placed point, or where some passage starts or ends.
-fn lowest_wanted(dips: [Dip], chosen: Timing, by_hand: [Point], start: Time, end: Time) -> F64 {
+// It's lowest at an end, at a hand-placed point, or where some dip starts or ends.
+fn lowest_wanted(
+  dips: [Dip],
+  extras: [Dip],
+  chosen: Timing,
+  by_hand: [Point],
+  start: Time,
+  end: Time,
+) -> F64 {
   var times: List<Time> = [start, end]
   for point in by_hand { times.push(point.time) }
-  for each in dips { times.extend([each.span.start, each.span.end]) }
+  for each in dips + extras { times.extend([each.span.start, each.span.end]) }
   levels = times
     .filter(time => start <= time <= end)
-    .map(time => modeled_level(by_hand, time) - modeled_depth(dips, chosen, time))
+    .map(time => modeled_level(by_hand, time) - modeled_depth(dips, extras, chosen, time))
   levels.min() else panic("both ends are there")
 }
 
@@ -210,8 +240,10 @@ test "the lines between the points follow a slow model" (
 // The level at each millisecond, as someone at a fader would set it. They never raise it in a short
 // pause, and afterward they make up what they held back at a steady rate.
 fn modeled_fader(dips: [Dip], chosen: Timing, by_hand: [Point]) -> List<F64> {
-  wanted =
-    List.filled_by(16_000, time => modeled_level(by_hand, time) - modeled_depth(dips, chosen, time))
+  wanted = List.filled_by(
+    16_000,
+    time => modeled_level(by_hand, time) - modeled_depth(dips, [], chosen, time),
+  )
   var levels: List<F64> = [wanted[0]], held_back = 0.0
   for time in 1..wanted.size {
     if is_paused(dips, chosen.hold, time, 0) {
@@ -267,9 +299,34 @@ fn modeled_dips(scene: Scene) -> List<Dip> {
   dips
 }
 
+// Each clip dips by its track's depth plus its extra. It's bridged only if its voice then stops.
+fn modeled_extras(scene: Scene) -> List<Dip> {
+  var extras = List<Dip>()
+  for each in scene.takes {
+    depth =
+      [some(scene.depths.0), some(scene.depths.1), scene.depths.2][each.voice - 1] else continue
+    end = each.start + each.length
+    own = dip(each.start * 100, end * 100, min(depth + (each.extra else 0), 40_000))
+    carries_on = scene.takes.any(
+      other => other.voice == each.voice and other.start <= end < other.start + other.length
+    )
+    extras.push(
+      if carries_on { own } else { modeled_bridge(own, modeled_dips(scene), scene.chosen.hold) }
+    )
+  }
+
+  extras
+}
+
 test "the curve and the bridged pauses follow a slow model of the passages" (scene: Scene) {
   (mixed, dips) = (lanes(scene.project())[music - 1], modeled_dips(scene))
-  compare_with_model(mixed.volume, dips, scene.chosen, drawn(scene.boosts))
+  compare_with_model(
+    mixed.volume,
+    dips,
+    scene.chosen,
+    drawn(scene.boosts),
+    extras: modeled_extras(scene),
+  )
   for time in 50..16_000 by 100 {
     expect mixed.held_pauses.any(pause => pause.has(time))
       == is_paused(dips, scene.chosen.hold, time, 0)

@@ -30,7 +30,7 @@ If a short pause begins just as the clip ends, the extra dip is held through it,
 
 It stays with its clip through a move or a trim, and a duplicate and both parts of a split have it too. A clip that has one is marked with a small triangle in the timeline, however narrow it is.
 
-The speech check judges the new curve. Its offer still sets the whole track's depth, and takes no account of extra dips.
+The speech check judges the new curve. Its offer still sets the whole track's depth, and doesn't count on any extra dip in the music. A voice that gives way to a clip with an extra dip is lowered like any track, so its own lines may need a deeper offer.
 
 ### Importing subtitles
 
@@ -130,7 +130,7 @@ Two points can share a frame with different levels, and an editor may keep eithe
 
 It takes one music track at a time, and its panel says so when there's more than one. Two that are each 10 dB below a line are only 7 dB below it together, and there's no warning.
 
-The dip that it offers is the fewest whole decibels that would clear the line if they were taken off the music's dashed line. It doesn't count on another track's dip, or on a rise that's waiting. A line whose dip is that deep already gets no warning.
+The dip that it offers is the fewest whole decibels that would clear the line if they were taken off the music's dashed line. It doesn't count on another track's dip, or on a rise that's waiting. A line whose dip is that deep already, with its own extra dip, gets no warning.
 
 **Proved,** for every project:
 - A line with no warning is at least 9.98 dB above each music track at every moment. The 0.02 is rounding.

@@ -93,7 +93,8 @@ fn masking_of(id: Id, speech: Clip, voice: Lane, music: Lane) -> Masking? {
     - (least_margin(speech, voice, music, music.by_hand) else panic("they still overlap"))
 
   // If the dip is deep enough already, the line falls short only by the curve's rounding.
-  if needed <= (music.track.gives_way_to.get(voice.id) else 0) { return none }
+  present = music.track.gives_way_to.get(voice.id).map(usual => speech.deepen(usual)) else 0
+  if needed <= present { return none }
   remedy = Depth.of(needed.ceil_div(decibel) * decibel)
   Masking { id, speech, music: music.id, music_name: music.track.name, margin, remedy }
 }
@@ -181,13 +182,19 @@ spec fn is_remedy(remedy: Depth?, speech: Clip, voice: Lane, music: Lane) -> Boo
     and comes_within(speech, voice, music, music.by_hand, 10 * decibel - (depth - decibel) - 1)
 }
 
-// The speech is clear of the music's final curve, or of its hand-drawn line less the present dip.
+// The speech is clear of the music's final curve, or of its hand-drawn line less the present dip,
+// with the clip's extra dip.
 spec fn needs_no_warning(speech: Clip, voice: Lane, music: Lane) -> Bool {
   opaque
 
-  depth = music.track.gives_way_to.get(voice.id) else 0
+  depth = depth_for(speech, voice, music)
   stays_above(speech, voice, music, music.volume, 10 * decibel - tolerance)
     or stays_above(speech, voice, music, music.by_hand, 10 * decibel - depth - tolerance)
+}
+
+spec fn depth_for(speech: Clip, voice: Lane, music: Lane) -> Int {
+  usual = music.track.gives_way_to.get(voice.id) else return 0
+  min(usual + speech.extra_dip, 40 * decibel)
 }
 
 spec fn has_ordered_curves(lane: Lane) -> Bool {
@@ -225,7 +232,7 @@ pub proof fn no_warning_means_clear(
   prove speech.track == voice.id and project.clips.get(id) == speech
   prove every time: Time {
     if speech.span.has(time) {
-      music.lowered_at(time) >= (music.track.gives_way_to.get(voice.id) else 0) - tolerance
+      music.lowered_at(time) >= depth_for(speech, voice, music) - tolerance
     }
   }
 

@@ -27,6 +27,23 @@ test "rounding alone causes no warning, which would offer the dip that's there a
   expect maskings(lanes(film)) == []
 }
 
+// This is the same film, but 3 of the 12 dB are extra dips.
+test "rounding alone causes no warning under an extra dip, if the music gives way" {
+  var film = templates.blank()
+  add_clip(edit film, 1, 1000, 3000, -16)
+  add_clip(edit film, 1, 3000, 8000, -19)
+  for id in film.clips.keys() { film.set_extra_dip(id, 3000) }
+  add_clip(edit film, 2, 0, 27_000, -16)
+  film.add_point(HandPoint { track: 2, time: 0, offset: 0 })
+  film.add_point(HandPoint { track: 2, time: 27_000, offset: -9000 })
+  film.set_depth(2, 1, 9000)
+  expect maskings(lanes(film)) == []
+
+  for id in film.clips.keys() { film.set_extra_dip(id, 40_000) }
+  film.set_depth(2, 1, none)
+  expect maskings(lanes(film)).map(each => each.remedy) == [12_000, 10_000]
+}
+
 // Generated films are a fifth of a second long, so that the model can listen to each millisecond.
 // Their levels are whole decibels, as people type them, which often leaves a line at just 10 dB.
 const voices = [1, 2]
@@ -42,6 +59,7 @@ data Film {
   sounds: [Sound; 8],
   points: List<(AnyTrack, Instant, Decibels)>,
   depths: List<(AnyTrack, AnyTrack, Decibels)>,
+  extra_dips: [Decibels?; 8],
 }
 
 fn Film.project(self) -> Project {
@@ -58,6 +76,7 @@ fn Film.project(self) -> Project {
     add_clip(edit film, each.track, each.start, each.start + each.length + 1, -each.softness)
   }
 
+  for i, id in film.clips.keys() { film.set_extra_dip(id, (@extra_dips[i] else 0) * decibel) }
   for (track, time, drop) in @points {
     film.add_point(HandPoint { track, time: 2 * time, offset: (12 - drop) * decibel })
   }
@@ -117,4 +136,24 @@ test "taking the dip that's offered clears its warning" (film: Film) {
       modeled_margin(warning.speech, mixed[warning.speech.track - 1], mixed[warning.music - 1])
     expect (margin else 0) >= 10_000 - 20
   }
+}
+
+// A voice that gives way is itself lowered by an extra dip, and is judged as it's heard.
+test "an offer takes no account of extra dips, unless they lower the speech itself" (film: Film) {
+  (plain, mixed) = (lanes(Film { ..film, extra_dips: [none; 8] }.project()), lanes(film.project()))
+  for warning in maskings(mixed) {
+    voice = warning.speech.track - 1
+    if mixed[voice].volume != plain[voice].volume { continue }
+    same = maskings(plain).filter(each => each.id == warning.id and each.music == warning.music)
+    expect same.map(each => each.remedy) == [warning.remedy]
+  }
+}
+
+test "a line that's lowered by another voice's extra dip is offered enough to clear it" {
+  var film = templates.example()
+  film.set_depth(2, 1, 0)
+  film.set_depth(4, 1, none)
+  film.set_extra_dip(9, 4000)
+  expect maskings(lanes(film)).filter(each => each.id == 8).map(each => (each.margin, each.remedy))
+    == [(6000, 13_000)]
 }

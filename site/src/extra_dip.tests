@@ -1,5 +1,7 @@
 import test_tabs { BrowserTab, css, open_tab, role }
 import ./helpers { drag_by, drawn_volume, exported, seek, stored_project }
+import ./importing { choose_subtitles, music_at }
+import ./rules/subtitles { srt }
 import ./rules/templates
 
 with test_tabs
@@ -107,6 +109,24 @@ test "an extra dip goes along with a drag, a trim and both parts of a split" {
   marked = stored_project(tab).clips.values().filter(clip => clip.extra_dip != 0)
   expect marked.map(clip => (Int(clip.span.start), Int(clip.span.end), Int(clip.extra_dip)))
     == [(30_000, 31_000, 2500), (31_000, 33_000, 2500)]
+}
+
+test "an import carries an extra dip over, and a second one changes nothing" {
+  tab = open_tab("/")
+  give_extra_dip(tab, "Rain or shine", "3")
+  file = srt([("Rain or shine", 24_500, 27_000), ("Cast off", 41_000, 43_000)])
+  choose_subtitles(tab, "Skipper", file)
+  tab.click("Import")
+  for (name, extra_dip) in [("Rain or shine", "3"), ("Cast off", "0")] {
+    tab.click(role(:button, name))
+    expect tab.value(field) == extra_dip
+  }
+
+  (once, notice) = (stored_project(tab), "Nothing changed, since the clips match those subtitles.")
+  expect music_at(tab, [26_000]) == [-12_000] and not tab.is_visible(notice)
+  choose_subtitles(tab, "Skipper", file)
+  tab.click("Import")
+  expect tab.is_visible(notice) and stored_project(tab) == once
 }
 
 // The example, as the page saved it before a clip had an extra dip.

@@ -72,6 +72,7 @@ fn clips_for(tracks: Map<Id, Track>, selected: Id, cues: [Cue], shift: Int) -> L
   claim result.size == cues.size and every i, clip in result {
     line_of(clip) == (cues[i].start + shift, cues[i].end + shift, cues[i].name)
       and clip.loudness == -16 * decibel
+      and clip.extra_dip == 0
       and track_for(cues[i], selected, voices_by_name(tracks)) == clip.track
       and tracks.get(clip.track) is some(track)
       and if cues[i].speaker is some(speaker) {
@@ -120,10 +121,10 @@ fn recut_track(edit project: Project, track: Id, wanted: [Clip]) {
 
   (before, after) = (project.clips_on(track), wanted.filter(clip => clip.track == track))
 
-  // The same lines would get the same loudness, and new ids alone would be a step for Undo.
+  // The same lines would get the same levels, and new ids alone would be a step for Undo.
   if after.is_empty() or after.map(line_of).sorted() == before.map(line_of).sorted() { return }
   in_order = after.sorted_by(line_of)
-  recut = with_loudness_of(before.sorted_by(line_of), in_order)
+  recut = with_levels_of(before.sorted_by(line_of), in_order)
   prove recut.map(line_of) == in_order.map(line_of)
   proof permutation_map(in_order, wanted.filter(clip => clip.track == track), line_of)
   project.replace_clips(track, recut)
@@ -132,8 +133,9 @@ fn recut_track(edit project: Project, track: Id, wanted: [Clip]) {
 // What a clip takes from its cue.
 fn line_of(clip: Clip) -> (Int, Int, Text) { (clip.span.start, clip.span.end, clip.name) }
 
-// The first clip of each name takes the loudness of the first earlier one, and so on.
-fn with_loudness_of(earlier: [Clip], clips: [Clip]) -> List<Clip> {
+// The first clip of each name takes the loudness and the extra dip of the first earlier one, and so
+// on.
+fn with_levels_of(earlier: [Clip], clips: [Clip]) -> List<Clip> {
   claim result.size == clips.size and every i, clip in result { clip == heir_of(earlier, clips, i) }
 
   namesakes = earlier.group_by(clip => clip.name)
@@ -146,8 +148,8 @@ fn with_loudness_of(earlier: [Clip], clips: [Clip]) -> List<Clip> {
     invariant matched.size == at and every i in 0..at { matched[i] == heir_of(earlier, clips, i) }
 
     rank = seen.get(clip.name) else 0
-    loudness = namesakes.get(clip.name)?.get(rank)?.loudness else clip.loudness
-    matched.push(Clip { ..clip, loudness })
+    source = namesakes.get(clip.name)?.get(rank) else clip
+    matched.push(Clip { ..clip, loudness: source.loudness, extra_dip: source.extra_dip })
     seen[clip.name] = rank + 1
   }
 
@@ -158,6 +160,6 @@ spec fn heir_of(earlier: [Clip], clips: [Clip], at: Int) -> Clip {
   require 0 <= at < clips.size
 
   rank = clips[..at].count(other => other.name == clips[at].name)
-  namesake = earlier.filter(other => other.name == clips[at].name).get(rank)
-  Clip { ..clips[at], loudness: namesake?.loudness else clips[at].loudness }
+  namesake = earlier.filter(other => other.name == clips[at].name).get(rank) else return clips[at]
+  Clip { ..clips[at], loudness: namesake.loudness, extra_dip: namesake.extra_dip }
 }

@@ -2,7 +2,7 @@ import ./dips { Timing }
 import ./project { HandPoint }
 import ./subtitles { first_cut, parse, second_cut, srt }
 import ./templates
-import ./units { Loudness }
+import ./units { Depth, Loudness }
 
 fn imported(start: Project, selected: Id, file: Str, shift: Int = 0) -> Project {
   var film = copy start
@@ -85,16 +85,29 @@ fn modeled(start: Project, selected: Id, cues: [Cue], shift: Int) -> Project {
   lost.sort_by(clip => (clip.span.start, clip.span.end))
   for (track, cue) in dealt.sorted_by(((_, cue)) => (cue.start, cue.end)) {
     namesake = lost.find_where(clip => clip.track == track and clip.name == cue.name)
-    loudness: Loudness = if namesake is some(at) { lost.remove(at).loudness } else { -16_000 }
+    old_clip = namesake.map(at => lost.remove(at))
+    loudness: Loudness = old_clip?.loudness else -16_000
     span = Span { start: cue.start + shift, end: cue.end + shift }
-    film.add_clip(Clip { track, name: cue.name, span, loudness })
+    film.add_clip(Clip {
+      track,
+      name: cue.name,
+      span,
+      loudness,
+      extra_dip: old_clip?.extra_dip else 0,
+    })
   }
 
   film
 }
 
+fn extra_dips_in(film: Project) -> List<(Id, (Int, Int, Text), Loudness, Depth)> {
+  film.clips.values()
+    .map(clip => (clip.track, line_of(clip), clip.loudness, clip.extra_dip))
+    .sorted()
+}
+
 test "an import follows a slow model, does what it announced, and changes nothing the second time" (
-  placed: List<(Drawn, Loudness)>,
+  placed: List<(Drawn, Loudness, Depth)>,
   said: List<(Drawn, Bool)>,
   timing: Timing,
   shift: Few,
@@ -103,9 +116,9 @@ test "an import follows a slow model, does what it announced, and changes nothin
   film.set_timing(2, timing)
   film.set_depth(2, 1, 3000)
   film.add_point(HandPoint { track: 2, time: 500, offset: -2000 })
-  for (drawn, loudness) in placed {
+  for (drawn, loudness, extra_dip) in placed {
     name = phrases[drawn.words]
-    film.add_clip(Clip { track: drawn.who + 1, name, span: drawn.span(), loudness })
+    film.add_clip(Clip { track: drawn.who + 1, name, span: drawn.span(), loudness, extra_dip })
   }
 
   cues = said.map(((drawn, is_tagged)) => Cue {
@@ -121,6 +134,7 @@ test "an import follows a slow model, does what it announced, and changes nothin
   import_cues(edit film, selected, cues, shift * 500)
   expect film.tracks == expected.tracks and film.points == expected.points
   for track, _ in film.tracks { expect lines_on(film, track) == lines_on(expected, track) }
+  expect extra_dips_in(film) == extra_dips_in(expected)
 
   // The model gives a new id to every clip of a track that gets cues.
   recut = expected.tracks.filter(

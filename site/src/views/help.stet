@@ -18,7 +18,7 @@ pub view HelpDialog(on.close) {
         </li>
         <li>
           <b>"Import subtitles"</b>
-          " from a voice track's Selection panel, as SRT or WebVTT, for a clip at each cue. Do it again after a recut. It replaces the clips, and keeps your points and the loudness of each line whose words are the same."
+          " from a voice track's Selection panel, as SRT or WebVTT, for a clip at each cue. Do it again after a recut. It replaces the clips, and keeps your points, and the loudness and the extra dip of each line whose words are the same."
         </li>
         <li>
           <b>"Say what gives way to what."</b>

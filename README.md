@@ -28,7 +28,7 @@ Every clip has an extra dip, from 0 to 40 dB. It starts at 0, as it does in a pr
 
 If a short pause begins just as the clip ends, the extra dip is held through it, like the rest of the dip. Where the clip ends in the middle of a passage, the track fades up to its usual depth at once. Where clips overlap, the deepest counts, so extra dips never add up either.
 
-It stays with its clip through a move or a trim, and a duplicate and both parts of a split have it too. A clip that has one is marked with a small triangle in the timeline, however narrow it is.
+It stays with its clip through a move or a trim, and a duplicate and both parts of a split have it too. A clip that has one is marked with a small blue triangle in the timeline, however narrow it is.
 
 The speech check judges the new curve. Its offer still sets the whole track's depth, and doesn't count on any extra dip in the music. A voice that gives way to a clip with an extra dip is lowered like any track, so its own lines may need a deeper offer.
 

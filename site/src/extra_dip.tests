@@ -7,6 +7,7 @@ import ./rules/templates
 with test_tabs
 
 const field = "Extra dip (dB)"
+const mark = css(".extra-dip")
 
 fn give_extra_dip(tab: BrowserTab, name: Str, decibels: Str) {
   tab.click(role(:button, name))
@@ -29,9 +30,11 @@ test "an extra dip clears one line's warning, leaves the rest alone, and is one 
   expect tab.texts(role(:group, "Level of Music")) == ["−28.0 dB"]
   expect drawn_volume(tab, 23.5, 28.0) == "23.9:-14 24.0:-12 26.9:-12 27.7:0"
   expect tab.value("Dip under Skipper") == "9000" and warnings(tab).is_empty()
+  expect tab.texts(css(".clip:has(.extra-dip) b")) == ["Rain or shine"] and tab.is_visible(mark)
+  expect tab.attribute(role(:button, "Rain or shine"), "aria-description") == "Has an extra dip"
   tab.click("Undo")
   expect stored_project(tab) == templates.example() and tab.is_disabled("Undo")
-  expect warnings(tab).size == 1 and tab.value(field) == "0"
+  expect warnings(tab).size == 1 and tab.value(field) == "0" and tab.count(mark) == 0
 }
 
 test "the speech check's offer takes no account of an extra dip" {
@@ -127,6 +130,27 @@ test "an import carries an extra dip over, and a second one changes nothing" {
   choose_subtitles(tab, "Skipper", file)
   tab.click("Import")
   expect tab.is_visible(notice) and stored_project(tab) == once
+}
+
+test "the mark is clear of a long name, and keeps its size on a clip that has no caption" {
+  tab = open_tab("/")
+  give_extra_dip(tab, "Ines?", "0.5")
+  tab.type("Name", "Ines, are you there? ".repeat(10))
+  tab.press("enter")
+  (caption, drawn) = (css(".selected .caption"), tab.bounding_box(mark))
+  expect drawn.overlaps(tab.bounding_box(css(".clip.selected")))
+  expect not drawn.overlaps(tab.bounding_box(caption))
+  tab.type("Start (s)", "7000")
+  tab.press("enter")
+  tab.reload()
+  expect tab.count(css(".has-extra-dip .caption")) == 0
+  expect tab.is_visible(mark) and tab.bounding_box(mark).width == drawn.width
+}
+
+test "Help tells of the field" {
+  tab = open_tab("/")
+  tab.click("Help")
+  expect tab.has_text(css("dialog"), field)
 }
 
 // The example, as the page saved it before a clip had an extra dip.

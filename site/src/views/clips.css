@@ -49,6 +49,21 @@
 .caption b { overflow: hidden; font-weight: 400; text-overflow: ellipsis }
 .caption small { color: var(--tint); font-size: inherit }
 
+/* The mark keeps its size on a narrow clip, and stays above any clips that overlap this one. */
+.clip.has-extra-dip { overflow: visible }
+
+.extra-dip {
+  position: absolute;
+  bottom: -4px;
+  left: calc(50% - 6px);
+  z-index: 1;
+  width: 12px;
+  height: 9px;
+  background: #8fd3ff;
+  clip-path: polygon(0 0, 100% 0, 50% 100%);
+  pointer-events: none;
+}
+
 svg { position: absolute; top: 1.5rem; width: 100%; height: calc(100% - 2rem); pointer-events: none }
 path { stroke: var(--tint); stroke-width: clamp(1px, 0.17vw, 3px); vector-effect: non-scaling-stroke }
 .untouched { opacity: 0.22 }

@@ -53,7 +53,9 @@ view ClipBlock(id: Id, clip: Clip) {
     class.shows-end={shows_end}
     class.selected={editor.selection == :clip(id)}
     class.masked={editor.masked_clips.has(id)}
+    class.has-extra-dip={clip.extra_dip > 0}
     aria-label={clip.name}
+    aria-description={if clip.extra_dip > 0 { "Has an extra dip" } else { none }}
     style.left="{percent(camera.shown, part.start)}%"
     style.width="{width}%"
     on.click={editor.select(:clip(id))}
@@ -63,6 +65,7 @@ view ClipBlock(id: Id, clip: Clip) {
     if width >= least_percent_for_caption {
       <span class="caption"><b>{clip.name}</b><small>{decibel_text(clip.loudness)}</small></span>
     }
+    if clip.extra_dip > 0 { <span class="extra-dip"></span> }
   </button>
 }
 

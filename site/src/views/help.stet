@@ -25,6 +25,10 @@ pub view HelpDialog(on.close) {
           " A track fades down just before the other's clips, and never rises in a pause that's shorter than its hold. Clips on one track that touch or overlap have no pause between them."
         </li>
         <li>
+          <b>"For one quiet line,"</b>
+          " select its clip and type an Extra dip (dB). Whatever gives way to its track dips that much further for it, to 40 dB at most. A blue triangle marks the clip."
+        </li>
+        <li>
           <b>"Add your own touches."</b>
           " Double-click a curve for a point. The dashed line through your points is added to the dips, and stays put when the speech moves."
         </li>

@@ -2,6 +2,7 @@
 import ./curve { Point, is_in_order, level_at }
 import ./gaps { least_gap }
 import ./mix { Lane }
+import ./passages { asks_for }
 import ./project { Clip, Id, Project }
 import ./units { Depth, Time, decibel, deepest_dip, snap, tolerance }
 
@@ -194,7 +195,7 @@ spec fn needs_no_warning(speech: Clip, voice: Lane, music: Lane) -> Bool {
 
 spec fn depth_for(speech: Clip, voice: Lane, music: Lane) -> Int {
   usual = music.track.gives_way_to.get(voice.id) else return 0
-  min(usual + speech.extra_dip, 40 * decibel)
+  asks_for(speech, usual)
 }
 
 spec fn has_ordered_curves(lane: Lane) -> Bool {

@@ -124,7 +124,10 @@ pub fn bridged_to(chosen: [Dip], dips: [Dip], hold: Hold) -> List<Dip> {
   claim every i in 0..chosen.size { is_bridge_of(result[i], chosen[i], dips, hold) }
 
   sorted = dips.sorted_by(dip => dip.span.start)
-  chosen.map(dip => Dip { ..dip, span: Span { ..dip.span, end: held_until(dip.span, sorted, hold) } })
+  chosen.map(dip => Dip {
+    ..dip,
+    span: Span { ..dip.span, end: held_until(dip.span, sorted, hold) },
+  })
 }
 
 // All the dips that shape a curve: the passages' own, bridged, and the extra ones within them.
@@ -169,5 +172,11 @@ pub proof fn bridge_covers(dips: [Dip], dip: Dip, part: Span, timing: Timing, ti
   if dips.find(dip) is some(at) {
     prove Dip { span: part, depth: dip.depth }.depth_at(timing, time)
       <= bridged(dips, timing.hold)[at].depth_at(timing, time)
+  }
+}
+
+pub proof fn wider_is_deeper(dip: Dip, part: Span, timing: Timing, time: Time) {
+  claim if dip.span.contains(part) {
+    Dip { span: part, depth: dip.depth }.depth_at(timing, time) <= dip.depth_at(timing, time)
   }
 }

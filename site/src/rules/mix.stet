@@ -1,10 +1,12 @@
 // Works out, from a project, all that the page shows and plays of each track.
 import ./curve { Point, has_point_at, is_in_order, level_at, never_rises }
-import ./dips { Dip, are_no_deeper, bridge_covers, bridged, depth_at, short_pauses }
-import ./extras { extras_of }
+import ./dips {
+  Dip, are_no_deeper, bridge_covers, bridged, depth_at, short_pauses, wider_is_deeper,
+}
+import ./extras { extra_asks_no_more, extras_of, same_extras, serves }
 import ./passages {
-  asks_at_most, is_long_pause, is_recut, may_wait_at, must_bridge, passage_ends_at,
-  passage_starts_at, passages, same_passages, sounds_at,
+  asks_at_most, asks_for, is_long_pause, is_recut, may_wait_at, must_bridge, passage_ends_at,
+  passage_starts_at, passages, same_passages, sounds_alike, sounds_at,
 }
 import ./pauses { is_near }
 import ./project { Clip, Id, Project, Track }
@@ -82,7 +84,32 @@ fn lane(project: Project, id: Id, track: Track) -> Lane {
     }
   }
 
-  // It stays that far down through a short pause.
+  // It's down by the clip's extra dip too, or by 40 dB in all, with the same fades.
+  claim every _, clip in project.clips {
+    if track.gives_way_to.get(clip.track) is some(depth) {
+      every time: Time {
+        result.lowered_at(time)
+          >= Dip { span: clip.span, depth: asks_for(clip, depth) }.depth_at(track.timing, time)
+            - tolerance
+      }
+    }
+  }
+
+  // A clip that ends its passage keeps it that far down through a short pause.
+  claim every _, clip in project.clips {
+    every pause: Span {
+      if track.gives_way_to.get(clip.track) is some(depth)
+          and must_bridge(project, track, pause)
+          and pause.start == clip.span.end
+          and passage_ends_at(project, clip.track, pause.start) {
+        every time: Time {
+          if pause.has(time) { result.lowered_at(time) >= asks_for(clip, depth) - tolerance }
+        }
+      }
+    }
+  }
+
+  // It stays down by the passage's depth through a short pause.
   claim every leader, depth in track.gives_way_to {
     every pause: Span {
       if must_bridge(project, track, pause) and passage_ends_at(project, leader, pause.start) {
@@ -114,9 +141,16 @@ fn lane(project: Project, id: Id, track: Track) -> Lane {
   }
 
   // The rest of what `combine` claims is true of its curves too.
-  claim if dips_of(project, track) returns dips {
-    is_combined(result.volume, dips, track, result.by_hand)
-      and is_combined(result.dips_alone, dips, track, [])
+  claim if dips_of(project, track) returns dips and extras_of(project, track, dips) returns extras {
+    is_combined(result.volume, dips, extras, track, result.by_hand)
+      and is_combined(result.dips_alone, dips, extras, track, [])
+  }
+
+  // With no extra dips, the passages alone shape them.
+  claim if dips_of(project, track) returns dips
+      and every _, clip in project.clips { clip.extra_dip == 0 } {
+    is_combined(result.volume, dips, [], track, result.by_hand)
+      and is_combined(result.dips_alone, dips, [], track, [])
   }
 
   // None of the track's hand-placed points is left out of it, or shifted in time.
@@ -159,15 +193,59 @@ fn lane(project: Project, id: Id, track: Track) -> Lane {
     bridge_covers(dips, dip, part, track.timing, time)
   }
 
+  prove every _, clip in project.clips {
+    if track.gives_way_to.get(clip.track) is some(depth) and asks_for(clip, depth) > depth {
+      every time: Time {
+        any extra in extras {
+          Dip { span: clip.span, depth: asks_for(clip, depth) }.depth_at(track.timing, time)
+            <= extra.depth_at(track.timing, time)
+        }
+      }
+    }
+  } by {
+    if track.gives_way_to.get(clip.track) is some(depth) and asks_for(clip, depth) > depth {
+      prove every extra in extras {
+        every time: Time {
+          if serves(extra, project, clip, depth, dips, track.timing.hold) {
+            Dip { span: clip.span, depth: extra.depth }.depth_at(track.timing, time)
+              <= extra.depth_at(track.timing, time)
+          }
+        }
+      } by {
+        wider_is_deeper(extra, clip.span, track.timing, time)
+      }
+    }
+  }
+
+  prove every _, clip in project.clips {
+    every pause: Span {
+      if track.gives_way_to.get(clip.track) is some(depth)
+          and asks_for(clip, depth) > depth
+          and must_bridge(project, track, pause)
+          and pause.start == clip.span.end
+          and passage_ends_at(project, clip.track, pause.start) {
+        any extra in extras {
+          extra.span.contains(pause) and extra.depth == asks_for(clip, depth)
+        }
+      }
+    }
+  }
+
   prove every time: Time {
     every limit: Depth {
       if not may_wait_at(project, track, time) and asks_at_most(project, track, time, limit) {
         not is_near(short_pauses(dips, track.timing.hold), track.timing.fade_up, time)
           and are_no_deeper(dips, track.timing, time, limit)
+          and are_no_deeper(extras, track.timing, time, limit)
       }
     }
   } by {
     dips_ask_no_more(project, track, time, limit)
+    prove every extra in extras {
+      extra.depth <= limit or not track.timing.reaches(extra.span, time)
+    } by {
+      extra_asks_no_more(project, track, dips, extra, time, limit)
+    }
   }
 
   prove every pause: Span {
@@ -179,13 +257,42 @@ fn lane(project: Project, id: Id, track: Track) -> Lane {
     }
   }
 
+  volume = combine(dips, track.timing, by_hand, extras: extras)
+  prove every held in bridged(dips, track.timing.hold) {
+    every time: Time {
+      if held.span.has(time) {
+        level_at(by_hand, time) - level_at(volume, time) >= held.depth - tolerance
+      }
+    }
+  }
+
+  prove every extra in extras {
+    every time: Time {
+      if extra.span.has(time) {
+        level_at(by_hand, time) - level_at(volume, time) >= extra.depth - tolerance
+      }
+    }
+  }
+
+  prove every leader, depth in track.gives_way_to {
+    every pause: Span {
+      if must_bridge(project, track, pause) and passage_ends_at(project, leader, pause.start) {
+        every time: Time {
+          if pause.has(time) {
+            level_at(by_hand, time) - level_at(volume, time) >= depth - tolerance
+          }
+        }
+      }
+    }
+  }
+
   Lane {
     id,
     track,
     clips: project.clips.filter((_, clip) => clip.track == id),
     by_hand,
     dips_alone: combine(dips, track.timing, [], extras: extras),
-    volume: combine(dips, track.timing, by_hand, extras: extras),
+    volume,
     held_pauses: merged(short_pauses(dips, track.timing.hold)),
   }
 }
@@ -195,10 +302,16 @@ pub spec fn Lane.lowered_at(self, time: Time) -> Int {
   level_at(@by_hand, time) - level_at(@volume, time)
 }
 
-spec fn is_combined(curve: [Point], dips: [Dip], track: Track, by_hand: [Point]) -> Bool {
+spec fn is_combined(
+  curve: [Point],
+  dips: [Dip],
+  extras: [Dip],
+  track: Track,
+  by_hand: [Point],
+) -> Bool {
   is_in_order(by_hand)
-    and combine(dips, track.timing, by_hand) returns _
-    and curve == combine(dips, track.timing, by_hand)
+    and combine(dips, track.timing, by_hand, extras: extras) returns _
+    and curve == combine(dips, track.timing, by_hand, extras: extras)
 }
 
 proof fn dips_ask_no_more(project: Project, track: Track, time: Time, limit: Depth) {
@@ -231,8 +344,44 @@ pub proof fn cuts_change_nothing(one: Project, other: Project, id: Id, track: Tr
     first.volume == second.volume and first.held_pauses == second.held_pauses
   }
 
+  if lane(one, id, track) returns _ and lane(other, id, track) returns _ {
+    only_leaders_matter(one, other, id, track)
+  }
+}
+
+// An extra dip changes nothing on a track that doesn't give way to its clip's track.
+pub proof fn extra_dip_spares_the_rest(
+  one: Project,
+  other: Project,
+  changed: Id,
+  id: Id,
+  track: Track,
+) {
+  require identical(one.points, other.points) and one.differs_only_in_extra_dip(other, changed)
+  require one.clips.get(changed) is some(clip) and not track.gives_way_to.has(clip.track)
+  claim if lane(one, id, track) returns first and lane(other, id, track) returns second {
+    first.has_curves_of(second)
+  }
+
+  if lane(one, id, track) returns _ and lane(other, id, track) returns _ {
+    only_leaders_matter(one, other, id, track)
+  }
+}
+
+spec fn Lane.has_curves_of(self, other: Lane) -> Bool {
+  @volume == other.volume and @dips_alone == other.dips_alone and @held_pauses == other.held_pauses
+}
+
+proof fn only_leaders_matter(one: Project, other: Project, id: Id, track: Track) {
+  require identical(one.points, other.points)
+  require every leader, _ in track.gives_way_to { sounds_alike(one, other, leader) }
+  require lane(one, id, track) returns _ and lane(other, id, track) returns _
+  claim lane(one, id, track).has_curves_of(lane(other, id, track))
+
   // The passages are the same, and so the dips are.
-  prove every leader: Id { passages(one, leader) == passages(other, leader) } by {
+  prove every leader, _ in track.gives_way_to {
+    passages(one, leader) == passages(other, leader)
+  } by {
     same_passages(one, other, leader)
   }
 
@@ -243,6 +392,10 @@ pub proof fn cuts_change_nothing(one: Project, other: Project, id: Id, track: Tr
     leaders,
     leader => dips_under(other, leader.key, leader.value),
   )
+
+  prove dips_of(one, track) == dips_of(other, track)
+  prove hand_line(one, id) == hand_line(other, id)
+  same_extras(one, other, track, dips_of(one, track))
 }
 
 // There's one dip for each passage that the track gives way to.

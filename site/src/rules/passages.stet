@@ -1,8 +1,8 @@
 // Clips on one track that touch or overlap are one unbroken passage, whatever their loudness. So a
 // passage depends only on when its track sounds, and not on where the clips are cut.
-import ./project { Id, Project, Track }
+import ./project { Clip, Id, Project, Track }
 import ./spans { are_apart, cover_is_unique, covers, merged }
-import ./units { Span }
+import ./units { Depth, Span, decibel }
 
 pub spec fn sounds_at(project: Project, track: Id, time: Int) -> Bool {
   any _, clip in project.clips {
@@ -32,12 +32,17 @@ pub spec fn may_wait_at(project: Project, track: Track, time: Int) -> Bool {
   }
 }
 
+// How far a track has to dip for a clip, if it gives way to the clip's track by `usual`.
+pub spec fn asks_for(clip: Clip, usual: Depth) -> Depth {
+  min(usual + clip.extra_dip, 40 * decibel)
+}
+
 // Of the clips that the track gives way to, none that's within a fade of `time` asks for more than
 // `limit`.
 pub spec fn asks_at_most(project: Project, track: Track, time: Int, limit: Int) -> Bool {
   every _, clip in project.clips {
     if track.gives_way_to.get(clip.track) is some(depth) and track.timing.reaches(clip.span, time) {
-      depth <= limit
+      asks_for(clip, depth) <= limit
     }
   }
 }
@@ -52,11 +57,26 @@ pub spec fn is_long_pause(project: Project, track: Track, pause: Span) -> Bool {
   }
 }
 
-// The projects have the same tracks and points, and each track sounds at the same moments in both.
-pub spec fn is_recut(one: Project, other: Project) -> Bool {
-  identical(one.tracks, other.tracks) and identical(one.points, other.points) and every track: Id {
-    every time: Int { sounds_at(one, track, time) == sounds_at(other, track, time) }
+pub spec fn sounds_with(project: Project, track: Id, time: Int, extra_dip: Int) -> Bool {
+  any _, clip in project.clips {
+    clip.track == track and clip.span.start <= time < clip.span.end and clip.extra_dip == extra_dip
   }
+}
+
+// The track sounds at the same moments in both projects, and with the same extra dips.
+pub spec fn sounds_alike(one: Project, other: Project, track: Id) -> Bool {
+  every time: Int {
+    sounds_at(one, track, time) == sounds_at(other, track, time) and every extra_dip: Int {
+      sounds_with(one, track, time, extra_dip) == sounds_with(other, track, time, extra_dip)
+    }
+  }
+}
+
+// The projects have the same tracks and points, and each track sounds alike in both.
+pub spec fn is_recut(one: Project, other: Project) -> Bool {
+  identical(one.tracks, other.tracks)
+    and identical(one.points, other.points)
+    and every track: Id { sounds_alike(one, other, track) }
 }
 
 pub fn passages(project: Project, track: Id) -> List<Span> {
@@ -85,7 +105,7 @@ fn spans_on(project: Project, track: Id) -> List<Span> {
 }
 
 pub proof fn same_passages(one: Project, other: Project, track: Id) {
-  require is_recut(one, other)
+  require sounds_alike(one, other, track)
   claim passages(one, track) == passages(other, track)
 
   cover_is_unique(passages(one, track), passages(other, track))

@@ -150,7 +150,21 @@ pub fn Project.set_loudness(edit self, id: Id, loudness: Loudness) {
 }
 
 pub fn Project.set_extra_dip(edit self, id: Id, extra_dip: Depth) {
+  claim identical(@tracks, old @tracks) and (old self).differs_only_in_extra_dip(self, id)
+  claim if @clips.get(id) is some(clip) { clip.extra_dip == extra_dip }
+
   if edit @clips.get(id) is some(clip) { clip.extra_dip = extra_dip }
+}
+
+// The projects have the same clips, but for the extra dip of this one.
+pub spec fn Project.differs_only_in_extra_dip(self, other: Project, changed: Id) -> Bool {
+  every id: Id {
+    if id == changed and @clips.get(id) is some(clip) and other.clips.get(id) is some(now) {
+      now == Clip { ..clip, extra_dip: now.extra_dip }
+    } else {
+      @clips.get(id) == other.clips.get(id)
+    }
+  }
 }
 
 pub fn Project.remove_clip(edit self, id: Id) { @clips.retain((other, _) => other != id) }

@@ -38,7 +38,13 @@ pub fn Scene.project(self) -> Project {
   film.set_depth(2, 1, @depths.2)
   for each in @takes {
     span = Span { start: each.start * 100, end: (each.start + each.length) * 100 }
-    film.add_clip(Clip { track: each.voice, name: "Line", span, loudness: each.loudness, extra_dip: each.extra else 0 })
+    film.add_clip(Clip {
+      track: each.voice,
+      name: "Line",
+      span,
+      loudness: each.loudness,
+      extra_dip: each.extra else 0,
+    })
   }
 
   film.add_clip(Clip {

@@ -2,7 +2,9 @@
 // that the page draws, plays and exports.
 import ./corners { corners }
 import ./curve { Point, has_point_at, is_in_order, level_at, never_rises }
-import ./dips { Dip, Timing, all_dips, are_no_deeper, depth_at, is_short_pause, short_pauses }
+import ./dips {
+  Dip, Timing, all_dips, are_no_deeper, bridged, depth_at, is_short_pause, short_pauses,
+}
 import ./nearby { Nearby, nearby_is_enough }
 import ./pauses { edges, is_free, is_near, without_rises }
 import ./simplify { simplified }
@@ -63,9 +65,15 @@ pub fn combine(dips: [Dip], timing: Timing, by_hand: [Point], extras: [Dip] = []
   }
 
   // At every moment it's down by all that each dip asks for, in its fades and its bridge too.
-  claim every dip in all_dips(dips, extras, timing.hold) {
+  claim every dip in bridged(dips, timing.hold) {
     every time: Time {
       level_at(result, time) <= level_at(by_hand, time) - dip.depth_at(timing, time) + tolerance
+    }
+  }
+
+  claim every extra in extras {
+    every time: Time {
+      level_at(result, time) <= level_at(by_hand, time) - extra.depth_at(timing, time) + tolerance
     }
   }
 

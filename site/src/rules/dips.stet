@@ -174,9 +174,3 @@ pub proof fn bridge_covers(dips: [Dip], dip: Dip, part: Span, timing: Timing, ti
       <= bridged(dips, timing.hold)[at].depth_at(timing, time)
   }
 }
-
-pub proof fn wider_is_deeper(dip: Dip, part: Span, timing: Timing, time: Time) {
-  claim if dip.span.contains(part) {
-    Dip { span: part, depth: dip.depth }.depth_at(timing, time) <= dip.depth_at(timing, time)
-  }
-}

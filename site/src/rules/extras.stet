@@ -96,39 +96,17 @@ fn extras_under(project: Project, leader: Id, usual: Depth, dips: [Dip], hold: H
   ends = passage_ends(project, leader)
   inner = deeper.filter(dip => not ends.has(dip.span.end))
   closing = deeper.filter(dip => ends.has(dip.span.end))
-  held = bridged_to(closing, dips, hold)
-  prove every dip in deeper { sounds_at(project, leader, dip.span.end - 1) } by {
-    prove is_asked_at(project, leader, usual, dip.depth, dip.span.end - 1)
-  }
 
-  prove every dip in deeper {
-    if sounds_at(project, leader, dip.span.end) {
-      inner.has(dip)
-    } else {
-      any extra in held { is_bridge_of(extra, dip, dips, hold) }
-    }
-  }
-
+  // A dip that outlasts one of its clips has another that carries the passage on.
   prove every _, clip in project.clips {
     every dip in deeper {
       if clip.track == leader and dip.span.contains(clip.span) and clip.span.end < dip.span.end {
         sounds_at(project, leader, clip.span.end)
       }
     }
-  } by {
-    prove if dip.span.has(clip.span.end) {
-      is_asked_at(project, leader, usual, dip.depth, clip.span.end)
-    }
   }
 
-  prove every extra in inner { is_extra(extra, project, leader, usual, dips, hold) }
-  prove every i in 0..held.size { is_extra(held[i], project, leader, usual, dips, hold) } by {
-    prove deeper.has(closing[i])
-    prove is_asked_for(closing[i], project, leader, usual)
-      and passage_ends_at(project, leader, closing[i].span.end)
-  }
-
-  inner + held
+  inner + bridged_to(closing, dips, hold)
 }
 
 fn passage_ends(project: Project, leader: Id) -> Set<Time> {
@@ -357,7 +335,5 @@ proof fn asked_alike(
     if clip.track == leader and clip.span.has(time) {
       sounds_with(other, leader, time, clip.extra_dip)
     }
-  } by {
-    prove sounds_with(one, leader, time, clip.extra_dip)
   }
 }

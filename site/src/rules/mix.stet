@@ -1,8 +1,6 @@
 // Works out, from a project, all that the page shows and plays of each track.
 import ./curve { Point, has_point_at, is_in_order, level_at, never_rises }
-import ./dips {
-  Dip, are_no_deeper, bridge_covers, bridged, depth_at, short_pauses, wider_is_deeper,
-}
+import ./dips { Dip, are_no_deeper, bridge_covers, bridged, depth_at, short_pauses }
 import ./extras { extra_asks_no_more, extras_of, same_extras, serves }
 import ./passages {
   asks_at_most, asks_for, is_long_pause, is_recut, may_wait_at, must_bridge, passage_ends_at,
@@ -211,8 +209,6 @@ fn lane(project: Project, id: Id, track: Track) -> Lane {
               <= extra.depth_at(track.timing, time)
           }
         }
-      } by {
-        wider_is_deeper(extra, clip.span, track.timing, time)
       }
     }
   }

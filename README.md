@@ -26,7 +26,7 @@ If a change can't be saved, as when storage is full, the page keeps it and says 
 
 Every clip has an extra dip, from 0 to 40 dB. It starts at 0, as it does in a project that was saved before there was one. Each track that gives way to the clip's track dips for that clip by its usual depth plus the extra, to 40 dB at most, with its usual fades. Any other track is left alone, and the depth sliders don't move.
 
-If a short pause begins just as the clip ends, the extra dip is held through it, like the rest of the dip. Where the clip ends in the middle of a passage, the track fades up to its usual depth at once. Where clips overlap, the deepest counts, so extra dips never add up either.
+If the clip ends a passage and a short pause follows, the extra dip is held through it, like the rest of the dip. If it ends in the middle of a passage, the track fades up from there to its usual depth. Where clips overlap, the deepest counts, so extra dips never add up either.
 
 It stays with its clip through a move or a trim, and a duplicate and both parts of a split have it too. A clip that has one is marked with a small blue triangle in the timeline, however narrow it is.
 
@@ -50,7 +50,7 @@ What's proved is proved of the curves that the page is given, one for each track
 
 ### Splitting a clip never changes the music
 
-Clips on one track that touch or overlap are one unbroken *passage*, whatever their loudness. A gap of even a millisecond breaks it. A pause begins only where a passage ends, and ends only where a passage starts, so an edge of a clip inside a passage does neither. That goes for the curve, the hatching, the count of pauses, the preview and the export. The clips themselves stay separate, each with its own name, loudness and speech check.
+Clips on one track that touch or overlap are one unbroken *passage*, whatever their loudness or extra dips. A gap of even a millisecond breaks it. A pause begins only where a passage ends, and ends only where a passage starts, so an edge of a clip inside a passage does neither. That goes for the curve, the hatching, the count of pauses, the preview and the export. The clips themselves stay separate, each with its own name, loudness, extra dip and speech check.
 
 **Proved,** for every project: splitting a clip changes no track's final curve, and none of its bridged pauses.
 
@@ -64,7 +64,7 @@ Where your own line climbs during such a pause, your points stay where they are,
 
 **Proved,** for every project:
 - No part of a track's final curve goes up during such a pause, whatever was drawn by hand.
-- It stays down by at least the depth of the passage that has just ended.
+- It stays down by at least the depth of the passage that has just ended, with the extra dip of any clip that ended it.
 - While a rise waits, the track goes no lower than your line less the dips does at some moment of that wait. A wait is a short pause and the fade after it, or an unbroken run of those.
 - From one of the curve's points to a later one, it falls further behind your line less the dips only if there's a short pause between them.
 - A track's bridged pauses cover every moment of such a pause, and no other.
@@ -75,14 +75,23 @@ Where your own line climbs during such a pause, your points stay where they are,
 
 **Proved,** for every project and every millisecond:
 - A track is below your line by at least the whole depth throughout each clip that it gives way to, and by at least a straight fade before and after it. It's never above your line.
-- Outside a wait, it's no further below than the deepest of the clips that are sounding or fading asks for. Clips on tracks that aren't ticked don't count.
+- Outside a wait, it's no further below than the deepest of the clips that are sounding or fading asks for, with its own extra dip. Clips on tracks that aren't ticked don't count.
 - Between the fades of a silence that's at least as long as the hold, it's back on your line.
 
 **Proved** exactly, of the curve's points:
-- Each is your line less the dip of the deepest single passage, and may be lower only in a wait.
-- Without points of your own, none is lower than the deepest passage alone would take it.
+- Each is your line less the deepest single dip, whether a passage's or an extra one, and may be lower only in a wait.
+- Without points of your own, none is lower than the deepest of those alone would take it.
 
 **Only tested:** that between its points a fade goes no lower than it should, which takes a point wherever two fades cross, to the millisecond. That's compared with a slow model on generated scenes.
+
+### An extra dip lowers only what gives way to its clip
+
+**Proved,** for every project:
+- Throughout a clip, each track that gives way to it is below your line by at least its depth plus the clip's extra dip, or by 40 dB if that's less, and by at least a straight fade before and after it.
+- Changing a clip's extra dip changes neither the curves nor the bridged pauses of a track that doesn't give way to the clip's track. It changes no other clip, no track's settings and none of your points.
+- With every extra dip at 0, the curves are made from the passages' dips alone.
+
+**Only tested:** that those curves, and their warnings and export, are just what they were before there were extra dips, on the example and a two-hour film. So are the field, the mark, Undo, saving, and opening an earlier project.
 
 ### Recalculating the dips never moves or deletes a point placed by hand
 
@@ -100,11 +109,11 @@ The dips are never stored. They're worked out from the project, by code that can
 ### Arranging a clip changes only its times, and leaves the others alone
 
 **Proved,** for every project:
-- Both parts of a split clip, and a duplicate, have the original's track, name and loudness. The parts meet at the cut, which is refused only if one would be under 0.1 s. A duplicate is as long as its original and starts where that ends, or earlier if it would run off the timeline.
+- Both parts of a split clip, and a duplicate, have the original's track, name, loudness and extra dip. The parts meet at the cut, which is refused only if one would be under 0.1 s. A duplicate is as long as its original and starts where that ends, or earlier if it would run off the timeline.
 - A move takes the clip as far as it's asked to, or until it reaches an end of the timeline. With Shift, the clips of its kind that start no earlier go just as far, and all stop together.
 - A trim moves one edge as far as it's asked to, but not off the timeline, and doesn't shorten a clip to under 0.1 s.
-- A new clip is on the track and at the time that were asked for, or earlier if it would run off the timeline. It has its kind's usual length and loudness, and a name of its own.
-- None of these changes another clip, a track or a point, or a moved clip's track, name or loudness.
+- A new clip is on the track and at the time that were asked for, or earlier if it would run off the timeline. It has its kind's usual length and loudness, no extra dip, and a name of its own.
+- None of these changes another clip, a track or a point, or a moved clip's track, name, loudness or extra dip.
 
 **Only tested:** which clip, time and distance each control asks for.
 
@@ -116,7 +125,7 @@ The dips are never stored. They're worked out from the project, by code that can
 - Importing the same cues again, with the same track and shift, changes nothing.
 - Reading a file saves nothing, so one that's refused changes nothing.
 
-**Only tested:** reading the file into cues, and so what's skipped or refused. So are which shifts fit, that the first track of a name is the one chosen, the dialog, Undo and saving. Each clip's loudness, how a new track is set up and the dialog's figures are compared with a slow model.
+**Only tested:** reading the file into cues, and so what's skipped or refused. So are which shifts fit, that the first track of a name is the one chosen, the dialog, Undo and saving. Each clip's loudness and extra dip, how a new track is set up and the dialog's figures are compared with a slow model.
 
 ### The export is the final curve
 
@@ -130,12 +139,12 @@ Two points can share a frame with different levels, and an editor may keep eithe
 
 It takes one music track at a time, and its panel says so when there's more than one. Two that are each 10 dB below a line are only 7 dB below it together, and there's no warning.
 
-The dip that it offers is the fewest whole decibels that would clear the line if they were taken off the music's dashed line. It doesn't count on another track's dip, or on a rise that's waiting. A line whose dip is that deep already, with its own extra dip, gets no warning.
+The dip that it offers is the fewest whole decibels that would clear the line if they were taken off the music's dashed line. It doesn't count on an extra dip, on another track's dip, or on a rise that's waiting. A line whose dip is that deep already, with its own extra dip, gets no warning.
 
 **Proved,** for every project:
 - A line with no warning is at least 9.98 dB above each music track at every moment. The 0.02 is rounding.
 - A warning's line does come within 10 dB, and its figure is the closest that they come, counting the moment at which a clip ends. It's rounded to a tenth, but never up to 10. The worst is listed first.
-- The dip that's offered is as described above, and is deeper than the present one. None is offered only if it would have to be over 40 dB.
+- The dip that's offered is as described above, and is deeper than the track's present depth. None is offered only if it would have to be over 40 dB.
 
 **Only tested:** that taking the offer removes the warning, and that none is listed twice, both on generated films.
 
@@ -170,7 +179,7 @@ The project is kept in the browser's local storage. A browser that's killed may 
     stet prove
     stet release        # writes the site to site/dist
 
-In site/src, rules/ has the plain functions and their claims, state/ has the vars, and views/ has the markup. Start at rules/mix.stet, which turns the passages into dips, and rules/volume.stet, which makes the curve. rules/subtitles.stet reads a file of cues, and rules/recut.stet imports them. rules/lines.stet and rules/volume_lemmas.stet hold only proofs. Make a new edit through `editor.change` or `editor.preview`, and `stet prove` checks that it leaves the points alone. The keys change the selection from a new control only if it, or something round it, has the class `selection-keys`.
+In site/src, rules/ has the plain functions and their claims, state/ has the vars, and views/ has the markup. Start at rules/mix.stet, which turns the passages into dips, and rules/volume.stet, which makes the curve. rules/extras.stet adds the clips' extra dips. rules/subtitles.stet reads a file of cues, and rules/recut.stet imports them. rules/lines.stet and rules/volume_lemmas.stet hold only proofs. Make a new edit through `editor.change` or `editor.preview`, and `stet prove` checks that it leaves the points alone. The keys change the selection from a new control only if it, or something round it, has the class `selection-keys`.
 
 The page uses Stet's look, icons, data table, undo, uploads, dialogs, menus, toasts, tooltips and shortcuts, and extra/sortable's dragging. It leaves these parts:
 - The import dialog doesn't use the data table, since it has just one sentence for each track.

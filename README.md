@@ -46,7 +46,9 @@ The whole file is refused if it isn't subtitles or has no speech, or at the firs
 
 ## The rules
 
-What's proved is proved of the curves that the page is given, one for each track. Levels are rounded to 0.001 dB, so what's said of the lines between a curve's points holds to within 0.01 dB. That music never rises in a short pause is exact.
+A track's *final curve* is the volume that's plotted, played and exported. *Your line* is the dashed one through your own points, or 0 dB if you've placed none. The *planned level* is your line less the deepest dip at that moment.
+
+The proofs are about the curves and lists that the page works out. Drawing them is only tested. Levels between a curve's points hold to within 0.01 dB, because of rounding, but that music never rises in a short pause is exact.
 
 ### Splitting a clip never changes the music
 
@@ -58,16 +60,18 @@ Clips on one track that touch or overlap are one unbroken *passage*, whatever th
 
 ### Music never rises during a pause shorter than the hold
 
-A pause lasts from the end of one passage that the track gives way to until the start of another. They may be on different tracks, and other passages may sound in between. One that's exactly as long as the hold isn't bridged. Bridged pauses that touch or overlap are hatched and counted as one.
+A pause lasts from the end of one passage that the track gives way to until the start of another. They may be on different tracks, and other passages may sound in between. A *short pause* is one that's shorter than the hold, and it's bridged. One that's exactly as long isn't. Bridged pauses that touch or overlap are hatched and counted as one.
 
-Where your own line climbs during such a pause, your points stay where they are, but the rise waits until the pause ends, and catches up over one fade. A climb after the pause doesn't wait. If your line falls meanwhile, the track follows it down from where they meet. To swell in that pause, shorten the hold.
+Where your own line climbs during a short pause, your points stay where they are, but the rise waits until the pause ends, and catches up over one fade. A climb after the pause doesn't wait. If your line falls meanwhile, the track follows it down from where they meet. To swell in that pause, shorten the hold.
+
+A *wait* is a short pause and the fade after it, or an unbroken run of those. **Nothing limits how long a wait lasts.** Where each line and the gaps on both sides of it together take less than the hold, the pauses overlap, even for one speaker. The track then can't rise until that run of lines ends, so a deeper dip, an extra dip or a low point of yours can hold it down for minutes.
 
 **Proved,** for every project:
-- No part of a track's final curve goes up during such a pause, whatever was drawn by hand.
-- It stays down by at least the depth of the passage that has just ended, with the extra dip of any clip that ended it.
-- While a rise waits, the track goes no lower than your line less the dips does at some moment of that wait. A wait is a short pause and the fade after it, or an unbroken run of those.
-- From one of the curve's points to a later one, it falls further behind your line less the dips only if there's a short pause between them.
-- A track's bridged pauses cover every moment of such a pause, and no other.
+- A track's final curve never goes up during a short pause, whatever was drawn by hand.
+- Through the pause, it stays down by at least the depth of the passage that has just ended, with the extra dip of any clip that ended it.
+- In a wait, it goes no lower than the lowest planned level of that whole wait.
+- From one of its points to a later one, it drops further below the planned level only if there's a short pause between them.
+- A track's bridged pauses cover every moment of its short pauses, and nothing else.
 
 **Only tested:** that a rise catches up steadily over its fade, and that a track that's held back doesn't fall early, both against a slow model of a fader. So are the hatching and counting of pauses.
 
@@ -75,12 +79,12 @@ Where your own line climbs during such a pause, your points stay where they are,
 
 **Proved,** for every project and every millisecond:
 - A track is below your line by at least the whole depth throughout each clip that it gives way to, and by at least a straight fade before and after it. It's never above your line.
-- Outside a wait, it's no further below than the deepest of the clips that are sounding or fading asks for, with its own extra dip. Clips on tracks that aren't ticked don't count.
+- Outside a wait, it's down by no more than the deepest single clip that's sounding or fading asks for, extra dip included. Clips on tracks that aren't ticked don't count. In a wait it may be lower, as described above.
 - Between the fades of a silence that's at least as long as the hold, it's back on your line.
 
 **Proved** exactly, of the curve's points:
-- Each is your line less the deepest single dip, whether a passage's or an extra one, and may be lower only in a wait.
-- Without points of your own, none is lower than the deepest of those alone would take it.
+- Each is at the planned level, and may be lower only in a wait.
+- Without points of your own, none is lower than that track's deepest single dip anywhere in the film.
 
 **Only tested:** that between its points a fade goes no lower than it should, which takes a point wherever two fades cross, to the millisecond. That's compared with a slow model on generated scenes.
 
@@ -91,20 +95,28 @@ Where your own line climbs during such a pause, your points stay where they are,
 - Changing a clip's extra dip changes neither the curves nor the bridged pauses of a track that doesn't give way to the clip's track. It changes no other clip, no track's settings and none of your points.
 - With every extra dip at 0, the curves are made from the passages' dips alone.
 
-**Only tested:** that those curves, and their warnings and export, are just what they were before there were extra dips, on the example and a two-hour film. So are the field, the mark, Undo, saving, and opening an earlier project.
+Outside a wait, an extra dip is proved to end when its clip's fade does. In a wait, it can last under later lines.
+
+**Only tested:** that with every extra dip at 0, the curves, warnings and export are just what they were before there were extra dips, on the example and a two-hour film. So are the field, the mark, Undo, saving, and opening an earlier project.
 
 ### Recalculating the dips never moves or deletes a point placed by hand
 
 The dips are never stored. They're worked out from the project, by code that can only read it.
 
 **Proved:**
-- Every edit that a handler makes leaves your points alone, apart from placing a point, dragging one, typing in its fields, nudging it, deleting it and deleting its track. The last three happen only to what's selected. Undo, Redo and starting from another project aren't edits, and replace the whole project. This rests on Stet's experimental model of a page.
-- Undo and Redo aside, no command but Delete removes a point or a track, whatever is selected, and nothing else on the page does, short of starting from another project.
+- Only six edits can change your points: placing a point, dragging one, typing in its fields, nudging it, deleting it and deleting its track. The last three happen only to what's selected.
+- No edit but Delete removes a point or a track, whatever is selected.
 - Adding, moving or deleting a point leaves the others alone, and deleting a track takes only its own. A point goes where it's moved, unless another is at that time.
 - A track's dashed line runs straight through all of its own points, and has no others.
 - Each of your points has a point in the final curve at the very same time, and a row in the export that's marked as yours.
 
-**Only tested:** that those six controls make the edit that they should, which command each key and button gives, that only Undo and Redo go through the history, that keys reach the selection only from the places listed above and never from the dip settings, and that saving, opening, Undo and a second tab keep your points.
+The first two rest on Stet's experimental model of a page. They don't cover Undo, Redo, starting from another project or another tab's save, each of which replaces the whole project.
+
+**Only tested:**
+- That what's selected is what you chose, and that those six controls make the edit that they should.
+- Which command each key and button gives, and that only Undo and Redo go through the history.
+- That keys reach the selection only from the places listed above, and never from the dip settings.
+- That saving, opening, Undo and a second tab keep your points.
 
 ### Arranging a clip changes only its times, and leaves the others alone
 
@@ -113,19 +125,19 @@ The dips are never stored. They're worked out from the project, by code that can
 - A move takes the clip as far as it's asked to, or until it reaches an end of the timeline. With Shift, the clips of its kind that start no earlier go just as far, and all stop together.
 - A trim moves one edge as far as it's asked to, but not off the timeline, and doesn't shorten a clip to under 0.1 s.
 - A new clip is on the track and at the time that were asked for, or earlier if it would run off the timeline. It has its kind's usual length and loudness, no extra dip, and a name of its own.
-- None of these changes another clip, a track or a point, or a moved clip's track, name, loudness or extra dip.
+- None of these changes any other clip, a track or a point. A clip that's moved or trimmed keeps its track, name, loudness and extra dip.
 
 **Only tested:** which clip, time and distance each control asks for.
 
 ### An import gives each cue one clip, and leaves the rest alone
 
-**Proved,** for every project, any cues and any shift that fits:
+**Proved,** for every project, the cues that were read from the file, and any shift that fits:
 - It changes none of your points, no track's name or timing, and no depth between tracks that were there. A track that gets no cue has just the clips that it had.
 - A track that gets cues has exactly one clip for each, with its name and its shifted times, and no others. A cue with a speaker goes to a voice track of that name, and any other to the selected track.
 - Importing the same cues again, with the same track and shift, changes nothing.
 - Reading a file saves nothing, so one that's refused changes nothing.
 
-**Only tested:** reading the file into cues, and so what's skipped or refused. So are which shifts fit, that the first track of a name is the one chosen, the dialog, Undo and saving. Each clip's loudness and extra dip, how a new track is set up and the dialog's figures are compared with a slow model.
+**Only tested:** reading the file into cues, which includes finding all its speech, and what's skipped or refused. So are which shifts fit, that the first track of a name is the one chosen, the dialog, Undo and saving. Each clip's loudness and extra dip, how a new track is set up and the dialog's figures are compared with a slow model.
 
 ### The export is the final curve
 
@@ -137,14 +149,14 @@ Two points can share a frame with different levels, and an editor may keep eithe
 
 ### The speech check finds each line that's less than 10 dB above the music
 
-It takes one music track at a time, and its panel says so when there's more than one. Two that are each 10 dB below a line are only 7 dB below it together, and there's no warning.
+It takes one music track at a time, and its panel says so when there's more than one. Two that are each 10 dB below a line are only 7 dB below it together, and there's no warning. Effects and other voices aren't counted, however loud they are.
 
 The dip that it offers is the fewest whole decibels that would clear the line if they were taken off the music's dashed line. It doesn't count on an extra dip, on another track's dip, or on a rise that's waiting. A line whose dip is that deep already, with its own extra dip, gets no warning.
 
 **Proved,** for every project:
 - A line with no warning is at least 9.98 dB above each music track at every moment. The 0.02 is rounding.
 - A warning's line does come within 10 dB, and its figure is the closest that they come, counting the moment at which a clip ends. It's rounded to a tenth, but never up to 10. The worst is listed first.
-- The dip that's offered is as described above, and is deeper than the track's present depth. None is offered only if it would have to be over 40 dB.
+- The dip that's offered is as described above, and is deeper than the track's present depth. A warning always has an offer, unless that would have to be over 40 dB.
 
 **Only tested:** that taking the offer removes the warning, and that none is listed twice, both on generated films.
 

@@ -1,5 +1,5 @@
 import test_tabs { BrowserTab, css, open_tab, role }
-import ./helpers { drag_by, drawn_volume, exported, seek, stored_project }
+import ./helpers { drag_by, drawn_volume, exported, exported_points, seek, stored_project }
 import ./importing { choose_subtitles, music_at }
 import ./rules/subtitles { srt }
 import ./rules/templates
@@ -45,13 +45,6 @@ test "the speech check's offer takes no account of an extra dip" {
   tab.click("Deepen the dip to −12.0 dB")
   expect shown_volume(tab, 25.5) == "−13.0 dB" and shown_volume(tab, 18.5) == "−12.0 dB"
   expect warnings(tab).is_empty()
-}
-
-// The seconds and the decibels of each point that's exported.
-fn exported_points(tab: BrowserTab) -> Text {
-  rows = exported(tab).replace(`"`, "").lines()[1..].map(line => line.split(',').list())
-  tab.press("escape")
-  rows.map(cells => "{cells[2]}:{cells[4]}").join(" ")
 }
 
 test "the export has the usual fades round an extra dip, which goes to 40 dB at most" {
@@ -200,4 +193,16 @@ test "a project that was saved earlier opens with no extra dips, from a file or 
   }
 
   expect exported(tab) == before and tab.is_visible("Export 28 volume points")
+}
+
+test "in brisk speech, an extra dip ends early in the next line" {
+  tab = open_tab("/")
+  for button in ["Project", "Start a blank project"] { tab.click(button) }
+  cues = List.filled_by(100, i => ("Line {i}", 1000 + i * 1080, 2000 + i * 1080))
+  choose_subtitles(tab, "Voice", srt(cues))
+  tab.click("Import")
+  give_extra_dip(tab, "Line 0", "10")
+  expect exported_points(tab)
+    == "0.000:0.000 0.600:0.000 1.000:-22.000 2.080:-22.000 2.444:-12.000 108.920:-12.000 109.720:0.000"
+  expect tab.is_visible("99 pauses bridged") and tab.count(css(".held")) == 99
 }

@@ -53,6 +53,13 @@ pub fn exported(tab: BrowserTab) -> Text {
   tab.downloads().last()?.text() else ""
 }
 
+// The seconds and the decibels of each point that's exported.
+pub fn exported_points(tab: BrowserTab) -> Text {
+  rows = exported(tab).replace(`"`, "").lines()[1..].map(line => line.split(',').list())
+  tab.press("escape")
+  rows.map(cells => "{cells[2]}:{cells[4]}").join(" ")
+}
+
 pub type Pointer = mouse | finger
 
 // Drags the target sideways, from its middle.

@@ -37,7 +37,12 @@ fn music_under(leaders: [(Kind, Int, List<(Time, Time)>)]) -> Project {
     track = film.add_track(kind.label, kind)
     film.set_depth(music, track, decibels * decibel)
     for i, (start, end) in spans {
-      film.add_clip(Clip { track, name: "Clip", span: Span { start, end }, loudness: -i * decibel })
+      film.add_clip(Clip {
+        track,
+        name: "Clip",
+        span: Span { start, end },
+        loudness: -(i % 60) * decibel,
+      })
     }
   }
 
@@ -141,4 +146,32 @@ test "each track adds an extra dip to its own depth, even a depth of 0" {
   film.set_depth(1, 2, 0)
   film.set_extra_dip(10, 3 * decibel)
   expect lanes(film).map(each => level_at(each.volume, 25_500)) == [-3000, 0, 0, -12_000]
+}
+
+test "a fade-in that's drawn under brisk speech waits only in the gaps" {
+  lines: List<(Time, Time)> = List.filled_by(100, i => (1000 + i * 1080, 2000 + i * 1080))
+  var film = music_under([(:voice, 12, lines)])
+  film.add_point(HandPoint { track: 1, time: 0, offset: -60_000 })
+  film.add_point(HandPoint { track: 1, time: 5000, offset: 0 })
+  volume = music_lane(film).volume
+  times: List<Time> = [2000, 2080, 3080, 3160, 4160, 4240]
+  expect times.map(time => level_at(volume, time))
+    == [-48_000, -48_000, -35_040, -35_040, -22_080, -22_080]
+  expect volume_of(film).filter(((time, _)) => time >= 5040)
+    == [(5040, -12_000), (108_920, -12_000), (109_720, 0)]
+}
+
+test "a pause doesn't reach past its own track's next line to another track's passage" {
+  var film = music_under([(:voice, 12, [(1000, 3000), (3200, 6000)]), (:effect, 5, [(4000, 5000)])])
+  film.set_extra_dip(film.clips.keys()[0], 6 * decibel)
+  expect pauses_of(film) == [(3000, 3200)]
+  expect volume_of(film) == [
+    (0, 0), (600, 0), (1000, -18_000), (3200, -18_000), (3467, -12_000), (6000, -12_000), (6800, 0),
+  ]
+}
+
+test "a pause goes on past another track's passage, until its own track sounds again" {
+  film = music_under([(:voice, 12, [(1000, 3000), (4000, 6000)]), (:effect, 5, [(3300, 3600)])])
+  expect pauses_of(film) == [(3000, 4000)]
+  expect volume_of(film) == [(0, 0), (600, 0), (1000, -12_000), (6000, -12_000), (6800, 0)]
 }

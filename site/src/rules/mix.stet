@@ -72,6 +72,13 @@ fn lane(project: Project, id: Id, track: Track) -> Lane {
       == any pause: Span { must_bridge(project, track, pause) and pause.has(time) }
   }
 
+  // No speech is taken for a pause on its own track. So under one speaker, only the gaps are.
+  claim every time: Time {
+    if covers(result.held_pauses, time) {
+      any leader, _ in track.gives_way_to { not sounds_at(project, leader, time) }
+    }
+  }
+
   // It's fully down throughout each clip that it gives way to, with a fade before and after it.
   claim every _, clip in project.clips {
     if track.gives_way_to.get(clip.track) is some(depth) {

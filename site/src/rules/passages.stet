@@ -18,10 +18,17 @@ pub spec fn passage_ends_at(project: Project, track: Id, time: Int) -> Bool {
   sounds_at(project, track, time - 1) and not sounds_at(project, track, time)
 }
 
+// The pause begins where a passage on this track ends, and is over by the time it sounds again.
+pub spec fn begins_pause(project: Project, track: Id, pause: Span) -> Bool {
+  passage_ends_at(project, track, pause.start) and every time: Int {
+    if pause.has(time) { not sounds_at(project, track, time) }
+  }
+}
+
 // Whether this is a pause, shorter than the hold, between two passages that the track gives way to.
 pub spec fn must_bridge(project: Project, track: Track, pause: Span) -> Bool {
   pause.length() < track.timing.hold
-    and (any leader, _ in track.gives_way_to { passage_ends_at(project, leader, pause.start) })
+    and (any leader, _ in track.gives_way_to { begins_pause(project, leader, pause) })
     and (any leader, _ in track.gives_way_to { passage_starts_at(project, leader, pause.end) })
 }
 

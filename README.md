@@ -60,18 +60,18 @@ Clips on one track that touch or overlap are one unbroken *passage*, whatever th
 
 ### Music never rises during a pause shorter than the hold
 
-A pause lasts from the end of one passage that the track gives way to until the start of another. They may be on different tracks, and other passages may sound in between. A *short pause* is one that's shorter than the hold, and it's bridged. One that's exactly as long isn't. Bridged pauses that touch or overlap are hatched and counted as one.
+A pause lasts from the end of one passage that the track gives way to until the start of another. They may be on different tracks, and other tracks may sound in between. But a pause ends, at the latest, when the track that fell silent sounds again. A *short pause* is one that's shorter than the hold, and it's bridged. One that's exactly as long isn't. Bridged pauses that touch or overlap are hatched and counted as one.
 
 Where your own line climbs during a short pause, your points stay where they are, but the rise waits until the pause ends, and catches up over one fade. A climb after the pause doesn't wait. If your line falls meanwhile, the track follows it down from where they meet. To swell in that pause, shorten the hold.
 
-A *wait* is a short pause and the fade after it, or an unbroken run of those. **Nothing limits how long a wait lasts.** Where each line and the gaps on both sides of it together take less than the hold, the pauses overlap, even for one speaker. The track then can't rise until that run of lines ends, so a deeper dip, an extra dip or a low point of yours can hold it down for minutes.
+A *wait* is a short pause and the fade after it, or an unbroken run of those. One speaker's pauses never overlap, so the track can rise during each line, however brisk the speech is. **But a quick exchange between two speakers can still hold it down, with no limit.** Where each line and the gaps on both sides of it together take less than the hold, each speaker talks through the other's pause. The track then can't rise until the exchange ends, so a deeper dip, an extra dip or a low point of yours can hold it down for minutes.
 
 **Proved,** for every project:
 - A track's final curve never goes up during a short pause, whatever was drawn by hand.
-- Through the pause, it stays down by at least the depth of the passage that has just ended, with the extra dip of any clip that ended it.
+- Through the pause, it stays down by at least the depth of the passage that began it, with the extra dip of any clip that ended that passage.
 - In a wait, it goes no lower than the lowest planned level of that whole wait.
 - From one of its points to a later one, it drops further below the planned level only if there's a short pause between them.
-- A track's bridged pauses cover every moment of its short pauses, and nothing else.
+- A track's bridged pauses cover every moment of its short pauses, and nothing else. So none takes in speech on the track whose passage began it.
 
 **Only tested:** that a rise catches up steadily over its fade, and that a track that's held back doesn't fall early, both against a slow model of a fader. So are the hatching and counting of pauses.
 
@@ -97,7 +97,7 @@ A *wait* is a short pause and the fade after it, or an unbroken run of those. **
 
 Outside a wait, an extra dip is proved to end when its clip's fade does. In a wait, it can last under later lines.
 
-**Only tested:** that with every extra dip at 0, the curves, warnings and export are just what they were before there were extra dips, on the example and a two-hour film. So are the field, the mark, Undo, saving, and opening an earlier project.
+**Only tested:** that with every extra dip at 0, the curves, warnings and export are just what they were before there were extra dips, on the example and, with the usual hold, a two-hour film. So are the field, the mark, Undo, saving, and opening an earlier project.
 
 ### Recalculating the dips never moves or deletes a point placed by hand
 
@@ -162,7 +162,7 @@ The dip that it offers is the fewest whole decibels that would clear the line if
 
 ### The rest is only tested
 
-That's the drawing, which edit each control makes, and the meters. A test also checks that a two-hour film's curves, warnings and export are just what they were before edits were made faster. Tests check how strong the tones are that go to Web Audio, but nobody has listened to them.
+That's the drawing, which edit each control makes, and the meters. A test also checks that a two-hour film's curves, warnings and export are just what slower, plainer code gave. Tests check how strong the tones are that go to Web Audio, but nobody has listened to them.
 
 The proofs are about calls that return, so they don't rule out a panic. A project that's read from a file or from the browser's storage is checked at run time, and is refused if it has, say, two points at one time on one track. A file is also refused if it has a field that a project doesn't.
 

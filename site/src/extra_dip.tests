@@ -204,5 +204,6 @@ test "in brisk speech, an extra dip ends early in the next line" {
   give_extra_dip(tab, "Line 0", "10")
   expect exported_points(tab)
     == "0.000:0.000 0.600:0.000 1.000:-22.000 2.080:-22.000 2.444:-12.000 108.920:-12.000 109.720:0.000"
+  tab.click(role(:button, "Music"))
   expect tab.is_visible("99 pauses bridged") and tab.count(css(".held")) == 99
 }

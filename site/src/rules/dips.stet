@@ -1,4 +1,5 @@
 // How far a track dips at each moment, given the passages that it gives way to.
+import ./project { Id }
 import ./units { Depth, Span, Time, second }
 
 pub const shortest_fade = 50
@@ -13,7 +14,8 @@ pub type Hold = Int where 0 <= it <= longest_hold
 pub data Timing { fade_down: Fade = 400, hold: Hold = 1200, fade_up: Fade = 800 }
 
 // The track is down by the whole `depth` throughout `span`, and its fades lie outside that.
-pub data Dip { span: Span, depth: Depth }
+// `leader` is the track that it's giving way to.
+pub data Dip { leader: Id, span: Span, depth: Depth }
 
 pub fn Dip.depth_at(self, timing: Timing, time: Time) -> Depth {
   claim result <= @depth
@@ -73,40 +75,52 @@ pub proof fn overlap_is_never_the_sum(one: Dip, other: Dip, timing: Timing, time
 }
 
 // Whether the gap from the end of one passage to the start of another is too short to rise in. They
-// needn't be on the same track, so a change of speaker is bridged too.
-pub spec fn is_short_pause(before: Span, after: Span, hold: Hold) -> Bool {
-  before.end < after.start and after.start - before.end < hold
+// needn't be on the same track, so a change of speaker is bridged too. But a pause is over once the
+// track that fell silent sounds again.
+pub spec fn is_short_pause(before: Dip, after: Dip, dips: [Dip], hold: Hold) -> Bool {
+  before.span.end < after.span.start < before.span.end + hold
+    and not resumes(dips, before.leader, before.span.end, after.span.start)
 }
 
-// When the last of the short pauses that follow `span` ends. With none, that's when `span` does.
-fn held_until(span: Span, dips: [Dip], hold: Hold) -> Time {
+// Whether one of the leader's passages starts at `from`, or later but before `until`.
+pub spec fn resumes(dips: [Dip], leader: Id, from: Int, until: Int) -> Bool {
+  any dip in dips { dip.leader == leader and from <= dip.span.start < until }
+}
+
+// When the last of the short pauses that follow `dip` ends. With none, that's when `dip` does.
+fn held_until(dip: Dip, dips: [Dip], hold: Hold) -> Time {
   proved require every later in 0..dips.size {
     every earlier in 0..later { dips[earlier].span.start <= dips[later].span.start }
   }
 
-  claim result >= span.end
+  claim result >= dip.span.end
   claim every next in dips {
-    if is_short_pause(span, next.span, hold) { result >= next.span.start }
+    if is_short_pause(dip, next, dips, hold) { result >= next.span.start }
   }
 
-  claim result == span.end or any next in dips {
-    is_short_pause(span, next.span, hold) and result == next.span.start
+  claim result == dip.span.end or any next in dips {
+    is_short_pause(dip, next, dips, hold) and result == next.span.start
   }
 
-  too_late = dips.partition_point(next => next.span.start < span.end + hold)
-  if too_late == 0 { span.end } else { max(span.end, dips[too_late - 1].span.start) }
+  var until = dip.span.end
+  for at in dips.partition_point(next => next.span.start < dip.span.end)..dips.size {
+    if dips[at].span.start >= dip.span.end + hold { break }
+    until = dips[at].span.start
+    if dips[at].leader == dip.leader { break }
+  }
+
+  until
 }
 
-// `held` is `dip`, kept down until the last of the others that starts less than `hold` after it
-// ends.
+// `held` is `dip`, kept down until the last of the short pauses that follow it ends.
 pub spec fn is_bridge_of(held: Dip, dip: Dip, dips: [Dip], hold: Hold) -> Bool {
   held.depth == dip.depth
     and held.span.start == dip.span.start
     and (every next in dips {
-      if next.span.start < dip.span.end + hold { next.span.start <= held.span.end }
+      if is_short_pause(dip, next, dips, hold) { next.span.start <= held.span.end }
     })
     and (held.span.end == dip.span.end or any next in dips {
-      next.span.start == held.span.end and dip.span.end < held.span.end < dip.span.end + hold
+      next.span.start == held.span.end and is_short_pause(dip, next, dips, hold)
     })
 }
 
@@ -118,16 +132,13 @@ pub fn bridged(dips: [Dip], hold: Hold) -> List<Dip> {
   bridged_to(dips, dips, hold)
 }
 
-// Stretches each of the chosen dips to the last of `dips` that starts less than `hold` after it.
+// Stretches each of the chosen dips across the short pauses between it and any of `dips`.
 pub fn bridged_to(chosen: [Dip], dips: [Dip], hold: Hold) -> List<Dip> {
   claim result.size == chosen.size
   claim every i in 0..chosen.size { is_bridge_of(result[i], chosen[i], dips, hold) }
 
   sorted = dips.sorted_by(dip => dip.span.start)
-  chosen.map(dip => Dip {
-    ..dip,
-    span: Span { ..dip.span, end: held_until(dip.span, sorted, hold) },
-  })
+  chosen.map(dip => Dip { ..dip, span: Span { ..dip.span, end: held_until(dip, sorted, hold) } })
 }
 
 // All the dips that shape a curve: the passages' own, bridged, and the extra ones within them.
@@ -139,7 +150,7 @@ pub fn all_dips(dips: [Dip], extras: [Dip], hold: Hold) -> List<Dip> {
 pub fn short_pauses(dips: [Dip], hold: Hold) -> List<Span> {
   claim every before in dips {
     every after in dips {
-      if is_short_pause(before.span, after.span, hold) {
+      if is_short_pause(before, after, dips, hold) {
         any pause in result {
           pause.start == before.span.end and pause.end >= after.span.start
         }
@@ -149,14 +160,16 @@ pub fn short_pauses(dips: [Dip], hold: Hold) -> List<Span> {
 
   claim every pause in result {
     pause.length() < hold
-      and (any before in dips { before.span.end == pause.start })
+      and (any before in dips {
+        before.span.end == pause.start and not resumes(dips, before.leader, pause.start, pause.end)
+      })
       and (any after in dips { after.span.start == pause.end })
   }
 
   sorted = dips.sorted_by(dip => dip.span.start)
   var pauses = List<Span>()
   for dip in dips {
-    end = held_until(dip.span, sorted, hold)
+    end = held_until(dip, sorted, hold)
     if end > dip.span.end { pauses.push(Span { start: dip.span.end, end }) }
   }
 
@@ -166,11 +179,11 @@ pub fn short_pauses(dips: [Dip], hold: Hold) -> List<Span> {
 // A bridged passage dips at least as far as any clip within it would alone.
 pub proof fn bridge_covers(dips: [Dip], dip: Dip, part: Span, timing: Timing, time: Time) {
   require dips.has(dip) and dip.span.contains(part)
-  claim Dip { span: part, depth: dip.depth }.depth_at(timing, time)
+  claim Dip { ..dip, span: part }.depth_at(timing, time)
     <= depth_at(bridged(dips, timing.hold), timing, time)
 
   if dips.find(dip) is some(at) {
-    prove Dip { span: part, depth: dip.depth }.depth_at(timing, time)
+    prove Dip { ..dip, span: part }.depth_at(timing, time)
       <= bridged(dips, timing.hold)[at].depth_at(timing, time)
   }
 }

@@ -1,6 +1,8 @@
 const timing = Timing { fade_down: 400, hold: 1000, fade_up: 800 }
 
-fn dip(start: Time, end: Time, depth: Depth) -> Dip { Dip { span: Span { start, end }, depth } }
+fn dip(start: Time, end: Time, depth: Depth, leader: Id = 1) -> Dip {
+  Dip { leader, span: Span { start, end }, depth }
+}
 
 test "a dip is all the way down as the speech starts, and comes up after it" {
   times: List<Time> = [1600, 1700, 2000, 5000, 5200, 5800]
@@ -23,6 +25,6 @@ test "a pause is bridged only if it's shorter than the hold" {
 }
 
 test "a small sound in a short pause doesn't cut the bridge short" {
-  dips = [dip(0, 2000, 12_000), dip(2100, 2200, 3000), dip(2900, 4000, 12_000)]
+  dips = [dip(0, 2000, 12_000), dip(2100, 2200, 3000, leader: 2), dip(2900, 4000, 12_000)]
   expect bridged(dips, 1000)[0] == dip(0, 2900, 12_000)
 }

@@ -1,8 +1,8 @@
 // The deeper dips under the clips that have an extra dip. Each lies within a passage, so its edges
 // neither begin nor end a pause.
-import ./dips { Dip, Hold, bridged_to, is_bridge_of }
+import ./dips { Dip, Hold, bridged_to, is_bridge_of, is_short_pause, resumes }
 import ./passages {
-  asks_at_most, asks_for, may_wait_at, must_bridge, passage_ends_at, passage_starts_at, passages,
+  asks_at_most, asks_for, begins_pause, may_wait_at, must_bridge, passage_ends_at, passage_starts_at, passages,
   same_passages, sounds_alike, sounds_at, sounds_with,
 }
 import ./project { Clip, Id, Project, Track }
@@ -47,7 +47,9 @@ pub spec fn serves(
   extra.depth == asks_for(clip, usual)
     and extra.span.contains(clip.span)
     and (sounds_at(project, clip.track, clip.span.end) or every next in dips {
-      if next.span.start < clip.span.end + hold { next.span.start <= extra.span.end }
+      if is_short_pause(Dip { leader: clip.track, span: clip.span, depth: usual }, next, dips, hold) {
+        next.span.start <= extra.span.end
+      }
     })
 }
 
@@ -69,7 +71,7 @@ pub spec fn is_extra(
 }
 
 pub spec fn is_asked_for(dip: Dip, project: Project, leader: Id, usual: Depth) -> Bool {
-  every time: Int {
+  dip.leader == leader and every time: Int {
     if dip.span.has(time) { is_asked_at(project, leader, usual, dip.depth, time) }
   }
 }
@@ -132,10 +134,10 @@ fn deeper_dips(project: Project, leader: Id, usual: Depth) -> List<Dip> {
   groups = by_depth(project, leader, usual)
   depths = depths_in(groups)
   prove every depth, group in groups {
-    every dip in joined(group, depth) { is_asked_for(dip, project, leader, usual) }
+    every dip in joined(group, leader, depth) { is_asked_for(dip, project, leader, usual) }
   }
 
-  depths.flat_map(depth => joined(groups[depth], depth))
+  depths.flat_map(depth => joined(groups[depth], leader, depth))
 }
 
 fn by_depth(project: Project, leader: Id, usual: Depth) -> Map<Depth, List<Clip>> {
@@ -168,20 +170,29 @@ fn depths_in(groups: Map<Depth, List<Clip>>) -> List<Depth> {
   groups.keys().sorted()
 }
 
-fn joined(clips: [Clip], depth: Depth) -> List<Dip> {
+fn joined(clips: [Clip], leader: Id, depth: Depth) -> List<Dip> {
   claim every clip in clips {
     any dip in result { dip.depth == depth and dip.span.contains(clip.span) }
   }
 
   claim every dip in result {
-    dip.depth == depth and every time: Int {
+    dip.leader == leader and dip.depth == depth and every time: Int {
       if dip.span.has(time) {
         any clip in clips { clip.span.has(time) }
       }
     }
   }
 
-  merged(clips.map(clip => clip.span)).map(span => Dip { span, depth })
+  merged(clips.map(clip => clip.span)).map(span => Dip { leader, span, depth })
+}
+
+// Once the leader has fallen silent, the dips show just when it sounds again.
+pub spec fn tells_pauses(dips: [Dip], project: Project, leader: Id) -> Bool {
+  every pause: Span {
+    if passage_ends_at(project, leader, pause.start) {
+      begins_pause(project, leader, pause) == not resumes(dips, leader, pause.start, pause.end)
+    }
+  }
 }
 
 // Outside a wait, no extra dip is deeper than the clips that are sounding or fading ask for.
@@ -201,6 +212,7 @@ pub proof fn extra_asks_no_more(
     any leader, _ in track.gives_way_to { passage_starts_at(project, leader, next.span.start) }
   }
 
+  require every leader, _ in track.gives_way_to { tells_pauses(dips, project, leader) }
   require not may_wait_at(project, track, time) and asks_at_most(project, track, time, limit)
   claim extra.depth <= limit or not track.timing.reaches(extra.span, time)
 
@@ -218,7 +230,7 @@ pub proof fn extra_asks_no_more(
 
   prove every leader, _ in track.gives_way_to {
     every dip: Dip {
-      if passage_ends_at(project, leader, dip.span.end)
+      if dip.leader == leader and passage_ends_at(project, leader, dip.span.end)
           and is_bridge_of(extra, dip, dips, track.timing.hold)
           and dip.span.end < extra.span.end {
         must_bridge(project, track, Span { start: dip.span.end, end: extra.span.end })
@@ -275,7 +287,7 @@ proof fn same_deeper_dips(one: Project, other: Project, leader: Id, usual: Depth
   (first, second) = (by_depth(one, leader, usual), by_depth(other, leader, usual))
   prove every depth: Depth {
     if first.has(depth) {
-      second.has(depth) and joined(first[depth], depth) == joined(second[depth], depth)
+      second.has(depth) and joined(first[depth], leader, depth) == joined(second[depth], leader, depth)
     }
   } by {
     same_group(one, other, leader, usual, depth)
@@ -290,9 +302,9 @@ proof fn same_deeper_dips(one: Project, other: Project, leader: Id, usual: Depth
   same_members_sorted(depths_in(first), depths_in(second), (a, b) => a < b)
   flat_map_same(
     depths_in(first),
-    depth => joined(first[depth], depth),
+    depth => joined(first[depth], leader, depth),
     depths_in(second),
-    depth => joined(second[depth], depth),
+    depth => joined(second[depth], leader, depth),
   )
 }
 
@@ -300,7 +312,7 @@ proof fn same_group(one: Project, other: Project, leader: Id, usual: Depth, dept
   require sounds_alike(one, other, leader)
   claim if by_depth(one, leader, usual).get(depth) is some(first) {
     by_depth(other, leader, usual).get(depth) is some(second)
-      and joined(first, depth) == joined(second, depth)
+      and joined(first, leader, depth) == joined(second, leader, depth)
   }
 
   prove every time: Int {

@@ -57,7 +57,7 @@ fn fingerprint(film: Project) -> (Int, Int, Int, Text) {
 }
 
 // These came from the code that looked at every dip for every point.
-test "a two-hour film has the curves, warnings and export that it always had" {
+test "a two-hour film has the curves, warnings and export that the plain code gave" {
   set_time_limit(2m)
   timings = [
     Timing {},
@@ -66,7 +66,7 @@ test "a two-hour film has the curves, warnings and export that it always had" {
   ]
   expect timings.map(timing => fingerprint(busy_film(timing))) == [
     (7421, 397, 236, "91987e2cf8c430ba"),
-    (5248, 1194, 191, "459ac1aff58d15fc"),
+    (5296, 1236, 193, "1f7d651d4815582e"),
     (8161, 49, 238, "d485adfd2189e9f9"),
   ]
 }

@@ -1,10 +1,11 @@
 // Works out, from a project, all that the page shows and plays of each track.
 import ./curve { Point, has_point_at, is_in_order, level_at, never_rises }
-import ./dips { Dip, are_no_deeper, bridge_covers, bridged, depth_at, short_pauses }
-import ./extras { extra_asks_no_more, extras_of, same_extras, serves }
+import ./dips { Dip, are_no_deeper, bridge_covers, bridged, depth_at, resumes, short_pauses }
+import ./extras { extra_asks_no_more, extras_of, same_extras, serves, tells_pauses }
 import ./passages {
-  asks_at_most, asks_for, is_long_pause, is_recut, may_wait_at, must_bridge, passage_ends_at,
-  passage_starts_at, passages, same_passages, sounds_alike, sounds_at,
+  asks_at_most, asks_for, begins_pause, is_long_pause, is_recut, may_wait_at, must_bridge,
+  passage_ends_at, passage_starts_at, passages, same_passages, silent_until_a_start, sounds_alike,
+  sounds_at,
 }
 import ./pauses { is_near }
 import ./project { Clip, Id, Project, Track }
@@ -84,7 +85,8 @@ fn lane(project: Project, id: Id, track: Track) -> Lane {
     if track.gives_way_to.get(clip.track) is some(depth) {
       every time: Time {
         result.lowered_at(time)
-          >= Dip { span: clip.span, depth }.depth_at(track.timing, time) - tolerance
+          >= Dip { leader: clip.track, span: clip.span, depth }.depth_at(track.timing, time)
+            - tolerance
       }
     }
   }
@@ -94,8 +96,9 @@ fn lane(project: Project, id: Id, track: Track) -> Lane {
     if track.gives_way_to.get(clip.track) is some(depth) {
       every time: Time {
         result.lowered_at(time)
-          >= Dip { span: clip.span, depth: asks_for(clip, depth) }.depth_at(track.timing, time)
-            - tolerance
+          >= Dip { leader: clip.track, span: clip.span, depth: asks_for(clip, depth) }.depth_at(
+            track.timing, time,
+          ) - tolerance
       }
     }
   }
@@ -106,7 +109,7 @@ fn lane(project: Project, id: Id, track: Track) -> Lane {
       if track.gives_way_to.get(clip.track) is some(depth)
           and must_bridge(project, track, pause)
           and pause.start == clip.span.end
-          and passage_ends_at(project, clip.track, pause.start) {
+          and begins_pause(project, clip.track, pause) {
         every time: Time {
           if pause.has(time) { result.lowered_at(time) >= asks_for(clip, depth) - tolerance }
         }
@@ -117,7 +120,7 @@ fn lane(project: Project, id: Id, track: Track) -> Lane {
   // It stays down by the passage's depth through a short pause.
   claim every leader, depth in track.gives_way_to {
     every pause: Span {
-      if must_bridge(project, track, pause) and passage_ends_at(project, leader, pause.start) {
+      if must_bridge(project, track, pause) and begins_pause(project, leader, pause) {
         every time: Time {
           if pause.has(time) { result.lowered_at(time) >= depth - tolerance }
         }
@@ -175,9 +178,10 @@ fn lane(project: Project, id: Id, track: Track) -> Lane {
     }
   }
 
+  prove every held in short_pauses(dips, track.timing.hold) { must_bridge(project, track, held) }
   prove every leader, depth in track.gives_way_to {
     every pause: Span {
-      if must_bridge(project, track, pause) and passage_ends_at(project, leader, pause.start) {
+      if must_bridge(project, track, pause) and begins_pause(project, leader, pause) {
         any held in bridged(dips, track.timing.hold) {
           held.span.contains(pause) and held.depth == depth
         }
@@ -189,7 +193,7 @@ fn lane(project: Project, id: Id, track: Track) -> Lane {
     every part: Span {
       every time: Time {
         if dip.span.contains(part) {
-          Dip { span: part, depth: dip.depth }.depth_at(track.timing, time)
+          Dip { ..dip, span: part }.depth_at(track.timing, time)
             <= depth_at(bridged(dips, track.timing.hold), track.timing, time)
         }
       }
@@ -202,8 +206,9 @@ fn lane(project: Project, id: Id, track: Track) -> Lane {
     if track.gives_way_to.get(clip.track) is some(depth) and asks_for(clip, depth) > depth {
       every time: Time {
         any extra in extras {
-          Dip { span: clip.span, depth: asks_for(clip, depth) }.depth_at(track.timing, time)
-            <= extra.depth_at(track.timing, time)
+          Dip { leader: clip.track, span: clip.span, depth: asks_for(clip, depth) }.depth_at(
+            track.timing, time,
+          ) <= extra.depth_at(track.timing, time)
         }
       }
     }
@@ -212,8 +217,9 @@ fn lane(project: Project, id: Id, track: Track) -> Lane {
       prove every extra in extras {
         every time: Time {
           if serves(extra, project, clip, depth, dips, track.timing.hold) {
-            Dip { span: clip.span, depth: extra.depth }.depth_at(track.timing, time)
-              <= extra.depth_at(track.timing, time)
+            Dip { leader: clip.track, span: clip.span, depth: extra.depth }.depth_at(
+              track.timing, time,
+            ) <= extra.depth_at(track.timing, time)
           }
         }
       }
@@ -226,7 +232,7 @@ fn lane(project: Project, id: Id, track: Track) -> Lane {
           and asks_for(clip, depth) > depth
           and must_bridge(project, track, pause)
           and pause.start == clip.span.end
-          and passage_ends_at(project, clip.track, pause.start) {
+          and begins_pause(project, clip.track, pause) {
         any extra in extras {
           extra.span.contains(pause) and extra.depth == asks_for(clip, depth)
         }
@@ -279,7 +285,7 @@ fn lane(project: Project, id: Id, track: Track) -> Lane {
 
   prove every leader, depth in track.gives_way_to {
     every pause: Span {
-      if must_bridge(project, track, pause) and passage_ends_at(project, leader, pause.start) {
+      if must_bridge(project, track, pause) and begins_pause(project, leader, pause) {
         every time: Time {
           if pause.has(time) {
             level_at(by_hand, time) - level_at(volume, time) >= depth - tolerance
@@ -414,7 +420,9 @@ fn dips_of(project: Project, track: Track) -> List<Dip> {
   claim every leader, depth in track.gives_way_to {
     every time: Time {
       if passage_ends_at(project, leader, time) {
-        any dip in result { dip.span.end == time and dip.depth == depth }
+        any dip in result {
+          dip.leader == leader and dip.span.end == time and dip.depth == depth
+        }
       }
     }
   }
@@ -422,7 +430,7 @@ fn dips_of(project: Project, track: Track) -> List<Dip> {
   // A dip never outlasts its passage, or has another track's depth.
   claim every dip in result {
     any leader, depth in track.gives_way_to {
-      dip.depth == depth and passages(project, leader).has(dip.span)
+      dip.leader == leader and dip.depth == depth and passages(project, leader).has(dip.span)
     }
   }
 
@@ -436,14 +444,49 @@ fn dips_of(project: Project, track: Track) -> List<Dip> {
       == any leader, _ in track.gives_way_to { passage_ends_at(project, leader, time) }
   }
 
+  claim every leader, _ in track.gives_way_to { tells_pauses(result, project, leader) }
+
   prove every leader, depth in track.gives_way_to {
     track.gives_way_to.entry_list().has(MapEntry { key: leader, value: depth })
   }
 
-  track.gives_way_to.entry_list().flat_map(leader => dips_under(project, leader.key, leader.value))
+  dips = track.gives_way_to.entry_list()
+    .flat_map(leader => dips_under(project, leader.key, leader.value))
+  prove every leader, _ in track.gives_way_to {
+    every time: Time {
+      if passage_starts_at(project, leader, time) {
+        any dip in dips { dip.leader == leader and dip.span.start == time }
+      }
+    }
+  }
+
+  prove every dip in dips { passage_starts_at(project, dip.leader, dip.span.start) }
+  prove every leader, _ in track.gives_way_to { tells_pauses(dips, project, leader) } by {
+    starts_tell_pauses(dips, project, leader)
+  }
+
+  dips
+}
+
+proof fn starts_tell_pauses(dips: [Dip], project: Project, leader: Id) {
+  require every time: Time {
+    (any dip in dips { dip.leader == leader and dip.span.start == time })
+      == passage_starts_at(project, leader, time)
+  }
+
+  claim tells_pauses(dips, project, leader)
+
+  prove every pause: Span {
+    if passage_ends_at(project, leader, pause.start) {
+      begins_pause(project, leader, pause) == not resumes(dips, leader, pause.start, pause.end)
+    }
+  } by {
+    silent_until_a_start(project, leader, pause)
+  }
 }
 
 fn dips_under(project: Project, leader: Id, depth: Depth) -> List<Dip> {
+  claim every dip in result { dip.leader == leader }
   claim every time: Time {
     (any dip in result { dip.span.start == time }) == passage_starts_at(project, leader, time)
   }
@@ -452,7 +495,7 @@ fn dips_under(project: Project, leader: Id, depth: Depth) -> List<Dip> {
     (any dip in result { dip.span.end == time }) == passage_ends_at(project, leader, time)
   }
 
-  passages(project, leader).map(span => Dip { span, depth })
+  passages(project, leader).map(span => Dip { leader, span, depth })
 }
 
 // The line has all of the track's hand-placed points, in order, and no others.

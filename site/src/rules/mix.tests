@@ -175,3 +175,12 @@ test "a pause goes on past another track's passage, until its own track sounds a
   expect pauses_of(film) == [(3000, 4000)]
   expect volume_of(film) == [(0, 0), (600, 0), (1000, -12_000), (6000, -12_000), (6800, 0)]
 }
+
+test "a quick exchange between two speakers holds an extra dip until it ends" {
+  turns: List<(Time, Time)> = List.filled_by(10, i => (1000 + i * 2160, 2000 + i * 2160))
+  replies: List<(Time, Time)> = turns.map(((start, end)) => (start + 1080, end + 1080))
+  var film = music_under([(:voice, 12, turns), (:voice, 12, replies)])
+  film.set_extra_dip(film.clips.keys()[0], 10 * decibel)
+  expect pauses_of(film) == [(2000, 21_520)]
+  expect level_at(music_lane(film).volume, 21_520) == -22_000
+}

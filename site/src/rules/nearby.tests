@@ -8,6 +8,7 @@ test "the dips that are near a moment are as deep there as all of them" (
   // They last up to three slots, and lie at either end of the timeline.
   origin = each(0, latest_time - 22_000)
   dips = lines.map(((start, length, depth)) => Dip {
+    leader: 1,
     span: Span { start: origin + start * 100, end: origin + start * 100 + length * 400 },
     depth,
   })

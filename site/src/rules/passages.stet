@@ -2,7 +2,7 @@
 // passage depends only on when its track sounds, and not on where the clips are cut.
 import ./project { Clip, Id, Project, Track }
 import ./spans { are_apart, cover_is_unique, covers, merged }
-import ./units { Depth, Span, decibel }
+import ./units { Depth, Span, Time, decibel }
 
 pub spec fn sounds_at(project: Project, track: Id, time: Int) -> Bool {
   any _, clip in project.clips {
@@ -109,6 +109,17 @@ fn spans_on(project: Project, track: Id) -> List<Span> {
   claim every _, clip in project.clips { clip.track != track or result.has(clip.span) }
 
   project.clips.values().filter(clip => clip.track == track).map(clip => clip.span)
+}
+
+// A track that has fallen silent stays so until one of its passages starts.
+pub proof fn silent_until_a_start(project: Project, track: Id, pause: Span) {
+  require passage_ends_at(project, track, pause.start)
+  claim begins_pause(project, track, pause) == every time: Time {
+    if pause.has(time) { not passage_starts_at(project, track, time) }
+  }
+  decreases pause.end
+
+  if pause.length() > 1 { silent_until_a_start(project, track, Span { ..pause, end: pause.end - 1 }) }
 }
 
 pub proof fn same_passages(one: Project, other: Project, track: Id) {

@@ -21,7 +21,7 @@ pub fn combine(dips: [Dip], timing: Timing, by_hand: [Point], extras: [Dip] = []
   // The track never rises during a short pause, whatever has been drawn by hand.
   claim every before in dips {
     every after in dips {
-      if is_short_pause(before.span, after.span, timing.hold) {
+      if is_short_pause(before, after, dips, timing.hold) {
         never_rises(result, before.span.end, after.span.start)
       }
     }

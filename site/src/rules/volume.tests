@@ -1,12 +1,14 @@
 import ./arrange { shortest_clip, split_clip }
 import ./mix { lanes }
 import ./report { rows }
-import ./scenes { Boost, Length, Scene, Tenths, drawn, music }
+import ./scenes { Boost, Length, Scene, Tenths, Voice, drawn, music }
 import ./units { Depth, Span, latest_time }
 
 const timing = Timing { fade_down: 400, hold: 1000, fade_up: 800 }
 
-fn dip(start: Time, end: Time, depth: Depth) -> Dip { Dip { span: Span { start, end }, depth } }
+fn dip(start: Time, end: Time, depth: Depth, leader: Int = 1) -> Dip {
+  Dip { leader, span: Span { start, end }, depth }
+}
 
 fn curve(pairs: [(Time, Level)]) -> List<Point> {
   pairs.map(((time, level)) => Point { time, level })
@@ -30,21 +32,21 @@ test "speech at the very start has the track down already" {
 }
 
 test "a deeper voice takes over from a shallower one, and hands back" {
-  expect combine([dip(1000, 9000, 6000), dip(3000, 5000, 12_000)], timing, []) == curve([
+  expect combine([dip(1000, 9000, 6000), dip(3000, 5000, 12_000, leader: 2)], timing, []) == curve([
     (0, 0), (600, 0), (1000, -6000), (2800, -6000), (3000, -12_000),
     (5000, -12_000), (5400, -6000), (9000, -6000), (9800, 0),
   ])
 }
 
 test "a change to a quieter dip waits for the next speaker" {
-  expect combine([dip(1000, 2000, 12_000), dip(2900, 5000, 6000)], timing, []) == curve([
+  expect combine([dip(1000, 2000, 12_000), dip(2900, 5000, 6000, leader: 2)], timing, []) == curve([
     (0, 0), (600, 0), (1000, -12_000), (2900, -12_000), (3300, -6000), (5000, -6000), (5800, 0),
   ])
 }
 
 test "a deeper dip that's still fading up doesn't lift the track in a pause" {
   slow = Timing { fade_down: 400, hold: 600, fade_up: 3000 }
-  dips = [dip(0, 1000, 30_000), dip(0, 2000, 3000), dip(2500, 9000, 3000)]
+  dips = [dip(0, 1000, 30_000), dip(0, 2000, 3000, leader: 2), dip(2500, 9000, 3000, leader: 2)]
   points = combine(dips, slow, [])
   expect level_at(points, 2000) == -20_000 and level_at(points, 2500) == -20_000
 }
@@ -97,9 +99,11 @@ test "fades that start close together don't tilt the quiet minute before them" {
   expect level_at(points, 60_000) >= -3
 }
 
-data Line { start: Tenths, length: Length, depth: Depth }
+data Line { leader: Voice, start: Tenths, length: Length, depth: Depth }
 
-fn Line.dip(self) -> Dip { dip(@start * 100, (@start + @length) * 100, @depth) }
+fn Line.dip(self) -> Dip {
+  dip(@start * 100, (@start + @length) * 100, @depth, leader: @leader)
+}
 
 // A slow model of the dips, which shares no code with them.
 fn modeled_depth(dips: [Dip], extras: [Dip], chosen: Timing, time: Int) -> F64 {
@@ -114,8 +118,21 @@ fn modeled_depth(dips: [Dip], extras: [Dip], chosen: Timing, time: Int) -> F64 {
 
 fn modeled_bridge(each: Dip, dips: [Dip], hold: Int) -> Dip {
   Span { start, end } = each.span
-  held = dips.map(next => next.span.start).filter(next => next < end + hold).max() else 0
+  limit = modeled_limit(each, dips, hold)
+  held = dips.map(next => next.span.start).filter(next => next <= limit).max() else 0
   dip(start, max(end, held), each.depth)
+}
+
+// A short pause ends before the hold is over, and at the latest when its own track sounds again.
+fn modeled_limit(each: Dip, dips: [Dip], hold: Int) -> Int {
+  var limit = each.span.end + hold - 1
+  for own in dips {
+    if own.leader == each.leader and own.span.start >= each.span.end {
+      limit = min(limit, own.span.start)
+    }
+  }
+
+  limit
 }
 
 fn modeled_fade(each: Dip, chosen: Timing, time: Int) -> F64 {
@@ -128,7 +145,7 @@ fn modeled_fade(each: Dip, chosen: Timing, time: Int) -> F64 {
 fn is_paused(dips: [Dip], hold: Int, time: Int, margin: Int) -> Bool {
   dips.any(each => dips.any(next => {
     (end, start) = (each.span.end, next.span.start)
-    0 < start - end < hold and end < time <= start + margin
+    end < start and end < time <= start + margin and start <= modeled_limit(each, dips, hold)
   }))
 }
 
@@ -220,10 +237,15 @@ fn lowest_wanted(
 
 // These shallow fades cross at many corners a millisecond apart, just after the pause at 9.8 s.
 test "rounding at each of many corners doesn't stall a rise that's catching up" {
-  dips = [
+  lines = [
     (42, 16, 27), (83, 1, 2), (42, 29, 4), (96, 4, 737), (50, 21, 2), (3, 22, 0), (0, 11, 0),
     (54, 4, 135), (57, 1, 63), (36, 22, 72), (42, 29, 3), (49, 9, 117), (98, 2, 4),
-  ].map(((start, length, depth)) => Line { start, length, depth }.dip())
+  ]
+  dips = List.filled_by(lines.size, i => {
+    (start, length, depth) = lines[i]
+    dip(start * 100, (start + length) * 100, depth, leader: i)
+  })
+
   (chosen, by_hand) = (Timing { fade_down: 50, hold: 2501, fade_up: 1688 }, drawn([-19, -10]))
   compare_with_model(combine(dips, chosen, by_hand), dips, chosen, by_hand)
 }
@@ -291,7 +313,7 @@ fn modeled_dips(scene: Scene) -> List<Dip> {
         continue
       }
 
-      if since < now { dips.push(dip(since * 100, now * 100, depth)) }
+      if since < now { dips.push(dip(since * 100, now * 100, depth, leader: voice)) }
       since = now + 1
     }
   }
@@ -306,7 +328,12 @@ fn modeled_extras(scene: Scene) -> List<Dip> {
     depth =
       [some(scene.depths.0), some(scene.depths.1), scene.depths.2][each.voice - 1] else continue
     end = each.start + each.length
-    own = dip(each.start * 100, end * 100, min(depth + (each.extra else 0), 40_000))
+    own = dip(
+      each.start * 100,
+      end * 100,
+      min(depth + (each.extra else 0), 40_000),
+      leader: each.voice,
+    )
     carries_on = scene.takes.any(
       other => other.voice == each.voice and other.start <= end < other.start + other.length
     )

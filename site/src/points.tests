@@ -1,5 +1,7 @@
-import test_tabs { css, open_tab, role }
-import ./helpers { drag_by, drawn_volume, point_at_level, point_at_time, strip }
+import test_tabs { BrowserTab, css, open_tab, role }
+import ./helpers { drag_by, drawn_volume, point_at_level, point_at_time, stored_project, strip }
+import ./importing { choose_subtitles, music_at }
+import ./rules/subtitles { srt }
 
 with test_tabs
 
@@ -54,6 +56,34 @@ test "a double click on the curve in a dip leaves the volume as it is" {
   tab.double_click(css(".plot"))
   expect tab.name_of(css(".handle.selected")) == "0.0 dB at 0:35.00"
   expect drawn_volume(tab, 34.0, 35.5) == "35.0:-14"
+}
+
+// The plot is 1,190 seconds wide, so each fade is less than a pixel across.
+fn open_long_speeches() -> BrowserTab {
+  tab = open_tab("/")
+  tab.resize(1440, 900)
+  for button in ["Project", "Start a blank project"] { tab.click(button) }
+  choose_subtitles(tab, "Voice", srt([("One", 60_000, 300_000), ("Two", 400_000, 1_160_000)]))
+  tab.click("Import")
+  tab
+}
+
+// Double-clicks at the height of −6 dB, and gives the levels of the points that there are then.
+fn place_halfway_down(tab: BrowserTab, seconds: F64) -> List<Int> {
+  plot = tab.bounding_box(css(".plot"))
+  tab.point_at(css(".plot"), plot.width * seconds / 1190.0, plot.height / 2.0)
+  tab.double_click(css(".plot"))
+  stored_project(tab).points.values().map(point => Int(point.offset))
+}
+
+test "a double click on a steep fade leaves the volume as it is" {
+  tab = open_long_speeches()
+  expect place_halfway_down(tab, each(300.0, 300.4, 399.8, 400.0)) == [0]
+  expect music_at(tab, [30_000, 180_000, 350_000, 800_000]) == [0, -12_000, 0, -12_000]
+}
+
+test "a double click that's well away from the curve places a point at that height" {
+  expect place_halfway_down(open_long_speeches(), 180.0) == [-6000]
 }
 
 test "dropping a clip keeps what another tab did to a point during the drag" {

@@ -9,7 +9,7 @@ It opens on a short example, and keeps your work in the browser. There's no audi
 - **Arrange the clips.** Drag one to move it, or its edge to trim it. With Shift, all the later clips of its kind come along. Double-click a gap to add one, and select one to type its numbers.
 - **Or import your narration.** Select a voice track, and choose Import subtitles. Do it again after a recut.
 - **Say what gives way to what.** Any track can give way to any other, each by its own depth. Set its fades and its hold.
-- **Add your own touches.** Double-click a volume plot to place a point. The dashed line through your points is added to the dips.
+- **Add your own touches.** Double-click a volume plot to place a point. The dashed line through your points is added to the dips. Within 6 pixels of the curve, in any direction, the point goes on that line, so the volume stays as it is.
 - **Play it,** as meters and simple tones. The speech check lists each line that's less than 10 dB above a music track, and offers a deeper dip.
 - **Dip further for one quiet line.** Select its clip, and type an "Extra dip (dB)".
 - **Export** the combined points as CSV or JSON, with seconds, frames, decibels and gain.

@@ -1,13 +1,14 @@
 import json
+import random
 import test_tabs { BrowserTab, css, open_tab, role }
 import ./helpers { drag_by, drawn_volume, point_at_level, point_at_time, stored_project, strip }
 import ./importing { choose_subtitles, music_at }
 import ./rules/curve { level_at }
-import ./rules/mix { lanes }
+import ./rules/mix { hand_line }
 import ./rules/project { Clip }
-import ./rules/scenes { Scene, music }
 import ./rules/subtitles { srt }
-import ./rules/units { Span, tolerance }
+import ./rules/templates
+import ./rules/units { Span }
 
 with test_tabs
 
@@ -92,54 +93,39 @@ test "a double click that's well away from the curve places a point at that heig
   expect place_halfway_down(open_long_speeches(), 180.0) == [-6000]
 }
 
-type Percent = Int where 0 <= it <= 100
-type Zooms = Int where 0 <= it <= 7
-
-// A place on one of the curve's lines, and the direction in which a click misses it.
-data Aim { line: u8, along: Percent, turn: Percent }
-
 // The corners of the music's curve as it's drawn, in pixels.
 fn drawn_corners(tab: BrowserTab) -> List<(F64, F64)> {
-  plot = tab.bounding_box(css(".kind-music .plot"))
-  outline = tab.attribute(css(".kind-music .volume"), "points") else panic("it's drawn")
+  plot = tab.bounding_box(css(".plot"))
+  outline = tab.attribute(css(".volume"), "points") else panic("it's drawn")
   outline.split(' ').list().map(pair => {
     [x, y] = pair.split(',').list().filter_map(part => part.to_float()) else panic("it's a pair")
     (x * plot.width / 100.0, y * plot.height / 100.0)
   })
 }
 
-test "a double click near any part of the curve, at any zoom, leaves the volume as it is" (
-  scene: Scene,
-  zooms: Zooms,
-  aims: [Aim; 6],
-) {
+test "a double click near any part of the curve, at any zoom, puts the point on the dashed line" {
   set_time_limit(2m)
-  var film = scene.project()
-  for (start, end) in [(500, 1500), (200_000, 240_000)] {
-    film.add_clip(Clip { track: 1, name: "Line", span: Span { start, end }, loudness: 0 })
+  zooms = each(0..8)
+  var film = templates.example(), dice = random.new(zooms)
+  for (start, end) in [(500, 1000), (200_000, 240_000)] {
+    film.add_clip(Clip { track: 2, name: "Line", span: Span { start, end }, loudness: 0 })
   }
 
-  (tab, plot) = (open_tab("/"), css(".kind-music .plot"))
+  (tab, plot, line) = (open_tab("/"), css(".plot"), hand_line(film, 4))
   tab.store(:local, "project", json.encode(film))
   for _ in 0..zooms { tab.press("=") }
   (size, corners) = (tab.bounding_box(plot), drawn_corners(tab))
-  before = lanes(film)[music - 1].volume
-  for aim in aims {
-    at = Int(aim.line) % (corners.size - 1)
-    (from, to, share) = (corners[at], corners[at + 1], F64(aim.along) / 100.0)
+  for _ in 0..20 {
+    at = dice.below(corners.size - 1)
+    (from, to, share, angle) = (corners[at], corners[at + 1], dice.float(), dice.float() * 6.28)
 
     // A click is reported in whole pixels, which may take it nearly 1.5 further.
-    angle = F64(aim.turn) * 0.0628
     x = from.0 + (to.0 - from.0) * share + 4.4 * angle.cos()
     y = from.1 + (to.1 - from.1) * share + 4.4 * angle.sin()
     tab.point_at(plot, x.clamp(1.0, size.width - 2.0), y.clamp(1.0, size.height - 2.0))
     tab.double_click(plot)
     expect tab.count(css(".handle.selected")) == 1
-    after = lanes(stored_project(tab))[music - 1].volume
-    for point in before + after {
-      expect (level_at(after, point.time) - level_at(before, point.time)).abs() <= tolerance
-    }
-
+    expect hand_line(stored_project(tab), 4).all(point => point.level == level_at(line, point.time))
     tab.press("ctrl+z")
   }
 }

@@ -8,6 +8,9 @@ import ./viewport { percent }
 const grid_step = 12 * decibel
 const bars_across = 260
 
+// A place in a drawing, from its top left corner.
+pub data Spot { x: F64, y: F64 }
+
 // The levels that a plot has room for, from the greatest boost down to `floor`.
 pub data Scale { floor: Int } where floor < 0 and floor % grid_step == 0
 
@@ -46,16 +49,42 @@ pub fn Scale.grid(self) -> List<Int> {
   List.filled_by((-@floor).ceil_div(step), i => -i * step)
 }
 
-// The part of a curve that's shown, as the `points` of a polyline.
-pub fn outline(curve: [Point], shown: Span, scale: Scale) -> Text {
+// The corners of the part of a curve that's shown.
+fn corners_in_view(curve: [Point], shown: Span, scale: Scale) -> List<Spot> {
   var points = curve.filter(point => shown.start < point.time < shown.end)
   points.insert(0, Point { time: shown.start, level: level_at(curve, shown.start) })
   points.push(Point { time: shown.end, level: level_at(curve, shown.end) })
-  points
-    .map(
-      point => "{percent(shown, point.time).to_fixed(2)},{scale.percent(point.level).to_fixed(1)}"
-    )
+  points.map(point => Spot { x: percent(shown, point.time), y: scale.percent(point.level) })
+}
+
+// That part of the curve, as the `points` of a polyline.
+pub fn outline(curve: [Point], shown: Span, scale: Scale) -> Text {
+  corners_in_view(curve, shown, scale)
+    .map(spot => "{spot.x.to_fixed(2)},{spot.y.to_fixed(1)}")
     .join(" ")
+}
+
+// How many pixels `pointer` is from the nearest part of that outline, in a plot of this size.
+pub fn distance_to_outline(
+  curve: [Point],
+  shown: Span,
+  scale: Scale,
+  width: F64,
+  height: F64,
+  pointer: Spot,
+) -> F64 {
+  corners = corners_in_view(curve, shown, scale)
+    .map(spot => Spot { x: spot.x * width / 100.0, y: spot.y * height / 100.0 })
+  List.filled_by(corners.size - 1, i => pointer.distance_to_line(corners[i], corners[i + 1])).min()
+    else panic("an outline has two ends")
+}
+
+// The line stops at its ends, which have to differ.
+fn Spot.distance_to_line(self, from: Spot, to: Spot) -> F64 {
+  (across, down) = (to.x - from.x, to.y - from.y)
+  (x, y) = (@x - from.x, @y - from.y)
+  share = ((x * across + y * down) / (across * across + down * down)).clamp(0.0, 1.0)
+  (x - share * across).hypot(y - share * down)
 }
 
 // A path of upright bars, each as tall as the track is loud there once `volume` is applied.

@@ -1,5 +1,6 @@
 import ./arrange { shortest_clip, split_clip }
 import ./mix { lanes }
+import ./project { HandPoint }
 import ./report { rows }
 import ./scenes { Boost, Length, Scene, Tenths, Voice, drawn, music }
 import ./units { Depth, Span, latest_time }
@@ -357,6 +358,40 @@ test "the curve and the bridged pauses follow a slow model of the passages" (sce
   for time in 50..16_000 by 100 {
     expect mixed.held_pauses.any(pause => pause.has(time))
       == is_paused(dips, scene.chosen.hold, time, 0)
+  }
+}
+
+// The most that a curve's level changes in a millisecond.
+fn steepest_slope(points: [Point]) -> Int {
+  var most = 0
+  for i in 1..points.size {
+    (from, to) = (points[i - 1], points[i])
+    most = max(most, (to.level - from.level).abs().ceil_div(to.time - from.time))
+  }
+
+  most
+}
+
+test "a point that's added on the hand-drawn line leaves the volume as it is" (
+  scene: Scene,
+  times: [u16; 8],
+) {
+  before = lanes(scene.project())[music - 1]
+
+  // A corner where two lines meet is moved to a whole millisecond, but the new point is exact.
+  leeway = 20
+    + 2 * max(
+      steepest_slope(before.volume),
+      steepest_slope(before.by_hand) + steepest_slope(before.dips_alone),
+    )
+  for drawn_time in times {
+    var film = scene.project()
+    time = Int(drawn_time) * 10 % 14_000
+    film.add_point(HandPoint { track: music, time, offset: level_at(before.by_hand, time) })
+    after = lanes(film)[music - 1].volume
+    for point in before.volume + after {
+      expect (level_at(after, point.time) - level_at(before.volume, point.time)).abs() <= leeway
+    }
   }
 }
 

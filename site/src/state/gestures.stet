@@ -3,16 +3,15 @@ import browser
 import page
 import extra/sortable/dragging
 import ../rules/arrange { Grip, move_clip }
-import ../rules/curve { level_at }
 import ../rules/mix { Lane }
 import ../rules/project { HandPoint, Id }
-import ../rules/shapes { Scale }
+import ../rules/shapes { Scale, Spot, distance_to_outline }
 import ../rules/units { Time, greatest_boost, latest_time, snap }
 import ./camera
 import ./editor
 import ./edits
 
-// A click within this many pixels of a curve is on it.
+// A click within this many pixels of a curve, in any direction, is on it.
 const curve_reach = 6.0
 
 // A point comes with how far its level changes for each pixel that it's raised.
@@ -48,8 +47,9 @@ pub fn grab_point(id: Id, scale: Scale, event: PointerEvent) {
 // there already, and taking its height as an offset would count the dip twice.
 pub fn place_point(lane: Lane, scale: Scale, event: PointerEvent) {
   time = pointed_time(event)
-  curve_y = scale.percent(level_at(lane.volume, time)) / 100.0 * event.height
-  if (event.y - curve_y).abs() <= curve_reach { return edits.add_point_on_line(lane.id, time) }
+  pointer = Spot { x: event.x, y: event.y }
+  miss = distance_to_outline(lane.volume, camera.shown, scale, event.width, event.height, pointer)
+  if miss <= curve_reach { return edits.add_point_on_line(lane.id, time) }
   offset =
     scale.nearest_offset(greatest_boost - rounded(F64(scale.range()) * event.y / event.height))
   edits.add_point(HandPoint { track: lane.id, time, offset })

@@ -1,4 +1,5 @@
 // The keys for Undo and Redo in the Selection panel's fields.
+import random
 import test_tabs { BrowserTab, css, open_tab }
 import ./helpers { press_each, stored_project }
 import ./rules/templates
@@ -52,5 +53,97 @@ test "the keys undo and redo an entry in each kind of field" {
     expect tab.value(field) == typed and stored_project(tab) == entered
     tab.click("Undo")
     expect tab.value(field) == before and stored_project(tab) == templates.example()
+  }
+}
+
+type Step = type_digit | enter | undo_key | redo_key | other_field | undo_button | keys_elsewhere
+
+const fields: List<Text> = ["Name", extra_dip]
+
+// What those two fields should read after each entry, and what's being typed in one of them.
+data Model {
+  versions: List<List<Text>> = [["Rain or shine", "0"]],
+  at: Int = 0,
+  field: Int = 0,
+  typed: Text? = none,
+  undone: Text? = none,
+}
+
+fn Model.enter(edit self) {
+  @undone = none
+  var entered = copy @versions[@at]
+  entered[@field] = @typed.take() else return
+  @versions.truncate(@at + 1)
+  @versions.push(entered)
+  @at += 1
+}
+
+fn Model.undo(edit self) {
+  @undone = @typed.take()
+  if @undone is none { @at = max(@at - 1, 0) }
+}
+
+fn Model.redo(edit self) {
+  if @undone is not none {
+    @typed = @undone.take()
+  } else if @typed is none {
+    @at = min(@at + 1, @versions.size - 1)
+  }
+}
+
+fn take_step(tab: BrowserTab, edit model: Model, step: Step) {
+  match step {
+    :type_digit => if model.typed is none {
+      digit = "{(model.versions[model.at][model.field].to_int() else 0) % 9 + 1}"
+      press_each(tab, ["ctrl+a", digit])
+      (model.typed, model.undone) = (digit, none)
+    }
+    :enter => {
+      tab.press("enter")
+      model.enter()
+    }
+    :undo_key => {
+      tab.press("ctrl+z")
+      model.undo()
+    }
+    :redo_key => {
+      tab.press("ctrl+shift+z")
+      model.redo()
+    }
+    :other_field => {
+      model.enter()
+      model.field = 1 - model.field
+      tab.click(fields[model.field])
+    }
+    :undo_button => if tab.is_enabled("Undo") {
+      tab.click("Undo")
+      model.enter()
+      model.undo()
+    }
+    // The page leaves these keys to the browser, whose Undo can reach a field from anywhere.
+    :keys_elsewhere => {
+      tab.click("Project")
+      press_each(tab, ["ctrl+z", "ctrl+z", "ctrl+y", "escape", "ctrl+y"])
+      model.enter()
+    }
+  }
+}
+
+test "whatever is typed, undone and redone, the fields show the clip's values or the typing" {
+  set_time_limit(2m)
+  tab = open_with_line_selected()
+  var model = Model {}, dice = random.new(each(0..4))
+  for _ in 0..60 {
+    if not tab.is_focused(fields[model.field]) { tab.click(fields[model.field]) }
+    take_step(
+      tab,
+      edit model,
+      if dice.below(4) == 0 { :type_digit } else { Step.all[dice.below(Step.all.size)] },
+    )
+    var shown = copy model.versions[model.at]
+    clip = stored_project(tab).clips[10]
+    expect shown == [clip.name, "{clip.extra_dip / 1000}"]
+    if model.typed is some(text) { shown[model.field] = text }
+    expect fields.map(field => tab.value(field)) == shown
   }
 }

@@ -56,6 +56,35 @@ test "the keys undo and redo an entry in each kind of field" {
   }
 }
 
+test "an entry that reads differently from its value is still undone" {
+  tab = open_with_line_selected()
+  tab.type(extra_dip, "2.50")
+  press_each(tab, ["enter", "ctrl+z"])
+  expect tab.value(extra_dip) == "0" and stored_extra_dip(tab) == 0
+}
+
+// The browser would take both Backspaces as one step.
+test "undoing what's being typed doesn't go back past the last entry" {
+  tab = open_with_line_selected()
+  tab.click("Name")
+  press_each(tab, ["end", "backspace", "enter", "backspace", "ctrl+z"])
+  expect tab.value("Name") == "Rain or shin"
+    and stored_project(tab).clips[10].name == "Rain or shin"
+}
+
+test "text that isn't a number is still being typed after Enter, but a refused number isn't" {
+  tab = open_with_line_selected()
+  for (typed, left) in [("soon", 3), ("41", 0)] {
+    for entry in ["3", typed] {
+      tab.type(extra_dip, entry)
+      tab.press("enter")
+    }
+
+    tab.press("ctrl+z")
+    expect tab.value(extra_dip) == "{left}" and stored_extra_dip(tab) == left * 1000
+  }
+}
+
 type Step = type_digit | enter | undo_key | redo_key | other_field | undo_button | keys_elsewhere
 
 const fields: List<Text> = ["Name", extra_dip]

@@ -68,6 +68,12 @@ pub fn press(event: KeyEvent) {
   if @listener.press(event, usable) is some(chosen) { run(chosen) }
 }
 
+// Undo or Redo, if this is the key for one. `press` leaves those alone in a text field.
+pub fn history_command(event: KeyEvent) -> Action? {
+  keys = try shortcuts.keys_of(event)
+  [Action.undo, :redo].first_where(command => command.keys == keys)
+}
+
 // A key that doesn't apply is left to the browser, so Up and Down scroll the page.
 fn applies(command: Action, selection: Selection, is_away: Bool) -> Bool {
   is_movable = selection is :clip(_) | :point(_)

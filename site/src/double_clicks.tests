@@ -42,3 +42,53 @@ test "a double click on Start a blank project adds no clip" {
   tab.double_click("Start a blank project")
   expect stored_project(tab) == templates.blank()
 }
+
+type Popup = project_menu | track_menu | help | exporting | replacing | importing
+
+// There's work to lose, and a selection.
+fn open_popup(popup: Popup, browser: Str) -> BrowserTab {
+  tab = open_window(browser: browser)
+  tab.press_in("Foghorn", "right")
+  match popup {
+    :project_menu => tab.click("Project")
+    :track_menu => tab.click("Add track")
+    :help => tab.click("Help")
+    :exporting => tab.click("Export")
+    :replacing => for button in ["Project", "Load the example"] { tab.click(button) }
+    :importing => choose_subtitles(tab, "Narrator", srt([("Cast off", 1000, 2000)]))
+  }
+
+  tab
+}
+
+// What's shown, what's saved, how many files there are, and what has the focus.
+fn outcome(tab: BrowserTab) -> (Text, Text?, Int, List<Text>) {
+  (tab.screen(), tab.stored(:local, "project"), tab.downloads().size, tab.texts(css(":focus")))
+}
+
+// It finds the controls in the page, so one that's added later is tried too.
+test "a double click on any dialog's button or menu's item does just what one click does" {
+  set_time_limit(3m)
+  popup = Popup.all[each(0..Popup.all.size)]
+  controls = ":is(dialog button, [role=menuitem])"
+  names = open_popup(popup, "listing").texts(css(controls))
+  expect not names.is_empty()
+  for i, name in names {
+    (once, twice) = (open_popup(popup, "once {i}"), open_popup(popup, "twice {i}"))
+    once.click(css(controls, text: name))
+    twice.double_click(css(controls, text: name))
+    expect outcome(twice) == outcome(once)
+    for tab in [once, twice] { tab.close() }
+  }
+}
+
+test "a double click that begins outside a dialog adds nothing to what's behind it" {
+  tab = open_window()
+  behind = tab.bounding_box(css(each(".plot", ".kind-effect .strip")))
+  tab.click("Export")
+  dialog = tab.bounding_box(css("dialog"))
+  (x, y) = (behind.x + behind.width - 20.0, behind.y + 20.0)
+  tab.point_at(css("dialog"), x - dialog.x, y - dialog.y)
+  tab.double_click(css("dialog"))
+  expect not tab.is_visible(role(:dialog)) and stored_project(tab) == templates.example()
+}

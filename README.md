@@ -18,6 +18,8 @@ Help lists all the keys, and there are none for a drag with Shift or for unselec
 
 Delete, Backspace, S, D and the arrows change the selection only while the focus is in the timeline or the Selection panel, on Play, Back to the start, Undo or Redo, on a line's name in the speech check, or on no control. Anywhere else they're left to the control, and Up and Down can scroll. The dip settings keep the focus after a click between their controls too. A click or a touch in the timeline makes the keys work again, and saves an entry that's being typed.
 
+A double click on a dialog's button or a menu's item does just what one click does. One on a plot or in a gap counts only if both its clicks landed there.
+
 Project saves your work as a file. Undo keeps 200 steps, until you leave or another tab changes the project. The keys for Undo and Redo work in the Selection panel's fields too. Partway through typing, they take back or bring back all that's been typed, and nothing else. Once it's taken back, Undo goes on to the project. The browser's own Undo and Redo, as in its Edit menu, do nothing to those fields. An edit is turned down, with a notice, if another tab has saved something that this one hasn't shown yet.
 
 If a change can't be saved, as when storage is full, the page keeps it and says so. The browser then asks before you reload or leave, until a later save succeeds or you undo all that's unsaved. Otherwise it never asks. If another tab saves meanwhile, this one's saves go on failing, so as not to erase that work. Save its project to a file, and reload.

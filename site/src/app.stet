@@ -3,6 +3,7 @@ import widgets/dialog { ConfirmDialog }
 import widgets/toasts { ToastList }
 import widgets/tooltips { Tooltips }
 import ./rules/project
+import ./state/clicks
 import ./state/commands
 import ./state/editor
 import ./state/edits
@@ -46,7 +47,7 @@ claim never uses editor.store except [editor.save, editor.restore]
 claim never uses Storage.set except [editor.store]
 
 view Page() {
-  <div class="app dark" on.keydown={commands.press(event)}>
+  <div class="app dark" on.mount={clicks.drop_strays()} on.keydown={commands.press(event)}>
     <TopBar/>
     <main>
       if editor.is_unreadable {

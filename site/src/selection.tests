@@ -1,6 +1,8 @@
 // What's selected changes only when something is chosen or made.
+import json
 import test_tabs { BrowserTab, css, open_tab, role }
-import ./helpers { press_each, seek, stored_project }
+import ./helpers { drag_by, press_each, seek, stored_project }
+import ./rules/templates
 
 with test_tabs
 
@@ -36,4 +38,45 @@ test "Tab selects each clip and point that it reaches, even the one that had the
   leave_and_return(tab)
   tab.press("tab")
   expect tab.value("Time (s)") == "11.8"
+}
+
+type Move = split | duplicate | drag_clip | drag_point | pass_the_original
+
+// Each of these may leave the focus on something that isn't selected. A finger doesn't move it.
+fn make_move(tab: BrowserTab, move: Move) {
+  match move {
+    :split => tab.press("s")
+    :duplicate => tab.press("d")
+    :drag_clip => drag_by(tab, :finger, "Ines?", 20.0)
+    :drag_point => drag_by(tab, :finger, "0.0 dB at 0:37.20", -20.0)
+    :pass_the_original => press_each(tab, ["d", "shift+left", "shift+left", "shift+left"])
+  }
+}
+
+// A dropped file opens a dialog without a click, so the focus goes back to the timeline after it.
+fn drop_a_project_and_cancel(tab: BrowserTab) {
+  tab.add_file("film.json", "application/json", json.encode(templates.blank()).bytes)
+  tab.drop_files(css(".timeline"), ["film.json"])
+  tab.click("Cancel")
+}
+
+test "wherever the focus was left, its coming back changes nothing" {
+  set_time_limit(2m)
+  tab = open_tab("/")
+  seek(tab, 30.0)
+  first = each("Foghorn", "+4.0 dB at 0:11.80")
+  for move in Move.all {
+    tab.click(first)
+    tab.press("up")
+    make_move(tab, move)
+    before = tab.screen()
+    for _ in 0..2 {
+      leave_and_return(tab)
+      expect tab.screen() == before
+      drop_a_project_and_cancel(tab)
+      expect tab.screen() == before
+    }
+
+    while tab.is_enabled("Undo") { tab.click("Undo") }
+  }
 }

@@ -14,7 +14,7 @@ It opens on a short example, and keeps your work in the browser. There's no audi
 - **Dip further for one quiet line.** Select its clip, and type an "Extra dip (dB)".
 - **Export** the combined points as CSV or JSON, with seconds, frames, decibels and gain.
 
-Help lists all the keys, and there are none for a drag with Shift or for unselecting. E goes to the selection's fields, and Left and Right move the playhead unless a clip or a point is selected. Once what was selected has been deleted or undone, nothing is selected, until Undo or Redo brings it back.
+Help lists all the keys, and there are none for a drag with Shift or for unselecting. E goes to the selection's fields, and Left and Right move the playhead unless a clip or a point is selected. Once what was selected has been deleted or undone, nothing is selected, until Undo or Redo brings it back. Tab selects each clip and point that it reaches, but coming back from another tab, window or dialog selects nothing new.
 
 Delete, Backspace, S, D and the arrows change the selection only while the focus is in the timeline or the Selection panel, on Play, Back to the start, Undo or Redo, on a line's name in the speech check, or on no control. Anywhere else they're left to the control, and Up and Down can scroll. The dip settings keep the focus after a click between their controls too. A click or a touch in the timeline makes the keys work again, and saves an entry that's being typed.
 

@@ -7,6 +7,7 @@ import ../rules/viewport { percent }
 import ../state/camera
 import ../state/editor
 import ../state/edits
+import ../state/focus
 import ../state/gestures
 
 // These match the edges that clips.css gives a resizing cursor.
@@ -59,7 +60,8 @@ view ClipBlock(id: Id, clip: Clip) {
     style.left="{percent(camera.shown, part.start)}%"
     style.width="{width}%"
     on.click={editor.select(:clip(id))}
-    on.focus={editor.select(:clip(id))}
+    on.focus={focus.arrive(:clip(id), event.handle)}
+    on.blur={focus.leave(event.handle)}
     on.pointerdown={gestures.grab_clip(id, grip_for(event, shows_start, shows_end), event)}
   >
     if width >= least_percent_for_caption {

@@ -6,6 +6,7 @@ import ../rules/units { Span, clock_text, decibel_text, offset_text }
 import ../rules/viewport { percent }
 import ../state/camera
 import ../state/editor
+import ../state/focus
 import ../state/gestures
 
 pub view Plot(lane: Lane) {
@@ -39,7 +40,8 @@ view Handle(id: Id, point: HandPoint, scale: Scale) {
     style.left="{percent(camera.shown, point.time)}%"
     style.top="{scale.percent(point.offset)}%"
     on.click={editor.select(:point(id))}
-    on.focus={editor.select(:point(id))}
+    on.focus={focus.arrive(:point(id), event.handle)}
+    on.blur={focus.leave(event.handle)}
     on.pointerdown={gestures.grab_point(id, scale, event)}
   ></button>
 }

@@ -80,3 +80,23 @@ test "wherever the focus was left, its coming back changes nothing" {
     while tab.is_enabled("Undo") { tab.click("Undo") }
   }
 }
+
+// Each project numbers its tracks, clips and points from 1.
+test "Undo and Redo of a change of project never select what has the same number in the other" {
+  tab = open_tab("/")
+  for button in ["Project", "Start a blank project"] { tab.click(button) }
+  for (names, away, back) in [
+    (["Voice", "Music"], "Undo", "Redo"),
+    (["Narrator", "Skipper"], "Redo", "Undo"),
+  ] {
+    for name in names {
+      tab.click(role(:button, name))
+      tab.click(away)
+      expect tab.is_visible("Try it") and tab.count(css(".selected")) == 0
+      tab.click(back)
+      expect tab.value("Name") == name
+    }
+
+    tab.click(away)
+  }
+}

@@ -26,12 +26,19 @@ pub live lanes = if @draft is some(changed) { mix.lanes(changed) } else { @saved
 pub live maskings = clarity.maskings(@lanes)
 pub live masked_clips = Set.of(@maskings.map(masking => masking.id))
 
-pub var history = History<Project>.new(max_steps: 200)
+// Counts the projects that have been opened in turn, since each uses the same ids for other things.
+var project_number = 0
+
+data Version { project: Project, number: Int }
+
+pub var history = History<Version>.new(max_steps: 200)
 
 // What was selected last. It's kept when that's deleted, so that Undo brings it back selected.
 var last_selected = Selection.nothing
+var selected_in = 0
 
 pub live selection: Selection = match @last_selected {
+  _ if @selected_in != @project_number => :nothing
   :clip(id) if @current.clips.has(id) => :clip(id)
   :point(id) if @current.points.has(id) => :point(id)
   :track(id) if @current.tracks.has(id) => :track(id)
@@ -45,7 +52,10 @@ pub live tuned_lane = @lanes.first_where(lane => lane.id == @tuned_track) else @
 
 pub fn show_dips_of(track: Id) { @tuned_track = track }
 
-pub fn select(chosen: Selection) { @last_selected = chosen }
+pub fn select(chosen: Selection) {
+  @last_selected = chosen
+  @selected_in = @project_number
+}
 
 // Makes a change and saves it, as one step for Undo.
 pub fn change<R: Owned + Copy>(make_change: fn(edit Project) -> R) -> ignorable R {
@@ -85,12 +95,14 @@ pub fn commit() {
 fn save(changed: Project) {
   discard()
   if changed == @saved { return }
-  @history.record(@saved)
+  @history.record(this_version())
   store(changed)
 }
 
 pub fn open(replacement: Project) {
+  is_another = replacement != @saved
   save(replacement)
+  if is_another { @project_number += 1 }
   @last_selected = :nothing
   @tuned_track = none
 }
@@ -98,18 +110,21 @@ pub fn open(replacement: Project) {
 pub fn discard() { @draft = none }
 
 pub fn go_back() {
-  var restored = copy @saved
+  var restored = this_version()
   if @history.undo(edit restored) { restore(restored) }
 }
 
 pub fn go_forward() {
-  var restored = copy @saved
+  var restored = this_version()
   if @history.redo(edit restored) { restore(restored) }
 }
 
-fn restore(version: Project) {
+fn this_version() -> Version { Version { project: @saved, number: @project_number } }
+
+fn restore(version: Version) {
   discard()
-  store(version)
+  store(version.project)
+  @project_number = version.number
 }
 
 // `version` was made from what this tab shows, so it mustn't replace anything newer.

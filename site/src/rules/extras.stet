@@ -2,8 +2,8 @@
 // neither begin nor end a pause.
 import ./dips { Dip, Hold, bridged_to, is_bridge_of, is_short_pause, resumes }
 import ./passages {
-  asks_at_most, asks_for, begins_pause, may_wait_at, must_bridge, passage_ends_at, passage_starts_at, passages,
-  same_passages, sounds_alike, sounds_at, sounds_with,
+  asks_at_most, asks_for, begins_pause, may_wait_at, must_bridge, passage_ends_at,
+  passage_starts_at, passages, same_passages, sounds_alike, sounds_at, sounds_with,
 }
 import ./project { Clip, Id, Project, Track }
 import ./spans { cover_is_unique, merged }
@@ -47,7 +47,12 @@ pub spec fn serves(
   extra.depth == asks_for(clip, usual)
     and extra.span.contains(clip.span)
     and (sounds_at(project, clip.track, clip.span.end) or every next in dips {
-      if is_short_pause(Dip { leader: clip.track, span: clip.span, depth: usual }, next, dips, hold) {
+      if is_short_pause(
+        Dip { leader: clip.track, span: clip.span, depth: usual },
+        next,
+        dips,
+        hold,
+      ) {
         next.span.start <= extra.span.end
       }
     })
@@ -230,7 +235,8 @@ pub proof fn extra_asks_no_more(
 
   prove every leader, _ in track.gives_way_to {
     every dip: Dip {
-      if dip.leader == leader and passage_ends_at(project, leader, dip.span.end)
+      if dip.leader == leader
+          and passage_ends_at(project, leader, dip.span.end)
           and is_bridge_of(extra, dip, dips, track.timing.hold)
           and dip.span.end < extra.span.end {
         must_bridge(project, track, Span { start: dip.span.end, end: extra.span.end })
@@ -287,7 +293,8 @@ proof fn same_deeper_dips(one: Project, other: Project, leader: Id, usual: Depth
   (first, second) = (by_depth(one, leader, usual), by_depth(other, leader, usual))
   prove every depth: Depth {
     if first.has(depth) {
-      second.has(depth) and joined(first[depth], leader, depth) == joined(second[depth], leader, depth)
+      second.has(depth)
+        and joined(first[depth], leader, depth) == joined(second[depth], leader, depth)
     }
   } by {
     same_group(one, other, leader, usual, depth)

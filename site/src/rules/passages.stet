@@ -117,9 +117,12 @@ pub proof fn silent_until_a_start(project: Project, track: Id, pause: Span) {
   claim begins_pause(project, track, pause) == every time: Time {
     if pause.has(time) { not passage_starts_at(project, track, time) }
   }
+
   decreases pause.end
 
-  if pause.length() > 1 { silent_until_a_start(project, track, Span { ..pause, end: pause.end - 1 }) }
+  if pause.length() > 1 {
+    silent_until_a_start(project, track, Span { ..pause, end: pause.end - 1 })
+  }
 }
 
 pub proof fn same_passages(one: Project, other: Project, track: Id) {

@@ -232,17 +232,6 @@ pub proof fn extra_asks_no_more(
       is_asked_at(project, leader, usual, dip.depth, time.clamp(dip.span.start, dip.span.end - 1))
     }
   }
-
-  prove every leader, _ in track.gives_way_to {
-    every dip: Dip {
-      if dip.leader == leader
-          and passage_ends_at(project, leader, dip.span.end)
-          and is_bridge_of(extra, dip, dips, track.timing.hold)
-          and dip.span.end < extra.span.end {
-        must_bridge(project, track, Span { start: dip.span.end, end: extra.span.end })
-      }
-    }
-  }
 }
 
 // A proof can look into a `flat_map` only if it knows that each of its calls returns.

@@ -115,7 +115,8 @@ The dips are never stored. They're worked out from the project, by code that can
 The first two rest on Stet's experimental model of a page. They don't cover Undo, Redo, starting from another project or another tab's save, each of which replaces the whole project.
 
 **Only tested:**
-- That what's selected is what you chose, and that those six controls make the edit that they should.
+- That what's selected is what you chose, even after a visit to another tab, and that those six controls make the edit that they should.
+- That a double click places a point only where it was aimed at a plot, and that one on the curve leaves the volume as it is. Beside a corner where two lines meet, it can shift the curve by a millisecond or two's worth of their slope.
 - Which command each key and button gives, and that only Undo and Redo go through the history.
 - That keys reach the selection only from the places listed above, and never from the dip settings.
 - That saving, opening, Undo and a second tab keep your points.
@@ -164,7 +165,7 @@ The dip that it offers is the fewest whole decibels that would clear the line if
 
 ### The rest is only tested
 
-That's the drawing, which edit each control makes, and the meters. A test also checks that a two-hour film's curves, warnings and export are just what slower, plainer code gave. Tests check how strong the tones are that go to Web Audio, but nobody has listened to them.
+That's the drawing, which edit each control makes, what the Selection panel's fields show through typing, Undo and Redo, and the meters. A test also checks that a two-hour film's curves, warnings and export are just what slower, plainer code gave. Tests check how strong the tones are that go to Web Audio, but nobody has listened to them.
 
 The proofs are about calls that return, so they don't rule out a panic. A project that's read from a file or from the browser's storage is checked at run time, and is refused if it has, say, two points at one time on one track. A file is also refused if it has a field that a project doesn't.
 
@@ -193,7 +194,7 @@ The project is kept in the browser's local storage. A browser that's killed may 
     stet prove
     stet release        # writes the site to site/dist
 
-In site/src, rules/ has the plain functions and their claims, state/ has the vars, and views/ has the markup. Start at rules/mix.stet, which turns the passages into dips, and rules/volume.stet, which makes the curve. rules/extras.stet adds the clips' extra dips. rules/subtitles.stet reads a file of cues, and rules/recut.stet imports them. rules/lines.stet and rules/volume_lemmas.stet hold only proofs. Make a new edit through `editor.change` or `editor.preview`, and `stet prove` checks that it leaves the points alone. The keys change the selection from a new control only if it, or something round it, has the class `selection-keys`.
+In site/src, rules/ has the plain functions and their claims, state/ has the vars, and views/ has the markup. Start at rules/mix.stet, which turns the passages into dips, and rules/volume.stet, which makes the curve. rules/extras.stet adds the clips' extra dips. rules/subtitles.stet reads a file of cues, and rules/recut.stet imports them. rules/lines.stet and rules/volume_lemmas.stet hold only proofs. Make a new edit through `editor.change` or `editor.preview`, and `stet prove` checks that it leaves the points alone. A new field in the Selection panel should be one of those in views/fields.stet, which handle Undo and Redo. The keys change the selection from a new control only if it, or something round it, has the class `selection-keys`.
 
 The page uses Stet's look, icons, data table, undo, uploads, dialogs, menus, toasts, tooltips and shortcuts, and extra/sortable's dragging. It leaves these parts:
 - The import dialog doesn't use the data table, since it has just one sentence for each track.

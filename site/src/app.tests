@@ -13,15 +13,15 @@ test "the example's tracks are listed under a ruler" {
 test "the three curves are drawn from their own points" {
   tab = open_tab("/")
   first_dip = "0.00,33.3 4.00,33.3 5.00,72.2 23.75,72.2 25.75,33.3"
-  swell = "26.25,33.3 29.50,22.2 33.00,33.3"
+  swell_corners = "26.25,33.3 29.50,22.2 33.00,33.3"
   expect (tab.attribute(css(".volume"), "points") else "").starts_with(
-    "{first_dip} {swell} 34.00,33.3"
+    "{first_dip} {swell_corners} 34.00,33.3"
   )
   expect (tab.attribute(css(".dips"), "points") else "").starts_with(
     "0,33.3 {first_dip} 34.00,33.3"
   )
   expect tab.attribute(css(".by-hand"), "points")
-    == "0.00,33.3 {swell} 93.00,33.3 97.50,83.3 100.00,83.3"
+    == "0.00,33.3 {swell_corners} 93.00,33.3 97.50,83.3 100.00,83.3"
 }
 
 test "a bridged pause is marked between the clips on either side of it" {

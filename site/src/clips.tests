@@ -1,5 +1,6 @@
 import test_tabs { BrowserTab, css, open_tab }
-import ./helpers { drawn_volume, point_at_time, strip }
+import ./testing/readings { drawn_volume }
+import ./testing/steps { point_at_time, strip }
 
 with test_tabs
 

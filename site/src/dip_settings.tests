@@ -1,5 +1,5 @@
 import test_tabs { css, open_tab, role }
-import ./helpers { drawn_volume }
+import ./testing/readings { drawn_volume }
 
 with test_tabs
 

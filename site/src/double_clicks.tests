@@ -1,17 +1,18 @@
 // A double click's second half lands on whatever its first has uncovered.
-import test_tabs { BrowserTab, css, open_tab, role }
-import ./helpers { stored_project }
-import ./importing { choose_subtitles }
-import ./rules/subtitles { srt }
+import test_tabs { BrowserTab, css, role }
 import ./rules/templates
+import ./testing/readings { stored_project }
+import ./testing/steps {
+  choose_from_project_menu, choose_subtitles, open_in_chromium, start_blank_project,
+}
+import ./testing/subtitle_files { srt }
 
 with test_tabs
 
-// Measuring something moves a test to Chromium, where a click lands on what's under it.
+// At this size, the dialogs and menus open over the plot and the clips.
 fn open_window(browser: Str = "tab") -> BrowserTab {
-  tab = open_tab("/", browser: browser)
+  tab = open_in_chromium(browser: browser)
   tab.resize(1440, 900)
-  _ = tab.bounding_box(css("h1"))
   tab
 }
 
@@ -24,7 +25,7 @@ fn expect_one_step_and_five_points(tab: BrowserTab) {
 test "a double click on Cancel places no point" {
   tab = open_window()
   tab.press_in("Foghorn", "right")
-  for button in ["Project", "Start a blank project"] { tab.click(button) }
+  start_blank_project(tab)
   tab.double_click("Cancel")
   expect_one_step_and_five_points(tab)
 }
@@ -54,7 +55,7 @@ fn open_popup(popup: Popup, browser: Str) -> BrowserTab {
     :track_menu => tab.click("Add track")
     :help => tab.click("Help")
     :exporting => tab.click("Export")
-    :replacing => for button in ["Project", "Load the example"] { tab.click(button) }
+    :replacing => choose_from_project_menu(tab, "Load the example")
     :importing => choose_subtitles(tab, "Narrator", srt([("Cast off", 1000, 2000)]))
   }
 

@@ -1,6 +1,6 @@
 import json
 import test_tabs { css, open_tab, role }
-import ./helpers { exported }
+import ./testing/readings { exported }
 
 with test_tabs
 

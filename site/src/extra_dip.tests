@@ -1,27 +1,24 @@
 import test_tabs { BrowserTab, css, open_tab, role }
-import ./helpers { drag_by, drawn_volume, exported, exported_points, seek, stored_project }
-import ./importing { choose_subtitles, music_at }
-import ./rules/subtitles { srt }
 import ./rules/templates
+import ./testing/readings {
+  drawn_volume, exported, exported_points, music_at, stored_project, warnings,
+}
+import ./testing/steps {
+  choose_from_project_menu, choose_subtitles, drag_by, give_extra_dip, open_project_file, seek,
+  start_blank_project,
+}
+import ./testing/subtitle_files { srt }
 
 with test_tabs
 
 const field = "Extra dip (dB)"
 const mark = css(".extra-dip")
 
-fn give_extra_dip(tab: BrowserTab, name: Str, decibels: Str) {
-  tab.click(role(:button, name))
-  tab.type(field, decibels)
-  tab.press("enter")
-}
-
 // The music's final volume, as the page shows it with the playhead at this time.
 fn shown_volume(tab: BrowserTab, seconds: F64) -> Text {
   seek(tab, seconds)
   tab.texts(css(".kind-music .volume-now")).join(" ")
 }
-
-fn warnings(tab: BrowserTab) -> List<Text> { tab.texts(css("[aria-label='Speech check'] li")) }
 
 test "an extra dip clears one line's warning, leaves the rest alone, and is one step for Undo" {
   tab = open_tab("/")
@@ -49,7 +46,8 @@ test "the speech check's offer takes no account of an extra dip" {
 
 test "the export has the usual fades round an extra dip, which goes to 40 dB at most" {
   tab = open_tab("/")
-  for button in ["Project", "Start a blank project", role(:button, "Voice")] { tab.click(button) }
+  start_blank_project(tab)
+  tab.click(role(:button, "Voice"))
   tab.click("Add a clip at the playhead")
   tab.type("Start (s)", "5")
   tab.press("enter")
@@ -70,13 +68,11 @@ test "an extra dip moves with its clip, and is kept by a reload and in a file" {
   expect shown_volume(tab, 36.3) == "−20.0 dB"
   tab.reload()
   expect shown_volume(tab, 36.3) == "−20.0 dB"
-  for button in ["Project", "Save to a file", "Project", "Start a blank project", "Replace"] {
-    tab.click(button)
-  }
-
+  choose_from_project_menu(tab, "Save to a file")
+  start_blank_project(tab)
+  tab.click("Replace")
   expect tab.count(css(".clip")) == 0
-  tab.add_file("film.json", "application/json", tab.downloads()[0].body)
-  tab.type(css("input[type=file]"), "film.json")
+  open_project_file(tab, tab.downloads()[0].body)
   expect shown_volume(tab, 36.3) == "−20.0 dB"
 }
 
@@ -177,10 +173,9 @@ test "a project that was saved earlier opens with no extra dips, from a file or 
   tab = open_tab("/")
   before = exported(tab)
   tab.press("escape")
-  for button in ["Project", "Start a blank project"] { tab.click(button) }
+  start_blank_project(tab)
   if each(true, false) {
-    tab.add_file("film.json", "application/json", earlier_example.join("\n").bytes)
-    tab.type(css("input[type=file]"), "film.json")
+    open_project_file(tab, earlier_example.join("\n").bytes)
   } else {
     tab.store(:local, "project", earlier_example.join(""))
     tab.reload()
@@ -197,7 +192,7 @@ test "a project that was saved earlier opens with no extra dips, from a file or 
 
 test "in brisk speech, an extra dip ends early in the next line" {
   tab = open_tab("/")
-  for button in ["Project", "Start a blank project"] { tab.click(button) }
+  start_blank_project(tab)
   cues = List.filled_by(100, i => ("Line {i}", 1000 + i * 1080, 2000 + i * 1080))
   choose_subtitles(tab, "Voice", srt(cues))
   tab.click("Import")

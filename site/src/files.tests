@@ -1,32 +1,27 @@
-import test_tabs { BrowserTab, css, open_tab }
-import ./rules/subtitles { first_cut }
+import test_tabs { css, open_tab }
+import ./testing/steps { choose_from_project_menu, open_project_file, start_blank_project, swell }
+import ./testing/subtitle_files { first_cut }
 
 with test_tabs
 
-fn choose(tab: BrowserTab, item: Str) {
-  tab.click("Project")
-  tab.click(item)
-}
-
 test "a project that's saved to a file can be opened again" {
   tab = open_tab("/")
-  tab.press_in("+4.0 dB at 0:11.80", "up")
-  choose(tab, "Save to a file")
-  choose(tab, "Start a blank project")
+  tab.press_in(swell, "up")
+  choose_from_project_menu(tab, "Save to a file")
+  start_blank_project(tab)
   tab.click("Replace")
   expect tab.texts(css(".track-button")) == ["Voice", "Music"] and tab.count(css(".clip")) == 0
-  tab.add_file("film.json", "application/json", tab.downloads()[0].body)
-  tab.type(css("input[type=file]"), "film.json")
+  open_project_file(tab, tab.downloads()[0].body)
   expect tab.is_visible("+4.5 dB at 0:11.80") and tab.count(css(".clip")) == 10
 }
 
 test "work is replaced only after a yes, and Undo brings it back" {
   tab = open_tab("/")
   tab.press_in("Foghorn", "delete")
-  choose(tab, "Load the example")
+  choose_from_project_menu(tab, "Load the example")
   tab.click("Cancel")
   expect tab.count(css(".clip")) == 9
-  choose(tab, "Load the example")
+  choose_from_project_menu(tab, "Load the example")
   tab.click("Replace")
   expect tab.count(css(".clip")) == 10 and tab.is_visible("Try it")
   tab.click("Undo")
@@ -51,8 +46,7 @@ test "the page says so if what it kept can't be read" {
 test "a file isn't a project just because it has a next_id" {
   tab = open_tab("/")
   text = each(`{"orders":[],"next_id":5}`, `{"next_id":9223372036854775807}`)
-  tab.add_file("other.json", "application/json", text.bytes)
-  tab.type(css("input[type=file]"), "other.json")
+  open_project_file(tab, text.bytes)
   expect tab.is_visible("That file isn't a project that was saved here.")
     and tab.is_disabled("Undo")
 }

@@ -1,11 +1,10 @@
 // Where the focus has to be for a key to change the selection.
 import test_tabs { BrowserTab, becomes_true, css, open_tab, role }
-import ./helpers { Pointer, drag_by, press_each, seek, stored_project }
 import ./rules/templates
+import ./testing/readings { stored_project }
+import ./testing/steps { Pointer, drag_by, press_each, seek, swell }
 
 with test_tabs
-
-const swell = "+4.0 dB at 0:11.80"
 
 test "Backspace and Delete on a checkbox don't delete the track that's selected" {
   tab = open_tab("/")

@@ -1,29 +1,14 @@
-import json
 import test_tabs { BrowserTab, css, open_tab, role }
-import ./helpers { exported, press_each, stored_project }
-import ./rules/curve { level_at }
-import ./rules/mix { lanes }
 import ./rules/project { HandPoint }
-import ./rules/recut { lines_on }
-import ./rules/subtitles { first_cut, second_cut, srt }
 import ./rules/templates
-import ./rules/units { Time }
+import ./testing/plain_values { lines_on }
+import ./testing/readings { announced, exported, music_at, stored_project }
+import ./testing/steps {
+  choose_from_project_menu, choose_subtitles, press_each, start_blank_project, store_project,
+}
+import ./testing/subtitle_files { first_cut, second_cut, srt }
 
 with test_tabs
-
-pub fn choose_subtitles(tab: BrowserTab, track: Str, file: [u8]) {
-  tab.click(role(:button, track))
-  tab.add_file("film.srt", "text/plain", file)
-  tab.type(css("[aria-label='Selection'] input[type=file]"), "film.srt")
-}
-
-pub fn announced(tab: BrowserTab) -> List<Text> { tab.texts(css("dialog li, dialog .muted")) }
-
-// The final volume of the last track at each of these times.
-pub fn music_at(tab: BrowserTab, times: [Time]) -> List<Int> {
-  music = lanes(stored_project(tab)).last() else panic("there's music")
-  times.map(time => Int(level_at(music.volume, time)))
-}
 
 fn is_untouched(tab: BrowserTab) -> Bool {
   stored_project(tab) == templates.example() and tab.is_disabled("Undo")
@@ -149,8 +134,7 @@ test "a file that's refused changes nothing, and a notice says why" {
   set_time_limit(2m)
   tab = open_tab("/")
   times = "00:00:07,800 --> 00:00:10,500"
-  tab.click("Project")
-  tab.click("Save to a file")
+  choose_from_project_menu(tab, "Save to a file")
   not_subtitles = "That file isn't SRT or WebVTT subtitles in UTF-8."
   files: List<(List<u8>, Text)> = [
     (
@@ -179,7 +163,7 @@ test "a file that's refused changes nothing, and a notice says why" {
 
 test "cues that touch, overlap or are out of order make passages like any clips" {
   tab = open_tab("/")
-  for button in ["Project", "Start a blank project"] { tab.click(button) }
+  start_blank_project(tab)
   spans = [(9200, 10_000), (2000, 4000), (4000, 6000), (5000, 5500), (6500, 8000)]
   choose_subtitles(tab, "Voice", srt(spans.map(((start, end)) => ("Line", start, end))))
   tab.click("Import")
@@ -252,7 +236,7 @@ test "an import doesn't overwrite a point that this tab hasn't shown" {
   choose_subtitles(tab, "Narrator", first_cut)
   var newer = templates.example()
   newer.add_point(HandPoint { track: 1, time: 20_000, offset: 3000 })
-  tab.store(:local, "project", json.encode(newer), is_heard: false)
+  store_project(tab, newer, is_heard: false)
   tab.click("Import")
   expect stored_project(tab) == newer
   expect tab.is_visible("Another tab has changed the project, so try that again.")

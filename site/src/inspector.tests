@@ -1,5 +1,6 @@
 import test_tabs { open_tab, role }
-import ./helpers { Pointer, drag_by, drawn_volume }
+import ./testing/readings { drawn_volume }
+import ./testing/steps { Pointer, drag_by, swell }
 
 with test_tabs
 
@@ -48,7 +49,7 @@ test "a point that climbs during a bridged pause is kept, but doesn't lift the m
   tab = open_tab("/")
   tab.click("0.0 dB at 0:10.50")
   tab.type("Time (s)", "6.1")
-  tab.click("+4.0 dB at 0:11.80")
+  tab.click(swell)
   expect tab.is_visible("The final volume here is +4.0 dB.")
   tab.type("Time (s)", "6.5")
   tab.type("Change (dB)", "6")
@@ -81,7 +82,7 @@ test "no drag loses an entry, and no entry loses a drag" {
     for (target, field, dragged_to) in [
       ("Foghorn", "Start (s)", "30"),
       ("Ines?", "Start (s)", "15"),
-      ("+4.0 dB at 0:11.80", "Time (s)", "12.8"),
+      (swell, "Time (s)", "12.8"),
     ] {
       tab.click("Foghorn")
       tab.type("Loudness (dB)", "-3")

@@ -1,6 +1,7 @@
 import test_tabs { BrowserTab, css, open_tab, role }
-import ./helpers { point_at_time, press_each, seek, stored_project, strip }
 import ./state/commands { Action }
+import ./testing/readings { stored_project }
+import ./testing/steps { point_at_time, press_each, seek, strip, swell }
 
 with test_tabs
 
@@ -14,7 +15,7 @@ test "a point can be placed with the keyboard alone" {
 test "the keyboard reaches the same fields as a click, for each track, clip and point" {
   tab = open_tab("/")
   panel = "[aria-label='Selection']"
-  names = tab.texts(css(".track-button, .clip b")) + ["0.0 dB at 0:10.50", "+4.0 dB at 0:11.80"]
+  names = tab.texts(css(".track-button, .clip b")) + ["0.0 dB at 0:10.50", swell]
   expect names.size == 16
   for name in names {
     tab.focus(role(:button, name))
@@ -30,7 +31,7 @@ test "the keyboard reaches the same fields as a click, for each track, clip and 
 
 test "Backspace in a menu doesn't delete the point that's selected" {
   tab = open_tab("/")
-  tab.click("+4.0 dB at 0:11.80")
+  tab.click(swell)
   tab.click("Project")
   press_each(tab, ["l", "backspace", "escape"])
   expect tab.count(css(".handle")) == 5
@@ -57,7 +58,6 @@ test "no shortcut reaches the timeline from a menu or a dialog" {
 
 test "only the arrows and Delete change a point that's selected" {
   tab = open_tab("/")
-  swell = "+4.0 dB at 0:11.80"
   var changing = List<Str>()
   for command in Action.all {
     if command is :undo | :redo { continue }
@@ -74,11 +74,8 @@ test "only the arrows and Delete change a point that's selected" {
 
 test "the arrows move the playhead once the selection has been deleted or undone" {
   tab = open_tab("/")
-  (target, key) = each(
-    ("Foghorn", "delete"),
-    ("+4.0 dB at 0:11.80", "delete"),
-    ("Add a clip to Effects", "ctrl+z"),
-  )
+  (target, key) =
+    each(("Foghorn", "delete"), (swell, "delete"), ("Add a clip to Effects", "ctrl+z"))
   tab.click(target)
   press_each(tab, [key, "shift+right"])
   expect tab.texts(role(:timer)) == ["0:01.00"]
@@ -89,7 +86,7 @@ type Loss = clip_deleted | point_deleted | track_deleted | undone | redone | oth
 fn lose_selection(tab: BrowserTab, loss: Loss) {
   match loss {
     :clip_deleted => for button in ["Foghorn", "Delete clip"] { tab.click(button) }
-    :point_deleted => for button in ["+4.0 dB at 0:11.80", "Delete point"] { tab.click(button) }
+    :point_deleted => for button in [swell, "Delete point"] { tab.click(button) }
     :track_deleted => for button in [role(:button, "Effects"), "Delete track"] { tab.click(button) }
     :undone => for button in ["Add a clip to Effects", "Undo"] { tab.click(button) }
     :redone => for button in ["Foghorn", "Delete clip", "Undo", "Foghorn", "Redo"] {
@@ -146,7 +143,7 @@ test "Undo and Redo aside, only Delete removes a point or a track, whatever is s
   (target, left_by_delete) = each(
     (strip("Effects"), (4, 5)),
     ("Morning theme", (4, 5)),
-    ("+4.0 dB at 0:11.80", (4, 4)),
+    (swell, (4, 4)),
     (role(:button, "Effects"), (3, 5)),
     (role(:button, "Music"), (3, 0)),
   )

@@ -1,19 +1,17 @@
-import json
 import test_tabs { BoundingBox, BrowserTab, css, open_tab }
-import ./helpers { seek }
-import ./importing { choose_subtitles }
+import ./rules/arrange
 import ./rules/project { HandPoint }
-import ./rules/subtitles { srt }
 import ./rules/templates
 import ./rules/units { Time, latest_time }
-import ./rules/arrange
+import ./testing/steps { choose_subtitles, seek, store_project }
+import ./testing/subtitle_files { srt }
 
 with test_tabs
 
 fn open_film(tab: BrowserTab, end: Time) {
   var film = templates.blank()
   film.add_point(HandPoint { track: 2, time: end, offset: 0 })
-  tab.store(:local, "project", json.encode(film))
+  store_project(tab, film)
 }
 
 fn is_inside(inner: BoundingBox, outer: BoundingBox) -> Bool {
@@ -77,7 +75,7 @@ test "a plot's labels are clear of all that it could draw, on the usual scale an
     _ = arrange.add_clip(edit film, 1, 0)
     film.set_depth(2, 1, depth)
     for time in [0, latest_time] { film.add_point(HandPoint { track: 2, time, offset }) }
-    tab.store(:local, "project", json.encode(film))
+    store_project(tab, film)
     for width in widths {
       tab.resize(width, 600)
       expect tab.texts(css(".plot span")).join(", ") == expected

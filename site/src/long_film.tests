@@ -1,10 +1,10 @@
-import json
 import test_tabs { css, open_tab, role, wait }
-import ./importing { announced, choose_subtitles, music_at }
 import ./rules/project { Clip, HandPoint }
-import ./rules/subtitles { srt }
 import ./rules/templates
 import ./rules/units { Span }
+import ./testing/readings { announced, music_at }
+import ./testing/steps { choose_subtitles, start_blank_project, store_project }
+import ./testing/subtitle_files { srt }
 
 // Its pauses last 2, 1.5, 1 and 0.5 seconds in turn, and the hold is 1.2.
 test "a half-hour film with 400 lines can be edited and exported" with test_tabs {
@@ -32,7 +32,7 @@ test "a half-hour film with 400 lines can be edited and exported" with test_tabs
   }
 
   tab = open_tab("/")
-  tab.store(:local, "project", json.encode(film))
+  store_project(tab, film)
   expect tab.is_visible("199 pauses bridged")
   tab.press_in("Line 1", "shift+left")
   expect tab.is_visible("200 pauses bridged")
@@ -49,7 +49,7 @@ test "a two-hour film of 1,600 lines can be imported and edited" with test_tabs 
   })
 
   tab = open_tab("/")
-  for button in ["Project", "Start a blank project"] { tab.click(button) }
+  start_blank_project(tab)
   choose_subtitles(tab, "Voice", srt(cues))
   expect announced(tab) == ["Voice loses 0 clips and gets 1600.", "0 cues are skipped."]
   tab.click("Import")
@@ -69,7 +69,7 @@ test "a long film draws only the captions and warnings that can be seen, and has
   span = Span { start: 0, end: 1_800_000 }
   film.add_clip(Clip { track: 2, name: "Tune", span, loudness: -10_000 })
   tab = open_tab("/")
-  tab.store(:local, "project", json.encode(film))
+  store_project(tab, film)
   cues = List.filled_by(400, i => ("Line {i}", i * 4500, i * 4500 + 2000))
   choose_subtitles(tab, "Voice", srt(cues))
   tab.click("Import")

@@ -1,7 +1,7 @@
 import test_tabs { css, open_tab, role, wait }
-import ./helpers { point_at_time, seek }
 import ./rules/tones { Tone }
 import ./state/speaker { Speaker }
+import ./testing/steps { point_at_time, seek }
 
 with test_tabs
 

@@ -1,18 +1,18 @@
-import json
 import random
 import test_tabs { BrowserTab, css, open_tab, role }
-import ./helpers { drag_by, drawn_volume, point_at_level, point_at_time, stored_project, strip }
-import ./importing { choose_subtitles, music_at }
 import ./rules/curve { level_at }
 import ./rules/mix { hand_line }
 import ./rules/project { Clip }
-import ./rules/subtitles { srt }
 import ./rules/templates
 import ./rules/units { Span }
+import ./testing/readings { drawn_corners, drawn_volume, music_at, stored_project }
+import ./testing/steps {
+  choose_subtitles, drag_by, point_at_level, point_at_time, start_blank_project, store_project,
+  strip, swell,
+}
+import ./testing/subtitle_files { srt }
 
 with test_tabs
-
-const swell = "+4.0 dB at 0:11.80"
 
 test "a double click places a point, which rides on top of the dip" {
   tab = open_tab("/")
@@ -69,7 +69,7 @@ test "a double click on the curve in a dip leaves the volume as it is" {
 fn open_long_speeches() -> BrowserTab {
   tab = open_tab("/")
   tab.resize(1440, 900)
-  for button in ["Project", "Start a blank project"] { tab.click(button) }
+  start_blank_project(tab)
   choose_subtitles(tab, "Voice", srt([("One", 60_000, 300_000), ("Two", 400_000, 1_160_000)]))
   tab.click("Import")
   tab
@@ -93,16 +93,6 @@ test "a double click that's well away from the curve places a point at that heig
   expect place_halfway_down(open_long_speeches(), 180.0) == [-6000]
 }
 
-// The corners of the music's curve as it's drawn, in pixels.
-fn drawn_corners(tab: BrowserTab) -> List<(F64, F64)> {
-  plot = tab.bounding_box(css(".plot"))
-  outline = tab.attribute(css(".volume"), "points") else panic("it's drawn")
-  outline.split(' ').list().map(pair => {
-    [x, y] = pair.split(',').list().filter_map(part => part.to_float()) else panic("it's a pair")
-    (x * plot.width / 100.0, y * plot.height / 100.0)
-  })
-}
-
 test "a double click near any part of the curve, at any zoom, puts the point on the dashed line" {
   set_time_limit(2m)
   zooms = each(0..8)
@@ -112,9 +102,10 @@ test "a double click near any part of the curve, at any zoom, puts the point on 
   }
 
   (tab, plot, line) = (open_tab("/"), css(".plot"), hand_line(film, 4))
-  tab.store(:local, "project", json.encode(film))
+  store_project(tab, film)
   for _ in 0..zooms { tab.press("=") }
-  (size, corners) = (tab.bounding_box(plot), drawn_corners(tab))
+  size = tab.bounding_box(plot)
+  corners = drawn_corners(tab).map(((x, y)) => (x * size.width / 100.0, y * size.height / 100.0))
   for _ in 0..20 {
     at = dice.below(corners.size - 1)
     (from, to, share, angle) = (corners[at], corners[at + 1], dice.float(), dice.float() * 6.28)

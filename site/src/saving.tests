@@ -1,7 +1,7 @@
-import json
 import test_tabs { BrowserTab, css, open_tab, role }
 import ./rules/project { HandPoint }
 import ./rules/templates
+import ./testing/steps { choose_from_project_menu, start_blank_project, store_project }
 
 with test_tabs
 
@@ -9,7 +9,7 @@ with test_tabs
 fn place_point_unheard(tab: BrowserTab) {
   var newer = templates.example()
   newer.add_point(HandPoint { track: 4, time: 20_000, offset: 3000 })
-  tab.store(:local, "project", json.encode(newer), is_heard: false)
+  store_project(tab, newer, is_heard: false)
 }
 
 const their_point = "+3.0 dB at 0:20.00"
@@ -43,7 +43,10 @@ fn save_by(tab: BrowserTab, way: Way) {
     :slide => tab.type("Hold", "0")
     :undo => tab.click("Undo")
     :redo => tab.click("Redo")
-    :replace => for button in ["Project", "Start a blank project", "Replace"] { tab.click(button) }
+    :replace => {
+      start_blank_project(tab)
+      tab.click("Replace")
+    }
   }
 }
 
@@ -105,7 +108,8 @@ test "with nothing to lose, the browser doesn't ask, even if storage is full" {
   tab = open_tab("/")
   tab.press_in("Foghorn", "right")
   tab.set_storage_full(true)
-  for button in ["Ines?", "Play", "Project", "Start a blank project"] { tab.click(button) }
+  for button in ["Ines?", "Play"] { tab.click(button) }
+  start_blank_project(tab)
   expect tab.is_visible("Replace this project?") and not asks_at_reload(tab)
 }
 
@@ -113,7 +117,7 @@ test "unsaved work can be saved to a file without a question, but leaving the pa
   tab = open_tab("/")
   tab.set_storage_full(true)
   tab.press_in("Foghorn", "right")
-  for button in ["Project", "Save to a file"] { tab.click(button) }
+  choose_from_project_menu(tab, "Save to a file")
   expect tab.downloads()[0].text().contains("29100") and tab.browser_messages().is_empty()
   tab.visit("/?elsewhere")
   expect tab.browser_messages() == ["Leave site?"]

@@ -1,8 +1,9 @@
 // What's selected changes only when something is chosen or made.
 import json
 import test_tabs { BrowserTab, css, open_tab, role }
-import ./helpers { drag_by, press_each, seek, stored_project }
 import ./rules/templates
+import ./testing/readings { stored_project }
+import ./testing/steps { drag_by, press_each, seek, start_blank_project, swell }
 
 with test_tabs
 
@@ -64,7 +65,7 @@ test "wherever the focus was left, its coming back changes nothing" {
   set_time_limit(2m)
   tab = open_tab("/")
   seek(tab, 30.0)
-  first = each("Foghorn", "+4.0 dB at 0:11.80")
+  first = each("Foghorn", swell)
   for move in Move.all {
     tab.click(first)
     tab.press("up")
@@ -84,7 +85,7 @@ test "wherever the focus was left, its coming back changes nothing" {
 // Each project numbers its tracks, clips and points from 1.
 test "Undo and Redo of a change of project never select what has the same number in the other" {
   tab = open_tab("/")
-  for button in ["Project", "Start a blank project"] { tab.click(button) }
+  start_blank_project(tab)
   for (names, away, back) in [
     (["Voice", "Music"], "Undo", "Redo"),
     (["Narrator", "Skipper"], "Redo", "Undo"),

@@ -1,9 +1,8 @@
 import test_tabs { BrowserTab, css, open_tab, role }
-import ./helpers { point_at_level, seek, stored_project }
+import ./testing/readings { stored_project, warnings }
+import ./testing/steps { point_at_level, seek }
 
 with test_tabs
-
-fn warnings(tab: BrowserTab) -> List<Text> { tab.texts(css("[aria-label='Speech check'] li")) }
 
 test "a quiet line is pointed out, and one click makes room for it" {
   tab = open_tab("/")

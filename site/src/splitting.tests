@@ -1,5 +1,6 @@
 import test_tabs { BrowserTab, css, open_tab, role }
-import ./helpers { exported, seek }
+import ./testing/readings { exported }
+import ./testing/steps { seek }
 
 with test_tabs
 

@@ -1,5 +1,6 @@
 import test_tabs { css, open_tab, role }
-import ./helpers { drawn_volume, point_at_time, seek, strip }
+import ./testing/readings { drawn_volume }
+import ./testing/steps { point_at_time, seek, strip }
 
 with test_tabs
 

@@ -1,17 +1,16 @@
 // The keys for Undo and Redo in the Selection panel's fields.
 import random
-import test_tabs { BrowserTab, css, open_tab }
-import ./helpers { press_each, stored_project }
+import test_tabs { BrowserTab, css }
 import ./rules/templates
+import ./testing/readings { stored_project }
+import ./testing/steps { open_in_chromium, press_each, swell }
 
 with test_tabs
 
 const extra_dip = "Extra dip (dB)"
 
-// Measuring something moves a test to Chromium, which has an Undo of its own for typing.
 fn open_with_line_selected() -> BrowserTab {
-  tab = open_tab("/")
-  _ = tab.bounding_box(css("h1"))
+  tab = open_in_chromium()
   tab.click("Rain or shine")
   tab
 }
@@ -39,7 +38,7 @@ test "the keys undo and redo an entry in each kind of field" {
   for (target, field, typed) in [
     ("Foghorn", "Name", "Bell"),
     ("Foghorn", "Start (s)", "30"),
-    ("+4.0 dB at 0:11.80", "Change (dB)", "2"),
+    (swell, "Change (dB)", "2"),
     (css(".kind-effect .track-button"), "Name", "Sounds"),
   ] {
     tab.click(target)

@@ -1,5 +1,5 @@
 import test_tabs { css, open_tab, role, wait }
-import ./helpers { Pointer, drag_by, point_at_time, seek, strip }
+import ./testing/steps { Pointer, drag_by, point_at_time, seek, strip }
 
 with test_tabs
 

@@ -1,8 +1,4 @@
-const timing = Timing { fade_down: 400, hold: 1000, fade_up: 800 }
-
-fn dip(start: Time, end: Time, depth: Depth, leader: Id = 1) -> Dip {
-  Dip { leader, span: Span { start, end }, depth }
-}
+import ../testing/plain_values { dip, timing }
 
 test "a dip is all the way down as the speech starts, and comes up after it" {
   times: List<Time> = [1600, 1700, 2000, 5000, 5200, 5800]

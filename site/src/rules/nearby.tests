@@ -1,4 +1,4 @@
-import ./scenes { Length, Tenths }
+import ../testing/scenes { Length, Tenths }
 import ./units { Depth, Span, latest_time }
 
 test "the dips that are near a moment are as deep there as all of them" (

@@ -1,4 +1,4 @@
-import ./scenes { Scene }
+import ../testing/scenes { Scene }
 
 fn one_second(track: Id) -> Clip {
   Clip { track, name: "Hello", span: Span { start: 1000, end: 2000 }, loudness: -16_000 }

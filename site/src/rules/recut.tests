@@ -1,6 +1,8 @@
+import ../testing/plain_values { lines_on }
+import ../testing/subtitle_files { srt }
 import ./dips { Timing }
 import ./project { HandPoint }
-import ./subtitles { first_cut, parse, second_cut, srt }
+import ./subtitles { parse }
 import ./templates
 import ./units { Depth, Loudness }
 
@@ -8,14 +10,6 @@ fn imported(start: Project, selected: Id, file: Str, shift: Int = 0) -> Project 
   var film = copy start
   import_cues(edit film, selected, parse(file).cues, shift)
   film
-}
-
-// A track's clips in order, as their starts, ends, names and loudness.
-pub fn lines_on(film: Project, track: Id) -> List<(Int, Int, Text, Int)> {
-  film.clips.values()
-    .filter(clip => clip.track == track)
-    .map(clip => (Int(clip.span.start), Int(clip.span.end), clip.name, Int(clip.loudness)))
-    .sorted()
 }
 
 test "a shift has to leave every cue within the ten hours" {
@@ -58,7 +52,7 @@ fn Drawn.span(self) -> Span {
   Span { start: @start * 500, end: (@start + @length) * 500 + 1 }
 }
 
-// A slow model from the ticket's words. It deals out one cue at a time, earliest first.
+// A slow model of README.md's rules for an import. It deals out one cue at a time, earliest first.
 fn modeled(start: Project, selected: Id, cues: [Cue], shift: Int) -> Project {
   var film = copy start, dealt = List<(Id, Cue)>()
   for cue in cues {

@@ -1,4 +1,4 @@
-import ./scenes { Scene, drawn, music }
+import ../testing/scenes { Scene, drawn, music }
 
 // A label with a fraction is rounded, as 29.97 is from 30 / 1.001.
 fn frames_a_second(label: Str) -> F64 {

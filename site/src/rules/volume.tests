@@ -1,15 +1,10 @@
+import ../testing/plain_values { dip, timing }
+import ../testing/scenes { Boost, Length, Scene, Tenths, Voice, drawn, music }
 import ./arrange { shortest_clip, split_clip }
 import ./mix { lanes }
 import ./project { HandPoint }
 import ./report { rows }
-import ./scenes { Boost, Length, Scene, Tenths, Voice, drawn, music }
-import ./units { Depth, Span, latest_time }
-
-const timing = Timing { fade_down: 400, hold: 1000, fade_up: 800 }
-
-fn dip(start: Time, end: Time, depth: Depth, leader: Int = 1) -> Dip {
-  Dip { leader, span: Span { start, end }, depth }
-}
+import ./units { latest_time }
 
 fn curve(pairs: [(Time, Level)]) -> List<Point> {
   pairs.map(((time, level)) => Point { time, level })

@@ -1,8 +1,8 @@
 // The projects that the generated tests share.
-import ./curve { Point }
-import ./dips { Timing }
-import ./project { Clip, HandPoint, Project }
-import ./units { Depth, Loudness, Span }
+import ../rules/curve { Point }
+import ../rules/dips { Timing }
+import ../rules/project { Clip, HandPoint, Project }
+import ../rules/units { Depth, Loudness, Span }
 
 // Generated scenes are ten seconds long, so that their clips often meet.
 pub type Tenths = Int where 0 <= it <= 100

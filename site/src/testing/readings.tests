@@ -6,6 +6,7 @@ import ../rules/mix { lanes }
 import ../rules/project { Project }
 import ../rules/templates
 import ../rules/units { Time }
+import ./steps { seek }
 
 // The project that a reload would show.
 pub fn stored_project(tab: BrowserTab) -> Project {
@@ -38,6 +39,12 @@ pub fn drawn_volume(tab: BrowserTab, from: F64, to: F64) -> Text {
   }
 
   points.join(" ")
+}
+
+// The music's final volume, as the page shows it with the playhead at this time.
+pub fn shown_volume(tab: BrowserTab, seconds: F64) -> Text {
+  seek(tab, seconds)
+  tab.texts(css(".kind-music .volume-now")).join(" ")
 }
 
 pub fn warnings(tab: BrowserTab) -> List<Text> { tab.texts(css("[aria-label='Speech check'] li")) }

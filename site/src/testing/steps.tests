@@ -6,6 +6,9 @@ import ../rules/project { Project }
 // The example's loudest point.
 pub const swell = "+4.0 dB at 0:11.80"
 
+pub const extra_dip_field = "Extra dip (dB)"
+pub const extra_dip_mark = css(".extra-dip")
+
 pub fn strip(track: Str) -> Text { css("[aria-label='{track} track'] .strip") }
 
 // Only Chromium sends a click to whatever is under it, and has an Undo of its own for typing.
@@ -44,7 +47,7 @@ pub fn choose_subtitles(tab: BrowserTab, track: Str, file: [u8]) {
 
 pub fn give_extra_dip(tab: BrowserTab, name: Str, decibels: Str) {
   tab.click(role(:button, name))
-  tab.type("Extra dip (dB)", decibels)
+  tab.type(extra_dip_field, decibels)
   tab.press("enter")
 }
 
@@ -67,6 +70,13 @@ pub fn seek(tab: BrowserTab, seconds: F64) {
   point_at_time(tab, css("#ruler"), seconds, y: 10.0)
   tab.pointer_down()
   tab.pointer_up()
+}
+
+// Presses in the narrator's track at one time, and moves to another without letting go.
+pub fn start_drag(tab: BrowserTab, from: F64, to: F64) {
+  point_at_time(tab, strip("Narrator"), from)
+  tab.pointer_down()
+  point_at_time(tab, strip("Narrator"), to)
 }
 
 pub type Pointer = mouse | finger

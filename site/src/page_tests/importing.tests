@@ -1,12 +1,14 @@
+// Importing subtitles.
 import test_tabs { BrowserTab, css, open_tab, role }
-import ./rules/project { HandPoint }
-import ./rules/templates
-import ./testing/plain_values { lines_on }
-import ./testing/readings { announced, exported, music_at, stored_project }
-import ./testing/steps {
-  choose_from_project_menu, choose_subtitles, press_each, start_blank_project, store_project,
+import ../rules/project { HandPoint }
+import ../rules/templates
+import ../testing/plain_values { lines_on }
+import ../testing/readings { announced, exported, music_at, stored_project }
+import ../testing/steps {
+  choose_from_project_menu, choose_subtitles, extra_dip_field, give_extra_dip, press_each,
+  start_blank_project, store_project,
 }
-import ./testing/subtitle_files { first_cut, second_cut, srt }
+import ../testing/subtitle_files { first_cut, second_cut, srt }
 
 with test_tabs
 
@@ -72,6 +74,24 @@ test "typed loudness survives in order of start, and a second import changes not
 
   tab.click("Undo")
   expect is_untouched(tab)
+}
+
+test "an import carries an extra dip over, and a second one changes nothing" {
+  tab = open_tab("/")
+  give_extra_dip(tab, "Rain or shine", "3")
+  file = srt([("Rain or shine", 24_500, 27_000), ("Cast off", 41_000, 43_000)])
+  choose_subtitles(tab, "Skipper", file)
+  tab.click("Import")
+  for (name, extra_dip) in [("Rain or shine", "3"), ("Cast off", "0")] {
+    tab.click(role(:button, name))
+    expect tab.value(extra_dip_field) == extra_dip
+  }
+
+  (once, notice) = (stored_project(tab), "Nothing changed, since the clips match those subtitles.")
+  expect music_at(tab, [26_000]) == [-12_000] and not tab.is_visible(notice)
+  choose_subtitles(tab, "Skipper", file)
+  tab.click("Import")
+  expect tab.is_visible(notice) and stored_project(tab) == once
 }
 
 test "voice tags send cues to their speakers' tracks, and make one that's missing" {

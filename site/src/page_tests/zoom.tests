@@ -1,5 +1,6 @@
+// Zooming and scrolling the timeline.
 import test_tabs { css, open_tab, role, wait }
-import ./testing/steps { Pointer, drag_by, point_at_time, seek, strip }
+import ../testing/steps { Pointer, drag_by, point_at_time, seek, strip }
 
 with test_tabs
 

@@ -1,13 +1,35 @@
-// The keys for Undo and Redo in the Selection panel's fields.
+// Undo and Redo, and their keys in the Selection panel's fields.
 import random
-import test_tabs { BrowserTab, css }
-import ./rules/templates
-import ./testing/readings { stored_project }
-import ./testing/steps { open_in_chromium, press_each, swell }
+import test_tabs { BrowserTab, css, open_tab }
+import ../rules/templates
+import ../testing/readings { stored_project }
+import ../testing/steps { extra_dip_field, extra_dip_mark, open_in_chromium, press_each, swell }
 
 with test_tabs
 
-const extra_dip = "Extra dip (dB)"
+test "Undo, Redo and a reload each leave the points as they were at that step" {
+  tab = open_tab("/")
+  raised = "+4.5 dB at 0:11.80"
+  tab.press_in("Foghorn", "right")
+  tab.press_in(swell, "up")
+  tab.type("Hold", "0")
+  for (button, expected) in [
+    ("Undo", raised),
+    ("Undo", swell),
+    ("Undo", swell),
+    ("Redo", swell),
+    ("Redo", raised),
+    ("Redo", raised),
+    ("Undo", raised),
+    ("Undo", swell),
+  ] {
+    tab.click(button)
+    expect tab.is_visible(expected) and tab.count(css(".handle")) == 5
+  }
+
+  tab.reload()
+  expect tab.is_visible(swell) and tab.count(css(".handle")) == 5
+}
 
 fn open_with_line_selected() -> BrowserTab {
   tab = open_in_chromium()
@@ -19,16 +41,16 @@ fn stored_extra_dip(tab: BrowserTab) -> Int { stored_project(tab).clips[10].extr
 
 test "Ctrl+Z undoes an entry, but partway through typing it undoes only that" {
   tab = open_with_line_selected()
-  tab.type(extra_dip, "3")
+  tab.type(extra_dip_field, "3")
   press_each(tab, ["enter", "ctrl+z"])
-  expect tab.value(extra_dip) == "0" and stored_project(tab) == templates.example()
-  expect tab.count(css(".extra-dip")) == 0 and tab.is_visible("1 warning")
+  expect tab.value(extra_dip_field) == "0" and stored_project(tab) == templates.example()
+  expect tab.count(extra_dip_mark) == 0 and tab.is_visible("1 warning")
   tab.press("ctrl+shift+z")
-  expect tab.value(extra_dip) == "3" and stored_extra_dip(tab) == 3000
+  expect tab.value(extra_dip_field) == "3" and stored_extra_dip(tab) == 3000
   press_each(tab, ["end", "5", "ctrl+z"])
-  expect tab.value(extra_dip) == "3" and stored_extra_dip(tab) == 3000
+  expect tab.value(extra_dip_field) == "3" and stored_extra_dip(tab) == 3000
   tab.press("ctrl+shift+z")
-  expect tab.value(extra_dip) == "35" and stored_extra_dip(tab) == 3000
+  expect tab.value(extra_dip_field) == "35" and stored_extra_dip(tab) == 3000
   tab.press("enter")
   expect stored_extra_dip(tab) == 35_000
 }
@@ -57,9 +79,9 @@ test "the keys undo and redo an entry in each kind of field" {
 
 test "an entry that reads differently from its value is still undone" {
   tab = open_with_line_selected()
-  tab.type(extra_dip, "2.50")
+  tab.type(extra_dip_field, "2.50")
   press_each(tab, ["enter", "ctrl+z"])
-  expect tab.value(extra_dip) == "0" and stored_extra_dip(tab) == 0
+  expect tab.value(extra_dip_field) == "0" and stored_extra_dip(tab) == 0
 }
 
 // The browser would take both Backspaces as one step.
@@ -75,18 +97,18 @@ test "text that isn't a number is still being typed after Enter, but a refused n
   tab = open_with_line_selected()
   for (typed, left) in [("soon", 3), ("41", 0)] {
     for entry in ["3", typed] {
-      tab.type(extra_dip, entry)
+      tab.type(extra_dip_field, entry)
       tab.press("enter")
     }
 
     tab.press("ctrl+z")
-    expect tab.value(extra_dip) == "{left}" and stored_extra_dip(tab) == left * 1000
+    expect tab.value(extra_dip_field) == "{left}" and stored_extra_dip(tab) == left * 1000
   }
 }
 
 type Step = type_digit | enter | undo_key | redo_key | other_field | undo_button | keys_elsewhere
 
-const fields: List<Text> = ["Name", extra_dip]
+const fields: List<Text> = ["Name", extra_dip_field]
 
 // What those two fields should read after each entry, and what's being typed in one of them.
 data Model {

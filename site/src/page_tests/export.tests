@@ -1,6 +1,8 @@
+// The Export dialog, and the files that it writes.
 import json
 import test_tabs { css, open_tab, role }
-import ./testing/readings { exported }
+import ../testing/readings { exported, exported_points }
+import ../testing/steps { give_extra_dip, start_blank_project }
 
 with test_tabs
 
@@ -39,11 +41,19 @@ test "a track's name can't break a row, or run as a formula" {
     == `"4","'=Rock, paper","0.000","0","0.000","1.00000","automatically"`
 }
 
-test "the shortcuts don't reach the timeline behind the dialog" {
+test "the export has the usual fades round an extra dip, which goes to 40 dB at most" {
   tab = open_tab("/")
-  tab.click("Foghorn")
-  tab.click("Export")
-  tab.press("delete")
-  tab.press("escape")
-  expect tab.count(role(:dialog)) == 0 and tab.is_disabled("Undo")
+  start_blank_project(tab)
+  tab.click(role(:button, "Voice"))
+  tab.click("Add a clip at the playhead")
+  tab.type("Start (s)", "5")
+  tab.press("enter")
+  for (typed, low) in [("6", "-18.000"), ("2.5", "-14.500"), ("40", "-40.000")] {
+    give_extra_dip(tab, "Clip 1", typed)
+    expect exported_points(tab) == "0.000:0.000 4.600:0.000 5.000:{low} 8.000:{low} 8.800:0.000"
+  }
+
+  tab.click(role(:button, "Music"))
+  tab.click("Give way to Voice")
+  expect exported_points(tab) == "0.000:0.000"
 }

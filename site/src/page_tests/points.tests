@@ -1,16 +1,17 @@
+// Placing and moving your own points.
 import random
 import test_tabs { BrowserTab, css, open_tab, role }
-import ./rules/curve { level_at }
-import ./rules/mix { hand_line }
-import ./rules/project { Clip }
-import ./rules/templates
-import ./rules/units { Span }
-import ./testing/readings { drawn_corners, drawn_volume, music_at, stored_project }
-import ./testing/steps {
+import ../rules/curve { level_at }
+import ../rules/mix { hand_line }
+import ../rules/project { Clip }
+import ../rules/templates
+import ../rules/units { Span }
+import ../testing/readings { drawn_corners, drawn_volume, music_at, stored_project }
+import ../testing/steps {
   choose_subtitles, drag_by, point_at_level, point_at_time, start_blank_project, store_project,
   strip, swell,
 }
-import ./testing/subtitle_files { srt }
+import ../testing/subtitle_files { srt }
 
 with test_tabs
 
@@ -119,42 +120,6 @@ test "a double click near any part of the curve, at any zoom, puts the point on 
     expect hand_line(stored_project(tab), 4).all(point => point.level == level_at(line, point.time))
     tab.press("ctrl+z")
   }
-}
-
-test "dropping a clip keeps what another tab did to a point during the drag" {
-  (one, other) = (open_tab("/"), open_tab("/"))
-  point_at_time(one, strip("Narrator"), 4.0)
-  one.pointer_down()
-  point_at_time(one, strip("Narrator"), 3.0)
-  expect drawn_volume(one, 0.1, 1.5) == "0.6:0 1.0:-14"
-  other.press_in(swell, "up")
-  if each(false, true) { point_at_time(one, strip("Narrator"), 2.5) }
-  one.pointer_up()
-  expect one.is_visible("+4.5 dB at 0:11.80") and other.is_visible("+4.5 dB at 0:11.80")
-}
-
-test "Undo, Redo and a reload each leave the points as they were at that step" {
-  tab = open_tab("/")
-  raised = "+4.5 dB at 0:11.80"
-  tab.press_in("Foghorn", "right")
-  tab.press_in(swell, "up")
-  tab.type("Hold", "0")
-  for (button, expected) in [
-    ("Undo", raised),
-    ("Undo", swell),
-    ("Undo", swell),
-    ("Redo", swell),
-    ("Redo", raised),
-    ("Redo", raised),
-    ("Undo", raised),
-    ("Undo", swell),
-  ] {
-    tab.click(button)
-    expect tab.is_visible(expected) and tab.count(css(".handle")) == 5
-  }
-
-  tab.reload()
-  expect tab.is_visible(swell) and tab.count(css(".handle")) == 5
 }
 
 test "each plot shows only its own track's points" {

@@ -1,7 +1,8 @@
+// The playhead, the meters and the tones.
 import test_tabs { css, open_tab, role, wait }
-import ./rules/tones { Tone }
-import ./state/speaker { Speaker }
-import ./testing/steps { point_at_time, seek }
+import ../rules/tones { Tone }
+import ../state/speaker { Speaker }
+import ../testing/steps { point_at_time, seek }
 
 with test_tabs
 

@@ -1,13 +1,51 @@
-// A double click's second half lands on whatever its first has uncovered.
-import test_tabs { BrowserTab, css, role }
-import ./rules/templates
-import ./testing/readings { stored_project }
-import ./testing/steps {
-  choose_from_project_menu, choose_subtitles, open_in_chromium, start_blank_project,
+// A key or a double click in a dialog or a menu doesn't reach what's behind it.
+import test_tabs { BrowserTab, css, open_tab, role }
+import ../rules/templates
+import ../state/commands { Action }
+import ../testing/readings { stored_project }
+import ../testing/steps {
+  choose_from_project_menu, choose_subtitles, open_in_chromium, press_each, start_blank_project,
+  swell,
 }
-import ./testing/subtitle_files { srt }
+import ../testing/subtitle_files { srt }
 
 with test_tabs
+
+test "Backspace in a menu doesn't delete the point that's selected" {
+  tab = open_tab("/")
+  tab.click(swell)
+  tab.click("Project")
+  press_each(tab, ["l", "backspace", "escape"])
+  expect tab.count(css(".handle")) == 5
+}
+
+// Space is left out, since it picks an item or presses a button.
+test "no shortcut reaches the timeline from a menu or a dialog" {
+  tab = open_tab("/")
+  tab.click("Foghorn")
+  before = tab.screen()
+  shortcuts = Action.all.filter(each => each != :play).map(each => each.keys.replace("mod", "ctrl"))
+  for opener in ["Project", "Add track", "Help"] {
+    tab.click(opener)
+    for key in shortcuts + ["backspace"] {
+      tab.press(key)
+      expect tab.stored(:local, "project") is none
+    }
+
+    tab.press("escape")
+    tab.click("Foghorn")
+    expect tab.screen() == before
+  }
+}
+
+test "the shortcuts don't reach the timeline behind the dialog" {
+  tab = open_tab("/")
+  tab.click("Foghorn")
+  tab.click("Export")
+  tab.press("delete")
+  tab.press("escape")
+  expect tab.count(role(:dialog)) == 0 and tab.is_disabled("Undo")
+}
 
 // At this size, the dialogs and menus open over the plot and the clips.
 fn open_window(browser: Str = "tab") -> BrowserTab {

@@ -1,10 +1,11 @@
+// Films with hundreds of lines.
 import test_tabs { css, open_tab, role, wait }
-import ./rules/project { Clip, HandPoint }
-import ./rules/templates
-import ./rules/units { Span }
-import ./testing/readings { announced, music_at }
-import ./testing/steps { choose_subtitles, start_blank_project, store_project }
-import ./testing/subtitle_files { srt }
+import ../rules/project { Clip, HandPoint }
+import ../rules/templates
+import ../rules/units { Span }
+import ../testing/readings { announced, music_at }
+import ../testing/steps { choose_subtitles, start_blank_project, store_project }
+import ../testing/subtitle_files { srt }
 
 // Its pauses last 2, 1.5, 1 and 0.5 seconds in turn, and the hold is 1.2.
 test "a half-hour film with 400 lines can be edited and exported" with test_tabs {

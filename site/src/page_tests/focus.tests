@@ -1,8 +1,8 @@
 // Where the focus has to be for a key to change the selection.
 import test_tabs { BrowserTab, becomes_true, css, open_tab, role }
-import ./rules/templates
-import ./testing/readings { stored_project }
-import ./testing/steps { Pointer, drag_by, press_each, seek, swell }
+import ../rules/templates
+import ../testing/readings { stored_project }
+import ../testing/steps { Pointer, drag_by, press_each, seek, swell }
 
 with test_tabs
 

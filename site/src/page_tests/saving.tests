@@ -1,9 +1,33 @@
+// Keeping the project in the browser, with other tabs open or with storage full.
 import test_tabs { BrowserTab, css, open_tab, role }
-import ./rules/project { HandPoint }
-import ./rules/templates
-import ./testing/steps { choose_from_project_menu, start_blank_project, store_project }
+import ../rules/project { HandPoint }
+import ../rules/templates
+import ../testing/readings { drawn_volume }
+import ../testing/steps {
+  choose_from_project_menu, point_at_time, start_blank_project, store_project, strip, swell,
+}
 
 with test_tabs
+
+test "two tabs share the project, and neither can undo the other's work" {
+  (one, other) = (open_tab("/"), open_tab("/"))
+  one.press_in("Foghorn", "right")
+  other.press_in("Foghorn", "right")
+  expect drawn_volume(one, 28.0, 30.0) == "28.8:0 29.2:-5"
+  expect one.is_disabled("Undo") and other.is_enabled("Undo")
+}
+
+test "dropping a clip keeps what another tab did to a point during the drag" {
+  (one, other) = (open_tab("/"), open_tab("/"))
+  point_at_time(one, strip("Narrator"), 4.0)
+  one.pointer_down()
+  point_at_time(one, strip("Narrator"), 3.0)
+  expect drawn_volume(one, 0.1, 1.5) == "0.6:0 1.0:-14"
+  other.press_in(swell, "up")
+  if each(false, true) { point_at_time(one, strip("Narrator"), 2.5) }
+  one.pointer_up()
+  expect one.is_visible("+4.5 dB at 0:11.80") and other.is_visible("+4.5 dB at 0:11.80")
+}
 
 // A tab that's frozen, or that's been left by a link, doesn't hear what another saves.
 fn place_point_unheard(tab: BrowserTab) {

@@ -1,5 +1,8 @@
+// The panels that say what a track gives way to, and how quickly.
 import test_tabs { css, open_tab, role }
-import ./testing/readings { drawn_volume }
+import ../testing/readings { drawn_volume, exported_points }
+import ../testing/steps { choose_subtitles, give_extra_dip, start_blank_project }
+import ../testing/subtitle_files { srt }
 
 with test_tabs
 
@@ -11,6 +14,19 @@ test "a pause is bridged only while it's shorter than the hold" {
   tab.type("Hold", "800")
   expect tab.is_visible("1 pause bridged")
   expect drawn_volume(tab, 5.0, 7.0) == "6.0:-14 6.5:-5 6.8:-14"
+}
+
+test "in brisk speech, an extra dip ends early in the next line" {
+  tab = open_tab("/")
+  start_blank_project(tab)
+  cues = List.filled_by(100, i => ("Line {i}", 1000 + i * 1080, 2000 + i * 1080))
+  choose_subtitles(tab, "Voice", srt(cues))
+  tab.click("Import")
+  give_extra_dip(tab, "Line 0", "10")
+  expect exported_points(tab)
+    == "0.000:0.000 0.600:0.000 1.000:-22.000 2.080:-22.000 2.444:-12.000 108.920:-12.000 109.720:0.000"
+  tab.click(role(:button, "Music"))
+  expect tab.is_visible("99 pauses bridged") and tab.count(css(".held")) == 99
 }
 
 test "each fade has its own slider" {

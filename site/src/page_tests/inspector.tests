@@ -1,6 +1,7 @@
+// The Selection panel's fields.
 import test_tabs { open_tab, role }
-import ./testing/readings { drawn_volume }
-import ./testing/steps { Pointer, drag_by, swell }
+import ../testing/readings { drawn_volume, shown_volume }
+import ../testing/steps { Pointer, drag_by, extra_dip_field, give_extra_dip, swell }
 
 with test_tabs
 
@@ -32,6 +33,22 @@ test "an entry that can't be used is turned down, and changes nothing" {
   tab.press("enter")
   expect tab.value("Loudness (dB)") == "-12" and tab.value("Start (s)") == "29"
   expect tab.is_disabled("Undo")
+}
+
+test "an extra dip has to be from 0 to 40, and a duplicate has it but a new clip doesn't" {
+  tab = open_tab("/")
+  tab.click("Foghorn")
+  expect tab.value(extra_dip_field) == "0"
+  give_extra_dip(tab, "Foghorn", "4")
+  expect shown_volume(tab, 30.0) == "−9.0 dB"
+  tab.type(extra_dip_field, each("41", "-3", "−3"))
+  tab.press("enter")
+  expect tab.is_visible("Extra dip has to be from 0 to 40 dB.")
+    and tab.value(extra_dip_field) == "4"
+  tab.click("Duplicate")
+  expect tab.value("Start (s)") == "31" and tab.value(extra_dip_field) == "4"
+  for button in [role(:button, "Effects"), "Add a clip at the playhead"] { tab.click(button) }
+  expect tab.value("Name") == "Clip 1" and tab.value(extra_dip_field) == "0"
 }
 
 test "an entry that's left for another clip goes to the clip that it was typed for" {

@@ -1,6 +1,8 @@
+// The speech check's warnings and offers.
 import test_tabs { BrowserTab, css, open_tab, role }
-import ./testing/readings { stored_project, warnings }
-import ./testing/steps { point_at_level, seek }
+import ../rules/templates
+import ../testing/readings { drawn_volume, shown_volume, stored_project, warnings }
+import ../testing/steps { extra_dip_field, extra_dip_mark, give_extra_dip, point_at_level, seek }
 
 with test_tabs
 
@@ -76,4 +78,31 @@ test "with more than one music track, the panel says that it takes them one at a
   expect tab.is_visible("No music is in the way of speech.") and tab.has_text(panel, note)
   tab.click("Delete track")
   expect not tab.has_text(panel, note)
+}
+
+test "an extra dip clears one line's warning, leaves the rest alone, and is one step for Undo" {
+  tab = open_tab("/")
+  give_extra_dip(tab, "Rain or shine", "3")
+  expect shown_volume(tab, 18.5) == "−9.0 dB" and shown_volume(tab, 25.5) == "−12.0 dB"
+  expect tab.texts(role(:group, "Level of Music")) == ["−28.0 dB"]
+  expect drawn_volume(tab, 23.5, 28.0) == "23.9:-14 24.0:-12 26.9:-12 27.7:0"
+  expect tab.value("Dip under Skipper") == "9000" and warnings(tab).is_empty()
+  expect tab.texts(css(".clip:has(.extra-dip) b")) == ["Rain or shine"]
+    and tab.is_visible(extra_dip_mark)
+  expect tab.attribute(role(:button, "Rain or shine"), "aria-description") == "Has an extra dip"
+  tab.click("Undo")
+  expect stored_project(tab) == templates.example() and tab.is_disabled("Undo")
+  expect warnings(tab).size == 1
+    and tab.value(extra_dip_field) == "0"
+    and tab.count(extra_dip_mark) == 0
+}
+
+test "the speech check's offer takes no account of an extra dip" {
+  tab = open_tab("/")
+  give_extra_dip(tab, "Rain or shine", "1")
+  expect shown_volume(tab, 25.5) == "−10.0 dB"
+  expect warnings(tab) == ["“Rain or shine” is 8.0 dB above Music. Deepen the dip to −12.0 dB"]
+  tab.click("Deepen the dip to −12.0 dB")
+  expect shown_volume(tab, 25.5) == "−13.0 dB" and shown_volume(tab, 18.5) == "−12.0 dB"
+  expect warnings(tab).is_empty()
 }

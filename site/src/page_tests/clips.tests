@@ -1,6 +1,6 @@
 // Dragging, trimming, adding, duplicating and splitting clips.
 import test_tabs { BrowserTab, css, open_tab, role }
-import ../testing/readings { drawn_volume, exported, stored_project }
+import ../testing/readings { drawn_volume, exported, exported_points, stored_project }
 import ../testing/steps { drag_by, give_extra_dip, point_at_time, seek, start_drag, strip }
 
 with test_tabs
@@ -85,6 +85,15 @@ test "a clip is split only if the playhead is inside it, and a copy follows its 
   expect tab.value("Start (s)") == "30.5" and tab.value("Length (s)") == "0.5"
   tab.click("Duplicate")
   expect tab.value("Start (s)") == "31" and tab.count(role(:button, "Foghorn")) == 3
+}
+
+test "a duplicate at the end of the timeline starts early, and the export stops there" {
+  tab = open_tab("/")
+  tab.click("Foghorn")
+  tab.type("Start (s)", "35997")
+  tab.click("Duplicate")
+  expect tab.value("Start (s)") == "35998"
+  expect exported_points(tab).ends_with(" 35996.600:-18.000 35997.000:-23.000 36000.000:-23.000")
 }
 
 // Each split leaves the second part selected, so the times have to be in order.

@@ -1,7 +1,7 @@
 // The panels that say what a track gives way to, and how quickly.
 import test_tabs { css, open_tab, role }
-import ../testing/readings { drawn_volume, exported_points }
-import ../testing/steps { choose_subtitles, give_extra_dip, start_blank_project }
+import ../testing/readings { drawn_volume, exported_points, exported_rows, music_at }
+import ../testing/steps { give_extra_dip, import_subtitles, start_blank_project }
 import ../testing/subtitle_files { srt }
 
 with test_tabs
@@ -16,12 +16,26 @@ test "a pause is bridged only while it's shorter than the hold" {
   expect drawn_volume(tab, 5.0, 7.0) == "6.0:-14 6.5:-5 6.8:-14"
 }
 
+test "the longest hold keeps the music level under a swell, whose points are still exported" {
+  tab = open_tab("/")
+  tab.type("Hold", "5000")
+  expect tab.is_visible("6 pauses bridged")
+  expect exported_points(tab).contains(
+    [
+      "2.000:-14.000 10.500:-14.000 11.800:-14.000 13.200:-14.000 23.900:-14.000",
+      "24.186:-9.000 29.000:-9.000",
+    ].join(" ")
+  )
+  expect music_at(tab, [31_000]) == [-5000]
+  expect exported_rows(tab).filter(cells => cells[6] == "by_hand").map(cells => cells[2]).join(" ")
+    == "10.500 11.800 13.200 37.200 39.000"
+}
+
 test "in brisk speech, an extra dip ends early in the next line" {
   tab = open_tab("/")
   start_blank_project(tab)
   cues = List.filled_by(100, i => ("Line {i}", 1000 + i * 1080, 2000 + i * 1080))
-  choose_subtitles(tab, "Voice", srt(cues))
-  tab.click("Import")
+  import_subtitles(tab, "Voice", srt(cues))
   give_extra_dip(tab, "Line 0", "10")
   expect exported_points(tab)
     == "0.000:0.000 0.600:0.000 1.000:-22.000 2.080:-22.000 2.444:-12.000 108.920:-12.000 109.720:0.000"

@@ -1,8 +1,9 @@
 // The Export dialog, and the files that it writes.
 import json
 import test_tabs { css, open_tab, role }
-import ../testing/readings { exported, exported_points }
-import ../testing/steps { give_extra_dip, start_blank_project }
+import ../testing/readings { exported, exported_points, exported_rows }
+import ../testing/steps { add_point, give_extra_dip, import_subtitles, start_blank_project }
+import ../testing/subtitle_files { srt }
 
 with test_tabs
 
@@ -56,4 +57,17 @@ test "the export has the usual fades round an extra dip, which goes to 40 dB at 
   tab.click(role(:button, "Music"))
   tab.click("Give way to Voice")
   expect exported_points(tab) == "0.000:0.000"
+}
+
+test "the deepest dip under the lowest point is exported at −100 dB, with a gain above 0" {
+  tab = open_tab("/")
+  start_blank_project(tab)
+  import_subtitles(tab, "Voice", srt([("Hello", 1000, 2000)]))
+  tab.click(role(:button, "Music"))
+  tab.type("Dip under Voice", "40000")
+  add_point(tab, "0", "-60")
+  expect exported_points(tab)
+    == "0.000:-60.000 0.600:-60.000 1.000:-100.000 2.000:-100.000 2.800:-60.000"
+  expect exported_rows(tab).map(cells => cells[5]).join(" ")
+    == "0.00100 0.00100 0.00001 0.00001 0.00100"
 }

@@ -5,8 +5,8 @@ import ../rules/templates
 import ../testing/plain_values { lines_on }
 import ../testing/readings { announced, exported, music_at, stored_project }
 import ../testing/steps {
-  choose_from_project_menu, choose_subtitles, extra_dip_field, give_extra_dip, press_each,
-  start_blank_project, store_project,
+  choose_from_project_menu, choose_subtitles, extra_dip_field, give_extra_dip, import_subtitles,
+  press_each, start_blank_project, store_project,
 }
 import ../testing/subtitle_files { first_cut, second_cut, srt }
 
@@ -35,8 +35,7 @@ test "an SRT file replaces the narration once it's agreed to, as one step" {
   if each(true, false) { tab.click("Cancel") } else { tab.press("escape") }
   expect not tab.is_visible(role(:dialog)) and is_untouched(tab)
 
-  choose_subtitles(tab, "Narrator", file)
-  tab.click("Import")
+  import_subtitles(tab, "Narrator", file)
   expect lines_on(stored_project(tab), 1) == [
     (3000, 7000, "The harbor wakes", -16_000),
     (7800, 10_500, "before dawn", -16_000),
@@ -61,8 +60,7 @@ test "typed loudness survives in order of start, and a second import changes not
   ])
   notice = "Nothing changed, since the clips match those subtitles."
   for is_repeat in [false, true] {
-    choose_subtitles(tab, "Skipper", file)
-    tab.click("Import")
+    import_subtitles(tab, "Skipper", file)
     expect lines_on(stored_project(tab), 2) == [
       (500, 550, "rain or shine", -16_000),
       (17_000, 22_300, "I've fished here for years", -15_000),
@@ -80,8 +78,7 @@ test "an import carries an extra dip over, and a second one changes nothing" {
   tab = open_tab("/")
   give_extra_dip(tab, "Rain or shine", "3")
   file = srt([("Rain or shine", 24_500, 27_000), ("Cast off", 41_000, 43_000)])
-  choose_subtitles(tab, "Skipper", file)
-  tab.click("Import")
+  import_subtitles(tab, "Skipper", file)
   for (name, extra_dip) in [("Rain or shine", "3"), ("Cast off", "0")] {
     tab.click(role(:button, name))
     expect tab.value(extra_dip_field) == extra_dip
@@ -89,8 +86,7 @@ test "an import carries an extra dip over, and a second one changes nothing" {
 
   (once, notice) = (stored_project(tab), "Nothing changed, since the clips match those subtitles.")
   expect music_at(tab, [26_000]) == [-12_000] and not tab.is_visible(notice)
-  choose_subtitles(tab, "Skipper", file)
-  tab.click("Import")
+  import_subtitles(tab, "Skipper", file)
   expect tab.is_visible(notice) and stored_project(tab) == once
 }
 
@@ -185,8 +181,7 @@ test "cues that touch, overlap or are out of order make passages like any clips"
   tab = open_tab("/")
   start_blank_project(tab)
   spans = [(9200, 10_000), (2000, 4000), (4000, 6000), (5000, 5500), (6500, 8000)]
-  choose_subtitles(tab, "Voice", srt(spans.map(((start, end)) => ("Line", start, end))))
-  tab.click("Import")
+  import_subtitles(tab, "Voice", srt(spans.map(((start, end)) => ("Line", start, end))))
   tab.click(role(:button, "Music"))
   expect tab.count(css(".clip")) == 5 and tab.is_visible("1 pause bridged")
   expect music_at(tab, List.filled_by(6001, i => 2000 + i)).all(level => level == -12_000)
@@ -224,16 +219,14 @@ test "an import shows the whole timeline, and one that changes nothing leaves Re
   expect tab.is_disabled("Zoom out") and tab.is_visible("Late")
   tab.press_in("Late", "right")
   tab.click("Undo")
-  choose_subtitles(tab, "Narrator", file)
-  tab.click("Import")
+  import_subtitles(tab, "Narrator", file)
   tab.click("Redo")
   expect lines_on(stored_project(tab), 1) == [(60_100, 61_100, "Late", -16_000)]
 }
 
 test "a cue of a millisecond is an ordinary clip, to be warned of, moved and exported" {
   tab = open_tab("/")
-  choose_subtitles(tab, "Skipper", srt([("Oh", 25_000, 25_001)]))
-  tab.click("Import")
+  import_subtitles(tab, "Skipper", srt([("Oh", 25_000, 25_001)]))
   tab.click("“Oh”")
   press_each(tab, ["right", "d"])
   expect lines_on(stored_project(tab), 2)
@@ -265,8 +258,7 @@ test "an import doesn't overwrite a point that this tab hasn't shown" {
 test "an import that there's no room to save stays on the page, and leaving asks" {
   tab = open_tab("/")
   tab.set_storage_full(true)
-  choose_subtitles(tab, "Narrator", second_cut)
-  tab.click("Import")
+  import_subtitles(tab, "Narrator", second_cut)
   expect tab.is_visible("Fish & chips <hot>")
     and tab.is_visible("Your changes couldn't be saved on this device.")
   tab.reload()

@@ -4,7 +4,7 @@ import ../rules/project { Clip, HandPoint }
 import ../rules/templates
 import ../rules/units { Span }
 import ../testing/readings { announced, music_at }
-import ../testing/steps { choose_subtitles, start_blank_project, store_project }
+import ../testing/steps { choose_subtitles, import_subtitles, start_blank_project, store_project }
 import ../testing/subtitle_files { srt }
 
 // Its pauses last 2, 1.5, 1 and 0.5 seconds in turn, and the hold is 1.2.
@@ -72,8 +72,7 @@ test "a long film draws only the captions and warnings that can be seen, and has
   tab = open_tab("/")
   store_project(tab, film)
   cues = List.filled_by(400, i => ("Line {i}", i * 4500, i * 4500 + 2000))
-  choose_subtitles(tab, "Voice", srt(cues))
-  tab.click("Import")
+  import_subtitles(tab, "Voice", srt(cues))
   list = css("[aria-label='Speech check'] ul")
   expect tab.is_visible("400 warnings") and tab.count(css(".clip.masked")) == 400
   expect tab.count(css("[aria-label='Speech check'] li")) < 100

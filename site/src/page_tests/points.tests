@@ -8,7 +8,7 @@ import ../rules/templates
 import ../rules/units { Span }
 import ../testing/readings { drawn_corners, drawn_volume, music_at, stored_project }
 import ../testing/steps {
-  choose_subtitles, drag_by, point_at_level, point_at_time, start_blank_project, store_project,
+  drag_by, import_subtitles, point_at_level, point_at_time, start_blank_project, store_project,
   strip, swell,
 }
 import ../testing/subtitle_files { srt }
@@ -71,8 +71,7 @@ fn open_long_speeches() -> BrowserTab {
   tab = open_tab("/")
   tab.resize(1440, 900)
   start_blank_project(tab)
-  choose_subtitles(tab, "Voice", srt([("One", 60_000, 300_000), ("Two", 400_000, 1_160_000)]))
-  tab.click("Import")
+  import_subtitles(tab, "Voice", srt([("One", 60_000, 300_000), ("Two", 400_000, 1_160_000)]))
   tab
 }
 

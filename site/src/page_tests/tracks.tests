@@ -1,7 +1,8 @@
 // Adding and deleting tracks.
 import test_tabs { css, open_tab, role }
-import ../testing/readings { drawn_volume }
-import ../testing/steps { point_at_time, strip }
+import ../rules/templates
+import ../testing/readings { drawn_volume, exported_points, exported_rows, stored_project }
+import ../testing/steps { point_at_time, start_blank_project, strip }
 
 with test_tabs
 
@@ -24,6 +25,32 @@ test "new music gives way to the voices and the effects, but not to other music"
   tab.click(role(:menuitem, "Music"))
   expect tab.value("Dip under Skipper") == "12000" and tab.value("Dip under Effects") == "5000"
   expect not tab.is_checked("Give way to Music")
+}
+
+test "one music track can give way to another, and each is exported under its own number" {
+  tab = open_tab("/")
+  start_blank_project(tab)
+  tab.click("Add a clip to Music")
+  tab.type("Start (s)", "5")
+  for button in ["Add track", role(:menuitem, "Music"), "Give way to Music"] { tab.click(button) }
+  expect exported_rows(tab).map(cells => "{cells[0]} {cells[1]} {cells[2]}:{cells[4]}") == [
+    "2 Music 0.000:0.000",
+    "3 Music 1 0.000:0.000",
+    "3 Music 1 4.600:0.000",
+    "3 Music 1 5.000:-6.000",
+    "3 Music 1 25.000:-6.000",
+    "3 Music 1 25.800:0.000",
+  ]
+}
+
+test "deleting a voice takes its dips and its warning, and leaves the music's points" {
+  tab = open_tab("/")
+  for button in [role(:button, "Skipper"), "Delete track"] { tab.click(button) }
+  expect tab.is_visible("1 pause bridged") and tab.is_visible("No music is in the way of speech.")
+  expect stored_project(tab).points == templates.example().points
+  expect exported_rows(tab).size == 26
+  expect exported_points(tab)
+    .contains("16.000:-14.000 16.800:0.000 20.100:0.000 20.500:-14.000 23.000:-14.000 23.800:0.000")
 }
 
 test "every track can be deleted, and Undo brings back the points too" {

@@ -31,6 +31,16 @@ test "Undo, Redo and a reload each leave the points as they were at that step" {
   expect tab.is_visible(swell) and tab.count(css(".handle")) == 5
 }
 
+test "Undo keeps the last 200 steps" {
+  set_time_limit(3m)
+  tab = open_tab("/")
+  tab.click("Foghorn")
+  for _ in 0..201 { tab.press("right") }
+  expect tab.value("Start (s)") == "49.1"
+  for _ in 0..200 { tab.press("ctrl+z") }
+  expect tab.value("Start (s)") == "29.1" and tab.is_disabled("Undo")
+}
+
 fn open_with_line_selected() -> BrowserTab {
   tab = open_in_chromium()
   tab.click("Rain or shine")

@@ -58,9 +58,14 @@ pub fn exported(tab: BrowserTab) -> Text {
   tab.downloads().last()?.text() else ""
 }
 
+// The cells of each row that's exported.
+pub fn exported_rows(tab: BrowserTab) -> List<List<Text>> {
+  text = exported(tab).replace(`"`, "")
+  tab.press("escape")
+  text.lines()[1..].map(line => line.split(',').list().map(cell => "{cell}"))
+}
+
 // The seconds and the decibels of each point that's exported.
 pub fn exported_points(tab: BrowserTab) -> Text {
-  rows = exported(tab).replace(`"`, "").lines()[1..].map(line => line.split(',').list())
-  tab.press("escape")
-  rows.map(cells => "{cells[2]}:{cells[4]}").join(" ")
+  exported_rows(tab).map(cells => "{cells[2]}:{cells[4]}").join(" ")
 }

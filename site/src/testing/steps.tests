@@ -45,9 +45,22 @@ pub fn choose_subtitles(tab: BrowserTab, track: Str, file: [u8]) {
   tab.type(css("[aria-label='Selection'] input[type=file]"), "film.srt")
 }
 
+pub fn import_subtitles(tab: BrowserTab, track: Str, file: [u8]) {
+  choose_subtitles(tab, track, file)
+  tab.click("Import")
+}
+
 pub fn give_extra_dip(tab: BrowserTab, name: Str, decibels: Str) {
   tab.click(role(:button, name))
   tab.type(extra_dip_field, decibels)
+  tab.press("enter")
+}
+
+// Gives the track that's selected a point, by typing.
+pub fn add_point(tab: BrowserTab, seconds: Str, decibels: Str) {
+  tab.click("Add a point at the playhead")
+  tab.type("Time (s)", seconds)
+  tab.type("Change (dB)", decibels)
   tab.press("enter")
 }
 

@@ -194,7 +194,7 @@ The project is kept in the browser's local storage. A browser that's killed may 
     stet prove
     stet release        # writes the site to site/dist
 
-In site/src, rules/ has the plain functions and their claims, state/ has the vars, and views/ has the markup. Start at rules/mix.stet, which turns the passages into dips, and rules/volume.stet, which makes the curve. rules/extras.stet adds the clips' extra dips. rules/subtitles.stet reads a file of cues, and rules/recut.stet imports them. rules/lines.stet and rules/volume_lemmas.stet hold only proofs. Make a new edit through `editor.change` or `editor.preview`, and `stet prove` checks that it leaves the points alone. A new field in the Selection panel should be one of those in views/fields.stet, which handle Undo and Redo. The keys change the selection from a new control only if it, or something round it, has the class `selection-keys`.
+In site/src, rules/ has the plain functions and their claims, state/ has the vars, and views/ has the markup. Start at rules/mix.stet, which turns the passages into dips, and rules/volume.stet, which makes the curve. rules/extras.stet adds the clips' extra dips. rules/subtitles.stet reads a file of cues, and rules/recut.stet imports them. rules/curve_lemmas.stet and rules/volume_lemmas.stet hold only proofs. Make a new edit through `editor.change` or `editor.preview`, and `stet prove` checks that it leaves the points alone. A new field in the Selection panel should be one of those in views/fields.stet, which handle Undo and Redo. The keys change the selection from a new control only if it, or something round it, has the class `selection-keys`.
 
 The page uses Stet's look, icons, data table, undo, uploads, dialogs, menus, toasts, tooltips and shortcuts, and extra/sortable's dragging. It leaves these parts:
 - The import dialog doesn't use the data table, since it has just one sentence for each track.

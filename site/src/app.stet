@@ -3,6 +3,7 @@ import widgets/dialog { ConfirmDialog }
 import widgets/toasts { ToastList }
 import widgets/tooltips { Tooltips }
 import ./rules/project
+import ./state/audio { AudioOutput, WebAudio }
 import ./state/clicks
 import ./state/commands
 import ./state/editor
@@ -10,7 +11,6 @@ import ./state/edits
 import ./state/files
 import ./state/gestures
 import ./state/importing
-import ./state/speaker { Speaker, WebAudio }
 import ./views/dip_panels { GivingWay, TimingPanel }
 import ./views/import_dialog { ImportDialog }
 import ./views/inspector { Inspector }
@@ -18,7 +18,7 @@ import ./views/speech_check { SpeechCheck }
 import ./views/timeline { Timeline }
 import ./views/top_bar { TopBar }
 
-with Speaker = WebAudio {}
+with AudioOutput = WebAudio {}
 
 // These cover every handler and task. The only edits that can alter your points are placing one,
 // dragging it, typing in its fields, nudging it, and deleting it or its track.

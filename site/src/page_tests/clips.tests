@@ -118,10 +118,10 @@ test "splitting a line just after a pause changes neither the preview nor the ex
 
 test "a word that's split out of a line isn't counted or hatched as a pause" {
   tab = open_tab("/")
-  hatched = tab.bounding_boxes(css(".held"))
+  hatched = tab.bounding_boxes(css(".bridged"))
   split(tab, "The harbor wakes", [3.0, 4.0])
   expect tab.is_visible("3 pauses bridged")
-  expect tab.bounding_boxes(css(".held")) == hatched
+  expect tab.bounding_boxes(css(".bridged")) == hatched
 }
 
 test "each part of a split line has its own name, loudness and speech check" {

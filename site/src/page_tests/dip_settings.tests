@@ -40,7 +40,7 @@ test "in brisk speech, an extra dip ends early in the next line" {
   expect exported_points(tab)
     == "0.000:0.000 0.600:0.000 1.000:-22.000 2.080:-22.000 2.444:-12.000 108.920:-12.000 109.720:0.000"
   tab.click(role(:button, "Music"))
-  expect tab.is_visible("99 pauses bridged") and tab.count(css(".held")) == 99
+  expect tab.is_visible("99 pauses bridged") and tab.count(css(".bridged")) == 99
 }
 
 test "each fade has its own slider" {

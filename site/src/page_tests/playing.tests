@@ -1,20 +1,20 @@
 // The playhead, the meters and the tones.
 import test_tabs { css, open_tab, role, wait }
 import ../rules/tones { Tone }
-import ../state/speaker { Speaker }
+import ../state/audio { AudioOutput }
 import ../testing/steps { point_at_time, seek }
 
 with test_tabs
 
-data FakeSpeaker {}
+data FakeOutput {}
 
-FakeSpeaker is Speaker {
+FakeOutput is AudioOutput {
   fn sound(self, _tones: [Tone]) {}
 }
 
 // How strong the first tone of each track is just now.
 fn heard() -> List<Text> {
-  calls = Speaker.sound.calls
+  calls = AudioOutput.sound.calls
   firsts = calls[calls.size - 1].args.tones.filter(tone => tone.part == 0)
   firsts.map(tone => "{tone.kind.name} {tone.amplitude.to_fixed(4)}")
 }
@@ -38,7 +38,7 @@ test "the meters show each track and the mix at the playhead" {
 }
 
 // The chord's notes have 0.4 of the music's level, which goes from −16 dB to −30 dB.
-test "the tones dip under speech, and stop in a hidden tab" with Speaker = FakeSpeaker {} {
+test "the tones dip under speech, and stop in a hidden tab" with AudioOutput = FakeOutput {} {
   tab = open_tab("/")
   tab.press("space")
   wait(1s)

@@ -34,7 +34,7 @@ test "the three curves are drawn from their own points" {
 test "a bridged pause is marked between the clips on either side of it" {
   tab = open_tab("/")
   (before, after) = (tab.bounding_box("The harbor wakes"), tab.bounding_box("before dawn"))
-  pauses = tab.bounding_boxes(css(".held"))
+  pauses = tab.bounding_boxes(css(".bridged"))
   expect pauses.size == 3
   expect (pauses[0].x - (before.x + before.width)).abs() < 1.0
   expect (pauses[0].x + pauses[0].width - after.x).abs() < 1.0

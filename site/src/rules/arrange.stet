@@ -1,5 +1,5 @@
 // Arranging tracks and clips. None of this touches a point that was placed by hand.
-import ./passages { is_recut }
+import ./passages { differs_only_in_cuts }
 import ./project { Clip, Id, Kind, Project }
 import ./units { Span, Time, latest_time }
 
@@ -214,7 +214,7 @@ pub fn duplicate_clip(edit project: Project, id: Id) -> Id? {
 
 // Returns the second part, or none if either part would be too short.
 pub fn split_clip(edit project: Project, id: Id, time: Time) -> Id? {
-  claim is_recut(old project, project)
+  claim differs_only_in_cuts(old project, project)
   claim (result is not none)
     == ((old project).clips.get(id) is some(original)
       and original.span.start + shortest_clip <= time <= original.span.end - shortest_clip)

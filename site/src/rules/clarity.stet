@@ -1,9 +1,9 @@
 // Finds the speech that doesn't stand far enough above the music.
 import ./curve { Point, is_in_order, level_at }
-import ./gaps { least_gap }
 import ./mix { Lane }
 import ./passages { asks_for }
 import ./project { Clip, Id, Project }
+import ./separation { least_separation }
 import ./units { Depth, Time, decibel, deepest_dip, snap, tolerance }
 
 // A common rule of thumb for speech over music.
@@ -108,7 +108,7 @@ fn least_margin(speech: Clip, voice: Lane, music: Lane, curve: [Point]) -> Int? 
 
   claim if result is some(margin) { comes_within(speech, voice, music, curve, margin) }
   claim if result is some(margin) and is_in_order(voice.volume) and is_in_order(curve) {
-    stays_above(speech, voice, music, curve, margin - tolerance)
+    is_clear_by(speech, voice, music, curve, margin - tolerance)
   }
 
   var margins = List<Int>()
@@ -128,7 +128,7 @@ fn least_margin(speech: Clip, voice: Lane, music: Lane, curve: [Point]) -> Int? 
     }
 
     shared = speech.span.shared_with(tune.span) else continue
-    margins.push(speech.loudness - tune.loudness + least_gap(voice.volume, curve, shared))
+    margins.push(speech.loudness - tune.loudness + least_separation(voice.volume, curve, shared))
   }
 
   margins.min()
@@ -140,7 +140,7 @@ spec fn margin_at(speech: Clip, voice: Lane, tune: Clip, curve: [Point], time: T
 }
 
 // The speech is at least `margin` above the music at every moment when both sound.
-spec fn stays_above(speech: Clip, voice: Lane, music: Lane, curve: [Point], margin: Int) -> Bool {
+spec fn is_clear_by(speech: Clip, voice: Lane, music: Lane, curve: [Point], margin: Int) -> Bool {
   every _, tune in music.clips {
     every time: Time {
       if speech.span.has(time) and tune.span.has(time) {
@@ -168,7 +168,7 @@ spec fn Masking.is_true_of(self, voice: Lane, music: Lane) -> Bool {
     and voice.clips.get(@id) == @speech
     and @margin < 10 * decibel
     and comes_within(@speech, voice, music, music.volume, @margin)
-    and stays_above(@speech, voice, music, music.volume, @margin - tolerance)
+    and is_clear_by(@speech, voice, music, music.volume, @margin - tolerance)
     and is_remedy(@remedy, @speech, voice, music)
 }
 
@@ -179,7 +179,7 @@ spec fn is_remedy(remedy: Depth?, speech: Clip, voice: Lane, music: Lane) -> Boo
     else return comes_within(speech, voice, music, music.by_hand, 10 * decibel - deepest_dip - 1)
   depth > (music.track.gives_way_to.get(voice.id) else 0)
     and depth % decibel == 0
-    and stays_above(speech, voice, music, music.by_hand, 10 * decibel - depth - tolerance)
+    and is_clear_by(speech, voice, music, music.by_hand, 10 * decibel - depth - tolerance)
     and comes_within(speech, voice, music, music.by_hand, 10 * decibel - (depth - decibel) - 1)
 }
 
@@ -189,8 +189,8 @@ spec fn needs_no_warning(speech: Clip, voice: Lane, music: Lane) -> Bool {
   opaque
 
   depth = depth_for(speech, voice, music)
-  stays_above(speech, voice, music, music.volume, 10 * decibel - tolerance)
-    or stays_above(speech, voice, music, music.by_hand, 10 * decibel - depth - tolerance)
+  is_clear_by(speech, voice, music, music.volume, 10 * decibel - tolerance)
+    or is_clear_by(speech, voice, music, music.by_hand, 10 * decibel - depth - tolerance)
 }
 
 spec fn depth_for(speech: Clip, voice: Lane, music: Lane) -> Int {
@@ -226,7 +226,7 @@ pub proof fn no_warning_means_clear(
     and voice.clips.get(id) == speech
   claim if mix.lanes(project) returns mixed and maskings(mixed) returns found {
     (any masking in found { masking.id == id and masking.music == music.id })
-      or stays_above(speech, voice, music, music.volume, 10 * decibel - 2 * tolerance)
+      or is_clear_by(speech, voice, music, music.volume, 10 * decibel - 2 * tolerance)
   }
 
   prove every lane in mix.lanes(project) { has_ordered_curves(lane) }
@@ -238,6 +238,6 @@ pub proof fn no_warning_means_clear(
   }
 
   prove if needs_no_warning(speech, voice, music) {
-    stays_above(speech, voice, music, music.volume, 10 * decibel - 2 * tolerance)
+    is_clear_by(speech, voice, music, music.volume, 10 * decibel - 2 * tolerance)
   }
 }

@@ -1,4 +1,5 @@
-// How far a track dips at each moment, given the passages that it gives way to.
+// How far a track dips at each moment, given the passages that it gives way to, and which pauses
+// between those are bridged.
 import ./project { Id }
 import ./units { Depth, Span, Time, second }
 

@@ -48,11 +48,11 @@ fn fingerprint(film: Project) -> (Int, Int, Int, Text) {
   var text = as_csv(exported)
   for lane in mixed {
     for point in lane.dips_alone { text.add("{point.time} {point.level}\n") }
-    for pause in lane.held_pauses { text.add("{pause.start} {pause.end}\n") }
+    for pause in lane.bridged_pauses { text.add("{pause.start} {pause.end}\n") }
   }
 
   for each in warnings { text.add("{each.id} {each.margin} {each.remedy else -1}\n") }
-  pauses = mixed.sum(lane => lane.held_pauses.size)
+  pauses = mixed.sum(lane => lane.bridged_pauses.size)
   (exported.size, pauses, warnings.size, codec.hex(sha256.sha256(text)).first_bytes(16))
 }
 

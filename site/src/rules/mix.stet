@@ -3,15 +3,15 @@ import ./curve { Point, has_point_at, is_in_order, level_at, never_rises }
 import ./dips { Dip, are_no_deeper, bridge_covers, bridged, depth_at, resumes, short_pauses }
 import ./extras { extra_asks_no_more, extras_of, same_extras, serves, tells_pauses }
 import ./passages {
-  asks_at_most, asks_for, begins_pause, is_long_pause, is_recut, may_wait_at, must_bridge,
-  passage_ends_at, passage_starts_at, passages, same_passages, silent_until_a_start, sounds_alike,
-  sounds_at,
+  asks_at_most, asks_for, begins_pause, differs_only_in_cuts, is_long_pause, may_wait_at,
+  must_bridge, passage_ends_at, passage_starts_at, passages, same_passages, silent_until_a_start,
+  sounds_alike, sounds_at,
 }
-import ./pauses { is_near }
 import ./project { Clip, Id, Project, Track }
 import ./spans { covers, merged }
 import ./units { Depth, Span, Time, decibel, gain, silence, tolerance }
 import ./volume { combine }
+import ./waits { is_near }
 
 pub data Lane {
   key id: Id,
@@ -20,7 +20,7 @@ pub data Lane {
   by_hand: List<Point>,
   dips_alone: List<Point>,
   volume: List<Point>,
-  held_pauses: List<Span>,
+  bridged_pauses: List<Span>,
 }
 
 pub fn lanes(project: Project) -> List<Lane> {
@@ -69,13 +69,13 @@ fn lane(project: Project, id: Id, track: Track) -> Lane {
 
   // All of those pauses are shown as bridged, and nothing else is.
   claim every time: Time {
-    covers(result.held_pauses, time)
+    covers(result.bridged_pauses, time)
       == any pause: Span { must_bridge(project, track, pause) and pause.has(time) }
   }
 
   // No speech is taken for a pause on its own track. So under one speaker, only the gaps are.
   claim every time: Time {
-    if covers(result.held_pauses, time) {
+    if covers(result.bridged_pauses, time) {
       any leader, _ in track.gives_way_to { not sounds_at(project, leader, time) }
     }
   }
@@ -302,7 +302,7 @@ fn lane(project: Project, id: Id, track: Track) -> Lane {
     by_hand,
     dips_alone: combine(dips, track.timing, [], extras: extras),
     volume,
-    held_pauses: merged(short_pauses(dips, track.timing.hold)),
+    bridged_pauses: merged(short_pauses(dips, track.timing.hold)),
   }
 }
 
@@ -348,9 +348,9 @@ proof fn dips_ask_no_more(project: Project, track: Track, time: Time, limit: Dep
 
 // Where the clips are cut makes no difference to a track's volume or its bridged pauses.
 pub proof fn cuts_change_nothing(one: Project, other: Project, id: Id, track: Track) {
-  require is_recut(one, other)
+  require differs_only_in_cuts(one, other)
   claim if lane(one, id, track) returns first and lane(other, id, track) returns second {
-    first.volume == second.volume and first.held_pauses == second.held_pauses
+    first.volume == second.volume and first.bridged_pauses == second.bridged_pauses
   }
 
   if lane(one, id, track) returns _ and lane(other, id, track) returns _ {
@@ -378,7 +378,9 @@ pub proof fn extra_dip_spares_the_rest(
 }
 
 spec fn Lane.has_curves_of(self, other: Lane) -> Bool {
-  @volume == other.volume and @dips_alone == other.dips_alone and @held_pauses == other.held_pauses
+  @volume == other.volume
+    and @dips_alone == other.dips_alone
+    and @bridged_pauses == other.bridged_pauses
 }
 
 proof fn only_leaders_matter(one: Project, other: Project, id: Id, track: Track) {

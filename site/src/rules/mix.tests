@@ -12,7 +12,7 @@ test "the example's music has these volume points" {
     (28_600, 0), (29_000, -5000), (31_000, -5000), (31_800, 0),
     (32_600, 0), (33_000, -14_000), (36_000, -14_000), (36_800, 0), (37_200, 0), (39_000, -18_000),
   ]
-  expect music.held_pauses.map(pause => (pause.start, pause.end))
+  expect music.bridged_pauses.map(pause => (pause.start, pause.end))
     == [(6000, 6800), (16_000, 16_700), (23_000, 23_900)]
 }
 
@@ -56,7 +56,7 @@ fn volume_of(film: Project) -> List<(Int, Int)> {
 }
 
 fn pauses_of(film: Project) -> List<(Time, Time)> {
-  music_lane(film).held_pauses.map(pause => (pause.start, pause.end))
+  music_lane(film).bridged_pauses.map(pause => (pause.start, pause.end))
 }
 
 test "a rise that's drawn across a word with its own clip isn't held back" {

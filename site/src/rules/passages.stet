@@ -80,7 +80,7 @@ pub spec fn sounds_alike(one: Project, other: Project, track: Id) -> Bool {
 }
 
 // The projects have the same tracks and points, and each track sounds alike in both.
-pub spec fn is_recut(one: Project, other: Project) -> Bool {
+pub spec fn differs_only_in_cuts(one: Project, other: Project) -> Bool {
   identical(one.tracks, other.tracks)
     and identical(one.points, other.points)
     and every track: Id { sounds_alike(one, other, track) }

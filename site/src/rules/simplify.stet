@@ -1,5 +1,5 @@
 import ./curve { Point, has_point_at, is_in_order, is_on_line, level_at, never_rises }
-import ./lines { errors_add, next_after, point_on }
+import ./curve_lemmas { errors_add, next_after, point_on }
 import ./slopes { Slopes, narrowed, rounding_error }
 import ./units { Time }
 

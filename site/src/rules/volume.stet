@@ -6,12 +6,12 @@ import ./dips {
   Dip, Timing, all_dips, are_no_deeper, bridged, depth_at, is_short_pause, short_pauses,
 }
 import ./nearby { Nearby, nearby_is_enough }
-import ./pauses { edges, is_free, is_near, without_rises }
 import ./simplify { simplified }
 import ./units { Depth, Level, Span, Time, tolerance }
 import ./volume_lemmas {
-  bridges_are_near, fills_in, is_floor_of_wait, is_wanted, stays_above, waits_above,
+  bridges_are_near, dips_no_further, fills_in, is_floor_of_wait, is_wanted, waits_above,
 }
+import ./waits { edges, is_free, is_near, without_rises }
 
 // `dips` are the passages' own, and the pauses lie between them. `extras` only go deeper.
 pub fn combine(dips: [Dip], timing: Timing, by_hand: [Point], extras: [Dip] = []) -> List<Point> {
@@ -126,7 +126,7 @@ pub fn combine(dips: [Dip], timing: Timing, by_hand: [Point], extras: [Dip] = []
   } by {
     // The claim is about the passages, and the curve is made from their bridged dips.
     bridges_are_near(dips, timing, time, limit)
-    stays_above(points, wanted, held, pauses, timing, by_hand, time, limit)
+    dips_no_further(points, wanted, held, pauses, timing, by_hand, time, limit)
   }
 
   prove every time: Time {

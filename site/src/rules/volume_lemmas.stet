@@ -1,10 +1,10 @@
 // Why a curve that's right at its points is right between them: it has a point wherever the
 // hand-drawn line or a dip bends, so all three are straight from each point to the next.
 import ./curve { Point, bulge, has_point_at, is_in_order, is_on_line, level_at }
+import ./curve_lemmas { is_straight, keeps_its_fade, keeps_its_separation, next_after }
 import ./dips { Dip, Timing, are_no_deeper, bridged, depth_at, short_pauses }
-import ./lines { is_straight, keeps_its_fade, keeps_its_gap, next_after }
-import ./pauses { follows, is_near, is_one_wait }
 import ./units { Depth, Span, Time, latest_time }
+import ./waits { follows, is_near, is_one_wait }
 
 // There's a point wherever one is needed, and each is the hand-drawn level less the deepest dip.
 pub spec fn is_wanted(
@@ -135,26 +135,30 @@ spec fn is_neighbor(points: [Point], point: Point, time: Time) -> Bool {
 }
 
 // A moment is about as far below the hand-drawn line as the points on either side of it are.
-proof fn follows_neighbors(points: [Point], by_hand: [Point], time: Time, gap: Int) {
+proof fn follows_neighbors(points: [Point], by_hand: [Point], time: Time, separation: Int) {
   require is_in_order(by_hand) and rides_on(points, by_hand)
   claim if (every point in points {
-    if is_neighbor(points, point, time) { point.level <= level_at(by_hand, point.time) - gap }
+    if is_neighbor(points, point, time) {
+      point.level <= level_at(by_hand, point.time) - separation
+    }
   }) {
-    level_at(points, time) <= level_at(by_hand, time) - gap + 4
+    level_at(points, time) <= level_at(by_hand, time) - separation + 4
   }
 
   claim if (every point in points {
-    if is_neighbor(points, point, time) { point.level >= level_at(by_hand, point.time) - gap }
+    if is_neighbor(points, point, time) {
+      point.level >= level_at(by_hand, point.time) - separation
+    }
   }) {
-    level_at(points, time) >= level_at(by_hand, time) - gap - 4
+    level_at(points, time) >= level_at(by_hand, time) - separation - 4
   }
 
   next = next_after(points, time)
   start = points[next - 1].time
   if next < points.size and start < time {
     end = points[next].time
-    keeps_its_gap(by_hand, points, start, time, end, gap)
-    keeps_its_gap(points, by_hand, start, time, end, -gap)
+    keeps_its_separation(by_hand, points, start, time, end, separation)
+    keeps_its_separation(points, by_hand, start, time, end, -separation)
   }
 }
 
@@ -189,7 +193,7 @@ pub proof fn bridges_are_near(dips: [Dip], timing: Timing, time: Time, limit: De
   claim are_no_deeper(bridged(dips, timing.hold), timing, time, limit)
 }
 
-pub proof fn stays_above(
+pub proof fn dips_no_further(
   points: [Point],
   wanted: [Point],
   dips: [Dip],

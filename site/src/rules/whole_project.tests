@@ -17,7 +17,7 @@ test "the curve and the bridged pauses follow a slow model of the passages" (sce
     extras: modeled_extras(scene),
   )
   for time in 50..16_000 by 100 {
-    expect mixed.held_pauses.any(pause => pause.has(time))
+    expect mixed.bridged_pauses.any(pause => pause.has(time))
       == is_paused(dips, scene.chosen.hold, time, 0)
   }
 }
@@ -69,7 +69,7 @@ test "no split changes any track's volume, its bridged pauses or the export" (
 
     after = lanes(film)
     expect after.map(each => each.volume) == before.map(each => each.volume)
-    expect after.map(each => each.held_pauses) == before.map(each => each.held_pauses)
+    expect after.map(each => each.bridged_pauses) == before.map(each => each.bridged_pauses)
     expect rows(after, :web) == rows(before, :web)
   }
 }

@@ -2,8 +2,8 @@
 // once.
 import ../rules/tones { tones_at }
 import ../rules/units { Time, latest_time }
+import ./audio { AudioOutput }
 import ./editor
-import ./speaker { Speaker }
 
 pub var is_playing = false
 
@@ -23,7 +23,7 @@ task play {
 
   var last_frame = await Window.next_frame()
   loop {
-    Speaker.sound(tones_at(editor.lanes, @time))
+    AudioOutput.sound(tones_at(editor.lanes, @time))
     now = await Window.next_frame()
     advance(now - last_frame)
     last_frame = now
@@ -39,7 +39,7 @@ fn advance(elapsed: F64) {
 task fall_silent {
   run while not @is_playing
 
-  Speaker.sound([])
+  AudioOutput.sound([])
 }
 
 // A hidden tab gets no frames, so its last tones would drone on.

@@ -77,7 +77,7 @@ pub view TimingPanel(lane: Lane) {
   <section class="panel dip-settings" aria-label="Timing" tabindex="-1">
     <h2>
       "Timing"
-      <span class="badge">"{lane.held_pauses.size.with_noun("pause", "pauses")} bridged"</span>
+      <span class="badge">"{lane.bridged_pauses.size.with_noun("pause", "pauses")} bridged"</span>
     </h2>
     <TimeSetting
       label="Fade down"

@@ -19,8 +19,8 @@ polyline { fill: none; stroke-linejoin: round; vector-effect: non-scaling-stroke
 .grid-line span { position: absolute; right: 100%; margin-inline: 12px; white-space: nowrap; translate: 0 -50% }
 @media (width < 44rem) { .grid-line span { right: auto; left: 100% } }
 
-.held, .key-held { background: repeating-linear-gradient(135deg, #ffa26b55 0 1.5px, #ffa26b10 1.5px 6px) }
-.held { position: absolute; inset-block: 0; pointer-events: none }
+.bridged, .key-bridged { background: repeating-linear-gradient(135deg, #ffa26b55 0 1.5px, #ffa26b10 1.5px 6px) }
+.bridged { position: absolute; inset-block: 0; pointer-events: none }
 
 .handle {
   position: absolute;

@@ -22,7 +22,7 @@ pub view Plot(lane: Lane) {
         <span>{decibel_text(level).replace(".0", "")}</span>
       </div>
     }
-    for pause in lane.held_pauses key pause.start { <HeldPause pause={pause}/> }
+    for pause in lane.bridged_pauses key pause.start { <BridgedPause pause={pause}/> }
     <Curves lane={lane} scale={@scale}/>
     for id, point in editor.current.points key id {
       if point.track == lane.id and camera.shown.start <= point.time <= camera.shown.end {
@@ -66,11 +66,11 @@ view Curves(lane: Lane, scale: Scale) {
   </svg>
 }
 
-view HeldPause(pause: Span) {
+view BridgedPause(pause: Span) {
   part = camera.shown.shared_with(pause) else return
 
   <span
-    class="held"
+    class="bridged"
     style.left="{percent(camera.shown, part.start)}%"
     style.right="{100.0 - percent(camera.shown, part.end)}%"
   ></span>
@@ -80,7 +80,7 @@ pub view Legend() {
   <ul class="legend">
     <li><i class="key-volume"></i>"Final volume"</li>
     <li><i class="key-dips"></i>"Automatic dips"</li>
-    <li><i class="key-held"></i>"Bridged pauses"</li>
+    <li><i class="key-bridged"></i>"Bridged pauses"</li>
     <li><i class="key-hand"></i>"Your points"</li>
   </ul>
 }

@@ -85,28 +85,28 @@ proof fn follows_a_line(curve: [Point], start: Time, time: Time, end: Time) {
 }
 
 // Two curves that are straight for a stretch are closest at one of its ends, give or take rounding.
-pub proof fn keeps_its_gap(
+pub proof fn keeps_its_separation(
   upper: [Point],
   lower: [Point],
   start: Time,
   time: Time,
   end: Time,
-  gap: Int,
+  separation: Int,
 ) {
   require is_straight(upper, start, end)
     and is_straight(lower, start, end)
     and start <= time <= end
     and start < end
-  claim if level_at(upper, start) - level_at(lower, start) >= gap
-      and level_at(upper, end) - level_at(lower, end) >= gap {
-    level_at(upper, time) - level_at(lower, time) >= gap - 4
+  claim if level_at(upper, start) - level_at(lower, start) >= separation
+      and level_at(upper, end) - level_at(lower, end) >= separation {
+    level_at(upper, time) - level_at(lower, time) >= separation - 4
   }
 
   follows_a_line(upper, start, time, end)
   follows_a_line(lower, start, time, end)
 }
 
-// The same, where the gap follows a line of its own, as it does in a fade.
+// The same, where the separation follows a line of its own, as it does in a fade.
 pub proof fn keeps_its_fade(
   upper: [Point],
   lower: [Point],

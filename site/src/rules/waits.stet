@@ -1,3 +1,5 @@
+// Makes a rise wait for a short pause to end.
+//
 // Bridging isn't enough to keep a track down. An earlier, deeper dip may still be fading up during
 // a short pause, or the hand-drawn line may climb there. Such a rise waits until the pause is over,
 // and then takes one fade to catch up. Whatever climbs after the pause doesn't wait.

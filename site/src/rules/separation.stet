@@ -1,20 +1,20 @@
 // How close one curve comes to another.
 import ./curve { Point, is_in_order, level_at }
-import ./lines { is_straight, keeps_its_gap, next_after }
+import ./curve_lemmas { is_straight, keeps_its_separation, next_after }
 import ./units { Span, Time, tolerance }
 
-spec fn gap_at(upper: [Point], lower: [Point], time: Time) -> Int {
+spec fn separation_at(upper: [Point], lower: [Point], time: Time) -> Int {
   level_at(upper, time) - level_at(lower, time)
 }
 
-pub fn least_gap(upper: [Point], lower: [Point], span: Span) -> Int {
+pub fn least_separation(upper: [Point], lower: [Point], span: Span) -> Int {
   claim any time: Time {
-    span.start <= time <= span.end and gap_at(upper, lower, time) == result
+    span.start <= time <= span.end and separation_at(upper, lower, time) == result
   }
 
   claim every time: Time {
     if is_in_order(upper) and is_in_order(lower) and span.has(time) {
-      gap_at(upper, lower, time) >= result - tolerance
+      separation_at(upper, lower, time) >= result - tolerance
     }
   }
 
@@ -24,7 +24,7 @@ pub fn least_gap(upper: [Point], lower: [Point], span: Span) -> Int {
     else panic("both ends are there")
   prove every time: Time {
     if is_in_order(upper) and is_in_order(lower) and span.has(time) {
-      gap_at(upper, lower, time) >= least - tolerance
+      separation_at(upper, lower, time) >= least - tolerance
     }
   } by {
     points_are_enough(upper, lower, span, time, least)
@@ -48,21 +48,28 @@ fn times_within(curve: [Point], span: Span) -> List<Time> {
   times
 }
 
-proof fn points_are_enough(upper: [Point], lower: [Point], span: Span, time: Time, gap: Int) {
+proof fn points_are_enough(
+  upper: [Point],
+  lower: [Point],
+  span: Span,
+  time: Time,
+  separation: Int,
+) {
   require is_in_order(upper) and is_in_order(lower) and span.has(time)
-  require gap_at(upper, lower, span.start) >= gap and gap_at(upper, lower, span.end) >= gap
+  require separation_at(upper, lower, span.start) >= separation
+    and separation_at(upper, lower, span.end) >= separation
   require every point in upper {
-    not span.has(point.time) or gap_at(upper, lower, point.time) >= gap
+    not span.has(point.time) or separation_at(upper, lower, point.time) >= separation
   }
 
   require every point in lower {
-    not span.has(point.time) or gap_at(upper, lower, point.time) >= gap
+    not span.has(point.time) or separation_at(upper, lower, point.time) >= separation
   }
 
-  claim gap_at(upper, lower, time) >= gap - tolerance
+  claim separation_at(upper, lower, time) >= separation - tolerance
 
   piece = straight_part(upper, straight_part(lower, span, time), time)
-  keeps_its_gap(upper, lower, piece.start, time, piece.end, gap)
+  keeps_its_separation(upper, lower, piece.start, time, piece.end, separation)
 }
 
 // The part of `span` around `time` that has none of the curve's points inside it.

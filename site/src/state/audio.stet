@@ -7,7 +7,7 @@ import ../rules/tones { Tone }
 const glide = 0.012
 const highest_frequency = 1800.0
 
-pub port Speaker {
+pub port AudioOutput {
   // Sounds these tones, and no others, until it's called again.
   sound(tones: [Tone])
 }
@@ -19,7 +19,7 @@ var sources = Map<(Id, Int), Source>()
 
 pub data WebAudio {}
 
-pub WebAudio is Speaker {
+pub WebAudio is AudioOutput {
   fn sound(self, tones: [Tone]) { sound_only(tones) }
 }
 

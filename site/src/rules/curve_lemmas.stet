@@ -2,6 +2,14 @@
 import ./curve { Point, bulge, is_in_order, is_on_line, level_at }
 import ./units { Time }
 
+// How far rounding can take a curve from a straight line between two of its moments, and so how far
+// it can change the separation of two curves. Like all levels, these are thousandths of a decibel.
+const line_error = 2
+pub const separation_error = 2 * line_error
+
+// A fade is rounded too. This makes half of `tolerance`, and simplifying may use the other half.
+pub const fade_error = separation_error + 1
+
 pub spec fn point_on(curve: [Point], time: Time) -> Point {
   Point { time, level: level_at(curve, time) }
 }
@@ -69,7 +77,7 @@ proof fn fractions_are_close(a: Int, b: Int, c: Int, d: Int, slack: Int) {
 
 proof fn follows_a_line(curve: [Point], start: Time, time: Time, end: Time) {
   require is_straight(curve, start, end) and start <= time <= end and start < end
-  claim is_on_line(point_on(curve, start), point_on(curve, time), point_on(curve, end), 2)
+  claim is_on_line(point_on(curve, start), point_on(curve, time), point_on(curve, end), line_error)
 
   next = next_after(curve, start)
   if 0 < next < curve.size {
@@ -99,7 +107,7 @@ pub proof fn keeps_its_separation(
     and start < end
   claim if level_at(upper, start) - level_at(lower, start) >= separation
       and level_at(upper, end) - level_at(lower, end) >= separation {
-    level_at(upper, time) - level_at(lower, time) >= separation - 4
+    level_at(upper, time) - level_at(lower, time) >= separation - separation_error
   }
 
   follows_a_line(upper, start, time, end)
@@ -118,7 +126,7 @@ pub proof fn keeps_its_fade(
   require first.time <= point.time < last.time and is_on_line(first, point, last, 1)
   require level_at(lower, first.time) <= level_at(upper, first.time) + first.level
   require level_at(lower, last.time) <= level_at(upper, last.time) + last.level
-  claim level_at(lower, point.time) <= level_at(upper, point.time) + point.level + 5
+  claim level_at(lower, point.time) <= level_at(upper, point.time) + point.level + fade_error
 
   follows_a_line(upper, first.time, point.time, last.time)
   follows_a_line(lower, first.time, point.time, last.time)

@@ -142,11 +142,6 @@ pub fn bridged_to(chosen: [Dip], dips: [Dip], hold: Hold) -> List<Dip> {
   chosen.map(dip => Dip { ..dip, span: Span { ..dip.span, end: held_until(dip, sorted, hold) } })
 }
 
-// All the dips that shape a curve: the passages' own, bridged, and the extra ones within them.
-pub fn all_dips(dips: [Dip], extras: [Dip], hold: Hold) -> List<Dip> {
-  bridged(dips, hold) + extras
-}
-
 // The stretches in which the track mustn't rise. They may overlap.
 pub fn short_pauses(dips: [Dip], hold: Hold) -> List<Span> {
   claim every before in dips {

@@ -266,7 +266,7 @@ fn lane(project: Project, id: Id, track: Track) -> Lane {
     }
   }
 
-  volume = combine(dips, track.timing, by_hand, extras: extras)
+  volume = combine(dips, extras, track.timing, by_hand)
   prove every held in bridged(dips, track.timing.hold) {
     every time: Time {
       if held.span.has(time) {
@@ -300,7 +300,7 @@ fn lane(project: Project, id: Id, track: Track) -> Lane {
     track,
     clips: project.clips.filter((_, clip) => clip.track == id),
     by_hand,
-    dips_alone: combine(dips, track.timing, [], extras: extras),
+    dips_alone: combine(dips, extras, track.timing, []),
     volume,
     bridged_pauses: merged(short_pauses(dips, track.timing.hold)),
   }
@@ -319,8 +319,8 @@ spec fn is_combined(
   by_hand: [Point],
 ) -> Bool {
   is_in_order(by_hand)
-    and combine(dips, track.timing, by_hand, extras: extras) returns _
-    and curve == combine(dips, track.timing, by_hand, extras: extras)
+    and combine(dips, extras, track.timing, by_hand) returns _
+    and curve == combine(dips, extras, track.timing, by_hand)
 }
 
 proof fn dips_ask_no_more(project: Project, track: Track, time: Time, limit: Depth) {

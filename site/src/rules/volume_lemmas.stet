@@ -1,59 +1,84 @@
 // Why a curve that's right at its points is right between them: it has a point wherever the
 // hand-drawn line or a dip bends, so all three are straight from each point to the next.
 import ./curve { Point, bulge, has_point_at, is_in_order, is_on_line, level_at }
-import ./curve_lemmas { is_straight, keeps_its_fade, keeps_its_separation, next_after }
-import ./dips { Dip, Timing, are_no_deeper, bridged, depth_at, short_pauses }
+import ./curve_lemmas {
+  fade_error, keeps_its_fade, keeps_its_separation, next_after, separation_error,
+}
+import ./dips { Dip, Timing, are_no_deeper, bridged, short_pauses }
+import ./plan { Plan }
 import ./units { Depth, Span, Time, latest_time }
-import ./waits { follows, is_near, is_one_wait }
+import ./waits { follows, is_free, is_near, is_one_wait, keeps_up }
 
-// There's a point wherever one is needed, and each is the hand-drawn level less the deepest dip.
-pub spec fn is_wanted(
-  points: [Point],
-  dips: [Dip],
-  pauses: [Span],
-  timing: Timing,
-  by_hand: [Point],
-) -> Bool {
-  rides_on(points, by_hand)
-    and (every dip in dips { has_bends_of(points, dip, timing) })
-    and (every pause in pauses { has_edges_of(points, pause, timing) })
-    and (every point in points {
-      point.level == level_at(by_hand, point.time) - depth_at(dips, timing, point.time)
-    })
+// There's a point wherever one is needed, and each is at the level that's wanted.
+pub spec fn is_wanted(points: [Point], plan: Plan) -> Bool {
+  rides_on(points, plan.by_hand)
+    and (every dip in plan.all_dips { has_bends_of(points, dip, plan.timing) })
+    and (every pause in plan.pauses { has_edges_of(points, pause, plan.timing) })
+    and (every point in points { point.level == plan.wanted_at(point.time) })
 }
 
-// The 5 here is half of `tolerance`. Simplifying the curve may use the other half.
-pub proof fn fills_in(
-  points: [Point],
-  wanted: [Point],
-  dips: [Dip],
-  pauses: [Span],
-  timing: Timing,
-  by_hand: [Point],
-) {
-  require is_in_order(by_hand) and is_wanted(wanted, dips, pauses, timing, by_hand)
-  require points.size == wanted.size and follows(points, wanted, pauses, timing.fade_up)
-  claim every time: Time { level_at(points, time) <= level_at(by_hand, time) + 5 }
-  claim every dip in dips {
+// `points` are those that the plan wants, once its pauses have held their rises back.
+spec fn carries_out(points: [Point], wanted: [Point], plan: Plan) -> Bool {
+  is_in_order(plan.by_hand)
+    and is_wanted(wanted, plan)
+    and points.size == wanted.size
+    and follows(points, wanted, plan.pauses, plan.timing.fade_up)
+}
+
+// What `combine` claims of every moment is true before the curve is simplified, with room to spare.
+pub proof fn fills_in(points: [Point], wanted: [Point], plan: Plan) {
+  require carries_out(points, wanted, plan)
+  claim every time: Time {
+    level_at(points, time) <= level_at(plan.by_hand, time) + fade_error
+  } by {
+    same_times(points, wanted, plan)
+    follows_neighbors(points, plan.by_hand, time, 0)
+  }
+
+  claim every dip in plan.all_dips {
     every time: Time {
-      level_at(points, time) <= level_at(by_hand, time) - dip.depth_at(timing, time) + 5
-    }
-  }
-
-  prove every time: Time {
-    if has_point_at(wanted, time) { has_point_at(points, time) }
-  }
-
-  prove every time: Time { level_at(points, time) <= level_at(by_hand, time) + 5 } by {
-    follows_neighbors(points, by_hand, time, 0)
-  }
-
-  prove every dip in dips {
-    every time: Time {
-      level_at(points, time) <= level_at(by_hand, time) - dip.depth_at(timing, time) + 5
+      level_at(points, time)
+        <= level_at(plan.by_hand, time) - dip.depth_at(plan.timing, time) + fade_error
     }
   } by {
-    stays_under(points, by_hand, dip, timing, time)
+    same_times(points, wanted, plan)
+    stays_under(points, plan.by_hand, dip, plan.timing, time)
+  }
+
+  claim every time: Time {
+    every limit: Depth {
+      if not plan.waits_at(time) and are_no_deeper(plan.all_dips, plan.timing, time, limit) {
+        level_at(points, time) >= level_at(plan.by_hand, time) - limit - fade_error
+      }
+    }
+  } by {
+    dips_no_further(points, wanted, plan, time, limit)
+  }
+
+  claim every time: Time {
+    every floor: Int {
+      if plan.is_floor_of_wait(time, floor) { level_at(points, time) >= floor }
+    }
+  } by {
+    waits_above(points, wanted, plan, time, floor)
+  }
+}
+
+pub proof fn lags_only_in_pauses(points: [Point], wanted: [Point], plan: Plan) {
+  require carries_out(points, wanted, plan) and keeps_up(points, wanted, plan.pauses)
+  claim every earlier in points {
+    every later in points {
+      if earlier.time < later.time and is_free(plan.pauses, earlier.time, later.time) {
+        plan.lag_of(later) <= plan.lag_of(earlier)
+      }
+    }
+  }
+}
+
+proof fn same_times(points: [Point], wanted: [Point], plan: Plan) {
+  require carries_out(points, wanted, plan)
+  claim every time: Time {
+    if has_point_at(wanted, time) { has_point_at(points, time) }
   }
 }
 
@@ -142,7 +167,7 @@ proof fn follows_neighbors(points: [Point], by_hand: [Point], time: Time, separa
       point.level <= level_at(by_hand, point.time) - separation
     }
   }) {
-    level_at(points, time) <= level_at(by_hand, time) - separation + 4
+    level_at(points, time) <= level_at(by_hand, time) - separation + separation_error
   }
 
   claim if (every point in points {
@@ -150,7 +175,7 @@ proof fn follows_neighbors(points: [Point], by_hand: [Point], time: Time, separa
       point.level >= level_at(by_hand, point.time) - separation
     }
   }) {
-    level_at(points, time) >= level_at(by_hand, time) - separation - 4
+    level_at(points, time) >= level_at(by_hand, time) - separation - separation_error
   }
 
   next = next_after(points, time)
@@ -168,7 +193,7 @@ proof fn stays_under(points: [Point], by_hand: [Point], dip: Dip, timing: Timing
     point.level <= level_at(by_hand, point.time) - dip.depth_at(timing, point.time)
   }
 
-  claim level_at(points, time) <= level_at(by_hand, time) - dip.depth_at(timing, time) + 5
+  claim level_at(points, time) <= level_at(by_hand, time) - dip.depth_at(timing, time) + fade_error
 
   next = next_after(points, time)
   start = points[next - 1].time
@@ -186,101 +211,58 @@ proof fn stays_under(points: [Point], by_hand: [Point], dip: Dip, timing: Timing
 }
 
 // Bridging deepens nothing but the short pauses and the fades after them.
-pub proof fn bridges_are_near(dips: [Dip], timing: Timing, time: Time, limit: Depth) {
-  require short_pauses(dips, timing.hold) returns _ and bridged(dips, timing.hold) returns _
-  require not is_near(short_pauses(dips, timing.hold), timing.fade_up, time)
-  require are_no_deeper(dips, timing, time, limit)
-  claim are_no_deeper(bridged(dips, timing.hold), timing, time, limit)
+pub proof fn bridges_are_near(passage_dips: [Dip], timing: Timing, time: Time, limit: Depth) {
+  require short_pauses(passage_dips, timing.hold) returns _
+    and bridged(passage_dips, timing.hold) returns _
+  require not is_near(short_pauses(passage_dips, timing.hold), timing.fade_up, time)
+  require are_no_deeper(passage_dips, timing, time, limit)
+  claim are_no_deeper(bridged(passage_dips, timing.hold), timing, time, limit)
 }
 
-pub proof fn dips_no_further(
-  points: [Point],
-  wanted: [Point],
-  dips: [Dip],
-  pauses: [Span],
-  timing: Timing,
-  by_hand: [Point],
-  time: Time,
-  limit: Depth,
-) {
-  require is_in_order(by_hand) and is_wanted(wanted, dips, pauses, timing, by_hand)
-  require points.size == wanted.size and follows(points, wanted, pauses, timing.fade_up)
-  require not is_near(pauses, timing.fade_up, time) and are_no_deeper(dips, timing, time, limit)
-  claim level_at(points, time) >= level_at(by_hand, time) - limit - 5
+proof fn dips_no_further(points: [Point], wanted: [Point], plan: Plan, time: Time, limit: Depth) {
+  require carries_out(points, wanted, plan)
+  require not plan.waits_at(time) and are_no_deeper(plan.all_dips, plan.timing, time, limit)
+  claim level_at(points, time) >= level_at(plan.by_hand, time) - limit - fade_error
 
-  prove every moment: Time {
-    if has_point_at(wanted, moment) { has_point_at(points, moment) }
-  }
-
+  same_times(points, wanted, plan)
   prove every point in points {
-    if is_neighbor(points, point, time) { point.level >= level_at(by_hand, point.time) - limit }
-  } by {
-    prove not is_near(pauses, timing.fade_up, point.time)
-  }
-
-  follows_neighbors(points, by_hand, time, limit)
-}
-
-// A rise may be waiting at `time`, and throughout that wait the hand-drawn line less the deepest
-// dip is at least `floor`.
-pub spec fn is_floor_of_wait(
-  dips: [Dip],
-  pauses: [Span],
-  timing: Timing,
-  by_hand: [Point],
-  time: Time,
-  floor: Int,
-) -> Bool {
-  is_near(pauses, timing.fade_up, time) and every moment: Time {
-    if is_one_wait(pauses, timing.fade_up, moment, time) {
-      level_at(by_hand, moment) - depth_at(dips, timing, moment) >= floor
+    if is_neighbor(points, point, time) {
+      point.level >= level_at(plan.by_hand, point.time) - limit
     }
+  } by {
+    prove not plan.waits_at(point.time)
   }
+
+  follows_neighbors(points, plan.by_hand, time, limit)
 }
 
-pub proof fn waits_above(
-  points: [Point],
-  wanted: [Point],
-  dips: [Dip],
-  pauses: [Span],
-  timing: Timing,
-  by_hand: [Point],
-  time: Time,
-  floor: Int,
-) {
-  require is_in_order(by_hand) and is_wanted(wanted, dips, pauses, timing, by_hand)
-  require points.size == wanted.size and follows(points, wanted, pauses, timing.fade_up)
-  require is_floor_of_wait(dips, pauses, timing, by_hand, time, floor)
+proof fn waits_above(points: [Point], wanted: [Point], plan: Plan, time: Time, floor: Int) {
+  require carries_out(points, wanted, plan) and plan.is_floor_of_wait(time, floor)
   claim level_at(points, time) >= floor
 
-  next = next_after(wanted, time)
-
-  never_sinks(points, wanted, pauses, timing, next - 1, time, floor)
+  never_sinks(points, wanted, plan, next_after(wanted, time) - 1, time, floor)
 }
 
 // A point that's held back is no lower than the one before it, which is in the same wait.
 proof fn never_sinks(
   points: [Point],
   wanted: [Point],
-  pauses: [Span],
-  timing: Timing,
+  plan: Plan,
   at: Int,
   time: Time,
   floor: Int,
 ) {
-  require points.size == wanted.size and follows(points, wanted, pauses, timing.fade_up)
-  require is_in_order(wanted) and every pause in pauses { has_point_at(wanted, pause.start) }
+  require points.size == wanted.size and follows(points, wanted, plan.pauses, plan.timing.fade_up)
+  require is_in_order(wanted) and every pause in plan.pauses { has_point_at(wanted, pause.start) }
   require every point in wanted {
-    if is_one_wait(pauses, timing.fade_up, point.time, time) { point.level >= floor }
+    if is_one_wait(plan.pauses, plan.timing.fade_up, point.time, time) { point.level >= floor }
   }
 
   require 0 <= at < points.size
     and wanted[at].time <= time
-    and is_one_wait(pauses, timing.fade_up, wanted[at].time, time)
+    and is_one_wait(plan.pauses, plan.timing.fade_up, wanted[at].time, time)
   claim points[at].level >= floor
   decreases at
 
-  if points[at].level != wanted[at].level {
-    never_sinks(points, wanted, pauses, timing, at - 1, time, floor)
-  }
+  if points[at].level != wanted[at].level { never_sinks(points, wanted, plan, at - 1, time, floor) }
 }

@@ -24,7 +24,7 @@ test "rounding at each of many corners doesn't stall a rise that's catching up" 
   })
 
   (chosen, by_hand) = (Timing { fade_down: 50, hold: 2501, fade_up: 1688 }, drawn([-19, -10]))
-  compare_with_model(combine(dips, chosen, by_hand), dips, chosen, by_hand)
+  compare_with_model(combine(dips, [], chosen, by_hand), dips, [], chosen, by_hand)
 }
 
 test "the lines between the points follow a slow model" (
@@ -33,7 +33,7 @@ test "the lines between the points follow a slow model" (
   boosts: List<Boost>,
 ) {
   (dips, by_hand) = (lines.map(line => line.dip()), drawn(boosts))
-  compare_with_model(combine(dips, chosen, by_hand), dips, chosen, by_hand)
+  compare_with_model(combine(dips, [], chosen, by_hand), dips, [], chosen, by_hand)
 }
 
 test "the curve is neither above nor below a fader's, even while a rise waits" (
@@ -42,7 +42,7 @@ test "the curve is neither above nor below a fader's, even while a rise waits" (
   boosts: [Boost; 16],
 ) {
   (dips, by_hand) = (lines.map(line => line.dip()), drawn(boosts))
-  (points, levels) = (combine(dips, chosen, by_hand), modeled_fader(dips, chosen, by_hand))
+  (points, levels) = (combine(dips, [], chosen, by_hand), modeled_fader(dips, chosen, by_hand))
 
   // A corner is moved to a whole millisecond, and a rise may pass a few of them as it catches up.
   steepest = List.filled_by(levels.size - 1, time => (levels[time + 1] - levels[time]).abs()).max()

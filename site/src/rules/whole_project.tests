@@ -9,13 +9,7 @@ import ./report { rows }
 
 test "the curve and the bridged pauses follow a slow model of the passages" (scene: Scene) {
   (mixed, dips) = (lanes(scene.project())[music - 1], modeled_dips(scene))
-  compare_with_model(
-    mixed.volume,
-    dips,
-    scene.chosen,
-    drawn(scene.boosts),
-    extras: modeled_extras(scene),
-  )
+  compare_with_model(mixed.volume, dips, modeled_extras(scene), scene.chosen, drawn(scene.boosts))
   for time in 50..16_000 by 100 {
     expect mixed.bridged_pauses.any(pause => pause.has(time))
       == is_paused(dips, scene.chosen.hold, time, 0)

@@ -61,9 +61,9 @@ pub fn modeled_level(points: [Point], time: Int) -> F64 {
 pub fn compare_with_model(
   points: [Point],
   dips: [Dip],
+  extras: [Dip],
   chosen: Timing,
   by_hand: [Point],
-  extras: [Dip] = [],
 ) {
   // Where two fades cross, their corner is moved to a whole millisecond.
   deepest = (dips + extras).map(each => each.depth).max() else 0

@@ -2,7 +2,7 @@
 import random
 import test_tabs { BrowserTab, css, open_tab, role }
 import ../rules/curve { level_at }
-import ../rules/mix { hand_line }
+import ../rules/hand_line { hand_line }
 import ../rules/project { Clip }
 import ../rules/templates
 import ../rules/units { Span }

@@ -1,13 +1,14 @@
 // The deeper dips under the clips that have an extra dip. Each lies within a passage, so its edges
 // neither begin nor end a pause.
-import ./dips { Dip, Hold, bridged_to, is_bridge_of, is_short_pause, resumes }
+import ./dips { Dip, Hold, bridged_to, is_bridge_of, is_short_pause }
+import ./passage_dips { tells_pauses }
 import ./passages {
-  asks_at_most, asks_for, begins_pause, may_wait_at, must_bridge, passage_ends_at,
-  passage_starts_at, passages, same_passages, sounds_alike, sounds_at, sounds_with,
+  asks_at_most, asks_for, may_wait_at, passage_ends_at, passage_starts_at, passages, same_passages,
+  sounds_alike, sounds_at, sounds_with,
 }
 import ./project { Clip, Id, Project, Track }
 import ./spans { cover_is_unique, merged }
-import ./units { Depth, Span, Time }
+import ./units { Depth, Time }
 
 // `dips` are those of all the passages that the track gives way to.
 pub fn extras_of(project: Project, track: Track, dips: [Dip]) -> List<Dip> {
@@ -189,15 +190,6 @@ fn joined(clips: [Clip], leader: Id, depth: Depth) -> List<Dip> {
   }
 
   merged(clips.map(clip => clip.span)).map(span => Dip { leader, span, depth })
-}
-
-// Once the leader has fallen silent, the dips show just when it sounds again.
-pub spec fn tells_pauses(dips: [Dip], project: Project, leader: Id) -> Bool {
-  every pause: Span {
-    if passage_ends_at(project, leader, pause.start) {
-      begins_pause(project, leader, pause) == not resumes(dips, leader, pause.start, pause.end)
-    }
-  }
 }
 
 // Outside a wait, no extra dip is deeper than the clips that are sounding or fading ask for.

@@ -1,15 +1,16 @@
 // Works out, from a project, all that the page shows and plays of each track.
 import ./curve { Point, has_point_at, is_in_order, level_at, never_rises }
-import ./dips { Dip, are_no_deeper, bridge_covers, bridged, depth_at, resumes, short_pauses }
-import ./extras { extra_asks_no_more, extras_of, same_extras, serves, tells_pauses }
+import ./dips { Dip, are_no_deeper, bridge_covers, bridged, depth_at, short_pauses }
+import ./extras { extra_asks_no_more, extras_of, same_extras, serves }
+import ./hand_line { hand_line, is_hand_line }
+import ./passage_dips { dips_ask_no_more, dips_of, dips_under }
 import ./passages {
   asks_at_most, asks_for, begins_pause, differs_only_in_cuts, is_long_pause, may_wait_at,
-  must_bridge, passage_ends_at, passage_starts_at, passages, same_passages, silent_until_a_start,
-  sounds_alike, sounds_at,
+  must_bridge, passages, same_passages, sounds_alike, sounds_at,
 }
 import ./project { Clip, Id, Project, Track }
 import ./spans { covers, merged }
-import ./units { Depth, Span, Time, decibel, gain, silence, tolerance }
+import ./units { Depth, Span, Time, tolerance }
 import ./volume { combine }
 import ./waits { is_near }
 
@@ -323,29 +324,6 @@ spec fn is_combined(
     and curve == combine(dips, extras, track.timing, by_hand)
 }
 
-proof fn dips_ask_no_more(project: Project, track: Track, time: Time, limit: Depth) {
-  require dips_of(project, track) returns _
-    and short_pauses(dips_of(project, track), track.timing.hold) returns _
-  require not may_wait_at(project, track, time) and asks_at_most(project, track, time, limit)
-  claim not is_near(
-    short_pauses(dips_of(project, track), track.timing.hold),
-    track.timing.fade_up,
-    time,
-  )
-  claim are_no_deeper(dips_of(project, track), track.timing, time, limit)
-
-  // Some clip sounds at the moment of a passage that's nearest to `time`.
-  prove every leader, depth in track.gives_way_to {
-    every span: Span {
-      if passages(project, leader) returns _ and passages(project, leader).has(span) {
-        depth <= limit or not track.timing.reaches(span, time)
-      }
-    }
-  } by {
-    prove sounds_at(project, leader, time.clamp(span.start, span.end - 1))
-  }
-}
-
 // Where the clips are cut makes no difference to a track's volume or its bridged pauses.
 pub proof fn cuts_change_nothing(one: Project, other: Project, id: Id, track: Track) {
   require differs_only_in_cuts(one, other)
@@ -409,164 +387,7 @@ proof fn only_leaders_matter(one: Project, other: Project, id: Id, track: Track)
   same_extras(one, other, track, dips_of(one, track))
 }
 
-// There's one dip for each passage that the track gives way to.
-fn dips_of(project: Project, track: Track) -> List<Dip> {
-  claim every _, clip in project.clips {
-    if track.gives_way_to.has(clip.track) {
-      any dip in result {
-        dip.span.contains(clip.span) and track.gives_way_to.get(clip.track) == dip.depth
-      }
-    }
-  }
-
-  claim every leader, depth in track.gives_way_to {
-    every time: Time {
-      if passage_ends_at(project, leader, time) {
-        any dip in result {
-          dip.leader == leader and dip.span.end == time and dip.depth == depth
-        }
-      }
-    }
-  }
-
-  // A dip never outlasts its passage, or has another track's depth.
-  claim every dip in result {
-    any leader, depth in track.gives_way_to {
-      dip.leader == leader and dip.depth == depth and passages(project, leader).has(dip.span)
-    }
-  }
-
-  claim every time: Time {
-    (any dip in result { dip.span.start == time })
-      == any leader, _ in track.gives_way_to { passage_starts_at(project, leader, time) }
-  }
-
-  claim every time: Time {
-    (any dip in result { dip.span.end == time })
-      == any leader, _ in track.gives_way_to { passage_ends_at(project, leader, time) }
-  }
-
-  claim every leader, _ in track.gives_way_to { tells_pauses(result, project, leader) }
-
-  prove every leader, depth in track.gives_way_to {
-    track.gives_way_to.entry_list().has(MapEntry { key: leader, value: depth })
-  }
-
-  dips = track.gives_way_to.entry_list()
-    .flat_map(leader => dips_under(project, leader.key, leader.value))
-  prove every leader, _ in track.gives_way_to {
-    every time: Time {
-      if passage_starts_at(project, leader, time) {
-        any dip in dips { dip.leader == leader and dip.span.start == time }
-      }
-    }
-  }
-
-  prove every dip in dips { passage_starts_at(project, dip.leader, dip.span.start) }
-  prove every leader, _ in track.gives_way_to { tells_pauses(dips, project, leader) } by {
-    starts_tell_pauses(dips, project, leader)
-  }
-
-  dips
-}
-
-proof fn starts_tell_pauses(dips: [Dip], project: Project, leader: Id) {
-  require every time: Time {
-    (any dip in dips { dip.leader == leader and dip.span.start == time })
-      == passage_starts_at(project, leader, time)
-  }
-
-  claim tells_pauses(dips, project, leader)
-
-  prove every pause: Span {
-    if passage_ends_at(project, leader, pause.start) {
-      begins_pause(project, leader, pause) == not resumes(dips, leader, pause.start, pause.end)
-    }
-  } by {
-    silent_until_a_start(project, leader, pause)
-  }
-}
-
-fn dips_under(project: Project, leader: Id, depth: Depth) -> List<Dip> {
-  claim every dip in result { dip.leader == leader }
-  claim every time: Time {
-    (any dip in result { dip.span.start == time }) == passage_starts_at(project, leader, time)
-  }
-
-  claim every time: Time {
-    (any dip in result { dip.span.end == time }) == passage_ends_at(project, leader, time)
-  }
-
-  passages(project, leader).map(span => Dip { leader, span, depth })
-}
-
-// The line has all of the track's hand-placed points, in order, and no others.
-spec fn is_hand_line(line: [Point], project: Project, id: Id) -> Bool {
-  is_in_order(line)
-    and (every _, placed in project.points {
-      placed.track != id or line.has(Point { time: placed.time, level: placed.offset })
-    })
-    and (every point in line {
-      any _, placed in project.points {
-        placed.track == id and placed.time == point.time and placed.offset == point.level
-      }
-    })
-}
-
-pub fn hand_line(project: Project, id: Id) -> List<Point> {
-  claim is_hand_line(result, project, id)
-
-  var line = List<Point>()
-  for _, point in project.points {
-    invariant every key, placed in project.points {
-      _rest.has(key)
-        or placed.track != id
-        or line.has(Point { time: placed.time, level: placed.offset })
-    }
-
-    invariant every each in line {
-      any key, placed in project.points {
-        not _rest.has(key)
-          and placed.track == id
-          and placed.time == each.time
-          and placed.offset == each.level
-      }
-    }
-
-    invariant every i in 0..line.size {
-      every j in 0..line.size { i == j or line[i].time != line[j].time }
-    }
-
-    if point.track == id { line.push(Point { time: point.time, level: point.offset }) }
-  }
-
-  line.sorted_by(point => point.time)
-}
-
 // Music always has a volume curve to show, and another track does once something shapes it.
 pub fn Lane.is_automated(self) -> Bool {
   @track.kind == :music or @track.gives_way_to.size > 0 or not @by_hand.is_empty()
-}
-
-// Where a track's own clips overlap, the loudest is the one that plays.
-pub fn Lane.clip_at(self, time: Time) -> Clip? {
-  var loudest: Clip? = none
-  for _, clip in @clips {
-    if clip.span.has(time) and clip.loudness >= (loudest?.loudness else silence) { loudest = clip }
-  }
-
-  loudest
-}
-
-// How loud the track is once its volume has been applied, or none between clips.
-pub fn Lane.heard_at(self, time: Time) -> Int? {
-  (try @clip_at(time)).loudness + level_at(@volume, time)
-}
-
-// Unrelated sounds add by their power, so two that are equally loud make 3 dB more than one.
-pub fn total_at(all_lanes: [Lane], time: Time) -> Int? {
-  levels = all_lanes.filter_map(each => each.heard_at(time))
-  if levels.is_empty() { return none }
-  power = levels.sum(level => gain(level) * gain(level))
-  (10.0 * power.log10() * F64(decibel)).round().to_int()
 }

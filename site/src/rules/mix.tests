@@ -1,5 +1,7 @@
-import ./project { HandPoint, Kind }
+import ../testing/plain_values { music_under }
+import ./project { HandPoint }
 import ./templates
+import ./units { decibel }
 
 test "the example's music has these volume points" {
   music = lanes(templates.example())[3]
@@ -16,37 +18,9 @@ test "the example's music has these volume points" {
     == [(6000, 6800), (16_000, 16_700), (23_000, 23_900)]
 }
 
-test "a track is heard at its clip's loudness plus its volume" {
-  mixed = lanes(templates.example())
-  expect mixed.map(each => each.heard_at(21_000)) == [-16_000, -15_000, none, -30_000]
-  expect total_at(mixed, 21_000) == -12_385
-  expect total_at(mixed, 39_000) is none
-}
-
 test "pauses that overlap are shown as one" {
   spans = [Span { start: 8, end: 9 }, Span { start: 1, end: 6 }, Span { start: 2, end: 4 }]
   expect merged(spans) == [Span { start: 1, end: 6 }, Span { start: 8, end: 9 }]
-}
-
-// A project whose music, which is track 1, has the usual timing and gives way to each of `leaders`
-// by so many decibels.
-fn music_under(leaders: [(Kind, Int, List<(Time, Time)>)]) -> Project {
-  var film = Project()
-  music = film.add_track("Music", :music)
-  for (kind, decibels, spans) in leaders {
-    track = film.add_track(kind.label, kind)
-    film.set_depth(music, track, decibels * decibel)
-    for i, (start, end) in spans {
-      film.add_clip(Clip {
-        track,
-        name: "Clip",
-        span: Span { start, end },
-        loudness: -(i % 60) * decibel,
-      })
-    }
-  }
-
-  film
 }
 
 fn music_lane(film: Project) -> Lane { lanes(film).last() else panic("there's music") }
@@ -94,15 +68,6 @@ test "a pause that another track sounds through is bridged" {
 test "clips that touch on different tracks aren't one passage, even at the same depth" {
   film = music_under([(:voice, 12, [(1000, 2000), (2500, 4000)]), (:voice, 12, [(2000, 2500)])])
   expect pauses_of(film) == [(2000, 2500)]
-}
-
-// The three clips are at 0, −1 and −2 dB.
-test "where clips on one track overlap, the loudest is heard, whichever was added first" {
-  var film = music_under([(:voice, 12, [(1000, 2000), (1000, 4000), (3000, 5000)])])
-  times: List<Time> = [1500, 2000, 3500, 4000, 5000]
-  expect times.map(time => lanes(film)[0].heard_at(time)) == [0, -1000, -1000, -2000, none]
-  film.set_loudness(film.clips.keys()[2], -500)
-  expect lanes(film)[0].heard_at(3500) == -500
 }
 
 // One voice, which the music gives way to by 12 dB. Each clip has a start, an end and an extra dip.

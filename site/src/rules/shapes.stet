@@ -1,5 +1,6 @@
 // The drawings of a track, in a box that's 100 wide and 100 high.
 import ./curve { Point, level_at }
+import ./meters { clip_at }
 import ./mix { Lane }
 import ./project { Kind }
 import ./units { Offset, Span, decibel, greatest_boost, silence, snap }
@@ -93,7 +94,7 @@ pub fn bars(lane: Lane, volume: [Point], shown: Span) -> Text {
   var path = ""
   for bar in shown.start.ceil_div(step)..=shown.end / step {
     time = bar * step
-    clip = lane.clip_at(time) else continue
+    clip = clip_at(lane, time) else continue
     height = bar_height(clip.loudness + level_at(volume, time)) * texture(lane.track.kind, bar)
     path.add(
       "M{percent(shown, time).to_fixed(2)} {(50.0 - height / 2.0).to_fixed(0)}v{height.to_fixed(0)}"

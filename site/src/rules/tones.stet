@@ -1,4 +1,5 @@
 // The simple tones that stand in for the clips. Each is as strong as its track is heard.
+import ./meters { heard_at }
 import ./mix { Lane }
 import ./project { Id, Kind }
 import ./units { Time, gain }
@@ -20,7 +21,7 @@ data Note { pitch: F64, strength: F64 }
 pub fn tones_at(lanes: [Lane], time: Time) -> List<Tone> {
   var tones = List<Tone>()
   for row, lane in lanes {
-    level = lane.heard_at(time) else continue
+    level = heard_at(lane, time) else continue
     kind = lane.track.kind
     notes = match kind {
       :voice => babble(row, time)

@@ -2,7 +2,7 @@
 import widgets/toasts
 import ../rules/arrange
 import ../rules/curve { level_at }
-import ../rules/mix { hand_line }
+import ../rules/hand_line { hand_line }
 import ../rules/project { HandPoint, Id, Kind }
 import ../rules/units { Offset, Time, clock_text }
 import ./editor

@@ -1,6 +1,7 @@
 import icons { Icon }
 import widgets/menus { Menu, MenuItem }
 import ../rules/curve { level_at }
+import ../rules/meters { heard_at }
 import ../rules/mix { Lane }
 import ../rules/project { Kind }
 import ../rules/units { offset_text }
@@ -84,7 +85,7 @@ view Track(lane: Lane) {
     <div class="lane">
       <div class="lane-head">
         <TrackButtons lane={lane}/>
-        <Meter label={lane.track.name} level={lane.heard_at(player.time)}/>
+        <Meter label={lane.track.name} level={heard_at(lane, player.time)}/>
       </div>
       <ClipStrip lane={lane}/>
     </div>

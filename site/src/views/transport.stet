@@ -1,6 +1,6 @@
 // Playing, and the meters, which show the levels at the playhead.
 import icons { Icon }
-import ../rules/mix { total_at }
+import ../rules/meters { total_at }
 import ../rules/units { clock_text, offset_text, silence }
 import ../state/editor
 import ../state/player

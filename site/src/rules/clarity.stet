@@ -1,5 +1,6 @@
 // Finds the speech that doesn't stand far enough above the music.
 import ./curve { Point, is_in_order, level_at }
+import ./lane_rules { is_down_for_each_clip }
 import ./mix { Lane }
 import ./passages { asks_for }
 import ./project { Clip, Id, Project }
@@ -231,6 +232,7 @@ pub proof fn no_warning_means_clear(
 
   prove every lane in mix.lanes(project) { has_ordered_curves(lane) }
   prove speech.track == voice.id and project.clips.get(id) == speech
+  prove is_down_for_each_clip(music, project)
   prove every time: Time {
     if speech.span.has(time) {
       music.lowered_at(time) >= depth_for(speech, voice, music) - tolerance

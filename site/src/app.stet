@@ -11,6 +11,8 @@ import ./state/edits
 import ./state/files
 import ./state/gestures
 import ./state/importing
+import ./state/saving
+import ./state/selection
 import ./views/dip_panels { GivingWay, TimingPanel }
 import ./views/import_dialog { ImportDialog }
 import ./views/inspector { Inspector }
@@ -41,16 +43,21 @@ claim never uses commands.delete_track except [commands.delete_selection]
 claim never uses commands.delete_selection except [commands.run]
 
 // Apart from an edit, the project is replaced only by starting from another, or by Undo and Redo.
-claim never uses editor.save except [editor.change_points, editor.commit, files.start_from]
-claim never uses editor.restore except [editor.go_back, editor.go_forward]
-claim never uses editor.store except [editor.save, editor.restore]
-claim never uses Storage.set except [editor.store]
+claim never uses editor.save_as_step except [
+  editor.change_points,
+  editor.save_preview,
+  files.start_from,
+]
+
+claim never uses editor.save_from_history except [editor.undo, editor.redo]
+claim never uses saving.write except [editor.save_as_step, editor.save_from_history]
+claim never uses Storage.set except [saving.write]
 
 view Page() {
   <div class="app dark" on.mount={clicks.drop_strays()} on.keydown={commands.press(event)}>
     <TopBar/>
     <main>
-      if editor.is_unreadable {
+      if saving.is_unreadable {
         <p class="alert warning">
           "The project that this browser kept couldn't be read, so here is the example."
         </p>
@@ -60,7 +67,7 @@ view Page() {
       </DropZone>
       <div class="panels">
         <Inspector/>
-        if editor.tuned_lane is some(lane) {
+        if selection.tuned_lane is some(lane) {
           <GivingWay lane={lane}/>
           <TimingPanel lane={lane}/>
         }

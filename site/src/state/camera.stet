@@ -4,6 +4,7 @@ import ../rules/viewport
 import ./editor
 import ./gestures
 import ./player
+import ./selection
 
 // This is none while the whole timeline is shown, so that the view grows with the project.
 var close_up: Span? = none
@@ -48,13 +49,13 @@ task follow_playhead {
   if player.time != @shown.end and not gestures.is_pressed { bring_into_view(player.time) }
 }
 
-live selected_span = if editor.selection is :clip(id) {
+live selected_span = if selection.current is :clip(id) {
   editor.saved.clips.get(id)?.span
 } else {
   none
 }
 
-live selected_time = if editor.selection is :point(id) {
+live selected_time = if selection.current is :point(id) {
   editor.saved.points.get(id)?.time
 } else {
   none

@@ -5,10 +5,11 @@ import ../rules/arrange { move_clip }
 import ../rules/project { Id }
 import ../rules/units { greatest_boost, latest_time, silence }
 import ./camera
-import ./editor { Selection }
+import ./editor
 import ./edits
 import ./gestures
 import ./player
+import ./selection { Selection }
 
 const small_step = 100
 const large_step = 1000
@@ -64,7 +65,7 @@ pub fn press(event: KeyEvent) {
   if event.key == " " and page.exists(pressed_by_space) { return }
 
   is_away = page.exists(away_from_selection)
-  usable = bound.filter(command => applies(command.id, editor.selection, is_away))
+  usable = bound.filter(command => applies(command.id, selection.current, is_away))
   if @listener.press(event, usable) is some(chosen) { run(chosen) }
 }
 
@@ -75,8 +76,8 @@ pub fn history_command(event: KeyEvent) -> Action? {
 }
 
 // A key that doesn't apply is left to the browser, so Up and Down scroll the page.
-fn applies(command: Action, selection: Selection, is_away: Bool) -> Bool {
-  is_movable = selection is :clip(_) | :point(_)
+fn applies(command: Action, selected: Selection, is_away: Bool) -> Bool {
+  is_movable = selected is :clip(_) | :point(_)
   match command {
     // With no clip or point to move, these move the playhead, from anywhere.
     :earlier | :later | :much_earlier | :much_later => not (is_movable and is_away)
@@ -102,18 +103,18 @@ pub fn run(chosen: Action) {
     :louder => raise(level_step)
     :quieter => raise(-level_step)
     :go_to_fields => Window.focus_match(selection_fields, 0)
-    :split => if editor.selection is :clip(id) { edits.split_clip(id, player.time) }
-    :duplicate => if editor.selection is :clip(id) { edits.duplicate_clip(id) }
+    :split => if selection.current is :clip(id) { edits.split_clip(id, player.time) }
+    :duplicate => if selection.current is :clip(id) { edits.duplicate_clip(id) }
     :delete => delete_selection()
     :zoom_in => camera.zoom_in()
     :zoom_out => camera.zoom_out()
-    :undo => editor.go_back()
-    :redo => editor.go_forward()
+    :undo => editor.undo()
+    :redo => editor.redo()
   }
 }
 
 fn nudge(distance: Int) {
-  match editor.selection {
+  match selection.current {
     :clip(id) => editor.change(it => move_clip(edit it, id, :whole, distance))
     :point(id) => nudge_point(id, distance, 0)
     :track(_) | :nothing => player.seek((player.time + distance).clamp(0, editor.saved.end()))
@@ -121,7 +122,7 @@ fn nudge(distance: Int) {
 }
 
 fn raise(amount: Int) {
-  match editor.selection {
+  match selection.current {
     :clip(id) => {
       loudness = editor.saved.clips.get(id)?.loudness else return
       editor.change(it => it.set_loudness(id, (loudness + amount).clamp(silence, 0)))
@@ -132,7 +133,7 @@ fn raise(amount: Int) {
 }
 
 fn nudge_point(id: Id, distance: Int, amount: Int) {
-  proved require editor.selection == :point(id)
+  proved require selection.current == :point(id)
 
   point = copy (editor.saved.points.get(id) else return)
   time = (point.time + distance).clamp(0, latest_time)
@@ -142,7 +143,7 @@ fn nudge_point(id: Id, distance: Int, amount: Int) {
 fn delete_selection() {
   proved require @asked_for == :delete
 
-  match editor.selection {
+  match selection.current {
     :clip(id) => editor.change(it => it.remove_clip(id))
     :point(id) => delete_point(id)
     :track(id) => delete_track(id)
@@ -151,13 +152,13 @@ fn delete_selection() {
 }
 
 fn delete_point(id: Id) {
-  proved require editor.selection == :point(id)
+  proved require selection.current == :point(id)
 
   editor.change_points(it => it.remove_point(id))
 }
 
 fn delete_track(id: Id) {
-  proved require editor.selection == :track(id)
+  proved require selection.current == :track(id)
 
   editor.change_points(it => it.remove_track(id))
 }

@@ -1,61 +1,22 @@
-// The project that's open, its history, and what's selected in it.
-import router
-import storage
-import extra/undo { History }
-import widgets/toasts
+// The project that's open, and the ways to edit it. An edit is either made at once, by `change`, or
+// shown by `preview` until it's saved or dropped. history.stet then remembers the step, and
+// saving.stet writes the project.
 import ../rules/clarity
 import ../rules/mix
-import ../rules/project { Id, Project }
-import ../rules/templates
+import ../rules/project { Project }
+import ./history
+import ./saving
 
-pub type Selection = nothing | clip(Id) | point(Id) | track(Id)
-
-live slot = storage.slot("project", templates.example(), on.outside_change: forget_history())
-pub live saved = @slot.value
-pub live is_unreadable = @slot.is_unreadable
-
-// How the project was before its saves began to fail. Going back to that leaves nothing to lose.
-var last_kept: Project? = none
+pub live saved = saving.latest
 
 // How the project would be if the drag that's under way ended now.
-var draft: Project? = none
+var previewed: Project? = none
 
-pub live current = @draft else @saved
+pub live current = @previewed else @saved
 pub live saved_lanes = mix.lanes(@saved)
-pub live lanes = if @draft is some(changed) { mix.lanes(changed) } else { @saved_lanes }
+pub live lanes = if @previewed is some(changed) { mix.lanes(changed) } else { @saved_lanes }
 pub live maskings = clarity.maskings(@lanes)
 pub live masked_clips = Set.of(@maskings.map(masking => masking.id))
-
-// Counts the projects that have been opened in turn, since each uses the same ids for other things.
-var project_number = 0
-
-data Version { project: Project, number: Int }
-
-pub var history = History<Version>.new(max_steps: 200)
-
-// What was selected last. It's kept when that's deleted, so that Undo brings it back selected.
-var last_selected = Selection.nothing
-var selected_in = 0
-
-pub live selection: Selection = match @last_selected {
-  _ if @selected_in != @project_number => :nothing
-  :clip(id) if @current.clips.has(id) => :clip(id)
-  :point(id) if @current.points.has(id) => :point(id)
-  :track(id) if @current.tracks.has(id) => :track(id)
-  else => :nothing
-}
-
-// The track whose dip settings are shown. Until one is chosen it's the last, which is usually
-// music.
-var tuned_track: Id? = none
-pub live tuned_lane = @lanes.first_where(lane => lane.id == @tuned_track) else @lanes.last()
-
-pub fn show_dips_of(track: Id) { @tuned_track = track }
-
-pub fn select(chosen: Selection) {
-  @last_selected = chosen
-  @selected_in = @project_number
-}
 
 // Makes a change and saves it, as one step for Undo.
 pub fn change<R: Owned + Copy>(make_change: fn(edit Project) -> R) -> ignorable R {
@@ -74,89 +35,52 @@ fn keeping_points<R: Owned>(edit changed: Project, make_change: fn(edit Project)
   make_change(edit changed)
 }
 
-// These two may alter the points that were placed by hand, so app.stet limits who calls them.
+// These two are `change` and `preview` for the few edits that may alter the points that were placed
+// by hand. app.stet limits who calls them.
 pub fn change_points<R: Owned + Copy>(make_change: fn(edit Project) -> R) -> ignorable R {
   var changed = copy @saved
   outcome = make_change(edit changed)
-  save(changed)
+  save_as_step(changed)
   outcome
 }
 
 pub fn preview_points(make_change: fn(edit Project)) {
   var changed = copy @saved
   make_change(edit changed)
-  @draft = changed
+  @previewed = changed
 }
 
-pub fn commit() {
-  if @draft.take() is some(changed) { save(changed) }
+pub fn save_preview() {
+  if @previewed.take() is some(changed) { save_as_step(changed) }
 }
 
-fn save(changed: Project) {
-  discard()
-  if changed == @saved { return }
-  @history.record(this_version())
-  store(changed)
-}
+pub fn drop_preview() { @previewed = none }
 
 pub fn open(replacement: Project) {
   is_another = replacement != @saved
-  save(replacement)
-  if is_another { @project_number += 1 }
-  @last_selected = :nothing
-  @tuned_track = none
+  save_as_step(replacement)
+  if is_another { history.begin_another_project() }
 }
 
-pub fn discard() { @draft = none }
-
-pub fn go_back() {
-  var restored = this_version()
-  if @history.undo(edit restored) { restore(restored) }
+// A change that changes nothing isn't a step.
+fn save_as_step(changed: Project) {
+  drop_preview()
+  if changed == @saved { return }
+  history.record(@saved)
+  saving.write(changed)
 }
 
-pub fn go_forward() {
-  var restored = this_version()
-  if @history.redo(edit restored) { restore(restored) }
-}
+pub fn undo() { save_from_history(history.step_back(@saved) else return) }
 
-fn this_version() -> Version { Version { project: @saved, number: @project_number } }
+pub fn redo() { save_from_history(history.step_forward(@saved) else return) }
 
-fn restore(version: Version) {
-  discard()
-  store(version.project)
-  @project_number = version.number
-}
-
-// `version` was made from what this tab shows, so it mustn't replace anything newer.
-fn store(version: Project) {
-  shown = copy @saved
-  @slot.read_again()
-  if @saved == shown {
-    if not @slot.has_failed { @last_kept = shown }
-
-    // After a failed save the slot hides what's newer. `set` would erase that, and `change` fails.
-    @slot.change(it => it = copy version)
-  } else {
-    toasts.show("Another tab has changed the project, so try that again.", kind: :warning)
-  }
-}
-
-task guard_unsaved_changes {
-  run while @slot.has_failed and @last_kept != @saved
-
-  await router.ask_before_leaving("Your changes couldn't be saved. Leave anyway?")
-}
-
-// A tab that's frozen, or that's been left by a link, doesn't hear what another saves.
-task read_on_waking {
-  loop {
-    await Window.wait_for(["visibilitychange"])
-    @slot.read_again()
-  }
+fn save_from_history(reached: Project) {
+  drop_preview()
+  saving.write(reached)
 }
 
 // Once another tab has changed the project, an Undo here would erase that tab's work.
-fn forget_history() {
-  discard()
-  @history.clear()
+pub fn hear_other_tab() {
+  drop_preview()
+  history.clear()
 }

@@ -6,30 +6,31 @@ import ../rules/hand_line { hand_line }
 import ../rules/project { HandPoint, Id, Kind }
 import ../rules/units { Offset, Time, clock_text }
 import ./editor
+import ./selection
 
 pub fn select_track(id: Id) {
-  editor.select(:track(id))
-  editor.show_dips_of(id)
+  selection.select(:track(id))
+  selection.show_dips_of(id)
 }
 
 pub fn add_track(kind: Kind) {
   id = editor.change(it => arrange.add_track(edit it, kind))
-  if kind == :music { select_track(id) } else { editor.select(:track(id)) }
+  if kind == :music { select_track(id) } else { selection.select(:track(id)) }
 }
 
 pub fn add_clip(track: Id, start: Time) {
   id = editor.change(it => arrange.add_clip(edit it, track, start)) else return
-  editor.select(:clip(id))
+  selection.select(:clip(id))
 }
 
 pub fn duplicate_clip(original: Id) {
   id = editor.change(it => arrange.duplicate_clip(edit it, original)) else return
-  editor.select(:clip(id))
+  selection.select(:clip(id))
 }
 
 pub fn split_clip(id: Id, time: Time) {
   match editor.change(it => arrange.split_clip(edit it, id, time)) {
-    some(second_part) => editor.select(:clip(second_part))
+    some(second_part) => selection.select(:clip(second_part))
     none => toasts.show("Put the playhead inside the clip to split it.", kind: :warning)
   }
 }
@@ -42,7 +43,7 @@ pub fn add_point_on_line(track: Id, time: Time) {
 // If there's a point at that time already, this just selects it.
 pub fn add_point(point: HandPoint) {
   editor.change_points(it => { it.add_point(point) })
-  editor.select(:point(editor.saved.point_at(point.track, point.time) else return))
+  selection.select(:point(editor.saved.point_at(point.track, point.time) else return))
 }
 
 pub fn move_point(id: Id, time: Time, offset: Offset) {

@@ -9,6 +9,7 @@ import ../rules/templates
 import ./camera
 import ./editor
 import ./player
+import ./selection
 
 pub fn download() {
   Files.download(File([json.pretty(json.encode(editor.saved))], "music-under-speech.json"))
@@ -44,6 +45,7 @@ pub action start_from(replacement: Project) {
   }
 
   editor.open(replacement)
+  selection.reset()
   player.seek(0)
   camera.show_all()
 }

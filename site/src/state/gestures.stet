@@ -10,6 +10,7 @@ import ../rules/units { Time, greatest_boost, latest_time, snap }
 import ./camera
 import ./editor
 import ./edits
+import ./selection
 
 // A click within this many pixels of a curve, in any direction, is on it.
 const curve_reach = 6.0
@@ -28,8 +29,8 @@ var pressed_time = 0
 live drag = dragging.drag<Press>(
   on.lift: lift(value),
   on.follow: follow(),
-  on.drop: editor.commit(),
-  on.cancel: editor.discard(),
+  on.drop: editor.save_preview(),
+  on.cancel: editor.drop_preview(),
 )
 
 pub live is_pressed = @drag.is_pressed
@@ -76,14 +77,14 @@ fn begin(held: Held, event: PointerEvent) {
 
 pub fn cancel() {
   @drag.stop()
-  editor.discard()
+  editor.drop_preview()
 }
 
 // The press itself selects nothing, since that would remove a field before its entry was saved.
 fn lift(take pressed: Press) {
   match pressed.held {
-    :clip(id, _) => editor.select(:clip(id))
-    :point(id, _, _) => editor.select(:point(id))
+    :clip(id, _) => selection.select(:clip(id))
+    :point(id, _, _) => selection.select(:point(id))
   }
 
   @pressed_time = time_at(pressed.client_x)

@@ -9,6 +9,7 @@ import ../state/editor
 import ../state/edits
 import ../state/focus
 import ../state/gestures
+import ../state/selection
 
 // These match the edges that clips.css gives a resizing cursor.
 const edge_pixels = 8.0
@@ -31,7 +32,7 @@ pub view ClipStrip(lane: Lane) {
     class="strip"
     role="presentation"
     on.pointerdown={@is_gap_pressed = event.target_is_self}
-    on.click={if @is_gap_pressed and event.target_is_self { editor.select(:nothing) }}
+    on.click={if @is_gap_pressed and event.target_is_self { selection.select(:nothing) }}
     on.dblclick={if event.target_is_self { edits.add_clip(lane.id, gestures.pointed_time(event)) }}
   >
     if lane.clips.size == 0 { <p>"Double-click here to add a clip."</p> }
@@ -52,14 +53,14 @@ view ClipBlock(id: Id, clip: Clip) {
     class="plain clip"
     class.shows-start={shows_start}
     class.shows-end={shows_end}
-    class.selected={editor.selection == :clip(id)}
+    class.selected={selection.current == :clip(id)}
     class.masked={editor.masked_clips.has(id)}
     class.has-extra-dip={clip.extra_dip > 0}
     aria-label={clip.name}
     aria-description={if clip.extra_dip > 0 { "Has an extra dip" } else { none }}
     style.left="{percent(camera.shown, part.start)}%"
     style.width="{width}%"
-    on.click={editor.select(:clip(id))}
+    on.click={selection.select(:clip(id))}
     on.focus={focus.arrive(:clip(id), event.handle)}
     on.blur={focus.leave(event.handle)}
     on.pointerdown={gestures.grab_clip(id, grip_for(event, shows_start, shows_end), event)}

@@ -16,8 +16,8 @@ pub view Slider(amount: Int, text: Str, on.slide: Int, ...input) {
     aria-valuetext={text}
     value={amount}
     on.input={on.slide(value)}
-    on.change={editor.commit()}
-    on.pointercancel={editor.discard()}
+    on.change={editor.save_preview()}
+    on.pointercancel={editor.drop_preview()}
     on.keydown={keep_slider_keys(event)}
     ...
   />

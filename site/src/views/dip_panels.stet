@@ -5,6 +5,7 @@ import ../rules/dips { Timing, longest_fade, longest_hold, shortest_fade }
 import ../rules/mix { Lane }
 import ../rules/units { decibel, decibel_text, deepest_dip, seconds_text }
 import ../state/editor
+import ../state/selection
 import ./controls { Slider, TrackName }
 
 pub view GivingWay(lane: Lane) {
@@ -13,7 +14,7 @@ pub view GivingWay(lane: Lane) {
       <select
         aria-label="Track that gives way"
         value={lane.id}
-        on.change={editor.show_dips_of(value)}
+        on.change={selection.show_dips_of(value)}
       >
         for choice in editor.lanes { <option value="{choice.id}">{choice.track.name}</option> }
       </select>

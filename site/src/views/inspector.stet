@@ -11,17 +11,18 @@ import ../state/editor
 import ../state/edits
 import ../state/importing
 import ../state/player
+import ../state/selection
 import ./controls { IconButton }
 import ./fields { NameField, NumberField }
 
 pub view Inspector() {
   <section class="panel selection-keys" aria-label="Selection" tabindex="-1">
-    if editor.selection is :clip(id) and editor.current.clips.get(id) is some(clip) {
+    if selection.current is :clip(id) and editor.current.clips.get(id) is some(clip) {
       <ClipFields key={id} id={id} clip={clip}/>
-    } else if editor.selection is :point(id) and editor.current.points.get(id) is some(point) {
+    } else if selection.current is :point(id) and editor.current.points.get(id) is some(point) {
       lane = editor.lanes.first_where(each => each.id == point.track) else return
       <PointFields key={id} id={id} point={point} lane={lane}/>
-    } else if editor.selection is :track(id) and editor.current.tracks.get(id) is some(track) {
+    } else if selection.current is :track(id) and editor.current.tracks.get(id) is some(track) {
       <TrackFields key={id} id={id} track={track}/>
     } else {
       <Tips/>

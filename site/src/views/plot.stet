@@ -8,6 +8,7 @@ import ../state/camera
 import ../state/editor
 import ../state/focus
 import ../state/gestures
+import ../state/selection
 
 pub view Plot(lane: Lane) {
   // The scale follows what's saved, so that it holds still under a drag.
@@ -35,11 +36,11 @@ pub view Plot(lane: Lane) {
 view Handle(id: Id, point: HandPoint, scale: Scale) {
   <button
     class="plain handle"
-    class.selected={editor.selection == :point(id)}
+    class.selected={selection.current == :point(id)}
     aria-label="{offset_text(point.offset)} at {clock_text(point.time)}"
     style.left="{percent(camera.shown, point.time)}%"
     style.top="{scale.percent(point.offset)}%"
-    on.click={editor.select(:point(id))}
+    on.click={selection.select(:point(id))}
     on.focus={focus.arrive(:point(id), event.handle)}
     on.blur={focus.leave(event.handle)}
     on.pointerdown={gestures.grab_point(id, scale, event)}

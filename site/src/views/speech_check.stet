@@ -4,6 +4,7 @@ import ../rules/clarity { Masking, clear_margin }
 import ../rules/units { decibel_text }
 import ../state/camera
 import ../state/editor
+import ../state/selection
 
 // A longer name would push its warning out of sight.
 const longest_name = 60
@@ -38,7 +39,7 @@ pub view SpeechCheck() {
 
 view Warning(masking: Masking) {
   fn show_clip() {
-    editor.select(:clip(masking.id))
+    selection.select(:clip(masking.id))
     camera.bring_into_view(masking.speech.span.start)
   }
 

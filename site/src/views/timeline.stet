@@ -11,6 +11,7 @@ import ../state/editor
 import ../state/edits
 import ../state/gestures
 import ../state/player
+import ../state/selection
 import ./clips { ClipStrip }
 import ./controls { IconButton, KindIcon, TrackName }
 import ./plot { Legend, Plot }
@@ -107,7 +108,7 @@ view TrackButtons(lane: Lane) {
   <div class="buttons">
     <button
       class="plain track-button"
-      class.selected={editor.selection == :track(lane.id)}
+      class.selected={selection.current == :track(lane.id)}
       on.click={edits.select_track(lane.id)}
     >
       <TrackName track={lane.track}/>

@@ -4,6 +4,7 @@ import widgets/menus { Menu, MenuItem }
 import ../rules/templates
 import ../state/editor
 import ../state/files
+import ../state/history
 import ./controls { IconButton }
 import ./export_dialog { ExportDialog }
 import ./help { HelpDialog }
@@ -21,15 +22,15 @@ pub view TopBar() {
         class="selection-keys"
         icon={icons.undo_2}
         label="Undo"
-        disabled={not editor.history.can_undo()}
-        on.click={editor.go_back()}
+        disabled={not history.can_undo}
+        on.click={editor.undo()}
       />
       <IconButton
         class="selection-keys"
         icon={icons.redo_2}
         label="Redo"
-        disabled={not editor.history.can_redo()}
-        on.click={editor.go_forward()}
+        disabled={not history.can_redo}
+        on.click={editor.redo()}
       />
       <IconButton icon={icons.circle_question_mark} label="Help" on.click={@shows_help = true}/>
       <FileButton

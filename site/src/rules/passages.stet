@@ -108,7 +108,7 @@ fn spans_on(project: Project, track: Id) -> List<Span> {
   claim every time: Int { covers(result, time) == sounds_at(project, track, time) }
   claim every _, clip in project.clips { clip.track != track or result.has(clip.span) }
 
-  project.clips.values().filter(clip => clip.track == track).map(clip => clip.span)
+  project.clips_on(track).map(clip => clip.span)
 }
 
 // A track that has fallen silent stays so until one of its passages starts.

@@ -46,7 +46,10 @@ pub fn Span.length(self) -> Int { @end - @start }
 pub fn snap(amount: Int, step: Int) -> Int { (amount + step / 2).floor_div(step) * step }
 
 // Converts a time to seconds, or a level to decibels.
-pub fn whole_units(thousandths: Int) -> F64 { F64(thousandths) / 1000.0 }
+pub fn whole_units(amount: Int) -> F64 { F64(amount) / 1000.0 }
+
+// Converts seconds or decibels back, to the nearest thousandth. It's none if that won't fit.
+pub fn thousandths(amount: F64) -> Int? { (amount * 1000.0).round().to_int() }
 
 // What a level multiplies a signal by.
 pub fn gain(level: Int) -> F64 { 10.0.pow(whole_units(level) / 20.0) }
@@ -69,6 +72,7 @@ pub fn offset_text(level: Int) -> Text {
 }
 
 expect clock_text(0) == "0:00.00" and clock_text(65_079) == "1:05.07"
+expect thousandths(2.0006) == 2001 and thousandths(-0.5) == -500 and thousandths(1e300) is none
 expect seconds_text(1250) == "1.25 s"
 expect decibel_text(-12_340) == "−12.3 dB" and decibel_text(-20) == "0.0 dB"
 expect offset_text(2500) == "+2.5 dB" and offset_text(20) == "0.0 dB"

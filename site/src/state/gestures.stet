@@ -1,5 +1,4 @@
 // Dragging things on the timeline. A drag is only a preview until it's dropped.
-import browser
 import page
 import extra/sortable/dragging
 import ../rules/arrange { Grip, move_clip }
@@ -10,6 +9,7 @@ import ../rules/units { Time, greatest_boost, latest_time, snap }
 import ./camera
 import ./editor
 import ./edits
+import ./focus
 import ./selection
 
 // A click within this many pixels of a curve, in any direction, is on it.
@@ -60,17 +60,9 @@ pub fn pointed_time(event: PointerEvent) -> Time {
   snap(time_at(event.client_x), camera.time_step).clamp(camera.shown.start, camera.shown.end)
 }
 
-// A finger's drag doesn't move the focus. So a control would keep the keys, and a field wouldn't
-// save its entry.
-pub fn release_focus() {
-  if document.query_selector("input:focus, :focus:not(.timeline *)") is some(control) {
-    control.blur()
-  }
-}
-
 fn begin(held: Held, event: PointerEvent) {
   // The timeline doesn't hear a press that may begin a drag.
-  release_focus()
+  focus.release()
   pressed = Press { held, client_x: event.client_x, client_y: event.client_y }
   @drag.begin(pressed, event.handle, on_handle: true)
 }

@@ -7,9 +7,9 @@ import ../rules/viewport { percent }
 import ../state/camera
 import ../state/editor
 import ../state/edits
-import ../state/focus
 import ../state/gestures
 import ../state/selection
+import ./controls { Selectable }
 
 // These match the edges that clips.css gives a resizing cursor.
 const edge_pixels = 8.0
@@ -45,31 +45,30 @@ pub view ClipStrip(lane: Lane) {
 }
 
 view ClipBlock(id: Id, clip: Clip) {
-  part = camera.shown.shared_with(clip.span) else return
+  shown = camera.shown
+  part = shown.shared_with(clip.span) else return
   (shows_start, shows_end) = (part.start == clip.span.start, part.end == clip.span.end)
-  width = percent(camera.shown, part.end) - percent(camera.shown, part.start)
+  left = percent(shown, part.start)
+  width = percent(shown, part.end) - left
 
-  <button
-    class="plain clip"
+  <Selectable
+    item={:clip(id)}
+    class="clip"
     class.shows-start={shows_start}
     class.shows-end={shows_end}
-    class.selected={selection.current == :clip(id)}
     class.masked={editor.masked_clips.has(id)}
     class.has-extra-dip={clip.extra_dip > 0}
     aria-label={clip.name}
     aria-description={if clip.extra_dip > 0 { "Has an extra dip" } else { none }}
-    style.left="{percent(camera.shown, part.start)}%"
+    style.left="{left}%"
     style.width="{width}%"
-    on.click={selection.select(:clip(id))}
-    on.focus={focus.arrive(:clip(id), event.handle)}
-    on.blur={focus.leave(event.handle)}
     on.pointerdown={gestures.grab_clip(id, grip_for(event, shows_start, shows_end), event)}
   >
     if width >= least_percent_for_caption {
       <span class="caption"><b>{clip.name}</b><small>{decibel_text(clip.loudness)}</small></span>
     }
     if clip.extra_dip > 0 { <span class="extra-dip"></span> }
-  </button>
+  </Selectable>
 }
 
 fn grip_for(event: PointerEvent, shows_start: Bool, shows_end: Bool) -> Grip {

@@ -2,10 +2,29 @@
 import icons { Icon }
 import ../rules/project { Kind, Track }
 import ../state/editor
+import ../state/focus
+import ../state/selection { Selection }
 
 pub view IconButton(icon: icons.Drawing, label: Str, ...button) {
   <button type="button" class="ghost icon" aria-label={label} data-tip={label} ...>
     <Icon name={icon}/>
+  </button>
+}
+
+// A clip or a point, which is selected by a click or by the focus.
+pub view Selectable(item: Selection, children: view(), ...button) {
+  // As a live value, this spares every other clip from being drawn again when one is selected.
+  live is_selected = selection.current == item
+
+  <button
+    class="plain"
+    class.selected={@is_selected}
+    on.click={selection.select(item)}
+    on.focus={focus.arrive(item, event.handle)}
+    on.blur={focus.leave(event.handle)}
+    ...
+  >
+    children()
   </button>
 }
 

@@ -2,7 +2,7 @@
 import browser
 import unicode
 import widgets/toasts
-import ../rules/units { whole_units }
+import ../rules/units { thousandths, whole_units }
 import ../state/commands
 
 type Typing = idle | under_way | undone(Text)
@@ -26,7 +26,7 @@ pub view NumberField(label: Str, unit: Str, amount: Int, least: Int, most: Int, 
   live shown = whole_units(amount)
 
   fn submit(typed: F64) {
-    if (typed * 1000.0).round().to_int() is some(entered) and least <= entered <= most {
+    if thousandths(typed) is some(entered) and least <= entered <= most {
       on.enter(entered)
     } else {
       toasts.show(

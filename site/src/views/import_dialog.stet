@@ -1,5 +1,6 @@
 import widgets/dialog { Dialog }
 import ../rules/recut { Change }
+import ../rules/units { thousandths }
 import ../state/editor
 import ../state/importing { Pending }
 
@@ -7,7 +8,7 @@ pub view ImportDialog(pending: Pending) {
   var seconds: F64? = 0.0
 
   live changes = recut.changes(editor.saved, pending.track, pending.file.cues)
-  live shift = @seconds.map(typed => (typed * 1000.0).round().to_int()) else none
+  live shift = @seconds.map(thousandths) else none
   live problem: Text? = if editor.saved.tracks.get(pending.track)?.kind != :voice {
     "The track that you selected has gone."
   } else if @seconds is none {

@@ -6,9 +6,8 @@ import ../rules/units { Span, clock_text, decibel_text, offset_text }
 import ../rules/viewport { percent }
 import ../state/camera
 import ../state/editor
-import ../state/focus
 import ../state/gestures
-import ../state/selection
+import ./controls { Selectable }
 
 pub view Plot(lane: Lane) {
   // The scale follows what's saved, so that it holds still under a drag.
@@ -34,17 +33,14 @@ pub view Plot(lane: Lane) {
 }
 
 view Handle(id: Id, point: HandPoint, scale: Scale) {
-  <button
-    class="plain handle"
-    class.selected={selection.current == :point(id)}
+  <Selectable
+    item={:point(id)}
+    class="handle"
     aria-label="{offset_text(point.offset)} at {clock_text(point.time)}"
     style.left="{percent(camera.shown, point.time)}%"
     style.top="{scale.percent(point.offset)}%"
-    on.click={selection.select(:point(id))}
-    on.focus={focus.arrive(:point(id), event.handle)}
-    on.blur={focus.leave(event.handle)}
     on.pointerdown={gestures.grab_point(id, scale, event)}
-  ></button>
+  />
 }
 
 view Curves(lane: Lane, scale: Scale) {

@@ -9,6 +9,7 @@ import ../rules/viewport { percent, ticks }
 import ../state/camera
 import ../state/editor
 import ../state/edits
+import ../state/focus
 import ../state/gestures
 import ../state/player
 import ../state/selection
@@ -22,7 +23,7 @@ pub view Timeline() {
   <section
     class="timeline selection-keys"
     aria-label="Timeline"
-    on.pointerdown={gestures.release_focus()}
+    on.pointerdown={focus.release()}
     on.wheel={scroll_by_wheel(event)}
   >
     <div class="lane"><div class="lane-head corner"><AddTrack/><ZoomButtons/></div><Ruler/></div>

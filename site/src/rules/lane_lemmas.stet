@@ -1,17 +1,21 @@
 // Why each claim of `lane` holds. `combine` speaks of dips, and these lemmas carry what it claims
 // over to the project's clips and pauses.
 import ./dips { Dip, are_no_deeper, bridge_covers, bridged, depth_at, short_pauses }
-import ./extras { extra_asks_no_more, extras_of, serves }
+import ./extras { extra_asks_no_more, extras_of, same_extras, serves }
+import ./hand_line { hand_line }
 import ./lane_rules {
-  dip_for, holds_an_extra_dip_through_a_pause, holds_the_depth_through_a_pause,
+  dip_for, have_same_curves, holds_an_extra_dip_through_a_pause, holds_the_depth_through_a_pause,
   is_back_up_in_a_long_pause, is_between_fades, is_combined_from, is_down_for_each_clip,
   is_down_throughout, never_adds_dips_up,
 }
 import ./mix { Lane }
-import ./passage_dips { dips_ask_no_more, dips_of }
-import ./passages { asks_at_most, asks_for, begins_pause, may_wait_at, must_bridge }
+import ./passage_dips { dips_ask_no_more, dips_of, dips_under }
+import ./passages {
+  asks_at_most, asks_for, begins_pause, may_wait_at, must_bridge, passages, same_passages,
+  sounds_alike,
+}
 import ./plan { Plan }
-import ./project { Project, Track }
+import ./project { Id, Project, Track }
 import ./units { Depth, Span, Time }
 
 // The lane's curves are combined from the project's dips.
@@ -164,4 +168,30 @@ pub proof fn nothing_asks_in_a_long_pause(lane: Lane, project: Project) {
       }
     }
   }
+}
+
+pub proof fn only_leaders_matter(one: Project, other: Project, id: Id, track: Track) {
+  require identical(one.points, other.points)
+  require every leader, _ in track.gives_way_to { sounds_alike(one, other, leader) }
+  require mix.lane(one, id, track) returns _ and mix.lane(other, id, track) returns _
+  claim have_same_curves(mix.lane(one, id, track), mix.lane(other, id, track))
+
+  // The passages are the same, and so the dips are.
+  prove every leader, _ in track.gives_way_to {
+    passages(one, leader) == passages(other, leader)
+  } by {
+    same_passages(one, other, leader)
+  }
+
+  leaders = track.gives_way_to.entry_list()
+  flat_map_same(
+    leaders,
+    leader => dips_under(one, leader.key, leader.value),
+    leaders,
+    leader => dips_under(other, leader.key, leader.value),
+  )
+
+  prove dips_of(one, track) == dips_of(other, track)
+  prove hand_line(one, id) == hand_line(other, id)
+  same_extras(one, other, track, dips_of(one, track))
 }

@@ -1,11 +1,14 @@
-// What `lane` in mix.stet claims of every track's curve, spelled out. None of it is ever run.
+// What's proved of every track's curve: what `lane` in mix.stet claims, and then the changes to a
+// project that leave a curve as it was. None of it is ever run.
 import ./curve { Point, has_point_at, is_in_order, never_rises }
 import ./dips { Dip }
+import ./lane_lemmas { only_leaders_matter }
 import ./mix { Lane }
 import ./passages {
-  asks_at_most, asks_for, begins_pause, is_long_pause, may_wait_at, must_bridge, sounds_at,
+  asks_at_most, asks_for, begins_pause, differs_only_in_cuts, is_long_pause, may_wait_at,
+  must_bridge, sounds_at,
 }
-import ./project { Clip, Project, Track }
+import ./project { Clip, Id, Project, Track }
 import ./spans { covers }
 import ./units { Depth, Span, Time, tolerance }
 import ./volume { combine }
@@ -140,4 +143,41 @@ spec fn is_combined(
   is_in_order(by_hand)
     and combine(dips, extras, track.timing, by_hand) returns _
     and curve == combine(dips, extras, track.timing, by_hand)
+}
+
+// Where the clips are cut makes no difference to a track's volume or its bridged pauses.
+pub proof fn cuts_change_nothing(one: Project, other: Project, id: Id, track: Track) {
+  require differs_only_in_cuts(one, other)
+  claim if mix.lane(one, id, track) returns first and mix.lane(other, id, track) returns second {
+    first.volume == second.volume and first.bridged_pauses == second.bridged_pauses
+  }
+
+  if mix.lane(one, id, track) returns _ and mix.lane(other, id, track) returns _ {
+    only_leaders_matter(one, other, id, track)
+  }
+}
+
+// An extra dip changes nothing on a track that doesn't give way to its clip's track.
+pub proof fn extra_dip_spares_the_rest(
+  one: Project,
+  other: Project,
+  changed: Id,
+  id: Id,
+  track: Track,
+) {
+  require identical(one.points, other.points) and one.differs_only_in_extra_dip(other, changed)
+  require one.clips.get(changed) is some(clip) and not track.gives_way_to.has(clip.track)
+  claim if mix.lane(one, id, track) returns first and mix.lane(other, id, track) returns second {
+    have_same_curves(first, second)
+  }
+
+  if mix.lane(one, id, track) returns _ and mix.lane(other, id, track) returns _ {
+    only_leaders_matter(one, other, id, track)
+  }
+}
+
+pub spec fn have_same_curves(one: Lane, other: Lane) -> Bool {
+  one.volume == other.volume
+    and one.dips_alone == other.dips_alone
+    and one.bridged_pauses == other.bridged_pauses
 }

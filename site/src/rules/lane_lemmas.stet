@@ -99,6 +99,7 @@ pub proof fn a_bridge_spans_each_pause(lane: Lane, project: Project) {
     is_down_throughout(lane, bridge.span, bridge.depth)
   }
 
+  // The dip of the passage that began a pause is bridged across all of it.
   prove every leader, depth in track.gives_way_to {
     every pause: Span {
       if must_bridge(project, track, pause) and begins_pause(project, leader, pause) {

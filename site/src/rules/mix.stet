@@ -64,8 +64,8 @@ pub fn lane(project: Project, id: Id, track: Track) -> Lane {
   claim keeps_each_placed_point(result, project)
 
   claim never_rises_in_a_short_pause(result, project) by { finds_the_short_pauses(project, track) }
-  claim bridges_just_the_short_pauses(result, project) by { finds_the_short_pauses(project, track) }
-  claim takes_no_speech_for_a_pause(result, project) by { finds_the_short_pauses(project, track) }
+  claim bridges_just_the_short_pauses(result, project)
+  claim takes_no_speech_for_a_pause(result, project)
 
   claim is_down_for_each_clip(result, project) by { some_dip_covers_each_clip(result, project) }
   claim holds_the_depth_through_a_pause(result, project) by {

@@ -103,6 +103,7 @@ pub fn combine(
       }
     }
   } by {
+    // A bridge deepens nothing outside a wait.
     bridges_are_near(passage_dips, timing, time, limit)
   }
 
@@ -153,6 +154,7 @@ fn wanted_point(plan: Plan, nearby: Nearby, time: Time) -> Point {
   proved require nearby.lists(plan.all_dips, plan.timing)
   claim result.time == time and result.level == plan.wanted_at(time)
 
+  // The dips that aren't nearby have no depth at this time.
   proof nearby_is_enough(nearby, plan.all_dips, plan.timing, time)
   Point { time, level: level_at(plan.by_hand, time) - depth_at(nearby.at(time), plan.timing, time) }
 }

@@ -31,7 +31,10 @@ pub proof fn fills_in(points: [Point], wanted: [Point], plan: Plan) {
   claim every time: Time {
     level_at(points, time) <= level_at(plan.by_hand, time) + fade_error
   } by {
-    same_times(points, wanted, plan)
+    prove every moment: Time {
+      if has_point_at(wanted, moment) { has_point_at(points, moment) }
+    }
+
     follows_neighbors(points, plan.by_hand, time, 0)
   }
 
@@ -41,7 +44,6 @@ pub proof fn fills_in(points: [Point], wanted: [Point], plan: Plan) {
         <= level_at(plan.by_hand, time) - dip.depth_at(plan.timing, time) + fade_error
     }
   } by {
-    same_times(points, wanted, plan)
     stays_under(points, plan.by_hand, dip, plan.timing, time)
   }
 
@@ -72,13 +74,6 @@ pub proof fn lags_only_in_pauses(points: [Point], wanted: [Point], plan: Plan) {
         plan.lag_of(later) <= plan.lag_of(earlier)
       }
     }
-  }
-}
-
-proof fn same_times(points: [Point], wanted: [Point], plan: Plan) {
-  require carries_out(points, wanted, plan)
-  claim every time: Time {
-    if has_point_at(wanted, time) { has_point_at(points, time) }
   }
 }
 
@@ -140,8 +135,10 @@ proof fn rounded_line(first: Point, point: Point, last: Point, base: Int, slope:
   at_point = left_over(point, base, slope, length) * (before + after)
   at_last = left_over(last, base, slope, length) * before
 
-  // Rounding leaves over at most one step at the ends, and at most one at the point.
+  // Rounding leaves over at most one step at the ends.
   prove 0 <= at_first <= length * after and 0 <= at_last <= length * before
+
+  // It leaves over at most one at the point too.
   prove 0 <= at_point <= length * (before + after)
 
   // The exact line has no bulge, so all of it comes from what the rounding left over.
@@ -224,7 +221,6 @@ proof fn dips_no_further(points: [Point], wanted: [Point], plan: Plan, time: Tim
   require not plan.waits_at(time) and are_no_deeper(plan.all_dips, plan.timing, time, limit)
   claim level_at(points, time) >= level_at(plan.by_hand, time) - limit - fade_error
 
-  same_times(points, wanted, plan)
   prove every point in points {
     if is_neighbor(points, point, time) {
       point.level >= level_at(plan.by_hand, point.time) - limit
